@@ -1,0 +1,42 @@
+// A depth picture as the sensor gives it.
+
+import ./tolerance { Tolerance }
+
+// A width or a height in pixels. The file has 16 bits for each.
+pub type Side = Int where 0 <= it <= 65_535
+
+// The depths are in millimeters, row by row from the top left, and 0 means that there's no reading.
+pub type Picture {
+  pub readonly width: Side,
+  pub readonly height: Side,
+  pub readonly depths: List<u16>,
+} where depths.size == width * height
+
+Picture is Equal
+
+pub data WrongSize { width: Int, height: Int, depth_count: Int }
+
+WrongSize is Shown {
+  fn text(self) -> Text {
+    "{@depth_count} depths don't make a picture of {@width} by {@height} (a side is 0 to 65535)"
+  }
+}
+
+pub fn Picture.new(width: Int, height: Int, take depths: List<u16>) -> Picture fails WrongSize {
+  if not (0 <= width <= 65_535 and 0 <= height <= 65_535 and depths.size == width * height) {
+    fail WrongSize { width, height, depth_count: depths.size }
+  }
+
+  Picture { width, height, depths }
+}
+
+// Whether `stored` has the same size and the same missing pixels, and every other pixel is within
+// the tolerance.
+pub fn Picture.is_kept_by(self, stored: Picture, tolerance: Tolerance) -> Bool {
+  if stored.width != @width or stored.height != @height { return false }
+  for i, measured in @depths {
+    if not tolerance.accepts(measured, stored.depths[i]) { return false }
+  }
+
+  true
+}

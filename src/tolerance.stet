@@ -1,0 +1,34 @@
+// How far a stored depth may be from the one that was measured.
+
+// At a distance of m meters, the allowed error in millimeters is
+// base + per_meter * m + per_square_meter * m * m, rounded down. The error of a time-of-flight
+// sensor grows about linearly, and that of a stereo or structured-light one grows quadratically.
+pub data Tolerance { base: u16, per_meter: u16, per_square_meter: u16 }
+
+// Allows 8 mm at one meter, 28 mm at three and 64 mm at five.
+pub fn Tolerance.standard() -> Tolerance {
+  Tolerance { base: 4, per_meter: 2, per_square_meter: 2 }
+}
+
+// Allows no error at all.
+pub fn Tolerance.exact() -> Tolerance { Tolerance { base: 0, per_meter: 0, per_square_meter: 0 } }
+
+// Returns the allowed error for a pixel that was measured at this depth, both in millimeters.
+pub fn Tolerance.at(self, depth: u16) -> u16 {
+  nanometers = (1000 * Int(@per_meter) + Int(@per_square_meter) * depth) * depth
+
+  // No two depths are further apart than this limit, so it rules nothing out.
+  u16(min(Int(@base) + nanometers / 1_000_000, 65_535))
+}
+
+// Whether `stored` may stand for `measured`, where 0 means that there's no reading.
+pub fn Tolerance.accepts(self, measured: u16, stored: u16) -> Bool {
+  (measured == 0) == (stored == 0) and (Int(stored) - measured).abs() <= @at(measured)
+}
+
+// The allowed error never shrinks with distance.
+pub proof fn grows_with_distance(tolerance: Tolerance, near: u16, far: u16) {
+  require near <= far
+
+  claim tolerance.at(near) <= tolerance.at(far)
+}
