@@ -1,0 +1,84 @@
+// A picture is cut into tiles, and each tile into squares that can be split in four.
+
+must not panic
+
+pub const tile_size = 64
+
+// A column or a row of a tile.
+pub type Place = Int where 0 <= it < tile_size
+
+// A width or a height within a tile.
+pub type Span = Int where 1 <= it <= tile_size
+
+// A set of a tile's pixels, in which bit x of item y stands for the pixel at (x, y).
+pub type Mask = [u64; tile_size]
+
+// The position is that of the top left pixel.
+pub type Square { pub readonly x: Place, pub readonly y: Place, pub readonly size: Span }
+  where x + size <= tile_size and y + size <= tile_size
+  claim @size is 1 | 2 | 4 | 8 | 16 | 32 | 64 and @x % @size == 0 and @y % @size == 0
+
+Square is Equal
+
+pub fn Square.whole_tile() -> Square { Square { x: 0, y: 0, size: tile_size } }
+
+// The size is 2 to this power.
+pub fn Square.order(self) -> Int {
+  claim 0 <= result <= 6
+
+  @size.bit_width() - 1
+}
+
+// Returns the top left, top right, bottom left or bottom right quarter.
+pub fn Square.quarter(self, index: Int) -> Square {
+  require @size > 1, 0 <= index < 4
+
+  half = @size / 2
+  Square {
+    x: if index % 2 == 1 { @x + half } else { @x },
+    y: if index >= 2 { @y + half } else { @y },
+    size: half,
+  }
+}
+
+// Returns the square that follows this one and all of its parts, in a walk that goes through each
+// square's quarters in order.
+pub fn Square.next(self) -> Square? {
+  var square = self
+  while square.size < tile_size {
+    decreases tile_size - square.size
+
+    Square { x, y, size } = square
+    proof alignment(square)
+    if x & size == 0 { return Square { x: x + size, y, size } }
+    if y & size == 0 { return Square { x: x - size, y: y + size, size } }
+    square = Square { x: x - size, y: y - size, size: 2 * size }
+  }
+
+  none
+}
+
+proof fn alignment(square: Square) {
+  claim (square.x & square.size == 0) == (square.x % (2 * square.size) == 0)
+  claim (square.y & square.size == 0) == (square.y % (2 * square.size) == 0)
+}
+
+pub fn Square.has(self, x: Int, y: Int) -> Bool { @x <= x < @x + @size and @y <= y < @y + @size }
+
+// Returns the square's columns, as a row of a Mask.
+pub fn Square.columns(self) -> u64 { first_columns(@size) <<% @x }
+
+// Whether any of the square's pixels is in the mask.
+pub fn Square.meets(self, mask: Mask) -> Bool {
+  columns = @columns()
+  mask[@y..@y + @size].any(row => row & columns != 0)
+}
+
+pub fn first_columns(count: Span) -> u64 { ~u64(0) >> (tile_size - count) }
+
+// Returns the pixels that a picture covers, in a tile that it may only partly fill.
+pub fn top_left(width: Span, height: Span) -> Mask {
+  var mask = [u64(0); tile_size]
+  mask[..height].fill(first_columns(width))
+  mask
+}
