@@ -1,0 +1,126 @@
+// A sloping plane as the file holds it.
+//
+// A plane in a square of size 2^n has f = max(n - 2, 0) fine bits, since a large square has more
+// pixels to satisfy. Its unit is its rung's step / 2^f, and it's written as:
+//
+//   signed   its rung's index, less that of the plane before it in the tile, or less 0
+//   f bits   how many units beyond the rung it is, at the square's center
+//   signed   how many units it rises from the square's left side to its right
+//   signed   the same from top to bottom. A square of one pixel has neither rise
+//
+// A pixel's depth is the plane's at the pixel's center, rounded to the nearest millimeter with
+// halves going up, and then held within 1 to 65,535. A slope is at most 2,048 mm for each pixel.
+
+must not panic
+
+import ./bits { Reader, Signed, Writer }
+import ./damaged { Damaged }
+import ./ladder { Ladder, RungIndex }
+import ./square { Place, Square }
+
+// Heights and slopes count 2048ths of a millimeter. That's exact for every plane in the format, so
+// all machines agree on each pixel, and a whole tile can still be worked out in 32 bits.
+pub const fraction_bits = 11
+pub const millimeter = 1 << fraction_bits
+const max_slope = 2048 * millimeter
+
+type Slope = i32 where -max_slope <= it <= max_slope
+type Origin = i32 where -(1 << 30) <= it <= 1 << 30
+type Fine = Int where 0 <= it < 16
+
+// A plane before it's rounded to the format: its depth at the center of a square, and its slopes
+// for each pixel, all in millimeters.
+pub data Estimate { center: F64, slope_x: F64, slope_y: F64 }
+
+// The first four fields are what's written. The others follow from them, for the tile's (0, 0).
+pub type Plane {
+  rung: RungIndex,
+  fine: Fine,
+  rise_x: Signed,
+  rise_y: Signed,
+  origin: Origin,
+  slope_x: Slope,
+  slope_y: Slope,
+}
+
+Plane is Equal
+
+// Returns none if the ladder has no such rung, or the plane is too steep.
+inline fn Plane.of(
+  ladder: Ladder,
+  square: Square,
+  rung: Int,
+  fine: Fine,
+  rise_x: Signed,
+  rise_y: Signed,
+) -> Plane? {
+  base = try ladder.rungs.get(rung)
+  unit = (Int(base.step) * millimeter) >> fine_bits(square)
+  slope_x = (rise_x * unit) >> square.order()
+  slope_y = (rise_y * unit) >> square.order()
+  if slope_x.abs() > max_slope or slope_y.abs() > max_slope { return none }
+
+  center = Int(base.depth) * millimeter + fine * unit
+  to_center_x = (slope_x * (2 * square.x + square.size - 1)) / 2
+  to_center_y = (slope_y * (2 * square.y + square.size - 1)) / 2
+  origin = i32(center - to_center_x - to_center_y + millimeter / 2)
+  Plane { rung, fine, rise_x, rise_y, origin, slope_x: i32(slope_x), slope_y: i32(slope_y) }
+}
+
+fn fine_bits(square: Square) -> Int { max(square.order() - 2, 0) }
+
+// Rounds an estimate to a plane that the format has, unless it's too steep.
+pub fn Plane.near(estimate: Estimate, ladder: Ladder, square: Square) -> Plane? {
+  parts = 1 << fine_bits(square)
+  below = ladder.index_below(estimate.center.to_int_clamped(1, 65_535))
+  base = ladder.rungs[below]
+  units = (estimate.center - F64(base.depth)) * F64(parts) / F64(base.step)
+  most = if below + 1 < ladder.rungs.size { parts } else { parts - 1 }
+  fine = units.round_half_even().to_int_clamped(0, most)
+  rung = if fine == parts { below + 1 } else { below }
+
+  units_per_slope = F64(square.size * parts) / F64(ladder.rungs[rung].step)
+  rise_x = try Signed.of(try (estimate.slope_x * units_per_slope).round_half_even().to_int())
+  rise_y = try Signed.of(try (estimate.slope_y * units_per_slope).round_half_even().to_int())
+  Plane.of(ladder, square, rung, if fine == parts { 0 } else { fine }, rise_x, rise_y)
+}
+
+// Returns the plane's height at a pixel, plus half a millimeter so that a shift rounds it.
+pub inline fn Plane.height_at(self, x: Place, y: Place) -> i32 {
+  @origin + @slope_y * i32(y) + @slope_x * i32(x)
+}
+
+pub inline fn Plane.depth_at(self, x: Place, y: Place) -> u16 {
+  // A measured pixel never comes back as missing, whatever the plane.
+  claim result != 0
+
+  u16((@height_at(x, y) >> fraction_bits).clamp(1, 65_535))
+}
+
+// `last_rung` is that of the plane before, and becomes this one's.
+pub fn Plane.write(self, square: Square, edit last_rung: RungIndex, edit output: Writer) {
+  require @fine < 1 << fine_bits(square)
+
+  output.signed(@rung - last_rung)
+  last_rung = @rung
+  output.field(@fine, fine_bits(square))
+  if square.size > 1 {
+    output.signed(@rise_x)
+    output.signed(@rise_y)
+  }
+}
+
+pub inline fn Plane.read(
+  ladder: Ladder,
+  square: Square,
+  edit last_rung: RungIndex,
+  edit input: Reader,
+) -> Plane fails Damaged {
+  rung = last_rung + input.signed()
+  fine = Int(input.field(fine_bits(square)))
+  rise_x = if square.size > 1 { input.signed() } else { 0 }
+  rise_y = if square.size > 1 { input.signed() } else { 0 }
+  plane = Plane.of(ladder, square, rung, fine, rise_x, rise_y) else fail :malformed
+  last_rung = plane.rung
+  plane
+}
