@@ -24,7 +24,7 @@ pub const fraction_bits = 11
 pub const millimeter = 1 << fraction_bits
 const max_slope = 2048 * millimeter
 
-type Slope = i32 where -max_slope <= it <= max_slope
+pub type Slope = i32 where -max_slope <= it <= max_slope
 type Origin = i32 where -(1 << 30) <= it <= 1 << 30
 type Fine = Int where 0 <= it < 16
 
@@ -39,7 +39,7 @@ pub type Plane {
   rise_x: Signed,
   rise_y: Signed,
   origin: Origin,
-  slope_x: Slope,
+  pub readonly slope_x: Slope,
   slope_y: Slope,
 }
 
@@ -83,6 +83,13 @@ pub fn Plane.near(estimate: Estimate, ladder: Ladder, square: Square) -> Plane? 
   rise_x = try Signed.of(try (estimate.slope_x * units_per_slope).round_half_even().to_int())
   rise_y = try Signed.of(try (estimate.slope_y * units_per_slope).round_half_even().to_int())
   Plane.of(ladder, square, rung, if fine == parts { 0 } else { fine }, rise_x, rise_y)
+}
+
+// Returns the plane's depth at the center of its square.
+pub fn Plane.center(self, square: Square) -> F64 {
+  last = square.size - 1
+  corners = Int(@height_at(square.x, square.y)) + @height_at(square.x + last, square.y + last)
+  F64(corners - millimeter) / F64(2 * millimeter)
 }
 
 // Returns the plane's height at a pixel, plus half a millimeter so that a shift rounds it.

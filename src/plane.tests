@@ -1,15 +1,10 @@
 import ./ladder { Depth }
+import ./scenes { square_at }
 import ./tolerance { Tolerance }
 
 // Its rungs are at 1, 11, 21 and so on.
 fn ladder_of_tens() -> Ladder {
   Ladder.new(Tolerance { base: 10, per_meter: 0, per_square_meter: 0 })
-}
-
-fn square_at(quarters: [Int]) -> Square {
-  var square = Square.whole_tile()
-  for quarter in quarters { square = square.quarter(quarter) }
-  square
 }
 
 test "a plane, worked by hand" {

@@ -1,4 +1,5 @@
 import random
+import ./scenes { Quarters, square_at }
 import ./square { top_left }
 
 fn sums_of(depth_at: fn(Int, Int) -> Int) -> RunningSums {
@@ -12,12 +13,9 @@ fn sums_of(depth_at: fn(Int, Int) -> Int) -> RunningSums {
   sums
 }
 
-type Quarter = Int where 0 <= it < 4
-type Quarters = List<Quarter> where it.size <= 6
-
 test "running sums match adding up each pixel" (seed: u32, quarters: Quarters) {
-  var rng = random.new(seed), square = Square.whole_tile(), region = top_left(64, 64)
-  for quarter in quarters { square = square.quarter(quarter) }
+  square = square_at(quarters)
+  var rng = random.new(seed), region = top_left(64, 64)
   for y in 0..tile_size by 2 { region[y] = rng.next() }
   depths = List.filled_by(64 * 64, _ => if rng.chance(0.2) { 0 } else { rng.below(65_536) })
 

@@ -1,0 +1,123 @@
+// One tile of a picture, laid out for fitting planes to it and testing them.
+
+import ./ladder { Ladder }
+import ./picture { Picture }
+import ./plane { Estimate, Plane, millimeter }
+import ./square { Mask, Span, Square, tile_size, top_left }
+import ./sums { RunningSums }
+import ./tolerance { Tolerance }
+
+const lanes = 8
+
+// No plane gets this high or this low inside its own square.
+const unbounded = 1 << 30
+
+// Each row has spare items, so that a vector can be loaded at any column.
+type Grid = [[i32; tile_size + lanes]; tile_size]
+
+// The least and the greatest height that a plane may have at each pixel.
+type Limits { floors: Grid, ceilings: Grid }
+
+// The memory is large enough to be worth using again for each of a picture's tiles.
+pub type Tile {
+  tolerance: Tolerance,
+  pub readonly ladder: Ladder,
+  pub readonly inside: Mask,
+  pub readonly measured: Mask,
+  limits: Box<Limits>,
+  sums: RunningSums,
+}
+
+pub fn Tile.new(tolerance: Tolerance) -> Tile {
+  blank: Grid = [[0; tile_size + lanes]; tile_size]
+  Tile {
+    tolerance,
+    ladder: Ladder.new(tolerance),
+    inside: [0; tile_size],
+    measured: [0; tile_size],
+    limits: Box.of(Limits { floors: blank, ceilings: blank }),
+    sums: RunningSums.new(),
+  }
+}
+
+// Loads the tile whose top left pixel is at (left, top).
+pub fn Tile.load(edit self, picture: Picture, left: Size, top: Size) {
+  require left < picture.width, top < picture.height
+
+  width: Span = min(picture.width - left, tile_size)
+  height: Span = min(picture.height - top, tile_size)
+  @inside = top_left(width, height)
+  for y in 0..tile_size {
+    var depths = [u16(0); tile_size]
+    start = (top + y) * picture.width + left
+    if y < height {
+      depths[..width].copy_from(picture.depths[start..start + width])
+    }
+
+    @sums.set_row(y, depths)
+
+    var measured = u64(0)
+    for x, depth in depths {
+      measured |= u64(depth != 0) << x
+
+      // A plane that leaves the range of depths is held at its end, which may be near enough.
+      error = Int(@tolerance.at(depth))
+      is_open_below = depth - error <= 1
+      is_open_above = depth == 0 or depth + error >= 65_535
+      @limits.floors[y][x] =
+        i32(if is_open_below { -unbounded } else { (depth - error) * millimeter })
+      @limits.ceilings[y][x] =
+        i32(if is_open_above { unbounded } else { (depth + error + 1) * millimeter - 1 })
+    }
+
+    @measured[y] = measured
+  }
+}
+
+// Returns a plane that's within the tolerance at each pixel that's in both the square and the
+// region. It tries the least-squares plane, and then that plane moved nearer or further.
+pub fn Tile.fit_plane(self, square: Square, region: Mask) -> Plane? {
+  estimate = try @sums.over(square, region).best_plane(square)
+  plane = try Plane.near(estimate, @ladder, square)
+  room = @room(plane, square, region)
+  if room.is_fit() { return plane }
+  if room.above + room.below < 0 { return none }
+
+  lift = F64(room.above - room.below) / F64(2 * millimeter)
+  centered = Estimate { ..estimate, center: plane.center(square) + lift }
+  moved = try Plane.near(centered, @ladder, square)
+  if @room(moved, square, region).is_fit() { moved } else { none }
+}
+
+// How far a plane could move each way before a pixel is out of tolerance. It's negative if one is.
+data Room { above: Int, below: Int }
+
+fn Room.is_fit(self) -> Bool { @above >= 0 and @below >= 0 }
+
+simd fn Tile.room(self, plane: Plane, square: Square, region: Mask) -> Room {
+  var above = [i32(unbounded); lanes], below = [i32(unbounded); lanes]
+  columns = square.columns()
+  for y in square.y..square.y + square.size {
+    for x in square.x..square.x + square.size by lanes {
+      pixels = u32.wrap((region[y] & columns) >> x)
+      start = plane.height_at(x, y)
+      for k in 0..lanes {
+        // These only wrap in lanes that are beyond the square, which are ignored.
+        height = start +% plane.slope_x * i32(k)
+        is_used = pixels & (u32(1) << k) != 0
+        above[k] =
+          min(above[k], if is_used { @limits.ceilings[y][x + k] -% height } else { unbounded })
+        below[k] =
+          min(below[k], if is_used { height -% @limits.floors[y][x + k] } else { unbounded })
+      }
+    }
+  }
+
+  var least_above = i32(unbounded), least_below = i32(unbounded)
+  for k in 0..lanes {
+    least_above = min(least_above, above[k])
+    least_below = min(least_below, below[k])
+  }
+
+  Room { above: least_above, below: least_below }
+}
