@@ -66,6 +66,8 @@ inline fn Reader.advance(edit self, count: Size) fails Damaged {
 }
 
 pub inline fn Reader.field(edit self, width: Width) -> u32 fails Damaged {
+  claim if succeeds { Int(result) < 1 << width }
+
   value = u32.wrap(@peek() & ((u64(1) << width) - 1))
   @advance(width)
   value

@@ -1,5 +1,6 @@
-// Pictures for the other tests.
+// Pictures and helpers for the other tests.
 
+import crc
 import ./picture { Picture }
 import ./square { Square }
 
@@ -16,4 +17,11 @@ pub fn square_at(quarters: [Int]) -> Square {
   var square = Square.whole_tile()
   for quarter in quarters { square = square.quarter(quarter) }
   square
+}
+
+// Replaces the last four bytes with the right checksum, as someone who forged a file would.
+pub fn resealed(file: [u8]) -> List<u8> {
+  var bytes = copy file[..file.size - 4]
+  bytes.put_le32(crc.crc32(0, bytes))
+  bytes
 }
