@@ -1,12 +1,36 @@
 // Stores depth pictures as flat patches that are split along straight edges.
+//
+// `pack` turns a Picture into the bytes of a file, and `Scan.open` reads them. The format is
+// described at the top of src/container.stet, and in the files that it names.
 
 pub module
 
+import ./src/container { Container, Header, TileBytes }
+import ./src/damaged
+import ./src/divide
 import ./src/picture
+import ./src/scan
+import ./src/square { tile_size }
+import ./src/tile { Tile }
 import ./src/tolerance
 
-pub type Side = picture.Side
-
 pub type Picture = picture.Picture
+pub type Side = picture.Side
 pub type WrongSize = picture.WrongSize
 pub type Tolerance = tolerance.Tolerance
+pub type Scan = scan.Scan
+pub type Damaged = damaged.Damaged
+
+// Returns the bytes of a file that holds the picture to within the tolerance.
+pub fn pack(original: Picture, allowed: Tolerance = Tolerance.standard()) -> List<u8> {
+  var tile = Tile.new(allowed), tiles = List<TileBytes>()
+  for top in 0..original.height by tile_size {
+    for left in 0..original.width by tile_size {
+      tile.load(original, left, top)
+      tiles.push(divide.pack_tile(tile))
+    }
+  }
+
+  header = Header { width: original.width, height: original.height, tolerance: allowed }
+  Container { header, tiles }.write()
+}

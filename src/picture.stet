@@ -30,6 +30,13 @@ pub fn Picture.new(width: Int, height: Int, take depths: List<u16>) -> Picture f
   Picture { width, height, depths }
 }
 
+// The same as `new`, for a caller that knows that the sizes agree.
+pub fn Picture.of(width: Side, height: Side, take depths: List<u16>) -> Picture {
+  require depths.size == width * height
+
+  Picture { width, height, depths }
+}
+
 // Whether `stored` has the same size and the same missing pixels, and every other pixel is within
 // the tolerance.
 pub fn Picture.is_kept_by(self, stored: Picture, tolerance: Tolerance) -> Bool {

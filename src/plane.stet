@@ -16,7 +16,7 @@ must not panic
 import ./bits { Reader, Signed, Writer }
 import ./damaged { Damaged }
 import ./ladder { Ladder, RungIndex }
-import ./square { Place, Square }
+import ./square { Place, Span, Square }
 
 // Heights and slopes count 2048ths of a millimeter. That's exact for every plane in the format, so
 // all machines agree on each pixel, and a whole tile can still be worked out in 32 bits.
@@ -61,10 +61,18 @@ inline fn Plane.of(
   if slope_x.abs() > max_slope or slope_y.abs() > max_slope { return none }
 
   center = Int(base.depth) * millimeter + fine * unit
-  to_center_x = (slope_x * (2 * square.x + square.size - 1)) / 2
-  to_center_y = (slope_y * (2 * square.y + square.size - 1)) / 2
+  to_center_x = rise_to_center(i32(slope_x), square.x, square.size)
+  to_center_y = rise_to_center(i32(slope_y), square.y, square.size)
   origin = i32(center - to_center_x - to_center_y + millimeter / 2)
   Plane { rung, fine, rise_x, rise_y, origin, slope_x: i32(slope_x), slope_y: i32(slope_y) }
+}
+
+// Returns how far a plane rises from a tile's first pixel to the center of a square, along one
+// axis.
+fn rise_to_center(slope: Slope, start: Place, size: Span) -> Int {
+  claim result.abs() <= 96 * max_slope
+
+  (Int(slope) * (2 * start + size - 1)) / 2
 }
 
 fn fine_bits(square: Square) -> Int { max(square.order() - 2, 0) }

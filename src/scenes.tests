@@ -1,6 +1,7 @@
 // Pictures and helpers for the other tests.
 
 import crc
+import random
 import ./picture { Picture }
 import ./square { Square }
 
@@ -24,4 +25,26 @@ pub fn resealed(file: [u8]) -> List<u8> {
   var bytes = copy file[..file.size - 4]
   bytes.put_le32(crc.crc32(0, bytes))
   bytes
+}
+
+// Draws sloping slabs that hide parts of each other, with noise, holes and stray readings.
+pub fn cluttered(width: Int, height: Int, seed: u32) -> Picture {
+  var rng = random.new(seed), depths = List.filled(width * height, 0)
+  for _ in 0..rng.between(1, 5) {
+    (across, down) = (rng.between(-9, 9), rng.between(-9, 9))
+    (edge_x, edge_y) = (rng.between(0, width), rng.between(0, height))
+    start = 1 << rng.between(4, 16)
+    (slope_x, slope_y) = (3.0 * rng.normal(), 9.0 * rng.normal())
+    (noise, odd_share) = (rng.below(9), 0.1 * rng.float().powi(4))
+    for i, edit depth in depths {
+      (x, y) = (i % width - edge_x, i / width - edge_y)
+      if across * x + down * y < 0 { continue }
+      depth = start + (slope_x * F64(x) + slope_y * F64(y)).to_int_clamped() + rng.between(0, noise)
+      if rng.chance(odd_share) {
+        depth = if rng.chance(0.8) { 0 } else { rng.below(65_536) }
+      }
+    }
+  }
+
+  drawn(width, height, (x, y) => depths[y * width + x].clamp(0, 65_535))
 }

@@ -1,0 +1,75 @@
+// A packed picture that's open for reading.
+
+import ./bits { Reader }
+import ./container { Container, tiles_along }
+import ./damaged { Damaged }
+import ./holes
+import ./ladder { Ladder }
+import ./patches { Patch, PatchReader }
+import ./picture { Picture, Side }
+import ./square { Mask, Span, Square, tile_size, top_left }
+import ./tolerance { Tolerance }
+
+pub type Scan { file: Container, ladder: Ladder }
+
+// Checks the file's checksum and reads its index. It doesn't decode any tile.
+pub fn Scan.open(bytes: [u8]) -> Scan fails Damaged {
+  file = Container.read(bytes)
+  Scan { ladder: Ladder.new(file.header.tolerance), file }
+}
+
+pub fn Scan.width(self) -> Side { @file.header.width }
+pub fn Scan.height(self) -> Side { @file.header.height }
+pub fn Scan.tolerance(self) -> Tolerance { @file.header.tolerance }
+
+// Decodes every pixel. A blank picture takes 2 bytes a pixel here and almost nothing in the file,
+// so look at the width and the height first if the file comes from a stranger.
+pub fn Scan.unpack(self) -> Picture fails Damaged {
+  (width, height) = (@width(), @height())
+  var depths = List.filled(width * height, u16(0)), canvas: Canvas = [[0; tile_size]; tile_size]
+  for top in 0..height by tile_size {
+    for left in 0..width by tile_size {
+      var (measured, patches) = @open_tile(left, top)
+      while patches.next(@ladder, measured) is some((square, patch)) {
+        paint(edit canvas, square, patch)
+      }
+
+      for y in 0..min(height - top, tile_size) {
+        start = (top + y) * width + left
+        copy_measured(
+          canvas[y],
+          measured[y],
+          edit depths[start..start + min(width - left, tile_size)],
+        )
+      }
+    }
+  }
+
+  Picture.of(width, height, depths)
+}
+
+// Reads the holes of the tile whose top left pixel is (left, top), and stops before its patches.
+fn Scan.open_tile(self, left: Size, top: Size) -> (Mask, PatchReader) fails Damaged {
+  require left < @width(), top < @height()
+
+  inside = top_left(min(@width() - left, tile_size), min(@height() - top, tile_size))
+  var input = Reader.new(@file.tiles[top / tile_size * tiles_along(@width()) + left / tile_size])
+  measured = holes.read(inside, edit input)
+  (measured, PatchReader.new(input))
+}
+
+type Canvas = [[u16; tile_size]; tile_size]
+
+simd fn paint(edit canvas: Canvas, square: Square, patch: Patch) {
+  for y in square.y..square.y + square.size {
+    for x in square.x..square.x + square.size { canvas[y][x] = patch.depth_at(x, y) }
+  }
+}
+
+simd fn copy_measured(row: [u16; tile_size], measured: u64, edit output: [u16]) {
+  require output.size <= tile_size
+
+  for x in 0..output.size {
+    output[x] = if (measured >> x) & 1 == 1 { row[x] } else { 0 }
+  }
+}
