@@ -19,6 +19,8 @@ pub type Side = picture.Side
 pub type WrongSize = picture.WrongSize
 pub type Tolerance = tolerance.Tolerance
 pub type Scan = scan.Scan
+pub type Outline = scan.Outline
+pub type Outside = scan.Outside
 pub type Damaged = damaged.Damaged
 
 // Returns the bytes of a file that holds the picture to within the tolerance.

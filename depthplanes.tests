@@ -1,4 +1,5 @@
-import ./src/scenes { cluttered, drawn }
+import random
+import ./src/scenes { cluttered, drawn, resealed }
 
 // The first two rules, written from the specification with none of the package's code.
 fn expect_kept(original: Picture, stored: Picture, allowed: Tolerance) {
@@ -55,4 +56,51 @@ test "with no tolerance, nothing is lost" {
 test "a bare wall takes a few bytes for each tile" {
   // Each of the 16 tiles has seven bytes for its plane, and under one in the index.
   expect pack(drawn(256, 256, (x, y) => 2500 + 2 * x - y)).size <= 18 + 16 * 8
+}
+
+test "a query gives the same depth as unpacking" (seed: u32) {
+  opened = Scan.open(pack(cluttered(131, 70, seed)))
+  whole = opened.unpack()
+  for i in Int(seed % 61)..whole.depths.size by 61 {
+    depth = whole.depths[i]
+    expect opened.depth_at(i % 131, i / 131) == if depth == 0 { none } else { some(depth) }
+  }
+}
+
+test "a query outside the picture fails" {
+  opened = Scan.open(pack(drawn(70, 3, (_, _) => 1)))
+  expect opened.depth_at(0, 0) == 1 and opened.depth_at(69, 2) == 1
+  (x, y) = each((-1, 0), (70, 0), (0, -1), (0, 3), (Int.max_value(), Int.min_value()))
+  expect opened.depth_at(x, y) fails Outside { .. }
+}
+
+test "a query reads no tile but its own" {
+  var file = Container.read(pack(drawn(192, 64, (_, _) => 1500), Tolerance.exact()))
+  file.tiles[0] = [0]
+  file.tiles[2] = [0]
+  opened = Scan.open(file.write())
+  expect opened.depth_at(64, 0) == 1500 and opened.depth_at(127, 63) == 1500
+  expect opened.depth_at(63, 0) fails Damaged.malformed
+  expect opened.unpack() fails :malformed
+}
+
+test "the outlines show where a picture was split" {
+  step = drawn(128, 32, (x, y) => if x >= 64 and y >= 16 and x < 80 { 900 } else { 2000 })
+  outlines = Scan.open(pack(step)).outlines()
+  expect outlines.map(outline => outline.size) == [64, 16, 16, 16, 16, 32]
+  expect outlines[3] == Outline { x: 64, y: 16, size: 16, plane_count: 1 }
+}
+
+test "a forged file is read or refused, and never causes a panic" (seed: u32) {
+  var rng = random.new(seed)
+  good = pack(cluttered(70, 20, seed))
+  for _ in 0..10 {
+    var bytes = copy good
+    for _ in 0..rng.between(1, 3) { bytes[rng.between(4, bytes.size - 1)] = u8(rng.below(256)) }
+    opened = Scan.open(resealed(bytes)) catch _ { continue }
+    whole = opened.unpack() catch _ { continue }
+    if whole.depths.is_empty() { continue }
+    i = rng.below(whole.depths.size)
+    expect (opened.depth_at(i % whole.width, i / whole.width) else 0) == whole.depths[i]
+  }
 }

@@ -15,6 +15,8 @@ import ./square { Mask, Place, Square }
 // What covers a square that isn't split.
 pub type Patch = one(Plane)
 
+pub fn Patch.plane_count(self) -> Int { 1 }
+
 pub inline fn Patch.depth_at(self, x: Place, y: Place) -> u16 {
   claim result != 0
 

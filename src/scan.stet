@@ -7,10 +7,20 @@ import ./holes
 import ./ladder { Ladder }
 import ./patches { Patch, PatchReader }
 import ./picture { Picture, Side }
-import ./square { Mask, Span, Square, tile_size, top_left }
+import ./square { Mask, Square, tile_size, top_left }
 import ./tolerance { Tolerance }
 
 pub type Scan { file: Container, ladder: Ladder }
+
+// A pixel that was asked for isn't in the picture.
+pub data Outside { x: Int, y: Int }
+
+Outside is Shown {
+  fn text(self) -> Text { "the pixel ({@x}, {@y}) is outside the picture" }
+}
+
+// A square that has a reading and wasn't split. It may reach past the picture's border.
+pub data Outline { x: Int, y: Int, size: Int, plane_count: Int }
 
 // Checks the file's checksum and reads its index. It doesn't decode any tile.
 pub fn Scan.open(bytes: [u8]) -> Scan fails Damaged {
@@ -21,6 +31,36 @@ pub fn Scan.open(bytes: [u8]) -> Scan fails Damaged {
 pub fn Scan.width(self) -> Side { @file.header.width }
 pub fn Scan.height(self) -> Side { @file.header.height }
 pub fn Scan.tolerance(self) -> Tolerance { @file.header.tolerance }
+
+// Returns a pixel's depth in millimeters, or none if it has no reading. It reads one tile, as far
+// as the pixel's patch, and works out no other pixel.
+pub fn Scan.depth_at(self, x: Int, y: Int) -> u16? fails Damaged | Outside {
+  if not (0 <= x < @width() and 0 <= y < @height()) { fail Outside { x, y } }
+  (column, row) = (x % tile_size, y % tile_size)
+  var (measured, patches) = @open_tile(x - column, y - row)
+  if (measured[row] >> column) & 1 == 0 { return none }
+  while patches.next(@ladder, measured) is some((square, patch)) {
+    if square.has(column, row) { return patch.depth_at(column, row) }
+  }
+
+  panic("the patches cover every measured pixel")
+}
+
+// Lists the squares that the picture was divided into, tile by tile.
+pub fn Scan.outlines(self) -> List<Outline> fails Damaged {
+  var outlines = List<Outline>()
+  for top in 0..@height() by tile_size {
+    for left in 0..@width() by tile_size {
+      var (measured, patches) = @open_tile(left, top)
+      while patches.next(@ladder, measured) is some((square, patch)) {
+        (x, y) = (left + square.x, top + square.y)
+        outlines.push(Outline { x, y, size: square.size, plane_count: patch.plane_count() })
+      }
+    }
+  }
+
+  outlines
+}
 
 // Decodes every pixel. A blank picture takes 2 bytes a pixel here and almost nothing in the file,
 // so look at the width and the height first if the file comes from a stranger.
