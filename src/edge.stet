@@ -1,0 +1,153 @@
+// A straight edge across a square.
+//
+// With x and y counted from the square's top left pixel, a pixel is beyond the edge when
+// a * x + b * y >= c. Either b > 0, or b = 0 and a = 1. It's written as:
+//
+//   natural  b, at most 128
+//   signed   a, at most 128 either way, and left out if b is 0
+//   field    c - 1, less the least value that a * x + b * y has in the square. The field is just
+//            wide enough for an edge that leaves a pixel on each side
+//
+// So an upright or a level edge is cheap, and every way of cutting a square with a straight line
+// can still be written exactly. That matters because one pixel on the wrong side spoils a fit.
+
+import ./bits { Reader, Width, Writer }
+import ./damaged { Damaged }
+import ./square { Mask, Place, Square, tile_size }
+
+const max_factor = 2 * tile_size
+
+type Factor = Int where -max_factor <= it <= max_factor
+type Threshold = Int where -(1 << 16) <= it <= 1 << 16
+
+// Unlike c, the threshold is for the tile's own x and y.
+pub type Edge { a: Factor, b: Factor, threshold: Threshold }
+
+Edge is Equal
+
+pub inline fn Edge.is_beyond(self, x: Place, y: Place) -> Bool { @a * x + @b * y >= @threshold }
+
+// Returns the pixels on the near side and on the far side, in the square's rows.
+pub fn Edge.sides(self, square: Square) -> (Mask, Mask) {
+  var before = [u64(0); tile_size], beyond = [u64(0); tile_size]
+  for y in square.y..square.y + square.size {
+    rest = @threshold - @b * y
+    beyond[y] = if @a > 0 {
+      columns_from(rest.ceil_div(@a))
+    } else if @a < 0 {
+      ~columns_from((1 - rest).ceil_div(-@a))
+    } else {
+      columns_from(if rest <= 0 { 0 } else { tile_size })
+    }
+
+    before[y] = ~beyond[y]
+  }
+
+  (before, beyond)
+}
+
+fn columns_from(x: Int) -> u64 {
+  if x >= tile_size { 0 } else { ~u64(0) <<% max(x, 0) }
+}
+
+data Vector { x: Int, y: Int }
+
+fn Vector.dot(self, other: Vector) -> Int { @x * other.x + @y * other.y }
+
+const axes = [
+  Vector { x: 1, y: 0 },
+  Vector { x: 0, y: 1 },
+  Vector { x: -1, y: 0 },
+  Vector { x: 0, y: -1 },
+]
+
+// Returns an edge that has the square's pixels of `first` on one side and those of `second` on the
+// other, if there is one and neither set is empty.
+//
+// It searches the Stern-Brocot tree of directions, so it finds one with small factors. A direction
+// that fails gives two pixels that it puts in the wrong order, and they say which way to turn.
+pub fn Edge.between(first: Mask, second: Mask, square: Square) -> Edge? {
+  var pair = try closest_pair(first, second, square, axes[0])
+  for quadrant in 0..4 {
+    var from = axes[quadrant], to = axes[(quadrant + 1) % 4], direction = from
+    loop {
+      // The last pair often rules out the next direction too, which saves a pass over the rows.
+      if pair.gap(direction) > 0 {
+        pair = try closest_pair(first, second, square, direction)
+        if pair.gap(direction) > 0 { return pair.edge(direction) }
+      }
+
+      if pair.gap(from) > 0 {
+        to = direction
+      } else if pair.gap(to) > 0 {
+        from = direction
+      } else {
+        break
+      }
+
+      direction = Vector { x: from.x + to.x, y: from.y + to.y }
+    }
+  }
+
+  none
+}
+
+// A pixel from each of two sets.
+data Pair { first: Vector, second: Vector }
+
+fn Pair.gap(self, direction: Vector) -> Int { direction.dot(@second) - direction.dot(@first) }
+
+// Returns the edge that's halfway between the two pixels, and at right angles to the direction.
+fn Pair.edge(self, direction: Vector) -> Edge {
+  threshold = direction.dot(@first) + (@gap(direction) + 1) / 2
+  if direction.y > 0 or (direction.y == 0 and direction.x > 0) {
+    Edge { a: direction.x, b: direction.y, threshold }
+  } else {
+    Edge { a: -direction.x, b: -direction.y, threshold: 1 - threshold }
+  }
+}
+
+// Returns the pixel of `first` that's furthest along the direction, and the least far of `second`.
+fn closest_pair(first: Mask, second: Mask, square: Square, direction: Vector) -> Pair? {
+  backward = Vector { x: -direction.x, y: -direction.y }
+  Pair {
+    first: try furthest(first, square, direction),
+    second: try furthest(second, square, backward),
+  }
+}
+
+fn furthest(pixels: Mask, square: Square, direction: Vector) -> Vector? {
+  // The key has the distance above the position, so that one `max` keeps both without a branch.
+  var best = Int.min_value()
+  columns = square.columns()
+  for y in square.y..square.y + square.size {
+    row = pixels[y] & columns
+    x = if direction.x > 0 { 63 - row.leading_zeros() } else { row.trailing_zeros() }
+    key = (direction.dot(Vector { x, y }) * tile_size + y) * tile_size + x
+    best = max(best, if row == 0 { Int.min_value() } else { key })
+  }
+
+  if best == Int.min_value() { none } else { Vector { x: best & 63, y: (best >> 6) & 63 } }
+}
+
+pub fn Edge.write(self, square: Square, edit output: Writer) {
+  output.natural(@b)
+  if @b > 0 { output.signed(@a) }
+  output.field(@threshold - least_threshold(@a, @b, square), threshold_width(@a, @b, square))
+}
+
+pub fn Edge.read(square: Square, edit input: Reader) -> Edge fails Damaged {
+  b = Factor.of(input.natural()) else fail :malformed
+  a = Factor.of(if b > 0 { input.signed() } else { 1 }) else fail :malformed
+  offset = input.field(threshold_width(a, b, square))
+  Edge { a, b, threshold: least_threshold(a, b, square) + offset }
+}
+
+fn least_threshold(a: Factor, b: Factor, square: Square) -> Int {
+  x: Place = if a < 0 { square.x + square.size - 1 } else { square.x }
+  a * x + b * square.y + 1
+}
+
+fn threshold_width(a: Factor, b: Factor, square: Square) -> Width {
+  max((a.abs() + b.abs()) * (square.size - 1) - 1, 0).bit_width()
+}
