@@ -1,25 +1,36 @@
 // Decides how a tile is divided into patches.
 
+import arrays
 import ./bits { Writer }
 import ./holes
 import ./patches { PatchWriter }
+import ./plane { Plane }
 import ./square { Square }
 import ./tile { Tile }
+import ./two_planes
 
 // Returns a tile's holes and then its patches, padded to a whole byte.
 pub fn pack_tile(tile: Tile) -> List<u8> {
   var bits = Writer.new()
   holes.write(tile.measured, tile.inside, edit bits)
   var output = PatchWriter.new(bits)
-  divide(tile, Square.whole_tile(), edit output)
+  whole = Square.whole_tile()
+  divide(tile, whole, tile.fit_plane(whole, tile.inside), edit output)
   output.finish()
 }
 
-fn divide(tile: Tile, square: Square, edit output: PatchWriter) {
+// `one_plane` is the square's single plane, if one fits. The caller has had to find that already,
+// because the search for two planes starts from the quarters that are flat.
+fn divide(tile: Tile, square: Square, one_plane: Plane?, edit output: PatchWriter) {
+  if one_plane is some(plane) { return output.cover(square, :one(plane)) }
   if not square.meets(tile.measured) { return }
-  if tile.fit_plane(square, tile.inside) is some(plane) { return output.cover(square, :one(plane)) }
 
-  // A single pixel always fits, so this ends.
+  // A single pixel always fits one plane, so this square has quarters.
+  quarters = arrays.map([0, 1, 2, 3], index => tile.fit_plane(square.quarter(index), tile.inside))
+  if two_planes.fit(tile, square, quarters) is some(patch) { return output.cover(square, patch) }
+
   output.split(square)
-  for index in 0..4 { divide(tile, square.quarter(index), edit output) }
+  for index in 0..4 {
+    divide(tile, square.quarter(index), quarters[index], edit output)
+  }
 }

@@ -32,6 +32,15 @@ type Fine = Int where 0 <= it < 16
 // for each pixel, all in millimeters.
 pub data Estimate { center: F64, slope_x: F64, slope_y: F64 }
 
+pub fn Estimate.level(depth: Int) -> Estimate {
+  Estimate { center: F64(depth), slope_x: 0.0, slope_y: 0.0 }
+}
+
+pub inline fn Estimate.depth_at(self, square: Square, x: Place, y: Place) -> F64 {
+  middle = F64(square.size - 1) / 2.0
+  @center + @slope_x * (F64(x - square.x) - middle) + @slope_y * (F64(y - square.y) - middle)
+}
+
 // The first four fields are what's written. The others follow from them, for the tile's (0, 0).
 pub type Plane {
   rung: RungIndex,

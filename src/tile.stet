@@ -3,7 +3,7 @@
 import ./ladder { Ladder }
 import ./picture { Picture }
 import ./plane { Estimate, Plane, millimeter }
-import ./square { Mask, Span, Square, tile_size, top_left }
+import ./square { Mask, Place, Span, Square, tile_size, top_left }
 import ./sums { RunningSums }
 import ./tolerance { Tolerance }
 
@@ -15,8 +15,8 @@ const unbounded = 1 << 30
 // Each row has spare items, so that a vector can be loaded at any column.
 type Grid = [[i32; tile_size + lanes]; tile_size]
 
-// The least and the greatest height that a plane may have at each pixel.
-type Limits { floors: Grid, ceilings: Grid }
+// Each pixel's depth, and the least and the greatest height that a plane may have there.
+type Pixels { depths: Grid, floors: Grid, ceilings: Grid }
 
 // The memory is large enough to be worth using again for each of a picture's tiles.
 pub type Tile {
@@ -24,7 +24,7 @@ pub type Tile {
   pub readonly ladder: Ladder,
   pub readonly inside: Mask,
   pub readonly measured: Mask,
-  limits: Box<Limits>,
+  pixels: Box<Pixels>,
   sums: RunningSums,
 }
 
@@ -35,7 +35,7 @@ pub fn Tile.new(tolerance: Tolerance) -> Tile {
     ladder: Ladder.new(tolerance),
     inside: [0; tile_size],
     measured: [0; tile_size],
-    limits: Box.of(Limits { floors: blank, ceilings: blank }),
+    pixels: Box.of(Pixels { depths: blank, floors: blank, ceilings: blank }),
     sums: RunningSums.new(),
   }
 }
@@ -59,14 +59,15 @@ pub fn Tile.load(edit self, picture: Picture, left: Size, top: Size) {
     var measured = u64(0)
     for x, depth in depths {
       measured |= u64(depth != 0) << x
+      @pixels.depths[y][x] = i32(depth)
 
       // A plane that leaves the range of depths is held at its end, which may be near enough.
       error = Int(@tolerance.at(depth))
       is_open_below = depth - error <= 1
       is_open_above = depth == 0 or depth + error >= 65_535
-      @limits.floors[y][x] =
+      @pixels.floors[y][x] =
         i32(if is_open_below { -unbounded } else { (depth - error) * millimeter })
-      @limits.ceilings[y][x] =
+      @pixels.ceilings[y][x] =
         i32(if is_open_above { unbounded } else { (depth + error + 1) * millimeter - 1 })
     }
 
@@ -74,10 +75,15 @@ pub fn Tile.load(edit self, picture: Picture, left: Size, top: Size) {
   }
 }
 
+// Returns the least-squares plane for the measured pixels of the square that are in the region.
+pub fn Tile.estimate(self, square: Square, region: Mask) -> Estimate? {
+  @sums.over(square, region).best_plane(square)
+}
+
 // Returns a plane that's within the tolerance at each pixel that's in both the square and the
 // region. It tries the least-squares plane, and then that plane moved nearer or further.
 pub fn Tile.fit_plane(self, square: Square, region: Mask) -> Plane? {
-  estimate = try @sums.over(square, region).best_plane(square)
+  estimate = try @estimate(square, region)
   plane = try Plane.near(estimate, @ladder, square)
   room = @room(plane, square, region)
   if room.is_fit() { return plane }
@@ -99,16 +105,16 @@ simd fn Tile.room(self, plane: Plane, square: Square, region: Mask) -> Room {
   columns = square.columns()
   for y in square.y..square.y + square.size {
     for x in square.x..square.x + square.size by lanes {
-      pixels = u32.wrap((region[y] & columns) >> x)
+      used = u32.wrap((region[y] & columns) >> x)
       start = plane.height_at(x, y)
       for k in 0..lanes {
         // These only wrap in lanes that are beyond the square, which are ignored.
         height = start +% plane.slope_x * i32(k)
-        is_used = pixels & (u32(1) << k) != 0
+        is_used = used & (u32(1) << k) != 0
         above[k] =
-          min(above[k], if is_used { @limits.ceilings[y][x + k] -% height } else { unbounded })
+          min(above[k], if is_used { @pixels.ceilings[y][x + k] -% height } else { unbounded })
         below[k] =
-          min(below[k], if is_used { height -% @limits.floors[y][x + k] } else { unbounded })
+          min(below[k], if is_used { height -% @pixels.floors[y][x + k] } else { unbounded })
       }
     }
   }
@@ -120,4 +126,78 @@ simd fn Tile.room(self, plane: Plane, square: Square, region: Mask) -> Room {
   }
 
   Room { above: least_above, below: least_below }
+}
+
+// Returns the depths of the square's nearest and furthest readings.
+pub simd fn Tile.depth_range(self, square: Square) -> (Int, Int) {
+  var nearest = i32(65_535), furthest = i32(0)
+  for y in square.y..square.y + square.size {
+    for depth in @pixels.depths[y][square.x..square.x + square.size] {
+      nearest = min(nearest, if depth == 0 { 65_535 } else { depth })
+      furthest = max(furthest, depth)
+    }
+  }
+
+  (nearest, furthest)
+}
+
+// How a square's measured pixels stand to two planes. A pixel needs a plane if that one is nearer,
+// and the other is out of tolerance. The strays are those for which both are.
+pub data Preferences {
+  nearer_second: Mask,
+  needs_first: Mask,
+  needs_second: Mask,
+  stray_count: Int,
+}
+
+pub simd fn Tile.compare(self, square: Square, first: Estimate, second: Estimate) -> Preferences {
+  var nearer_second = [u64(0); tile_size], needs_first = [u64(0); tile_size]
+  var needs_second = [u64(0); tile_size], stray_count = 0
+  for y in square.y..square.y + square.size {
+    var nearer = u64(0), off_first = u64(0), off_second = u64(0)
+    for x in square.x..square.x + square.size by lanes {
+      first_misses = @misses(first, square, x, y)
+      second_misses = @misses(second, square, x, y)
+      var nearer_bits = u32(0), first_bits = u32(0), second_bits = u32(0)
+      for k in 0..lanes {
+        nearer_bits |= if second_misses[k] < first_misses[k] { u32(1) << k } else { 0 }
+      }
+
+      for k in 0..lanes {
+        first_bits |= if first_misses[k] > 0.0 { u32(1) << k } else { 0 }
+      }
+
+      for k in 0..lanes {
+        second_bits |= if second_misses[k] > 0.0 { u32(1) << k } else { 0 }
+      }
+
+      nearer |= u64(nearer_bits) <<% x
+      off_first |= u64(first_bits) <<% x
+      off_second |= u64(second_bits) <<% x
+    }
+
+    used = @measured[y] & square.columns()
+    nearer_second[y] = used & nearer
+    needs_first[y] = used & off_second & ~nearer
+    needs_second[y] = used & off_first & nearer
+    stray_count += (used & off_first & off_second).count_ones()
+  }
+
+  Preferences { nearer_second, needs_first, needs_second, stray_count }
+}
+
+// Returns how far out of tolerance a plane is at the pixels from (x, y) on, which is negative where
+// it's within.
+inline fn Tile.misses(self, plane: Estimate, square: Square, x: Place, y: Place) -> [F32; lanes] {
+  start = F32((plane.depth_at(square, x, y) + 0.5) * F64(millimeter))
+  slope = F32(plane.slope_x * F64(millimeter))
+  var misses = [F32(0); lanes]
+  for k in 0..lanes {
+    height = start + slope * F32(k)
+    below = F32(@pixels.floors[y][x + k]) - height
+    above = height - F32(@pixels.ceilings[y][x + k])
+    misses[k] = if below > above { below } else { above }
+  }
+
+  misses
 }

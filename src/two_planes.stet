@@ -1,0 +1,74 @@
+// Searches for two planes and a straight edge that cover a square.
+//
+// A large square has millions of possible edges, so they aren't tried one by one. The search
+// guesses the two planes, sees which pixels need each, and looks for an edge between those. If that
+// gives no fit, it fits each plane again to the pixels that were nearer to it. The guesses only
+// decide what's tried: Tile.fit_plane tests both sides of each edge in full.
+
+import ./edge { Edge }
+import ./patches { Patch }
+import ./plane { Estimate, Plane }
+import ./square { Mask, Square, tile_size }
+import ./tile { Tile }
+
+const rounds = 3
+
+// `quarters` has the single plane of each quarter that has one.
+pub fn fit(tile: Tile, square: Square, quarters: [Plane?; 4]) -> Patch? {
+  // A straight edge crosses three quarters at most, so the fourth has to be flat or blank.
+  is_clear = 4.any_below(i => quarters[i] is not none or not square.quarter(i).meets(tile.measured))
+  if not is_clear { return none }
+
+  // Where one thing stands in front of another, near and far tell them apart.
+  (nearest, furthest) = tile.depth_range(square)
+  if refine(tile, square, Estimate.level(nearest), Estimate.level(furthest)) is some(patch) {
+    return patch
+  }
+
+  // Where two surfaces meet, as in a corner, a flat quarter shows one of them.
+  for index, plane in quarters {
+    if plane is not none and grow(tile, square, square.quarter(index)) is some(patch) {
+      return patch
+    }
+  }
+
+  none
+}
+
+// Starts from a flat quarter's plane, and a second one through the pixels that it misses.
+fn grow(tile: Tile, square: Square, quarter: Square) -> Patch? {
+  var region = [u64(0); tile_size]
+  region[quarter.y..quarter.y + quarter.size].fill(quarter.columns())
+  first = try tile.estimate(square, region)
+
+  // Against itself a plane is never nearer, so every pixel that it misses is in `needs_first`.
+  missed = tile.compare(square, first, first).needs_first
+  refine(tile, square, first, try tile.estimate(square, missed))
+}
+
+fn refine(tile: Tile, square: Square, first_guess: Estimate, second_guess: Estimate) -> Patch? {
+  var first = first_guess, second = second_guess, last_stray_count = Int.max_value()
+  for _ in 0..rounds {
+    pixels = tile.compare(square, first, second)
+    edge = Edge.between(pixels.needs_first, pixels.needs_second, square)
+    if edge is some(found) and fit_sides(tile, square, found) is some(patch) { return patch }
+    if pixels.stray_count >= last_stray_count { break }
+
+    last_stray_count = pixels.stray_count
+    first = try tile.estimate(square, complement(pixels.nearer_second, square))
+    second = try tile.estimate(square, pixels.nearer_second)
+  }
+
+  none
+}
+
+fn fit_sides(tile: Tile, square: Square, edge: Edge) -> Patch? {
+  (before, beyond) = edge.sides(square)
+  :two(edge, try tile.fit_plane(square, before), try tile.fit_plane(square, beyond))
+}
+
+fn complement(pixels: Mask, square: Square) -> Mask {
+  var others = [u64(0); tile_size]
+  for y in square.y..square.y + square.size { others[y] = ~pixels[y] }
+  others
+}
