@@ -5,6 +5,7 @@
 
 pub module
 
+import ./src/camera
 import ./src/container { Container, Header, TileBytes }
 import ./src/damaged
 import ./src/divide
@@ -18,13 +19,21 @@ pub type Picture = picture.Picture
 pub type Side = picture.Side
 pub type WrongSize = picture.WrongSize
 pub type Tolerance = tolerance.Tolerance
+pub type Camera = camera.Camera
+pub type Length = camera.Length
 pub type Scan = scan.Scan
 pub type Outline = scan.Outline
 pub type Outside = scan.Outside
+pub type Unmeasurable = scan.Unmeasurable
 pub type Damaged = damaged.Damaged
 
-// Returns the bytes of a file that holds the picture to within the tolerance.
-pub fn pack(original: Picture, allowed: Tolerance = Tolerance.standard()) -> List<u8> {
+// Returns the bytes of a file that holds the picture to within the tolerance. The file can only
+// give lengths if it has the camera that took the picture.
+pub fn pack(
+  original: Picture,
+  allowed: Tolerance = Tolerance.standard(),
+  taken_by: Camera? = none,
+) -> List<u8> {
   var tile = Tile.new(allowed), tiles = List<TileBytes>()
   for top in 0..original.height by tile_size {
     for left in 0..original.width by tile_size {
@@ -33,6 +42,12 @@ pub fn pack(original: Picture, allowed: Tolerance = Tolerance.standard()) -> Lis
     }
   }
 
-  header = Header { width: original.width, height: original.height, tolerance: allowed }
+  header = Header {
+    width: original.width,
+    height: original.height,
+    tolerance: allowed,
+    camera: taken_by,
+  }
+
   Container { header, tiles }.write()
 }

@@ -104,3 +104,43 @@ test "a forged file is read or refused, and never causes a panic" (seed: u32) {
     expect (opened.depth_at(i % whole.width, i / whole.width) else 0) == whole.depths[i]
   }
 }
+
+const lens = Camera { focal_x: 100.0, focal_y: 50.0, center_x: 40.0, center_y: 10.0 }
+
+test "lengths, worked by hand" {
+  steps = drawn(90, 30, (x, _) => if x < 50 { 1000 } else { 2200 })
+  opened = Scan.open(pack(steps, Tolerance.exact(), lens))
+
+  // The first is 300 mm across and 400 down. The second is 880 across, 660 down and 1200 deep.
+  expect "{opened.measure((10, 0), (40, 20))}" == "500 ± 0 mm"
+  expect opened.measure((40, 10), (80, 25)).millimeters.is_near(F64(2_650_000).sqrt(), 1e-9)
+  expect "{Length { millimeters: 811.4, margin: 20.8 }}" == "811 ± 22 mm"
+}
+
+test "measuring needs a camera, and a reading at each end" {
+  holed = drawn(9, 9, (x, _) => 1000 * (x % 2))
+  expect Scan.open(pack(holed)).measure((1, 1), (3, 3)) fails Unmeasurable.no_camera
+  opened = Scan.open(pack(holed, taken_by: lens))
+  expect opened.measure((1, 1), (2, 5)) fails Unmeasurable.no_reading(2, 5)
+  expect opened.measure((9, 1), (1, 1)) fails Outside { x: 9, y: 1 }
+}
+
+fn point_at(original: Picture, x: Int, y: Int) -> [F64; 3] {
+  z = F64(original.depths[y * original.width + x])
+  [F64(x - 40) * z / 100.0, F64(y - 10) * z / 50.0, z]
+}
+
+test "a length is within its margin of the original's" (seed: u32) {
+  var rng = random.new(seed)
+  original = cluttered(80, 40, seed)
+  opened = Scan.open(pack(original, taken_by: lens))
+  for _ in 0..50 {
+    from = (rng.below(80), rng.below(40))
+    to = (rng.below(80), rng.below(40))
+    (a, b) = (point_at(original, from.0, from.1), point_at(original, to.0, to.1))
+    if a[2] == 0.0 or b[2] == 0.0 { continue }
+    truth = (a[0] - b[0]).hypot(a[1] - b[1]).hypot(a[2] - b[2])
+    length = opened.measure(from, to)
+    expect (length.millimeters - truth).abs() <= length.margin + 1e-6
+  }
+}

@@ -2,6 +2,7 @@
 //
 //   32 bits   the letters DPL1
 //   16 bits   each of the width, the height, and the tolerance's three terms
+//   1 bit     whether a camera follows, as four 32-bit floats: focal x and y, and center x and y
 //   natural   for each tile, row by row, its size in bytes. These are padded to a whole byte
 //   bytes     each tile, which is its holes (holes.stet) and then its patches (patches.stet)
 //   32 bits   the CRC-32 of everything before it
@@ -10,6 +11,7 @@ must not panic
 
 import crc
 import ./bits { Natural, Reader, Writer }
+import ./camera { Camera, is_possible }
 import ./damaged { Damaged }
 import ./picture { Side }
 import ./square { tile_size }
@@ -17,7 +19,7 @@ import ./tolerance { Tolerance }
 
 const signature = "DPL1"
 
-pub data Header { width: Side, height: Side, tolerance: Tolerance }
+pub data Header { width: Side, height: Side, tolerance: Tolerance, camera: Camera? }
 
 pub fn tiles_along(side: Side) -> Int { (side + tile_size - 1) / tile_size }
 
@@ -28,12 +30,19 @@ pub data Container { header: Header, tiles: List<TileBytes> }
   where tiles.size == tiles_along(header.width) * tiles_along(header.height)
 
 pub fn Container.write(self) -> List<u8> {
-  Header { width, height, tolerance } = @header
+  Header { width, height, tolerance, camera } = @header
   var output = Writer.new()
   for letter in signature.bytes { output.field(letter, 8) }
   for side in [width, height] { output.field(side, 16) }
   for term in [tolerance.base, tolerance.per_meter, tolerance.per_square_meter] {
     output.field(term, 16)
+  }
+
+  output.flag(camera is not none)
+  if camera is some(lens) {
+    for number in [lens.focal_x, lens.focal_y, lens.center_x, lens.center_y] {
+      output.field(number.bits(), 32)
+    }
   }
 
   for tile in @tiles { output.natural(tile.size) }
@@ -50,7 +59,8 @@ pub fn Container.read(bytes: [u8]) -> Container fails Damaged {
   base = read_u16(edit input)
   per_meter = read_u16(edit input)
   per_square_meter = read_u16(edit input)
-  header = Header { width, height, tolerance: Tolerance { base, per_meter, per_square_meter } }
+  tolerance = Tolerance { base, per_meter, per_square_meter }
+  header = Header { width, height, tolerance, camera: read_camera(edit input) }
 
   var sizes = List<Natural>()
   for _ in 0..tiles_along(width) * tiles_along(height) { sizes.push(input.natural()) }
@@ -78,3 +88,13 @@ fn checked_body(bytes: [u8]) -> [u8] fails Damaged {
 }
 
 fn read_u16(edit input: Reader) -> u16 fails Damaged { u16(input.field(16)) }
+
+fn read_camera(edit input: Reader) -> Camera? fails Damaged {
+  if not input.flag() { return none }
+  focal_x = F32.from_bits(input.field(32))
+  focal_y = F32.from_bits(input.field(32))
+  center_x = F32.from_bits(input.field(32))
+  center_y = F32.from_bits(input.field(32))
+  if not (is_possible(focal_x, center_x) and is_possible(focal_y, center_y)) { fail :malformed }
+  Camera { focal_x, focal_y, center_x, center_y }
+}

@@ -1,14 +1,14 @@
 import ./scenes { resealed }
 
 fn sample() -> Container {
-  header = Header { width: 65, height: 2, tolerance: Tolerance.standard() }
+  header = Header { width: 65, height: 2, tolerance: Tolerance.standard(), camera: none }
   Container { header, tiles: [[7], [8, 9]] }
 }
 
 test "the layout, worked by hand" {
   bytes = sample().write()
   expect bytes[..bytes.size - 4]
-    == concat(["DPL1", [65, 0, 2, 0, 4, 0, 2, 0, 2, 0, 0b110_010, 7, 8, 9]])
+    == concat(["DPL1", [65, 0, 2, 0, 4, 0, 2, 0, 2, 0, 0b110_010_0, 7, 8, 9]])
   expect Container.read(bytes) == sample()
 }
 
@@ -36,4 +36,14 @@ test "a file that's cut short is refused, even with a new checksum" {
 
 test "bytes after the last tile are refused" {
   expect Container.read(resealed(concat([sample().write(), [0]]))) fails :malformed
+}
+
+test "a camera is kept, unless it's impossible" {
+  var file = sample()
+  file.header.camera = Camera { focal_x: 525.0, focal_y: 524.5, center_x: 319.5, center_y: -3.0 }
+  var bytes = file.write()
+  expect Container.read(bytes) == file
+
+  bytes[18] |= 1  // This is the sign of focal_x.
+  expect Container.read(resealed(bytes)) fails :malformed
 }

@@ -1,6 +1,7 @@
 // A packed picture that's open for reading.
 
 import ./bits { Reader }
+import ./camera { Camera, Length, Reading, length_between }
 import ./container { Container, tiles_along }
 import ./damaged { Damaged }
 import ./holes
@@ -19,6 +20,17 @@ Outside is Shown {
   fn text(self) -> Text { "the pixel ({@x}, {@y}) is outside the picture" }
 }
 
+pub type Unmeasurable = no_camera | no_reading(Int, Int)
+
+Unmeasurable is Shown {
+  fn text(self) -> Text {
+    match self {
+      :no_camera => "the scan was packed without its camera, so it can't give lengths"
+      :no_reading(x, y) => "the pixel ({x}, {y}) has no reading"
+    }
+  }
+}
+
 // A square that has a reading and wasn't split. It may reach past the picture's border.
 pub data Outline { x: Int, y: Int, size: Int, plane_count: Int }
 
@@ -31,6 +43,7 @@ pub fn Scan.open(bytes: [u8]) -> Scan fails Damaged {
 pub fn Scan.width(self) -> Side { @file.header.width }
 pub fn Scan.height(self) -> Side { @file.header.height }
 pub fn Scan.tolerance(self) -> Tolerance { @file.header.tolerance }
+pub fn Scan.camera(self) -> Camera? { @file.header.camera }
 
 // Returns a pixel's depth in millimeters, or none if it has no reading. It reads one tile, as far
 // as the pixel's patch, and works out no other pixel.
@@ -44,6 +57,18 @@ pub fn Scan.depth_at(self, x: Int, y: Int) -> u16? fails Damaged | Outside {
   }
 
   panic("the patches cover every measured pixel")
+}
+
+// Returns the straight distance in the room between what two pixels show. Each is given as (x, y).
+pub fn Scan.measure(self, from: (Int, Int), to: (Int, Int)) -> Length
+    fails Damaged | Outside | Unmeasurable {
+  camera = @camera() else fail Unmeasurable.no_camera
+  length_between(camera, @reading(from.0, from.1), @reading(to.0, to.1))
+}
+
+fn Scan.reading(self, x: Int, y: Int) -> Reading {
+  depth = @depth_at(x, y) else fail Unmeasurable.no_reading(x, y)
+  Reading { x, y, depth, margin: @tolerance().margin(depth) }
 }
 
 // Lists the squares that the picture was divided into, tile by tile.

@@ -26,6 +26,34 @@ pub fn Tolerance.accepts(self, measured: u16, stored: u16) -> Bool {
   (measured == 0) == (stored == 0) and (Int(stored) - measured).abs() <= @at(measured)
 }
 
+// Returns how far the measured depth can be from a stored one. That can be more than the tolerance
+// at the stored depth, since the measured one may have been further away.
+pub fn Tolerance.margin(self, stored: u16) -> u16 {
+  claim every measured: u16 {
+    if @accepts(measured, stored) { (Int(stored) - measured).abs() <= result }
+  }
+
+  // Each margin limits how far away the measured depth was, which may give a smaller margin.
+  var margin = u16(65_535)
+  loop {
+    invariant every measured: u16 {
+      if @accepts(measured, stored) { (Int(stored) - measured).abs() <= margin }
+    }
+
+    decreases margin
+
+    furthest = u16(min(Int(stored) + margin, 65_535))
+    prove every measured: u16 {
+      if measured <= furthest { @at(measured) <= @at(furthest) }
+    } by {
+      if measured <= furthest { grows_with_distance(self, measured, furthest) }
+    }
+
+    if @at(furthest) >= margin { return margin }
+    margin = @at(furthest)
+  }
+}
+
 // The allowed error never shrinks with distance.
 pub proof fn grows_with_distance(tolerance: Tolerance, near: u16, far: u16) {
   require near <= far

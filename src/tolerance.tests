@@ -22,3 +22,10 @@ test "no tolerance lets a reading appear or vanish" {
   tolerance = Tolerance.standard()
   expect tolerance.accepts(0, 0) and not tolerance.accepts(0, 1) and not tolerance.accepts(1, 0)
 }
+
+test "the margin allows for a measured depth that was further than the stored one" {
+  tolerance = Tolerance.standard()
+  expect tolerance.at(4990) == 63 and tolerance.accepts(5055, 4990)
+  expect tolerance.margin(4990) == 65
+  expect Tolerance.exact().margin(4990) == 0
+}

@@ -1,0 +1,46 @@
+// Turns pixels and their depths into lengths in the room.
+
+// A pinhole camera, as its calibration gives it. All four are in pixels.
+pub data Camera { focal_x: F32, focal_y: F32, center_x: F32, center_y: F32 }
+  where is_possible(focal_x, center_x) and is_possible(focal_y, center_y)
+
+pub fn is_possible(focal: F32, center: F32) -> Bool {
+  focal > 0.0 and focal.is_finite() and center.is_finite()
+}
+
+// Both are in millimeters. The same length in the picture that was packed is within the margin.
+pub data Length { millimeters: F64, margin: F64 }
+
+Length is Shown {
+  // The margin is widened by what rounding the length loses.
+  fn text(self) -> Text {
+    rounded = @millimeters.round()
+    "{rounded.to_fixed(0)} ± {(@margin + (rounded - @millimeters).abs()).ceil().to_fixed(0)} mm"
+  }
+}
+
+// A pixel, its depth along the camera's axis, and how far off that depth may be.
+pub data Reading { x: Int, y: Int, depth: u16, margin: u16 }
+
+pub fn length_between(camera: Camera, from: Reading, to: Reading) -> Length {
+  (start, end) = (camera.ray(from), camera.ray(to))
+  across = end.x * F64(to.depth) - start.x * F64(from.depth)
+  down = end.y * F64(to.depth) - start.y * F64(from.depth)
+  millimeters = norm(across, down, F64(to.depth) - F64(from.depth))
+
+  // An error in a depth moves that end along its ray, and changes the length by no more than that.
+  margin = F64(from.margin) * norm(start.x, start.y, 1.0) + F64(to.margin) * norm(end.x, end.y, 1.0)
+  Length { millimeters, margin }
+}
+
+// How far a pixel's ray goes right and down for each millimeter of depth.
+data Ray { x: F64, y: F64 }
+
+fn Camera.ray(self, pixel: Reading) -> Ray {
+  Ray {
+    x: (F64(pixel.x) - F64(@center_x)) / F64(@focal_x),
+    y: (F64(pixel.y) - F64(@center_y)) / F64(@focal_y),
+  }
+}
+
+fn norm(x: F64, y: F64, z: F64) -> F64 { (x * x + y * y + z * z).sqrt() }
