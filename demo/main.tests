@@ -1,0 +1,14 @@
+test "the room packs to under 1% of its size, and still gives the furniture's real lengths" {
+  picture = sensor.capture()
+  file = depthplanes.pack(picture, Tolerance.standard(), sensor.camera())
+  expect 100 * file.size < 2 * picture.depths.size
+
+  scan = Scan.open(file)
+  expect picture.is_kept_by(scan.unpack(), Tolerance.standard())
+  for thing in things {
+    length = scan.measure(sensor.pixel_of(thing.from), sensor.pixel_of(thing.to))
+
+    // A pixel is 7 mm wide at the doorway, and each end is picked one pixel in from the edge.
+    expect (length.millimeters - thing.real_length).abs() <= 25.0
+  }
+}
