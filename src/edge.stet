@@ -25,7 +25,9 @@ pub type Edge { a: Factor, b: Factor, threshold: Threshold }
 
 Edge is Equal
 
-pub inline fn Edge.is_beyond(self, x: Place, y: Place) -> Bool { @a * x + @b * y >= @threshold }
+pub inline fn Edge.is_beyond(self, x: Place, y: Place) -> Bool {
+  i32(@a) * i32(x) + i32(@b) * i32(y) >= i32(@threshold)
+}
 
 // Returns the pixels on the near side and on the far side, in the square's rows.
 pub fn Edge.sides(self, square: Square) -> (Mask, Mask) {

@@ -2,13 +2,14 @@
 
 import ./bits { Reader }
 import ./camera { Camera, Length, Reading, length_between }
+import ./canvas { Canvas }
 import ./container { Container, tiles_along }
 import ./damaged { Damaged }
 import ./holes
 import ./ladder { Ladder }
-import ./patches { Patch, PatchReader }
+import ./patches { PatchReader }
 import ./picture { Picture, Side }
-import ./square { Mask, Square, tile_size, top_left }
+import ./square { Mask, tile_size, top_left }
 import ./tolerance { Tolerance }
 
 pub type Scan { file: Container, ladder: Ladder }
@@ -91,21 +92,16 @@ pub fn Scan.outlines(self) -> List<Outline> fails Damaged {
 // so look at the width and the height first if the file comes from a stranger.
 pub fn Scan.unpack(self) -> Picture fails Damaged {
   (width, height) = (@width(), @height())
-  var depths = List.filled(width * height, u16(0)), canvas: Canvas = [[0; tile_size]; tile_size]
+  var depths = List.filled(width * height, u16(0)), canvas = Canvas.new()
   for top in 0..height by tile_size {
     for left in 0..width by tile_size {
       var (measured, patches) = @open_tile(left, top)
-      while patches.next(@ladder, measured) is some((square, patch)) {
-        paint(edit canvas, square, patch)
-      }
+      while patches.next(@ladder, measured) is some((square, patch)) { canvas.paint(square, patch) }
 
       for y in 0..min(height - top, tile_size) {
         start = (top + y) * width + left
-        copy_measured(
-          canvas[y],
-          measured[y],
-          edit depths[start..start + min(width - left, tile_size)],
-        )
+        end = start + min(width - left, tile_size)
+        canvas.copy_row(y, measured[y], edit depths[start..end])
       }
     }
   }
@@ -121,20 +117,4 @@ fn Scan.open_tile(self, left: Size, top: Size) -> (Mask, PatchReader) fails Dama
   var input = Reader.new(@file.tiles[top / tile_size * tiles_along(@width()) + left / tile_size])
   measured = holes.read(inside, edit input)
   (measured, PatchReader.new(input))
-}
-
-type Canvas = [[u16; tile_size]; tile_size]
-
-simd fn paint(edit canvas: Canvas, square: Square, patch: Patch) {
-  for y in square.y..square.y + square.size {
-    for x in square.x..square.x + square.size { canvas[y][x] = patch.depth_at(x, y) }
-  }
-}
-
-simd fn copy_measured(row: [u16; tile_size], measured: u64, edit output: [u16]) {
-  require output.size <= tile_size
-
-  for x in 0..output.size {
-    output[x] = if (measured >> x) & 1 == 1 { row[x] } else { 0 }
-  }
 }

@@ -4,8 +4,16 @@
 import ./plane { Estimate }
 import ./square { Mask, Place, Square, tile_size }
 
-// Totals over some measured pixels of one row, where z is the depth.
-data RowSums { count: i32 = 0, x: i32 = 0, xx: i32 = 0, z: i32 = 0, xz: i32 = 0 }
+// Totals over some measured pixels of one row, where z is the depth. Several share each word, so
+// that one addition or subtraction does them all. A row's totals are under 2^7 for the count, 2^11
+// for x, 2^17 for xx, 2^22 for z and 2^27 for xz, so none carries into the next.
+data RowSums {
+  positions: u64 = 0,  // The count is at bit 0, x at bit 16 and xx at bit 32.
+  depths: u64 = 0,     // z is at bit 0, and xz at bit 32.
+}
+
+const position_terms: List<u64> =
+  List.filled_by(tile_size, x => u64(1 + (x << 16) + ((x * x) << 32)))
 
 // Totals over some measured pixels of a tile.
 pub data Sums {
@@ -30,47 +38,46 @@ pub fn RunningSums.new() -> RunningSums {
 pub fn RunningSums.set_row(edit self, y: Place, depths: [u16; tile_size]) {
   edit row = @rows[y]
   var total = RowSums {}
-  for column, depth in depths {
-    x = i32(column)
-    weight = i32(depth != 0)
-    total.count += weight
-    total.x += weight * x
-    total.xx += weight * x * x
-    total.z += i32(depth)
-    total.xz += i32(depth) * x
-    row[column + 1] = total
+  for x, depth in depths {
+    total.positions +%= if depth != 0 { position_terms[x] } else { 0 }
+    total.depths +%= u64(depth) * u64(1 + (x << 32))
+    row[x + 1] = total
   }
 }
 
 // Adds up the measured pixels that are in both the square and the region.
-pub fn RunningSums.over(self, square: Square, region: Mask) -> Sums {
+pub simd fn RunningSums.over(self, square: Square, region: Mask) -> Sums {
   var sums = Sums {}
   columns = square.columns()
   for y in square.y..square.y + square.size {
-    var pixels = region[y] & columns
+    var pixels = region[y] & columns, row = RowSums {}
     while pixels != 0 {
       // Adding the lowest bit clears the first run of ones, and sets the bit after it.
       carried = pixels +% (pixels & (u64(0) -% pixels))
-      sums.add_run(y, @rows[y][pixels.trailing_zeros()], @rows[y][carried.trailing_zeros()])
+      (start, end) = (@rows[y][pixels.trailing_zeros()], @rows[y][carried.trailing_zeros()])
+      row.positions +%= end.positions -% start.positions
+      row.depths +%= end.depths -% start.depths
       pixels &= carried
     }
+
+    sums.add_row(y, row)
   }
 
   sums
 }
 
-inline fn Sums.add_run(edit self, y: Place, start: RowSums, end: RowSums) {
-  count = Int(end.count) - start.count
-  x = Int(end.x) - start.x
-  z = Int(end.z) - start.z
+inline fn Sums.add_row(edit self, y: Place, row: RowSums) {
+  count = Int(u16.wrap(row.positions))
+  x = Int(u16.wrap(row.positions >> 16))
+  z = Int(u32.wrap(row.depths))
   @count += count
   @x += x
   @y += count * y
-  @xx += Int(end.xx) - start.xx
+  @xx += Int(row.positions >> 32)
   @xy += x * y
   @yy += count * y * y
   @z += z
-  @xz += Int(end.xz) - start.xz
+  @xz += Int(row.depths >> 32)
   @yz += z * y
 }
 

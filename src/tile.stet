@@ -21,6 +21,7 @@ type Pixels { depths: Grid, floors: Grid, ceilings: Grid }
 // The memory is large enough to be worth using again for each of a picture's tiles.
 pub type Tile {
   tolerance: Tolerance,
+  errors: List<u16>,  // The tolerance at each depth, up to the furthest so far
   pub readonly ladder: Ladder,
   pub readonly inside: Mask,
   pub readonly measured: Mask,
@@ -32,6 +33,7 @@ pub fn Tile.new(tolerance: Tolerance) -> Tile {
   blank: Grid = [[0; tile_size + lanes]; tile_size]
   Tile {
     tolerance,
+    errors: [],
     ladder: Ladder.new(tolerance),
     inside: [0; tile_size],
     measured: [0; tile_size],
@@ -54,24 +56,34 @@ pub fn Tile.load(edit self, picture: Picture, left: Size, top: Size) {
       depths[..width].copy_from(picture.depths[start..start + width])
     }
 
-    @sums.set_row(y, depths)
+    @load_row(y, depths)
+  }
+}
 
-    var measured = u64(0)
-    for x, depth in depths {
-      measured |= u64(depth != 0) << x
-      @pixels.depths[y][x] = i32(depth)
+simd fn Tile.load_row(edit self, y: Place, depths: [u16; tile_size]) {
+  @sums.set_row(y, depths)
+  var furthest = u16(0), measured = u64(0)
+  for depth in depths { furthest = max(furthest, depth) }
+  for x in 0..tile_size {
+    measured |= if depths[x] != 0 { u64(1) << x } else { 0 }
+  }
 
-      // A plane that leaves the range of depths is held at its end, which may be near enough.
-      error = Int(@tolerance.at(depth))
-      is_open_below = depth - error <= 1
-      is_open_above = depth == 0 or depth + error >= 65_535
-      @pixels.floors[y][x] =
-        i32(if is_open_below { -unbounded } else { (depth - error) * millimeter })
-      @pixels.ceilings[y][x] =
-        i32(if is_open_above { unbounded } else { (depth + error + 1) * millimeter - 1 })
-    }
+  @measured[y] = measured
 
-    @measured[y] = measured
+  for depth in @errors.size..=furthest { @errors.push(@tolerance.at(u16(depth))) }
+  var errors = [u16(0); tile_size]
+  for x in 0..tile_size { errors[x] = @errors[depths[x]] }
+
+  edit pixels = @pixels
+  for x in 0..tile_size {
+    (depth, error) = (i32(depths[x]), i32(errors[x]))
+    (low, high) = (depth - error, depth + error)
+    pixels.depths[y][x] = depth
+
+    // A plane that leaves the range of depths is held at its end, which may be near enough.
+    is_open_above = (depth == 0) | (high >= 65_535)
+    pixels.floors[y][x] = if low <= 1 { -unbounded } else { low * millimeter }
+    pixels.ceilings[y][x] = if is_open_above { unbounded } else { (high + 1) * millimeter - 1 }
   }
 }
 
@@ -110,11 +122,11 @@ simd fn Tile.room(self, plane: Plane, square: Square, region: Mask) -> Room {
       for k in 0..lanes {
         // These only wrap in lanes that are beyond the square, which are ignored.
         height = start +% plane.slope_x * i32(k)
+        to_ceiling = @pixels.ceilings[y][x + k] -% height
+        to_floor = height -% @pixels.floors[y][x + k]
         is_used = used & (u32(1) << k) != 0
-        above[k] =
-          min(above[k], if is_used { @pixels.ceilings[y][x + k] -% height } else { unbounded })
-        below[k] =
-          min(below[k], if is_used { height -% @pixels.floors[y][x + k] } else { unbounded })
+        above[k] = min(above[k], if is_used { to_ceiling } else { unbounded })
+        below[k] = min(below[k], if is_used { to_floor } else { unbounded })
       }
     }
   }
@@ -151,13 +163,15 @@ pub data Preferences {
 }
 
 pub simd fn Tile.compare(self, square: Square, first: Estimate, second: Estimate) -> Preferences {
+  first_heights = Heights.of(first, square)
+  second_heights = Heights.of(second, square)
   var nearer_second = [u64(0); tile_size], needs_first = [u64(0); tile_size]
   var needs_second = [u64(0); tile_size], stray_count = 0
   for y in square.y..square.y + square.size {
     var nearer = u64(0), off_first = u64(0), off_second = u64(0)
     for x in square.x..square.x + square.size by lanes {
-      first_misses = @misses(first, square, x, y)
-      second_misses = @misses(second, square, x, y)
+      first_misses = @misses(first_heights, x, y)
+      second_misses = @misses(second_heights, x, y)
       var nearer_bits = u32(0), first_bits = u32(0), second_bits = u32(0)
       for k in 0..lanes {
         nearer_bits |= if second_misses[k] < first_misses[k] { u32(1) << k } else { 0 }
@@ -186,14 +200,24 @@ pub simd fn Tile.compare(self, square: Square, first: Estimate, second: Estimate
   Preferences { nearer_second, needs_first, needs_second, stray_count }
 }
 
+// An estimate's height at the tile's (0, 0) and its slopes, in the same units as a Plane's.
+data Heights { origin: F32, slope_x: F32, slope_y: F32 }
+
+inline fn Heights.of(plane: Estimate, square: Square) -> Heights {
+  Heights {
+    origin: F32((plane.depth_at(square, 0, 0) + 0.5) * F64(millimeter)),
+    slope_x: F32(plane.slope_x * F64(millimeter)),
+    slope_y: F32(plane.slope_y * F64(millimeter)),
+  }
+}
+
 // Returns how far out of tolerance a plane is at the pixels from (x, y) on, which is negative where
 // it's within.
-inline fn Tile.misses(self, plane: Estimate, square: Square, x: Place, y: Place) -> [F32; lanes] {
-  start = F32((plane.depth_at(square, x, y) + 0.5) * F64(millimeter))
-  slope = F32(plane.slope_x * F64(millimeter))
+inline fn Tile.misses(self, plane: Heights, x: Place, y: Place) -> [F32; lanes] {
+  start = plane.origin + plane.slope_y * F32(y)
   var misses = [F32(0); lanes]
   for k in 0..lanes {
-    height = start + slope * F32(k)
+    height = start + plane.slope_x * F32(i32(x) + i32(k))
     below = F32(@pixels.floors[y][x + k]) - height
     above = height - F32(@pixels.ceilings[y][x + k])
     misses[k] = if below > above { below } else { above }
