@@ -1,7 +1,7 @@
 import ./bits { Reader }
 import ./patches { Patch, PatchReader }
 import ./picture { Picture }
-import ./scenes { drawn }
+import ./scenes { cluttered, drawn }
 import ./tolerance { Tolerance }
 
 // Packs a picture of one tile, reads it back, and checks each pixel of each patch.
@@ -51,4 +51,47 @@ test "a square with no readings is passed over" {
 
 test "any depths are covered within the tolerance" (depths: [u16; 35], tolerance: Tolerance) {
   expect patches_of(drawn(7, 5, (x, y) => depths[7 * y + x]), tolerance).size <= 35
+}
+
+// Returns how far the least-squares plane is from the pixel that it misses most. It's worked out
+// plainly, with no running sums. It's none if the format has no plane like it.
+fn worst_plain_error(picture: Picture, square: Square) -> F64? {
+  var points = List<[F64; 3]>()
+  middle = F64(square.size - 1) / 2.0
+  for y in 0..square.size {
+    for x in 0..square.size {
+      depth = picture.depths[(square.y + y) * 64 + square.x + x]
+      if depth != 0 { points.push([F64(x) - middle, F64(y) - middle, F64(depth)]) }
+    }
+  }
+
+  mean = arrays.map([0, 1, 2], i => points.sum(point => point[i]) / F64(points.size))
+  [xx, xy, yy, xz, yz] = arrays.map([(0, 0), (0, 1), (1, 1), (0, 2), (1, 2)], ((i, j)) => {
+    points.sum(point => (point[i] - mean[i]) * (point[j] - mean[j]))
+  })
+
+  slope_x = (xz * yy - yz * xy) / (xx * yy - xy * xy)
+  slope_y = (yz * xx - xz * xy) / (xx * yy - xy * xy)
+  center = mean[2] - slope_x * mean[0] - slope_y * mean[1]
+  if not (1.0 <= center <= 65_500.0 and slope_x.abs() < 2000.0 and slope_y.abs() < 2000.0) {
+    return none
+  }
+
+  points.map(point => (center + slope_x * point[0] + slope_y * point[1] - point[2]).abs()).max()
+}
+
+test "no square is split that a plainly fitted plane would cover" (seed: u32) {
+  picture = cluttered(64, 64, seed)
+  kept =
+    patches_of(picture, Tolerance { ..Tolerance.exact(), base: 20 }).map(((square, _)) => square)
+  var pending: List<Square> = [Square.whole_tile()]
+  while pending.pop() is some(square) {
+    is_split = kept.any(part => part.size < square.size and square.has(part.x, part.y))
+    if not is_split or square.size < 8 { continue }
+
+    // Rounding a plane to the format moves it by up to one unit, and a pixel by half a millimeter.
+    unit = 20.0 * 4.0 / F64(square.size)
+    if worst_plain_error(picture, square) is some(error) { expect error > 20.0 - unit - 0.5 }
+    for index in 0..4 { pending.push(square.quarter(index)) }
+  }
 }
