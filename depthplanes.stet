@@ -34,6 +34,17 @@ pub fn pack(
   allowed: Tolerance = Tolerance.standard(),
   taken_by: Camera? = none,
 ) -> List<u8> {
+  claim original.is_kept_by(Scan.open(result).unpack(), allowed)
+
+  file = pack_unchecked(original, allowed, taken_by)
+
+  // The original is likely to be thrown away, so the promise is checked on the very bytes.
+  stored = Scan.open(file).unpack() catch _ { panic("a packed picture can be read") }
+  if not original.is_kept_by(stored, allowed) { panic("a packed picture is within the tolerance") }
+  file
+}
+
+fn pack_unchecked(original: Picture, allowed: Tolerance, taken_by: Camera?) -> List<u8> {
   var tile = Tile.new(allowed), tiles = List<TileBytes>()
   for top in 0..original.height by tile_size {
     for left in 0..original.width by tile_size {

@@ -40,10 +40,26 @@ pub fn Picture.of(width: Side, height: Side, take depths: List<u16>) -> Picture 
 // Whether `stored` has the same size and the same missing pixels, and every other pixel is within
 // the tolerance.
 pub fn Picture.is_kept_by(self, stored: Picture, tolerance: Tolerance) -> Bool {
+  claim result
+    == (stored.width == @width
+      and stored.height == @height
+      and every i, measured in @depths { is_kept(measured, stored.depths[i], tolerance) })
+
   if stored.width != @width or stored.height != @height { return false }
   for i, measured in @depths {
     if not tolerance.accepts(measured, stored.depths[i]) { return false }
   }
 
   true
+}
+
+// The promise for one pixel. It's stated without rounding, and without the code that it judges.
+pub spec fn is_kept(measured: u16, stored: u16, tolerance: Tolerance) -> Bool {
+  if measured == 0 { return stored == 0 }
+  mm = Int(measured)
+  nanometers = 1_000_000 * Int(tolerance.base)
+    + 1000 * Int(tolerance.per_meter) * mm
+    + Int(tolerance.per_square_meter) * mm * mm
+
+  stored != 0 and 1_000_000 * (stored - mm).abs() <= nanometers
 }
