@@ -22,6 +22,15 @@ pub fn pack_tile(tile: Tile) -> List<u8> {
 // `one_plane` is the square's single plane, if one fits. The caller has had to find that already,
 // because the search for two planes starts from the quarters that are flat.
 fn divide(tile: Tile, square: Square, one_plane: Plane?, edit output: PatchWriter) {
+  proved require one_plane == tile.fit_plane(square, tile.inside)
+
+  // A square is split only after one plane and two planes have both been tried, and have failed.
+  claim before PatchWriter.split(_, split) {
+    tile.fit_plane(split, tile.inside) is none and two_planes.fit(square: split) returned none
+  }
+
+  decreases square.size
+
   if one_plane is some(plane) { return output.cover(square, :one(plane)) }
   if not square.meets(tile.measured) { return }
 

@@ -37,6 +37,8 @@ pub data Outline { x: Int, y: Int, size: Int, plane_count: Int }
 
 // Checks the file's checksum and reads its index. It doesn't decode any tile.
 pub fn Scan.open(bytes: [u8]) -> Scan fails Damaged {
+  claim never panics
+
   file = Container.read(bytes)
   Scan { ladder: Ladder.new(file.header.tolerance), file }
 }
@@ -49,6 +51,9 @@ pub fn Scan.camera(self) -> Camera? { @file.header.camera }
 // Returns a pixel's depth in millimeters, or none if it has no reading. It reads one tile, as far
 // as the pixel's patch, and works out no other pixel.
 pub fn Scan.depth_at(self, x: Int, y: Int) -> u16? fails Damaged | Outside {
+  claim never panics except [no_patch]
+  claim if succeeds { result != some(0) }
+
   if not (0 <= x < @width() and 0 <= y < @height()) { fail Outside { x, y } }
   (column, row) = (x % tile_size, y % tile_size)
   var (measured, patches) = @open_tile(x - column, y - row)
@@ -57,12 +62,17 @@ pub fn Scan.depth_at(self, x: Int, y: Int) -> u16? fails Damaged | Outside {
     if square.has(column, row) { return patch.depth_at(column, row) }
   }
 
-  panic("the patches cover every measured pixel")
+  no_patch()
 }
+
+// Whatever a file says, the walk passes over only squares with no readings.
+fn no_patch() -> never { panic("the patches cover every measured pixel") }
 
 // Returns the straight distance in the room between what two pixels show. Each is given as (x, y).
 pub fn Scan.measure(self, from: (Int, Int), to: (Int, Int)) -> Length
     fails Damaged | Outside | Unmeasurable {
+  claim never panics except [no_patch]
+
   camera = @camera() else fail Unmeasurable.no_camera
   length_between(camera, @reading(from.0, from.1), @reading(to.0, to.1))
 }
@@ -74,6 +84,8 @@ fn Scan.reading(self, x: Int, y: Int) -> Reading {
 
 // Lists the squares that the picture was divided into, tile by tile.
 pub fn Scan.outlines(self) -> List<Outline> fails Damaged {
+  claim never panics
+
   var outlines = List<Outline>()
   for top in 0..@height() by tile_size {
     for left in 0..@width() by tile_size {
@@ -91,6 +103,8 @@ pub fn Scan.outlines(self) -> List<Outline> fails Damaged {
 // Decodes every pixel. A blank picture takes 2 bytes a pixel here and almost nothing in the file,
 // so look at the width and the height first if the file comes from a stranger.
 pub fn Scan.unpack(self) -> Picture fails Damaged {
+  claim never panics
+
   (width, height) = (@width(), @height())
   var depths = List.filled(width * height, u16(0)), canvas = Canvas.new()
   for top in 0..height by tile_size {
