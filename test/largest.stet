@@ -1,0 +1,39 @@
+// Runs the widest and the tallest pictures, and a large photo's size, through each call.
+
+import depthplanes { Camera, Picture, Scan, Tolerance }
+
+fn main() {
+  try_size(65_535, 70)
+  try_size(70, 65_535)
+  try_size(4032, 3024)
+}
+
+// Sloping stripes at three distances, with a pattern of holes.
+fn depth_at(x: Int, y: Int) -> u16 {
+  if (7 * x + 13 * y) % 1009 == 1 {
+    0
+  } else {
+    u16(1000 + (3 * x + y) / 500 % 3 * 900 + x / 9 + y / 5)
+  }
+}
+
+fn try_size(width: Int, height: Int) {
+  picture =
+    Picture.new(width, height, List.filled_by(width * height, i => depth_at(i % width, i / width)))
+  camera = Camera { focal_x: 3000.0, focal_y: 3000.0, center_x: 0.0, center_y: 0.0 }
+  file = depthplanes.pack(picture, Tolerance.standard(), camera)
+  scan = Scan.open(file)
+  stored = scan.unpack()
+  (right, bottom) = (width - 1, height - 1)
+  if not picture.is_kept_by(stored, Tolerance.standard()) { panic("a pixel is out of tolerance") }
+  if scan.depth_at(right, bottom) != stored.depths[stored.depths.size - 1] {
+    panic("the last pixel differs")
+  }
+
+  if 50 * file.size > 2 * width * height { panic("the file is over 2% of the picture") }
+
+  diagonal = scan.measure((0, 0), (right, bottom))
+  Console.print(
+    "{width} by {height}: {file.size} bytes, {scan.outlines().size} squares, {diagonal} across"
+  )
+}
