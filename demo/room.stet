@@ -2,11 +2,12 @@
 //
 // Lengths are in millimeters. In the room, x goes right, y down from the ceiling, and z forward.
 
-import arrays
 import depthplanes { Camera, Picture }
 import random
 
 pub type Point = [F64; 3]
+
+fn point_of(coordinate: fn(Int) -> F64) -> Point { [coordinate(0), coordinate(1), coordinate(2)] }
 
 data Block { low: Point, high: Point }
 
@@ -51,9 +52,9 @@ pub fn Sensor.capture(self) -> Picture {
     for x in 0..@width {
       across = (F64(x) - F64(camera.center_x)) / F64(camera.focal_x)
       down = (F64(y) - F64(camera.center_y)) / F64(camera.focal_y)
-      ray = arrays.map([0, 1, 2], i => across * view[0][i] + down * view[1][i] + view[2][i])
+      ray = point_of(i => across * view[0][i] + down * view[1][i] + view[2][i])
       depth = first_hit(eye, ray)
-      beam = arrays.map([0, 1, 2], i => eye[i] + depth * ray[i] - projector[i])
+      beam = point_of(i => eye[i] + depth * ray[i] - projector[i])
       is_seen = first_hit(projector, beam) > 0.999 and not rng.chance(0.001)
       noisy = depth + rng.normal() * (1.0 + 0.5e-6 * depth * depth)
       depths.push(if is_seen { u16(noisy.round().to_int_clamped(1, 65_535)) } else { 0 })
@@ -66,8 +67,7 @@ pub fn Sensor.capture(self) -> Picture {
 // Returns the pixel that shows a point of the room, as a surveyor would pick it on a screen.
 pub fn Sensor.pixel_of(self, point: Point) -> (Int, Int) {
   camera = @camera()
-  [across, down, depth] =
-    arrays.map(view, axis => [0, 1, 2].sum(i => axis[i] * (point[i] - eye[i])))
+  [across, down, depth] = point_of(axis => [0, 1, 2].sum(i => view[axis][i] * (point[i] - eye[i])))
   x = F64(camera.center_x) + F64(camera.focal_x) * across / depth
   y = F64(camera.center_y) + F64(camera.focal_y) * down / depth
   (x.round().to_int_clamped(), y.round().to_int_clamped())

@@ -1,6 +1,5 @@
 // Decides how a tile is divided into patches.
 
-import arrays
 import ./bits { Writer }
 import ./holes
 import ./patches { PatchWriter }
@@ -35,7 +34,13 @@ fn divide(tile: Tile, square: Square, one_plane: Plane?, edit output: PatchWrite
   if not square.meets(tile.measured) { return }
 
   // A single pixel always fits one plane, so this square has quarters.
-  quarters = arrays.map([0, 1, 2, 3], index => tile.fit_plane(square.quarter(index), tile.inside))
+  quarters = [
+    tile.fit_plane(square.quarter(0), tile.inside),
+    tile.fit_plane(square.quarter(1), tile.inside),
+    tile.fit_plane(square.quarter(2), tile.inside),
+    tile.fit_plane(square.quarter(3), tile.inside),
+  ]
+
   if two_planes.fit(tile, square, quarters) is some(patch) { return output.cover(square, patch) }
 
   output.split(square)

@@ -65,11 +65,12 @@ fn worst_plain_error(picture: Picture, square: Square) -> F64? {
     }
   }
 
-  mean = arrays.map([0, 1, 2], i => points.sum(point => point[i]) / F64(points.size))
-  [xx, xy, yy, xz, yz] = arrays.map([(0, 0), (0, 1), (1, 1), (0, 2), (1, 2)], ((i, j)) => {
+  mean = [0, 1, 2].map(i => points.sum(point => point[i]) / F64(points.size))
+  moments = [(0, 0), (0, 1), (1, 1), (0, 2), (1, 2)].map(((i, j)) => {
     points.sum(point => (point[i] - mean[i]) * (point[j] - mean[j]))
   })
 
+  (xx, xy, yy, xz, yz) = (moments[0], moments[1], moments[2], moments[3], moments[4])
   slope_x = (xz * yy - yz * xy) / (xx * yy - xy * xy)
   slope_y = (yz * xx - xz * xy) / (xx * yy - xy * xy)
   center = mean[2] - slope_x * mean[0] - slope_y * mean[1]
