@@ -70,15 +70,17 @@ const axes = [
 // that fails gives two pixels that it puts in the wrong order, and they say which way to turn.
 pub fn Edge.between(first: Mask, second: Mask, square: Square) -> Edge? {
   var pair = try closest_pair(first, second, square, axes[0])
-  for quadrant in 0..4 {
-    var from = axes[quadrant], to = axes[(quadrant + 1) % 4], direction = from
-    loop {
-      // The last pair often rules out the next direction too, which saves a pass over the rows.
-      if pair.gap(direction) > 0 {
-        pair = try closest_pair(first, second, square, direction)
-        if pair.gap(direction) > 0 { return pair.edge(direction) }
-      }
 
+  // The axes come first, since a slight slant would often do too, and takes more bits.
+  for axis in axes {
+    if separates(axis, first, second, square, edit pair) { return pair.edge(axis) }
+  }
+
+  for quadrant in 0..4 {
+    var from = axes[quadrant], to = axes[(quadrant + 1) % 4]
+    loop {
+      direction = Vector { x: from.x + to.x, y: from.y + to.y }
+      if separates(direction, first, second, square, edit pair) { return pair.edge(direction) }
       if pair.gap(from) > 0 {
         to = direction
       } else if pair.gap(to) > 0 {
@@ -86,12 +88,25 @@ pub fn Edge.between(first: Mask, second: Mask, square: Square) -> Edge? {
       } else {
         break
       }
-
-      direction = Vector { x: from.x + to.x, y: from.y + to.y }
     }
   }
 
   none
+}
+
+// Whether all of `second` is further along the direction than all of `first`. It leaves in `pair`
+// the two pixels that settle it.
+fn separates(
+  direction: Vector,
+  first: Mask,
+  second: Mask,
+  square: Square,
+  edit pair: Pair,
+) -> Bool {
+  // The last pair often rules out the next direction too, which saves a pass over the rows.
+  if pair.gap(direction) <= 0 { return false }
+  pair = closest_pair(first, second, square, direction) else panic("neither set is empty")
+  pair.gap(direction) > 0
 }
 
 // A pixel from each of two sets.

@@ -44,6 +44,14 @@ test "an upright edge is found halfway across a gap, and takes four bits" {
   expect output.finish() == [0b011_1]
 }
 
+test "a level edge is found from either side" {
+  square = square_at([2, 0, 0])
+  above = pixels_where(square, (_, y) => y < 35)
+  below = pixels_where(square, (_, y) => y >= 35)
+  expect checked_edge(above, below, square) == Edge { a: 0, b: 1, threshold: 35 }
+  expect checked_edge(below, above, square) == Edge { a: 0, b: 1, threshold: 35 }
+}
+
 type Order = Int where 1 <= it <= 6
 
 test "any straight cut is found exactly" (seed: u32, order: Order) {
