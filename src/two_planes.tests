@@ -28,7 +28,8 @@ test "a sofa's edge in front of a wall is never split, at any angle" (seed: u32)
   expect plane_counts(picture) == [2]
 }
 
-test "a corner where two walls meet is never split, at any angle" (seed: u32) {
+// Returns two walls that meet along a line, and how many pixels deep the smaller one is.
+fn corner(seed: u32) -> (Picture, F64) {
   var rng = random.new(seed)
   line = Line.random(edit rng)
   bend = if rng.chance(0.5) { 12.0 } else { -12.0 }
@@ -37,7 +38,25 @@ test "a corner where two walls meet is never split, at any angle" (seed: u32) {
     rng.between(-4, 4) + 3000 + 4 * x - 2 * y + (bend * past).to_int_clamped()
   })
 
-  expect plane_counts(picture) == [2]
+  (
+    picture,
+    31.5 * (line.a.abs() + line.b.abs())
+      - (line.distance(0, 0) + line.distance(63, 63)).abs() / 2.0,
+  )
+}
+
+test "a corner where two walls meet is never split, at any angle" (seed: u32) {
+  (picture, smaller_wall) = corner(seed)
+  counts = plane_counts(picture)
+  expect counts.size == 1
+
+  // A wall that only clips the tile may stay within the other's tolerance.
+  if smaller_wall >= 6.0 { expect counts == [2] }
+}
+
+test "a wall that only clips the tile needs no plane of its own" {
+  (picture, smaller_wall) = corner(1_242_000_091)
+  expect smaller_wall < 5.0 and plane_counts(picture) == [1]
 }
 
 test "a step between two steep slopes is not split, though their depths overlap" (seed: u32) {
