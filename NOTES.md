@@ -4,6 +4,7 @@
 - **Which curve does the allowed error follow?** SPEC.md only says that it grows with distance, as the sensor's does. The caller gives a constant, a linear and a quadratic term, which covers the usual sensors. The default is a guess, and should be set from the surveyors' real sensor.
 - **Is a pixel's distance taken along the camera's axis, or along the pixel's own ray?** Measuring assumes the axis, which is what most depth cameras report. Packing doesn't depend on it.
 - **How is "no reading" marked?** It's taken to be a depth of 0, with readings from 1 to 65,535 mm.
+- **Flat in what sense?** A plane here is linear in a pixel's column and row. Perspective bends a real floor slightly in those terms, so one that's seen at a low angle takes a few more squares.
 
 ## Rules that must always hold
 1. Every measured pixel comes back within the tolerance for the distance that was measured.
@@ -12,3 +13,13 @@
 4. Asking for one pixel gives the same depth as unpacking the whole picture, and decodes only the tile that holds it.
 5. A length measured from the file is within its stated margin of the same length in the original picture.
 6. A damaged file is refused, and no file can crash the program that reads it.
+
+## Other rules
+- A picture's width and height are each from 0 to 65,535, because the file has 16 bits for each.
+- The tolerance is that of the depth that was measured, rounded down to a whole millimeter.
+- The fits that are tried are the least-squares plane, that plane moved nearer or further, and then a few pairs of planes. Pairs are tried only if a quarter of the square is flat or blank. It isn't a search of every possible plane.
+- A surface steeper than 2,048 mm for each pixel isn't stored as one plane.
+- A query for a pixel outside the picture fails, and so does measuring to a pixel with no reading. No neighbor is used in its place.
+- A file whose checksum is right but whose tile breaks the format opens, and then fails when that part of the tile is read.
+- A Camera's focal lengths are positive, and all four of its numbers are finite.
+- Files that were packed by the first version have to stay readable.
