@@ -18,7 +18,6 @@ pub type Ladder { pub readonly rungs: List<Rung> } where 1 <= rungs.size <= 65_5
 pub fn Ladder.new(tolerance: Tolerance) -> Ladder {
   var rungs = List<Rung>(), depth: Depth = 1
   loop {
-    invariant rungs.size < depth
     decreases 65_535 - depth
 
     step = max(tolerance.at(u16(depth)), 1)

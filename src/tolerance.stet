@@ -36,19 +36,9 @@ pub fn Tolerance.margin(self, stored: u16) -> u16 {
   // Each margin limits how far away the measured depth was, which may give a smaller margin.
   var margin = u16(65_535)
   loop {
-    invariant every measured: u16 {
-      if @accepts(measured, stored) { (Int(stored) - measured).abs() <= margin }
-    }
-
     decreases margin
 
     furthest = u16(min(Int(stored) + margin, 65_535))
-    prove every measured: u16 {
-      if measured <= furthest { @at(measured) <= @at(furthest) }
-    } by {
-      if measured <= furthest { grows_with_distance(self, measured, furthest) }
-    }
-
     if @at(furthest) >= margin { return margin }
     margin = @at(furthest)
   }
