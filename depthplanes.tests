@@ -144,3 +144,28 @@ test "a length is within its margin of the original's" (seed: u32) {
     expect (length.millimeters - truth).abs() <= length.margin + 1e-6
   }
 }
+
+// It sees nearly half of all directions, so the rays of opposite corners are almost in line, and an
+// error in either depth goes straight into the length.
+const fisheye = Camera { focal_x: 2.0, focal_y: 1.0, center_x: 31.5, center_y: 31.5 }
+
+test "a length stays within its margin when packing has moved both ends as far as it may" {
+  // A rippled wall is stored flat. Its far pixels are at the very end of their tolerance, which is
+  // wider there than at the stored depth. The corners that are measured are both far ones.
+  allowed = Tolerance { base: 0, per_meter: 100, per_square_meter: 0 }
+  original = drawn(64, 64, (x, y) => if (x + y) % 2 == 0 { 2205 } else { 1807 })
+  opened = Scan.open(pack(original, allowed, fisheye))
+  expect opened.depth_at(0, 0) == 1985 and opened.depth_at(63, 63) == 1985
+
+  length = opened.measure((0, 0), (63, 63))
+  error = 2205.0 * F64(31.5).hypot(63.0) - length.millimeters
+  expect 0.999 * length.margin < error <= length.margin
+}
+
+test "each end brings the margin for its own depth and its own ray" {
+  // The rays are (0, 0, 1) and (0.75, 0, 1), whose lengths are 1 and 1.25.
+  steps = drawn(120, 30, (x, _) => if x < 64 { 1000 } else { 5000 })
+  opened = Scan.open(pack(steps, taken_by: lens))
+  (from, to) = each(((40, 10), (115, 10)), ((115, 10), (40, 10)))
+  expect opened.measure(from, to).margin == 8.0 + 1.25 * 65.0
+}

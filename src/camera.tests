@@ -1,0 +1,73 @@
+import random
+
+// How far apart two readings are, worked out with none of the package's code.
+fn plain_length(camera: Camera, from: Reading, to: Reading) -> F64 {
+  [a, b] = [from, to].map(end => {
+    z = F64(end.depth)
+    x = (F64(end.x) - F64(camera.center_x)) * z / F64(camera.focal_x)
+    [x, (F64(end.y) - F64(camera.center_y)) * z / F64(camera.focal_y), z]
+  }) else panic("there are two")
+
+  (a[0] - b[0]).hypot(a[1] - b[1]).hypot(a[2] - b[2])
+}
+
+// Returns the most that the length changes when each end moves as far as its margin allows.
+fn worst_error(camera: Camera, from: Reading, to: Reading) -> F64 {
+  stated = length_between(camera, from, to).millimeters
+  var worst = 0.0
+  for (first, second) in [(-1, -1), (-1, 1), (1, -1), (1, 1)] {
+    start = Reading { ..from, depth: u16(from.depth + first * from.margin) }
+    end = Reading { ..to, depth: u16(to.depth + second * to.margin) }
+    worst = max(worst, (plain_length(camera, start, end) - stated).abs())
+  }
+
+  worst
+}
+
+test "a margin, worked by hand" {
+  // The rays are (2, 2, 1) and (4, -8, 1), whose lengths are 3 and 9.
+  camera = Camera { focal_x: 10.0, focal_y: 5.0, center_x: 30.0, center_y: 50.0 }
+  near = Reading { x: 50, y: 60, depth: 1000, margin: 7 }
+  far = Reading { x: 70, y: 10, depth: 3000, margin: 20 }
+  expect length_between(camera, near, far).margin == 3.0 * 7.0 + 9.0 * 20.0
+  expect length_between(camera, far, near) == length_between(camera, near, far)
+}
+
+test "the margin is just enough when one end moves straight away from the other" {
+  // Both pixels are on one ray, which is 9 times as long as its depth.
+  camera = Camera { focal_x: 10.0, focal_y: 5.0, center_x: 30.0, center_y: 50.0 }
+  (first, second) = each((u16(7), u16(0)), (0, 20), (7, 20))
+  from = Reading { x: 70, y: 10, depth: 1000, margin: first }
+  to = Reading { x: 70, y: 10, depth: 3000, margin: second }
+  expect length_between(camera, from, to).margin.is_near(worst_error(camera, from, to), 1e-9)
+}
+
+// Half of these have no margin, so that one end's share can't hide a slip in the other's.
+fn any_reading(edit rng: random.Rng) -> Reading {
+  depth = rng.between(1, 1 << rng.between(1, 15))
+  margin = if rng.chance(0.5) { 0 } else { rng.below(depth) }
+  Reading { x: rng.below(640), y: rng.below(480), depth: u16(depth), margin: u16(margin) }
+}
+
+test "the margin covers the worst that both ends can do, with any lens" (seed: u32) {
+  var rng = random.new(seed)
+  camera = Camera {
+    focal_x: F32(rng.between(1, 1 << rng.between(1, 11))),
+    focal_y: F32(rng.between(1, 1 << rng.between(1, 11))),
+    center_x: F32(rng.between(-100, 740)),
+    center_y: F32(rng.between(-100, 580)),
+  }
+
+  for _ in 0..50 {
+    from = any_reading(edit rng)
+    to = any_reading(edit rng)
+    expect worst_error(camera, from, to) <= length_between(camera, from, to).margin + 1e-6
+  }
+}
+
+test "a printed length's range holds all of the exact one's" (tenths: u16, margin_tenths: u8) {
+  length = Length { millimeters: F64(tenths) / 10.0, margin: F64(margin_tenths) / 10.0 }
+  [middle, margin] = "{length}".words().filter_map(word => word.to_int()) else panic("two numbers")
+  expect 10 * (middle - margin) <= Int(tenths) - margin_tenths
+  expect 10 * (middle + margin) >= Int(tenths) + margin_tenths
+}
