@@ -1,7 +1,7 @@
 import random
 import /depthplanes { Scan, pack }
 import ./picture { Picture }
-import ./scenes { drawn }
+import ./scenes { drawn, square_at }
 
 fn plane_counts(picture: Picture) -> List<Int> {
   Scan.open(pack(picture)).outlines().map(outline => outline.plane_count)
@@ -69,4 +69,73 @@ test "a step between two steep slopes is not split, though their depths overlap"
 test "a post between two parts of a wall needs a split" {
   post = drawn(64, 64, (x, _) => if 20 <= x < 41 { 1000 } else { 3000 })
   expect plane_counts(post) == [2, 2, 2, 2]
+}
+
+// Draws a surface in one square of a tile, with (0, 0) at its corner, and returns the plane counts
+// of the patches that end up there. The rest is noise, so each larger square has to be split.
+fn plane_counts_in(square: Square, depth_at: fn(Int, Int) -> Int) -> List<Int> {
+  var rng = random.new(1)
+  picture = drawn(64, 64, (x, y) => {
+    if square.has(x, y) { depth_at(x - square.x, y - square.y) } else { rng.between(9000, 60_000) }
+  })
+
+  outlines = Scan.open(pack(picture)).outlines().filter(outline => square.has(outline.x, outline.y))
+  expect outlines.all(outline => outline.size <= square.size)
+  outlines.map(outline => outline.plane_count)
+}
+
+// Its size is 2 to the power of `order`.
+fn any_square(order: Int, edit rng: random.Rng) -> Square {
+  square_at(List.filled_by(6 - order, _ => rng.below(4)))
+}
+
+test "a step is never split, in a square of any size and at any place" (seed: u32) {
+  var rng = random.new(seed)
+  for order in 2..=6 {
+    square = any_square(order, edit rng)
+
+    // The line passes through the middle half of the square.
+    (whole, last) = (Line.random(edit rng), F64(square.size - 1))
+    line = Line { ..whole, x: last * (0.25 + whole.x / 128.0), y: last * (0.25 + whole.y / 128.0) }
+    expect plane_counts_in(square, (x, y) => {
+      if line.distance(x, y) > 0.0 { 1800 + 3 * x - y } else { 3500 - 5 * x }
+    }) == [2]
+  }
+}
+
+test "one odd pixel doesn't split a square of four" {
+  odd = each(0..4)
+  expect plane_counts_in(square_at([0, 3, 1, 2, 3]), (x, y) => {
+    if 2 * y + x == odd { 1000 } else { 3000 }
+  }) == [2]
+}
+
+// Mirrors a pixel of a square, so that the top left quarter stands for the one with this index.
+fn mirrored(x: Int, y: Int, size: Int, quarter: Int) -> (Int, Int) {
+  (if quarter % 2 == 1 { size - 1 - x } else { x }, if quarter >= 2 { size - 1 - y } else { y })
+}
+
+test "two planes are tried when only one quarter is clear, whether it's flat or blank" {
+  (order, clear, is_blank) = (each(3..=6), each(0..4), each(false, true))
+  square = square_at(List.filled(6 - order, 2))
+  size = square.size
+
+  // The edge runs through each of the other three quarters, so none of them is flat.
+  expect plane_counts_in(square, (column, row) => {
+    (x, y) = mirrored(column, row, size, clear)
+    if is_blank and 2 * max(x, y) < size { return 0 }
+    if 4 * (x + y) < 5 * size - 4 { 1800 } else { 3500 }
+  }) == [2]
+}
+
+test "a step on a slope is found from whichever quarter is flat, in a square of any size" {
+  (order, flat) = (each(3..=6), each(0..4))
+  square = square_at(List.filled(6 - order, 1))
+  size = square.size
+
+  // The slope is across the step, so near and far don't tell the two surfaces apart.
+  expect plane_counts_in(square, (column, row) => {
+    (x, y) = mirrored(column, row, size, flat)
+    2500 + 1280 / size * (x - y) + if 4 * (x + y) < 5 * size - 4 { 0 } else { 150 }
+  }) == [2]
 }
