@@ -28,6 +28,8 @@ pub fn Canvas.copy_row(self, y: Place, measured: u64, edit output: [u16]) {
   output.copy_from(@rows[y][..output.size])
   var missing = ~measured
   while missing.trailing_zeros() < output.size {
+    decreases missing
+
     output[missing.trailing_zeros()] = 0
     missing &= missing -% 1
   }

@@ -14,7 +14,7 @@ must not panic
 
 import ./bits { Reader, Writer }
 import ./damaged { Damaged }
-import ./square { Mask, Square, tile_size }
+import ./square { Mask, Square, tile_area, tile_size }
 
 const bitmap_size = 4
 
@@ -25,6 +25,8 @@ pub fn write(measured: Mask, inside: Mask, edit output: Writer) {
 
   var square = Square.whole_tile()
   loop {
+    decreases (tile_area - square.start(), square.size)
+
     has_holes = square.meets(missing)
     is_mixed = has_holes and square.meets(measured)
     output.flag(has_holes)
@@ -48,6 +50,8 @@ pub fn write(measured: Mask, inside: Mask, edit output: Writer) {
 pub fn read(inside: Mask, edit input: Reader) -> Mask fails Damaged {
   var measured = inside, square = Square.whole_tile()
   loop {
+    decreases (tile_area - square.start(), square.size)
+
     if input.flag() {
       is_mixed = input.flag()
       if is_mixed and square.size > bitmap_size {

@@ -12,7 +12,7 @@ import ./damaged { Damaged }
 import ./edge { Edge }
 import ./ladder { Ladder, RungIndex }
 import ./plane { Plane }
-import ./square { Mask, Place, Square }
+import ./square { Mask, Place, Square, has_its_turns, is_in, passed, tile_area, turn }
 
 // What covers a square that isn't split.
 pub type Patch = one(Plane) | two(Edge, Plane, Plane)
@@ -64,16 +64,47 @@ pub fn PatchWriter.finish(take self) -> List<u8> { (take @output).finish() }
 
 pub type PatchReader { input: Reader, last_rung: RungIndex, next_square: Square? }
 
+// How many of the tile's pixels the walk has passed.
+pub spec fn PatchReader.passed(self) -> Int { passed(@next_square) }
+
 pub fn PatchReader.new(take input: Reader) -> PatchReader {
+  claim result.passed() == 0
+
   PatchReader { input, last_rung: 0, next_square: Square.whole_tile() }
+}
+
+// Whether no measured pixel has its turn in this part of the walk.
+pub spec fn is_blank(measured: Mask, from: Int, to: Int) -> Bool {
+  every x: Place, y: Place {
+    if from <= turn(x, y) < to { not is_in(measured, x, y) }
+  }
 }
 
 // Returns the next square that isn't split and has a reading, or none after the last.
 pub inline fn PatchReader.next(edit self, ladder: Ladder, measured: Mask) -> (Square, Patch)?
     fails Damaged {
+  spec from = (old self).passed()
+
+  // Whatever the file says, the walk moves on, and passes over no measured pixel.
+  claim if succeeds and result is some((found, _)) {
+    from <= found.start() and @passed() == found.end() and is_blank(measured, from, found.start())
+  }
+
+  claim if succeeds and result is none { is_blank(measured, from, tile_area) }
+  claim terminates
+
   var square = try @next_square
   loop {
+    invariant from <= square.start() and is_blank(measured, from, square.start())
+    decreases (tile_area - square.start(), square.size)
+
     if not square.meets(measured) {
+      prove every x: Place, y: Place {
+        square.has(x, y) == (square.start() <= turn(x, y) < square.end())
+      } by {
+        has_its_turns(square, x, y)
+      }
+
       square = try square.next()
       continue
     }

@@ -63,12 +63,16 @@ inline fn Plane.of(
   rise_x: Signed,
   rise_y: Signed,
 ) -> Plane? {
+  require fine < 1 << fine_bits(square)
+
   base = try ladder.rungs.get(rung)
   unit = (Int(base.step) * millimeter) >> fine_bits(square)
   slope_x = (rise_x * unit) >> square.order()
   slope_y = (rise_y * unit) >> square.order()
   if slope_x.abs() > max_slope or slope_y.abs() > max_slope { return none }
 
+  // The fine bits never reach the next rung, which keeps the origin within 32 bits.
+  prove 0 <= fine * unit <= Int(base.step) * millimeter by { cases fine_bits(square) }
   center = Int(base.depth) * millimeter + fine * unit
   to_center_x = rise_to_center(i32(slope_x), square.x, square.size)
   to_center_y = rise_to_center(i32(slope_y), square.y, square.size)

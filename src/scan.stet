@@ -9,7 +9,7 @@ import ./holes
 import ./ladder { Ladder }
 import ./patches { PatchReader }
 import ./picture { Picture, Side }
-import ./square { Mask, tile_size, top_left }
+import ./square { Mask, has_its_turns, tile_area, tile_size, top_left, turn }
 import ./tolerance { Tolerance }
 
 pub type Scan { file: Container, ladder: Ladder }
@@ -38,6 +38,7 @@ pub data Outline { x: Int, y: Int, size: Int, plane_count: Int }
 // Checks the file's checksum and reads its index. It doesn't decode any tile.
 pub fn Scan.open(bytes: [u8]) -> Scan fails Damaged {
   claim never panics
+  claim terminates
 
   file = Container.read(bytes)
   Scan { ladder: Ladder.new(file.header.tolerance), file }
@@ -51,7 +52,8 @@ pub fn Scan.camera(self) -> Camera? { @file.header.camera }
 // Returns a pixel's depth in millimeters, or none if it has no reading. It reads one tile, as far
 // as the pixel's patch, and works out no other pixel.
 pub fn Scan.depth_at(self, x: Int, y: Int) -> u16? fails Damaged | Outside {
-  claim never panics except [no_patch]
+  claim never panics
+  claim terminates
   claim if succeeds { result != some(0) }
 
   if not (0 <= x < @width() and 0 <= y < @height()) { fail Outside { x, y } }
@@ -59,19 +61,21 @@ pub fn Scan.depth_at(self, x: Int, y: Int) -> u16? fails Damaged | Outside {
   var (measured, patches) = @open_tile(x - column, y - row)
   if (measured[row] >> column) & 1 == 0 { return none }
   while patches.next(@ladder, measured) is some((square, patch)) {
+    invariant patches.passed() <= turn(column, row)
+    decreases tile_area - patches.passed()
+
+    proof has_its_turns(square, column, row)
     if square.has(column, row) { return patch.depth_at(column, row) }
   }
 
-  no_patch()
+  panic("the patches cover every measured pixel")
 }
-
-// Whatever a file says, the walk passes over only squares with no readings.
-fn no_patch() -> never { panic("the patches cover every measured pixel") }
 
 // Returns the straight distance in the room between what two pixels show. Each is given as (x, y).
 pub fn Scan.measure(self, from: (Int, Int), to: (Int, Int)) -> Length
     fails Damaged | Outside | Unmeasurable {
-  claim never panics except [no_patch]
+  claim never panics
+  claim terminates
 
   camera = @camera() else fail Unmeasurable.no_camera
   length_between(camera, @reading(from.0, from.1), @reading(to.0, to.1))
@@ -85,12 +89,15 @@ fn Scan.reading(self, x: Int, y: Int) -> Reading {
 // Lists the squares that the picture was divided into, tile by tile.
 pub fn Scan.outlines(self) -> List<Outline> fails Damaged {
   claim never panics
+  claim terminates
 
   var outlines = List<Outline>()
   for top in 0..@height() by tile_size {
     for left in 0..@width() by tile_size {
       var (measured, patches) = @open_tile(left, top)
       while patches.next(@ladder, measured) is some((square, patch)) {
+        decreases tile_area - patches.passed()
+
         (x, y) = (left + square.x, top + square.y)
         outlines.push(Outline { x, y, size: square.size, plane_count: patch.plane_count() })
       }
@@ -104,13 +111,18 @@ pub fn Scan.outlines(self) -> List<Outline> fails Damaged {
 // so look at the width and the height first if the file comes from a stranger.
 pub fn Scan.unpack(self) -> Picture fails Damaged {
   claim never panics
+  claim terminates
 
   (width, height) = (@width(), @height())
   var depths = List.filled(width * height, u16(0)), canvas = Canvas.new()
   for top in 0..height by tile_size {
     for left in 0..width by tile_size {
       var (measured, patches) = @open_tile(left, top)
-      while patches.next(@ladder, measured) is some((square, patch)) { canvas.paint(square, patch) }
+      while patches.next(@ladder, measured) is some((square, patch)) {
+        decreases tile_area - patches.passed()
+
+        canvas.paint(square, patch)
+      }
 
       for y in 0..min(height - top, tile_size) {
         start = (top + y) * width + left

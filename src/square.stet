@@ -3,6 +3,7 @@
 must not panic
 
 pub const tile_size = 64
+pub const tile_area = tile_size * tile_size
 
 // A column or a row of a tile.
 pub type Place = Int where 0 <= it < tile_size
@@ -12,6 +13,8 @@ pub type Span = Int where 1 <= it <= tile_size
 
 // A set of a tile's pixels, in which bit x of item y stands for the pixel at (x, y).
 pub type Mask = [u64; tile_size]
+
+pub spec fn is_in(mask: Mask, x: Place, y: Place) -> Bool { has_bit(mask[y], x) }
 
 // The position is that of the top left pixel.
 pub type Square { pub readonly x: Place, pub readonly y: Place, pub readonly size: Span }
@@ -29,9 +32,44 @@ pub fn Square.order(self) -> Int {
   @size.bit_width() - 1
 }
 
+// A pixel's turn in a walk that splits every square, and goes through the quarters in order. Its
+// bits are those of x and y, interleaved.
+pub spec fn turn(x: Place, y: Place) -> Int {
+  opaque
+
+  claim 0 <= result < tile_area
+
+  spread(x) + 2 * spread(y)
+}
+
+spec fn spread(n: Place) -> Int {
+  (n & 1) + 2 * (n & 2) + 4 * (n & 4) + 8 * (n & 8) + 16 * (n & 16) + 32 * (n & 32)
+}
+
+// A square's pixels have the turns from its start up to its end.
+pub spec fn Square.start(self) -> Int { turn(@x, @y) }
+
+pub spec fn Square.end(self) -> Int {
+  opaque
+
+  claim @start() < result <= tile_area
+
+  @start() + @size * @size
+}
+
+// How many pixels a walk has passed when it's at this square, where none is the walk's end.
+pub spec fn passed(square: Square?) -> Int {
+  if square is some(next) { next.start() } else { tile_area }
+}
+
+pub proof fn has_its_turns(square: Square, x: Place, y: Place) {
+  claim square.has(x, y) == (square.start() <= turn(x, y) < square.end())
+}
+
 // Returns the top left, top right, bottom left or bottom right quarter.
 pub fn Square.quarter(self, index: Int) -> Square {
   require @size > 1, 0 <= index < 4
+  claim if index == 0 { result.start() == @start() }
 
   half = @size / 2
   Square {
@@ -44,8 +82,11 @@ pub fn Square.quarter(self, index: Int) -> Square {
 // Returns the square that follows this one and all of its parts, in a walk that goes through each
 // square's quarters in order.
 pub fn Square.next(self) -> Square? {
+  claim passed(result) == @end()
+
   var square = self
   while square.size < tile_size {
+    invariant square.end() == @end()
     decreases tile_size - square.size
 
     Square { x, y, size } = square
@@ -66,10 +107,18 @@ proof fn alignment(square: Square) {
 pub fn Square.has(self, x: Int, y: Int) -> Bool { @x <= x < @x + @size and @y <= y < @y + @size }
 
 // Returns the square's columns, as a row of a Mask.
-pub fn Square.columns(self) -> u64 { first_columns(@size) <<% @x }
+pub fn Square.columns(self) -> u64 {
+  claim every x in 0..tile_size { has_bit(result, x) == (@x <= x < @x + @size) }
+
+  first_columns(@size) <<% @x
+}
 
 // Whether any of the square's pixels is in the mask.
 pub fn Square.meets(self, mask: Mask) -> Bool {
+  claim every x: Place, y: Place {
+    if @has(x, y) and is_in(mask, x, y) { result }
+  }
+
   columns = @columns()
   mask[@y..@y + @size].any(row => row & columns != 0)
 }
