@@ -37,6 +37,11 @@ pub fn Picture.of(width: Side, height: Side, take depths: List<u16>) -> Picture 
   Picture { width, height, depths }
 }
 
+// The depth at a pixel, where one beyond the border has no reading.
+pub spec fn Picture.depth_or_zero(self, x: Int, y: Int) -> u16 {
+  if 0 <= x < @width and 0 <= y < @height { @depths[y * @width + x] } else { 0 }
+}
+
 // Whether `stored` has the same size and the same missing pixels, and every other pixel is within
 // the tolerance.
 pub fn Picture.is_kept_by(self, stored: Picture, tolerance: Tolerance) -> Bool {

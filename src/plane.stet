@@ -54,6 +54,20 @@ pub type Plane {
 
 Plane is Equal
 
+// Whether this is the plane that its written fields stand for, in this square.
+pub spec fn Plane.is_for(self, ladder: Ladder, square: Square) -> Bool {
+  opaque
+  @fine < 1 << fine_bits(square)
+    and (square.size > 1 or (@rise_x == 0 and @rise_y == 0))
+    and Plane.of(ladder, square, @rung, @fine, @rise_x, @rise_y) == some(self)
+}
+
+// Inside its own square, a plane stays far from the ends of an i32.
+pub proof fn stays_in_range(plane: Plane, ladder: Ladder, square: Square, x: Place, y: Place) {
+  require plane.is_for(ladder, square), square.has(x, y)
+  claim Int(plane.height_at(x, y)).abs() <= 1 << 29
+}
+
 // Returns none if the ladder has no such rung, or the plane is too steep.
 inline fn Plane.of(
   ladder: Ladder,
@@ -92,6 +106,8 @@ fn fine_bits(square: Square) -> Int { max(square.order() - 2, 0) }
 
 // Rounds an estimate to a plane that the format has, unless it's too steep.
 pub fn Plane.near(estimate: Estimate, ladder: Ladder, square: Square) -> Plane? {
+  claim if result is some(plane) { plane.is_for(ladder, square) }
+
   parts = 1 << fine_bits(square)
   below = ladder.index_below(estimate.center.to_int_clamped(1, 65_535))
   base = ladder.rungs[below]
@@ -99,6 +115,7 @@ pub fn Plane.near(estimate: Estimate, ladder: Ladder, square: Square) -> Plane? 
   most = if below + 1 < ladder.rungs.size { parts } else { parts - 1 }
   fine = units.round_half_even().to_int_clamped(0, most)
   rung = if fine == parts { below + 1 } else { below }
+  if square.size == 1 { return Plane.of(ladder, square, rung, 0, 0, 0) }
 
   units_per_slope = F64(square.size * parts) / F64(ladder.rungs[rung].step)
   rise_x = try Signed.of(try (estimate.slope_x * units_per_slope).round_half_even().to_int())

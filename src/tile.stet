@@ -1,9 +1,11 @@
 // One tile of a picture, laid out for fitting planes to it and testing them.
 
+part proofs/tile
+
 import ./ladder { Ladder }
-import ./picture { Picture }
-import ./plane { Estimate, Plane, millimeter }
-import ./square { Mask, Place, Span, Square, tile_size, top_left }
+import ./picture { Picture, is_kept }
+import ./plane { Estimate, Plane, millimeter, stays_in_range }
+import ./square { Mask, Place, Span, Square, is_in, tile_size, top_left }
 import ./sums { RunningSums }
 import ./tolerance { Tolerance }
 
@@ -20,7 +22,7 @@ type Pixels { depths: Grid, floors: Grid, ceilings: Grid }
 
 // The memory is large enough to be worth using again for each of a picture's tiles.
 pub type Tile {
-  tolerance: Tolerance,
+  pub readonly tolerance: Tolerance,
   errors: List<u16>,  // The tolerance at each depth, up to the furthest so far
   pub readonly ladder: Ladder,
   pub readonly inside: Mask,
@@ -28,16 +30,48 @@ pub type Tile {
   pixels: Box<Pixels>,
   sums: RunningSums,
 }
+  claim is_table_of(@errors, @tolerance)
+  claim every x: Place, y: Place {
+    depth = u16.wrap(@pixels.depths[y][x])
+    is_in(@measured, x, y) == (depth != 0) and @pixels.holds(x, y, depth, @tolerance.at(depth))
+  }
+
+// A pixel's depth as it was measured, or 0.
+pub spec fn Tile.depth(self, x: Place, y: Place) -> u16 {
+  claim is_in(@measured, x, y) == (result != 0)
+
+  u16.wrap(@pixels.depths[y][x])
+}
+
+// Whether `stored` keeps the promise for this pixel, if it has a reading.
+pub spec fn Tile.allows(self, x: Place, y: Place, stored: u16) -> Bool {
+  opaque
+  @depth(x, y) == 0 or is_kept(@depth(x, y), stored, @tolerance)
+}
+
+// Whether a plane keeps the promise at each pixel that's in both the square and the region.
+pub spec fn Tile.fits(self, plane: Plane, square: Square, region: Mask) -> Bool {
+  every x: Place, y: Place {
+    if square.has(x, y) and is_in(region, x, y) { @allows(x, y, plane.depth_at(x, y)) }
+  }
+}
+
+fn grid_of(value: i32) -> Grid { [[value; tile_size + lanes]; tile_size] }
 
 pub fn Tile.new(tolerance: Tolerance) -> Tile {
-  blank: Grid = [[0; tile_size + lanes]; tile_size]
+  claim result.tolerance == tolerance and result.ladder == Ladder.new(tolerance)
+
   Tile {
     tolerance,
     errors: [],
     ladder: Ladder.new(tolerance),
     inside: [0; tile_size],
     measured: [0; tile_size],
-    pixels: Box.of(Pixels { depths: blank, floors: blank, ceilings: blank }),
+    pixels: Box.of(Pixels {
+      depths: grid_of(0),
+      floors: grid_of(-unbounded),
+      ceilings: grid_of(unbounded),
+    }),
     sums: RunningSums.new(),
   }
 }
@@ -45,11 +79,21 @@ pub fn Tile.new(tolerance: Tolerance) -> Tile {
 // Loads the tile whose top left pixel is at (left, top).
 pub fn Tile.load(edit self, picture: Picture, left: Size, top: Size) {
   require left < picture.width, top < picture.height
+  claim @tolerance == old @tolerance and @ladder == old @ladder
+  claim @inside
+    == top_left(min(picture.width - left, tile_size), min(picture.height - top, tile_size))
+  claim every x: Place, y: Place { @depth(x, y) == picture.depth_or_zero(left + x, top + y) }
 
   width: Span = min(picture.width - left, tile_size)
   height: Span = min(picture.height - top, tile_size)
   @inside = top_left(width, height)
   for y in 0..tile_size {
+    invariant every x: Place, done: Place {
+      if done < y {
+        @depth(x, done) == picture.depth_or_zero(left + x, top + done)
+      }
+    }
+
     var depths = [u16(0); tile_size]
     start = (top + y) * picture.width + left
     if y < height {
@@ -61,29 +105,62 @@ pub fn Tile.load(edit self, picture: Picture, left: Size, top: Size) {
 }
 
 simd fn Tile.load_row(edit self, y: Place, depths: [u16; tile_size]) {
+  claim every x: Place, row: Place {
+    @depth(x, row) == if row == y { depths[x] } else { (old self).depth(x, row) }
+  }
+
   @sums.set_row(y, depths)
-  var furthest = u16(0), measured = u64(0)
-  for depth in depths { furthest = max(furthest, depth) }
+  errors = look_up_errors(edit @errors, @tolerance, depths)
+  @pixels.set_row(y, depths, errors)
+  @measured[y] = measured_in(depths)
+}
+
+inline fn measured_in(depths: [u16; tile_size]) -> u64 {
+  claim every x in 0..tile_size { has_bit(result, x) == (depths[x] != 0) }
+
+  var measured = u64(0)
   for x in 0..tile_size {
+    invariant every k in 0..tile_size { has_bit(measured, k) == (k < x and depths[k] != 0) }
+
     measured |= if depths[x] != 0 { u64(1) << x } else { 0 }
   }
 
-  @measured[y] = measured
+  measured
+}
 
-  for depth in @errors.size..=furthest { @errors.push(@tolerance.at(u16(depth))) }
-  var errors = [u16(0); tile_size]
-  for x in 0..tile_size { errors[x] = @errors[depths[x]] }
+// Returns the tolerance at each depth, from a table that it lengthens if it has to.
+inline fn look_up_errors(
+  edit table: List<u16>,
+  tolerance: Tolerance,
+  depths: [u16; tile_size],
+) -> [u16; tile_size] {
+  proved require is_table_of(table, tolerance)
+  claim is_table_of(table, tolerance)
+  claim every x in 0..tile_size { result[x] == tolerance.at(depths[x]) }
 
-  edit pixels = @pixels
+  var furthest = u16(0), errors = [u16(0); tile_size]
+  for depth in depths { furthest = max(furthest, depth) }
+  while table.size <= furthest { table.push(tolerance.at(u16(table.size))) }
+  for x in 0..tile_size { errors[x] = table[depths[x]] }
+  errors
+}
+
+inline fn Pixels.set_row(edit self, y: Place, depths: [u16; tile_size], errors: [u16; tile_size]) {
+  claim every x in 0..tile_size { @holds(x, y, depths[x], errors[x]) }
+  claim every other in 0..tile_size { other == y or @has_same_row(old self, other) }
+
   for x in 0..tile_size {
+    invariant every done in 0..x { @holds(done, y, depths[done], errors[done]) }
+    invariant every other in 0..tile_size { other == y or @has_same_row(old self, other) }
+
     (depth, error) = (i32(depths[x]), i32(errors[x]))
     (low, high) = (depth - error, depth + error)
-    pixels.depths[y][x] = depth
+    @depths[y][x] = depth
 
     // A plane that leaves the range of depths is held at its end, which may be near enough.
     is_open_above = (depth == 0) | (high >= 65_535)
-    pixels.floors[y][x] = if low <= 1 { -unbounded } else { low * millimeter }
-    pixels.ceilings[y][x] = if is_open_above { unbounded } else { (high + 1) * millimeter - 1 }
+    @floors[y][x] = if low <= 1 { -unbounded } else { low * millimeter }
+    @ceilings[y][x] = if is_open_above { unbounded } else { (high + 1) * millimeter - 1 }
   }
 }
 
@@ -95,6 +172,16 @@ pub fn Tile.estimate(self, square: Square, region: Mask) -> Estimate? {
 // Returns a plane that's within the tolerance at each pixel that's in both the square and the
 // region. It tries the least-squares plane, and then that plane moved nearer or further.
 pub fn Tile.fit_plane(self, square: Square, region: Mask) -> Plane? {
+  claim if result is some(found) {
+    found.is_for(@ladder, square) and @fits(found, square, region)
+  }
+
+  // It gives up only if the least-squares plane breaks the promise, or the format lacks it.
+  claim if @estimate(square, region) is some(best)
+      and Plane.near(best, @ladder, square) is some(tried) {
+    if @fits(tried, square, region) { result == tried }
+  }
+
   estimate = try @estimate(square, region)
   plane = try Plane.near(estimate, @ladder, square)
   room = @room(plane, square, region)
@@ -113,31 +200,72 @@ data Room { above: Int, below: Int }
 fn Room.is_fit(self) -> Bool { @above >= 0 and @below >= 0 }
 
 simd fn Tile.room(self, plane: Plane, square: Square, region: Mask) -> Room {
-  var above = [i32(unbounded); lanes], below = [i32(unbounded); lanes]
+  proved require plane.is_for(@ladder, square)
+  claim result.is_fit() == @fits(plane, square, region)
+
+  var rooms = Rooms { above: [unbounded; lanes], below: [unbounded; lanes] }
   columns = square.columns()
   for y in square.y..square.y + square.size {
+    invariant rooms.are_fits() == @fits_before(plane, square, region, square.x, y)
+
     for x in square.x..square.x + square.size by lanes {
+      invariant rooms.are_fits() == @fits_before(plane, square, region, x, y)
+
       used = u32.wrap((region[y] & columns) >> x)
-      start = plane.height_at(x, y)
-      for k in 0..lanes {
-        // These only wrap in lanes that are beyond the square, which are ignored.
-        height = start +% plane.slope_x * i32(k)
-        to_ceiling = @pixels.ceilings[y][x + k] -% height
-        to_floor = height -% @pixels.floors[y][x + k]
-        is_used = used & (u32(1) << k) != 0
-        above[k] = min(above[k], if is_used { to_ceiling } else { unbounded })
-        below[k] = min(below[k], if is_used { to_floor } else { unbounded })
-      }
+      proof used_lanes(square, region, x, y, used)
+      proof fits_more(self, plane, square, region, x, y, used)
+      @narrow(edit rooms, plane, x, y, used)
     }
   }
 
-  var least_above = i32(unbounded), least_below = i32(unbounded)
+  rooms.least()
+}
+
+// The room so far, in each lane.
+data Rooms { above: [i32; lanes], below: [i32; lanes] }
+
+inline fn Rooms.least(self) -> Room {
+  claim result.is_fit() == @are_fits()
+
+  var above = i32(unbounded), below = i32(unbounded)
   for k in 0..lanes {
-    least_above = min(least_above, above[k])
-    least_below = min(least_below, below[k])
+    above = min(above, @above[k])
+    below = min(below, @below[k])
   }
 
-  Room { above: least_above, below: least_below }
+  Room { above, below }
+}
+
+// Takes in the pixels from (x, y) on, of which `used` has a bit for each that counts.
+inline fn Tile.narrow(self, edit rooms: Rooms, plane: Plane, x: Place, y: Place, used: u32) {
+  proved require every k in 0..lanes {
+    if has_bit32(used, k) {
+      x + k < tile_size and Int(plane.height_at(x + k, y)).abs() <= 1 << 29
+    }
+  }
+
+  claim rooms.are_fits() == ((old rooms).are_fits() and @fits_lanes(plane, x, y, used, lanes))
+
+  start = plane.height_at(x, y)
+  for k in 0..lanes {
+    invariant rooms.are_fits() == ((old rooms).are_fits() and @fits_lanes(plane, x, y, used, k))
+
+    // These only wrap in lanes that are beyond the square, which are ignored.
+    height = start +% plane.slope_x * i32(k)
+    to_ceiling = @pixels.ceilings[y][x + k] -% height
+    to_floor = height -% @pixels.floors[y][x + k]
+    is_used = used & (u32(1) << k) != 0
+    prove is_used == has_bit32(used, k)
+    prove if is_used {
+      (to_ceiling >= 0 and to_floor >= 0) == @allows(x + k, y, plane.depth_at(x + k, y))
+    } by {
+      prove height == plane.height_at(x + k, y)
+      limits_are_the_rule(self, plane, x + k, y)
+    }
+
+    rooms.above[k] = min(rooms.above[k], if is_used { to_ceiling } else { unbounded })
+    rooms.below[k] = min(rooms.below[k], if is_used { to_floor } else { unbounded })
+  }
 }
 
 // Returns the depths of the square's nearest and furthest readings.
