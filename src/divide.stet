@@ -10,6 +10,8 @@ import ./two_planes
 
 // Returns a tile's holes and then its patches, padded to a whole byte.
 pub fn pack_tile(tile: Tile) -> List<u8> {
+  proved require tile.has_readings_inside()
+
   var bits = Writer.new()
   holes.write(tile.measured, tile.inside, edit bits)
   var output = PatchWriter.new(bits)
@@ -21,11 +23,20 @@ pub fn pack_tile(tile: Tile) -> List<u8> {
 // `one_plane` is the square's single plane, if one fits. The caller has had to find that already,
 // because the search for two planes starts from the quarters that are flat.
 fn divide(tile: Tile, square: Square, one_plane: Plane?, edit output: PatchWriter) {
-  proved require one_plane == tile.fit_plane(square, tile.inside)
+  proved require tile.has_readings_inside(), one_plane == tile.fit_plane(square, tile.inside)
+
+  // Each patch that's written keeps the promise at every pixel of its square.
+  claim before PatchWriter.cover(_, covered, patch) { tile.is_kept_by(patch, covered) }
 
   // A square is split only after one plane and two planes have both been tried, and have failed.
+  // The claims of the two searches say what they have to try.
   claim before PatchWriter.split(_, split) {
     tile.fit_plane(split, tile.inside) is none and two_planes.fit(square: split) returned none
+  }
+
+  claim before two_planes.fit(_, tried, planes) {
+    tried.size > 1
+      and every i in 0..4 { planes[i] == tile.fit_plane(tried.quarter(i), tile.inside) }
   }
 
   decreases square.size

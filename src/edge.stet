@@ -13,7 +13,7 @@
 
 import ./bits { Reader, Width, Writer }
 import ./damaged { Damaged }
-import ./square { Mask, Place, Square, tile_size }
+import ./square { Mask, Place, Square, is_in, tile_size }
 
 const max_factor = 2 * tile_size
 
@@ -31,24 +31,37 @@ pub inline fn Edge.is_beyond(self, x: Place, y: Place) -> Bool {
 
 // Returns the pixels on the near side and on the far side, in the square's rows.
 pub fn Edge.sides(self, square: Square) -> (Mask, Mask) {
+  claim every x: Place, y: Place {
+    if square.has(x, y) {
+      is_in(result.1, x, y) == @is_beyond(x, y) and is_in(result.0, x, y) != @is_beyond(x, y)
+    }
+  }
+
   var before = [u64(0); tile_size], beyond = [u64(0); tile_size]
   for y in square.y..square.y + square.size {
-    rest = @threshold - @b * y
-    beyond[y] = if @a > 0 {
-      columns_from(rest.ceil_div(@a))
-    } else if @a < 0 {
-      ~columns_from((1 - rest).ceil_div(-@a))
-    } else {
-      columns_from(if rest <= 0 { 0 } else { tile_size })
-    }
-
+    beyond[y] = @columns_beyond(y)
     before[y] = ~beyond[y]
   }
 
   (before, beyond)
 }
 
+inline fn Edge.columns_beyond(self, y: Place) -> u64 {
+  claim every x in 0..tile_size { has_bit(result, x) == @is_beyond(x, y) }
+
+  rest = @threshold - @b * y
+  if @a > 0 {
+    columns_from(rest.ceil_div(@a))
+  } else if @a < 0 {
+    ~columns_from((1 - rest).ceil_div(-@a))
+  } else {
+    columns_from(if rest <= 0 { 0 } else { tile_size })
+  }
+}
+
 fn columns_from(x: Int) -> u64 {
+  claim every k in 0..tile_size { has_bit(result, k) == (k >= x) }
+
   if x >= tile_size { 0 } else { ~u64(0) <<% max(x, 0) }
 }
 

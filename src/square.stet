@@ -115,11 +115,18 @@ pub fn Square.columns(self) -> u64 {
 
 // Whether any of the square's pixels is in the mask.
 pub fn Square.meets(self, mask: Mask) -> Bool {
-  claim every x: Place, y: Place {
-    if @has(x, y) and is_in(mask, x, y) { result }
-  }
+  claim result == any x: Place, y: Place { @has(x, y) and is_in(mask, x, y) }
 
   columns = @columns()
+  prove every y in @y..@y + @size {
+    if mask[y] & columns != 0 {
+      any x: Place { @has(x, y) and is_in(mask, x, y) }
+    }
+  } by {
+    x = (mask[y] & columns).trailing_zeros()
+    prove if mask[y] & columns != 0 { has_bit(columns, x) and is_in(mask, x, y) }
+  }
+
   mask[@y..@y + @size].any(row => row & columns != 0)
 }
 
@@ -127,6 +134,8 @@ pub fn first_columns(count: Span) -> u64 { ~u64(0) >> (tile_size - count) }
 
 // Returns the pixels that a picture covers, in a tile that it may only partly fill.
 pub fn top_left(width: Span, height: Span) -> Mask {
+  claim every x: Place, y: Place { is_in(result, x, y) == (x < width and y < height) }
+
   var mask = [u64(0); tile_size]
   mask[..height].fill(first_columns(width))
   mask

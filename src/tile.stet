@@ -3,6 +3,7 @@
 part proofs/tile
 
 import ./ladder { Ladder }
+import ./patches { Patch }
 import ./picture { Picture, is_kept }
 import ./plane { Estimate, Plane, millimeter, stays_in_range }
 import ./square { Mask, Place, Span, Square, is_in, tile_size, top_left }
@@ -56,6 +57,20 @@ pub spec fn Tile.fits(self, plane: Plane, square: Square, region: Mask) -> Bool 
   }
 }
 
+// Whether a patch keeps the promise at each pixel of the square.
+pub spec fn Tile.is_kept_by(self, patch: Patch, square: Square) -> Bool {
+  every x: Place, y: Place {
+    if square.has(x, y) { @allows(x, y, patch.depth_at(x, y)) }
+  }
+}
+
+// It's only false partway through `load`.
+pub spec fn Tile.has_readings_inside(self) -> Bool {
+  every x: Place, y: Place {
+    if is_in(@measured, x, y) { is_in(@inside, x, y) }
+  }
+}
+
 fn grid_of(value: i32) -> Grid { [[value; tile_size + lanes]; tile_size] }
 
 pub fn Tile.new(tolerance: Tolerance) -> Tile {
@@ -79,7 +94,7 @@ pub fn Tile.new(tolerance: Tolerance) -> Tile {
 // Loads the tile whose top left pixel is at (left, top).
 pub fn Tile.load(edit self, picture: Picture, left: Size, top: Size) {
   require left < picture.width, top < picture.height
-  claim @tolerance == old @tolerance and @ladder == old @ladder
+  claim @tolerance == old @tolerance and @ladder == old @ladder and @has_readings_inside()
   claim @inside
     == top_left(min(picture.width - left, tile_size), min(picture.height - top, tile_size))
   claim every x: Place, y: Place { @depth(x, y) == picture.depth_or_zero(left + x, top + y) }

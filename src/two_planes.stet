@@ -8,13 +8,27 @@
 import ./edge { Edge }
 import ./patches { Patch }
 import ./plane { Estimate, Plane }
-import ./square { Mask, Square, tile_size }
+import ./square { Mask, Place, Square, is_in, tile_size }
 import ./tile { Tile }
 
 const rounds = 3
 
 // `quarters` has the single plane of each quarter that has one.
 pub fn fit(tile: Tile, square: Square, quarters: [Plane?; 4]) -> Patch? {
+  require square.size > 1
+  claim if result is some(patch) { tile.is_kept_by(patch, square) }
+
+  // If any quarter is flat or blank, it gives up only after starting from near and far, and from
+  // each flat quarter. That holds for a square of any size.
+  claim if result is none
+      and any i in 0..4 { quarters[i] is not none or is_blank(tile, square.quarter(i)) } {
+    (nearest, furthest) = tile.depth_range(square)
+    refine(tile, square, Estimate.level(nearest), Estimate.level(furthest)) is none
+      and every i in 0..4 {
+        quarters[i] is none or grow(tile, square, square.quarter(i)) is none
+      }
+  }
+
   // A straight edge crosses three quarters at most, so the fourth has to be flat or blank.
   is_clear = 4.any_below(i => quarters[i] is not none or not square.quarter(i).meets(tile.measured))
   if not is_clear { return none }
@@ -35,8 +49,16 @@ pub fn fit(tile: Tile, square: Square, quarters: [Plane?; 4]) -> Patch? {
   none
 }
 
+spec fn is_blank(tile: Tile, square: Square) -> Bool {
+  every x: Place, y: Place {
+    if square.has(x, y) { tile.depth(x, y) == 0 }
+  }
+}
+
 // Starts from a flat quarter's plane, and a second one through the pixels that it misses.
 fn grow(tile: Tile, square: Square, quarter: Square) -> Patch? {
+  claim if result is some(patch) { tile.is_kept_by(patch, square) }
+
   var region = [u64(0); tile_size]
   region[quarter.y..quarter.y + quarter.size].fill(quarter.columns())
   first = try tile.estimate(square, region)
@@ -47,6 +69,20 @@ fn grow(tile: Tile, square: Square, quarter: Square) -> Patch? {
 }
 
 fn refine(tile: Tile, square: Square, first_guess: Estimate, second_guess: Estimate) -> Patch? {
+  claim if result is some(patch) { tile.is_kept_by(patch, square) }
+
+  // It always tries the edge that the guesses suggest, and passes over no fit that it finds.
+  claim if result is none {
+    pixels = tile.compare(square, first_guess, second_guess)
+    if Edge.between(pixels.needs_first, pixels.needs_second, square) is some(edge) {
+      fit_sides(tile, square, edge) is none
+    }
+  }
+
+  claim if result is none {
+    every fit_sides(_) returned found { found is none }
+  }
+
   var first = first_guess, second = second_guess, last_stray_count = Int.max_value()
   for _ in 0..rounds {
     pixels = tile.compare(square, first, second)
@@ -63,6 +99,12 @@ fn refine(tile: Tile, square: Square, first_guess: Estimate, second_guess: Estim
 }
 
 fn fit_sides(tile: Tile, square: Square, edge: Edge) -> Patch? {
+  claim if result is some(patch) { tile.is_kept_by(patch, square) }
+  claim if result is none {
+    (near_side, far_side) = edge.sides(square)
+    tile.fit_plane(square, near_side) is none or tile.fit_plane(square, far_side) is none
+  }
+
   (before, beyond) = edge.sides(square)
   :two(edge, try tile.fit_plane(square, before), try tile.fit_plane(square, beyond))
 }
