@@ -11,7 +11,7 @@
 // So an upright or a level edge is cheap, and every way of cutting a square with a straight line
 // can still be written exactly. That matters because one pixel on the wrong side spoils a fit.
 
-import ./bits { Reader, Width, Writer }
+import ./bits { Reader, Width, Writer, field_at, natural_at, signed_at }
 import ./damaged { Damaged }
 import ./square { Mask, Place, Square, is_in, tile_size }
 
@@ -22,6 +22,7 @@ type Threshold = Int where -(1 << 16) <= it <= 1 << 16
 
 // Unlike c, the threshold is for the tile's own x and y.
 pub type Edge { a: Factor, b: Factor, threshold: Threshold }
+  claim @b > 0 or (@b == 0 and @a == 1)
 
 Edge is Equal
 
@@ -92,6 +93,9 @@ pub fn Edge.between(first: Mask, second: Mask, square: Square) -> Edge? {
   for quadrant in 0..4 {
     var from = axes[quadrant], to = axes[(quadrant + 1) % 4]
     loop {
+      invariant if quadrant < 2 { min(from.y, to.y) >= 0 } else { max(from.y, to.y) <= 0 }
+      invariant from.y != 0 or to.y != 0
+
       direction = Vector { x: from.x + to.x, y: from.y + to.y }
       if separates(direction, first, second, square, edit pair) { return pair.edge(direction) }
       if pair.gap(from) > 0 {
@@ -129,6 +133,8 @@ fn Pair.gap(self, direction: Vector) -> Int { direction.dot(@second) - direction
 
 // Returns the edge that's halfway between the two pixels, and at right angles to the direction.
 fn Pair.edge(self, direction: Vector) -> Edge {
+  proved require direction.y != 0 or direction.x.abs() == 1
+
   threshold = direction.dot(@first) + (@gap(direction) + 1) / 2
   if direction.y > 0 or (direction.y == 0 and direction.x > 0) {
     Edge { a: direction.x, b: direction.y, threshold }
@@ -160,13 +166,32 @@ fn furthest(pixels: Mask, square: Square, direction: Vector) -> Vector? {
   if best == Int.min_value() { none } else { Vector { x: best & 63, y: (best >> 6) & 63 } }
 }
 
+pub spec fn edge_at(file: [u8], at: Int, square: Square) -> (Edge, Int)? {
+  opaque
+  (b, after_b) = try natural_at(file, at)
+  (a, after_a) = if b > 0 { try signed_at(file, after_b) } else { (1, after_b) }
+  if a.abs() > max_factor or b > max_factor { return none }
+  (offset, end) = try field_at(file, after_a, threshold_width(a, b, square))
+  (Edge { a, b, threshold: least_threshold(a, b, square) + offset }, end)
+}
+
 pub fn Edge.write(self, square: Square, edit output: Writer) {
+  claim every file: List<u8> {
+    if output.starts(file) {
+      (old output).starts(file)
+        and edge_at(file, (old output).position(), square) == some((self, output.position()))
+    }
+  }
+
   output.natural(@b)
   if @b > 0 { output.signed(@a) }
   output.field(@threshold - least_threshold(@a, @b, square), threshold_width(@a, @b, square))
 }
 
 pub fn Edge.read(square: Square, edit input: Reader) -> Edge fails Damaged {
+  claim edge_at(input.bytes, old input.position, square)
+    == if succeeds { some((result, input.position)) } else { none }
+
   b = Factor.of(input.natural()) else fail :malformed
   a = Factor.of(if b > 0 { input.signed() } else { 1 }) else fail :malformed
   offset = input.field(threshold_width(a, b, square))

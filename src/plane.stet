@@ -13,7 +13,7 @@
 
 must not panic
 
-import ./bits { Reader, Signed, Writer }
+import ./bits { Reader, Signed, Writer, field_at, signed_at }
 import ./damaged { Damaged }
 import ./ladder { Ladder, RungIndex }
 import ./square { Place, Span, Square }
@@ -43,7 +43,7 @@ pub inline fn Estimate.depth_at(self, square: Square, x: Place, y: Place) -> F64
 
 // The first four fields are what's written. The others follow from them, for the tile's (0, 0).
 pub type Plane {
-  rung: RungIndex,
+  pub readonly rung: RungIndex,
   fine: Fine,
   rise_x: Signed,
   rise_y: Signed,
@@ -142,9 +142,40 @@ pub inline fn Plane.depth_at(self, x: Place, y: Place) -> u16 {
   u16((@height_at(x, y) >> fraction_bits).clamp(1, 65_535))
 }
 
+pub spec fn plane_at(
+  file: [u8],
+  at: Int,
+  ladder: Ladder,
+  square: Square,
+  last_rung: RungIndex,
+) -> (Plane, Int)? {
+  opaque
+  (climb, after_climb) = try signed_at(file, at)
+  (fine, after_fine) = try field_at(file, after_climb, fine_bits(square))
+  (rise_x, after_x) = if square.size > 1 {
+    try signed_at(file, after_fine)
+  } else {
+    (0, after_fine)
+  }
+
+  (rise_y, end) = if square.size > 1 { try signed_at(file, after_x) } else { (0, after_x) }
+  (try Plane.of(ladder, square, last_rung + climb, fine, rise_x, rise_y), end)
+}
+
 // `last_rung` is that of the plane before, and becomes this one's.
 pub fn Plane.write(self, square: Square, edit last_rung: RungIndex, edit output: Writer) {
   require @fine < 1 << fine_bits(square)
+  claim last_rung == @rung
+  claim every file: List<u8> {
+    if output.starts(file) { (old output).starts(file) }
+  }
+
+  claim every file: List<u8>, ladder: Ladder {
+    if output.starts(file) and @is_for(ladder, square) {
+      plane_at(file, (old output).position(), ladder, square, old last_rung)
+        == some((self, output.position()))
+    }
+  }
 
   output.signed(@rung - last_rung)
   last_rung = @rung
@@ -161,6 +192,10 @@ pub inline fn Plane.read(
   edit last_rung: RungIndex,
   edit input: Reader,
 ) -> Plane fails Damaged {
+  claim plane_at(input.bytes, old input.position, ladder, square, old last_rung)
+    == if succeeds { some((result, input.position)) } else { none }
+  claim if succeeds { last_rung == result.rung }
+
   rung = last_rung + input.signed()
   fine = Int(input.field(fine_bits(square)))
   rise_x = if square.size > 1 { input.signed() } else { 0 }
