@@ -16,6 +16,16 @@ pub type Mask = [u64; tile_size]
 
 pub spec fn is_in(mask: Mask, x: Place, y: Place) -> Bool { has_bit(mask[y], x) }
 
+pub proof fn same_pixels(a: Mask, b: Mask) {
+  require every x: Place, y: Place { is_in(a, x, y) == is_in(b, x, y) }
+  claim a == b
+
+  prove every y in 0..tile_size { a[y] == b[y] } by {
+    x = (a[y] ^ b[y]).trailing_zeros()
+    prove a[y] == b[y] or is_in(a, x, y) != is_in(b, x, y)
+  }
+}
+
 // The position is that of the top left pixel.
 pub type Square { pub readonly x: Place, pub readonly y: Place, pub readonly size: Span }
   where x + size <= tile_size and y + size <= tile_size
@@ -83,6 +93,7 @@ pub fn Square.quarter(self, index: Int) -> Square {
 // square's quarters in order.
 pub fn Square.next(self) -> Square? {
   claim passed(result) == @end()
+  claim if result is some(next) { next.size >= @size }
 
   var square = self
   while square.size < tile_size {
