@@ -90,12 +90,7 @@ pub fn write(measured: Mask, inside: Mask, edit output: Writer) {
 
     bitmap = if is_mixed { bitmap_of(measured, square) } else { 0 }
     if is_mixed { output.field(bitmap, 16) }
-    prove every x: Place, y: Place {
-      square.has(x, y) == (square.start() <= turn(x, y) < square.end())
-    } by {
-      has_its_turns(square, x, y)
-    }
-
+    proof has_its_turns(square)
     spec so_far = if has_holes { punched(so_far, square, bitmap) } else { so_far }
     prove is_done_up_to(so_far, square.end(), measured, inside)
     proof if square.end() == tile_area { same_pixels(so_far, measured) }

@@ -7,11 +7,11 @@
 //   1 0    an edge follows (edge.stet), then the plane before it, and then the plane beyond it
 //   1 1    its four quarters follow
 
-import ./bits { Reader, Writer }
+import ./bits { Reader, Writer, flag_at }
 import ./damaged { Damaged }
-import ./edge { Edge }
+import ./edge { Edge, edge_at }
 import ./ladder { Ladder, RungIndex }
-import ./plane { Plane }
+import ./plane { Plane, plane_at }
 import ./square { Mask, Place, Square, has_its_turns, is_in, passed, tile_area, turn }
 
 // What covers a square that isn't split.
@@ -32,6 +32,73 @@ pub inline fn Patch.depth_at(self, x: Place, y: Place) -> u16 {
       before.depth_at(x, y)
     }
   }
+}
+
+pub spec fn Patch.last_rung(self) -> RungIndex {
+  match self {
+    :one(plane) | :two(_, _, plane) => plane.rung
+  }
+}
+
+// If the file says here that a square is split, this is where its first quarter starts.
+pub spec fn split_at(file: [u8], at: Int, square: Square) -> Int? {
+  (is_more, after_first) = try flag_at(file, at)
+  (is_split, end) = try flag_at(file, after_first)
+  if square.size > 1 and is_more and is_split { end } else { none }
+}
+
+pub spec fn patch_at(
+  file: [u8],
+  at: Int,
+  ladder: Ladder,
+  square: Square,
+  last_rung: RungIndex,
+) -> (Patch, Int)? {
+  opaque
+  (is_more, after_first) = if square.size > 1 { try flag_at(file, at) } else { (false, at) }
+  if not is_more {
+    (plane, end) = try plane_at(file, after_first, ladder, square, last_rung)
+    return (:one(plane), end)
+  }
+
+  (_, after_second) = try flag_at(file, after_first)
+  (edge, after_edge) = try edge_at(file, after_second, square)
+  (before, after_before) = try plane_at(file, after_edge, ladder, square, last_rung)
+  (beyond, end) = try plane_at(file, after_before, ladder, square, before.rung)
+  (:two(edge, before, beyond), end)
+}
+
+// How far a walk through a tile's bits and squares has got.
+pub spec data Walk { at: Int, last_rung: RungIndex, next: Square? }
+
+// The depth that the rest of the walk gives a measured pixel, or none if the file breaks the format
+// before then. This is what both ways of reading, and the packer, are proved against.
+pub spec fn Walk.depth(
+  self,
+  file: [u8],
+  ladder: Ladder,
+  measured: Mask,
+  x: Place,
+  y: Place,
+) -> u16? {
+  opaque
+
+  decreases (tile_area - passed(@next), if @next is some(square) { square.size } else { 0 })
+
+  square = try @next
+  if not square.meets(measured) {
+    return Walk { ..self, next: square.next() }.depth(file, ladder, measured, x, y)
+  }
+
+  if split_at(file, @at, square) is some(at) {
+    return Walk { ..self, at, next: square.quarter(0) }.depth(file, ladder, measured, x, y)
+  }
+
+  (patch, end) = try patch_at(file, @at, ladder, square, @last_rung)
+  if square.has(x, y) { return patch.depth_at(x, y) }
+  Walk { at: end, last_rung: patch.last_rung(), next: square.next() }.depth(
+    file, ladder, measured, x, y,
+  )
 }
 
 // Takes a tile's squares in order, each before its quarters.
@@ -67,8 +134,19 @@ pub type PatchReader { input: Reader, last_rung: RungIndex, next_square: Square?
 // How many of the tile's pixels the walk has passed.
 pub spec fn PatchReader.passed(self) -> Int { passed(@next_square) }
 
+pub spec fn PatchReader.file(self) -> [u8] { @input.bytes }
+
+pub spec fn PatchReader.walk(self) -> Walk {
+  Walk { at: @input.position, last_rung: @last_rung, next: @next_square }
+}
+
+pub spec fn PatchReader.depth(self, ladder: Ladder, measured: Mask, x: Place, y: Place) -> u16? {
+  @walk().depth(@file(), ladder, measured, x, y)
+}
+
 pub fn PatchReader.new(take input: Reader) -> PatchReader {
-  claim result.passed() == 0
+  claim result.passed() == 0 and result.file() == (old input).bytes
+  claim result.walk() == Walk { at: (old input).position, last_rung: 0, next: Square.whole_tile() }
 
   PatchReader { input, last_rung: 0, next_square: Square.whole_tile() }
 }
@@ -93,18 +171,31 @@ pub inline fn PatchReader.next(edit self, ladder: Ladder, measured: Mask) -> (Sq
   claim if succeeds and result is none { is_blank(measured, from, tile_area) }
   claim terminates
 
+  // It reads what the format says, and fails only where that leaves a measured pixel with no depth.
+  claim if succeeds and result is some((found, patch)) {
+    every x: Place, y: Place {
+      (old self).depth(ladder, measured, x, y)
+        == if found.has(x, y) { some(patch.depth_at(x, y)) } else { @depth(ladder, measured, x, y) }
+    }
+  }
+
+  claim if fails { not is_blank(measured, from, tile_area) }
+  claim if fails {
+    every x: Place, y: Place { (old self).depth(ladder, measured, x, y) is none }
+  }
+
   var square = try @next_square
   loop {
     invariant from <= square.start() and is_blank(measured, from, square.start())
+    invariant every x: Place, y: Place {
+      (old self).depth(ladder, measured, x, y)
+        == Walk { ..@walk(), next: square }.depth(@file(), ladder, measured, x, y)
+    }
+
     decreases (tile_area - square.start(), square.size)
 
+    proof has_its_turns(square)
     if not square.meets(measured) {
-      prove every x: Place, y: Place {
-        square.has(x, y) == (square.start() <= turn(x, y) < square.end())
-      } by {
-        has_its_turns(square, x, y)
-      }
-
       square = try square.next()
       continue
     }

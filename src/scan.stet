@@ -64,7 +64,7 @@ pub fn Scan.depth_at(self, x: Int, y: Int) -> u16? fails Damaged | Outside {
     invariant patches.passed() <= turn(column, row)
     decreases tile_area - patches.passed()
 
-    proof has_its_turns(square, column, row)
+    proof has_its_turns(square)
     if square.has(column, row) { return patch.depth_at(column, row) }
   }
 

@@ -72,8 +72,10 @@ pub spec fn passed(square: Square?) -> Int {
   if square is some(next) { next.start() } else { tile_area }
 }
 
-pub proof fn has_its_turns(square: Square, x: Place, y: Place) {
-  claim square.has(x, y) == (square.start() <= turn(x, y) < square.end())
+pub proof fn has_its_turns(square: Square) {
+  claim every x: Place, y: Place {
+    square.has(x, y) == (square.start() <= turn(x, y) < square.end())
+  }
 }
 
 // Returns the top left, top right, bottom left or bottom right quarter.
