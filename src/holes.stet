@@ -146,10 +146,19 @@ fn bitmap_of(measured: Mask, square: Square) -> u16 {
 pub fn read(inside: Mask, edit input: Reader) -> Mask fails Damaged {
   spec whole = holes_at(old input.bytes, old input.position, Square.whole_tile(), inside)
   claim whole == if succeeds { some((result, input.position)) } else { none }
+  claim if succeeds {
+    every x: Place, y: Place {
+      if is_in(result, x, y) { is_in(inside, x, y) }
+    }
+  }
 
   var measured = inside, square = Square.whole_tile()
   loop {
     invariant whole == holes_at(input.bytes, input.position, square, measured)
+    invariant every x: Place, y: Place {
+      if is_in(measured, x, y) { is_in(inside, x, y) }
+    }
+
     decreases (tile_area - square.start(), square.size)
 
     if input.flag() {

@@ -10,6 +10,7 @@
 import ./bits { Reader, Writer, flag_at }
 import ./damaged { Damaged }
 import ./edge { Edge, edge_at }
+import ./holes { holes_at }
 import ./ladder { Ladder, RungIndex }
 import ./plane { Plane, plane_at }
 import ./square { Mask, Place, Square, has_its_turns, is_in, passed, tile_area, turn }
@@ -99,6 +100,14 @@ pub spec fn Walk.depth(
   Walk { at: end, last_rung: patch.last_rung(), next: square.next() }.depth(
     file, ladder, measured, x, y,
   )
+}
+
+// The depth that a tile's bytes give a pixel, which is 0 if it has no reading.
+pub spec fn tile_depth(tile: [u8], ladder: Ladder, inside: Mask, x: Place, y: Place) -> u16? {
+  opaque
+  (measured, at) = try holes_at(tile, 0, Square.whole_tile(), inside)
+  if not is_in(measured, x, y) { return 0 }
+  Walk { at, last_rung: 0, next: Square.whole_tile() }.depth(tile, ladder, measured, x, y)
 }
 
 // Takes a tile's squares in order, each before its quarters.

@@ -1,18 +1,35 @@
 // A packed picture that's open for reading.
 
+part proofs/scan
+
 import ./bits { Reader }
 import ./camera { Camera, Length, Reading, length_between }
 import ./canvas { Canvas }
-import ./container { Container, tiles_along }
+import ./container { Container, Header, tiles_along }
 import ./damaged { Damaged }
 import ./holes
 import ./ladder { Ladder }
-import ./patches { PatchReader }
+import ./patches { PatchReader, tile_depth }
 import ./picture { Picture, Side }
-import ./square { Mask, has_its_turns, tile_area, tile_size, top_left, turn }
+import ./square { Mask, Place, has_its_turns, is_in, tile_area, tile_size, top_left, turn }
 import ./tolerance { Tolerance }
 
 pub type Scan { file: Container, ladder: Ladder }
+  claim @ladder == Ladder.new(@file.header.tolerance)
+
+// The depth that the file gives a pixel, which is 0 if it has no reading, and none if its tile
+// breaks the format before then. No other tile's bytes come into it.
+pub spec fn stored_depth(file: Container, x: Int, y: Int) -> u16? {
+  opaque
+  Header { width, height, tolerance, .. } = file.header
+  if not (0 <= x < width and 0 <= y < height) { return none }
+  (column, row) = (x % tile_size, y % tile_size)
+  inside = top_left(min(width - (x - column), tile_size), min(height - (y - row), tile_size))
+  tile = file.tiles[y / tile_size * tiles_along(width) + x / tile_size]
+  tile_depth(tile, Ladder.new(tolerance), inside, column, row)
+}
+
+pub spec fn Scan.stored(self, x: Int, y: Int) -> u16? { stored_depth(@file, x, y) }
 
 // A pixel that was asked for isn't in the picture.
 pub data Outside { x: Int, y: Int }
@@ -55,6 +72,8 @@ pub fn Scan.depth_at(self, x: Int, y: Int) -> u16? fails Damaged | Outside {
   claim never panics
   claim terminates
   claim if succeeds { result != some(0) }
+  claim (fails Outside) == not (0 <= x < @width() and 0 <= y < @height())
+  claim @stored(x, y) == if succeeds { some(result else 0) } else { none }
 
   if not (0 <= x < @width() and 0 <= y < @height()) { fail Outside { x, y } }
   (column, row) = (x % tile_size, y % tile_size)
@@ -62,6 +81,7 @@ pub fn Scan.depth_at(self, x: Int, y: Int) -> u16? fails Damaged | Outside {
   if (measured[row] >> column) & 1 == 0 { return none }
   while patches.next(@ladder, measured) is some((square, patch)) {
     invariant patches.passed() <= turn(column, row)
+    invariant patches.depth(@ladder, measured, column, row) == @stored(x, y)
     decreases tile_area - patches.passed()
 
     proof has_its_turns(square)
@@ -113,21 +133,28 @@ pub fn Scan.unpack(self) -> Picture fails Damaged {
   claim never panics
   claim terminates
 
+  claim if succeeds { result.width == @width() and result.height == @height() }
+  claim if succeeds {
+    every x in 0..@width(), y in 0..@height() { @stored(x, y) == result.depth_or_zero(x, y) }
+  }
+
+  claim if fails {
+    any x in 0..@width(), y in 0..@height() { @stored(x, y) is none }
+  }
+
   (width, height) = (@width(), @height())
   var depths = List.filled(width * height, u16(0)), canvas = Canvas.new()
   for top in 0..height by tile_size {
+    invariant depths.size == width * height and @is_unpacked(depths, 0, top, 0)
+
     for left in 0..width by tile_size {
-      var (measured, patches) = @open_tile(left, top)
-      while patches.next(@ladder, measured) is some((square, patch)) {
-        decreases tile_area - patches.passed()
+      invariant depths.size == width * height and @is_unpacked(depths, left, top, 0)
 
-        canvas.paint(square, patch)
-      }
-
+      measured = @paint_tile(left, top, edit canvas)
       for y in 0..min(height - top, tile_size) {
-        start = (top + y) * width + left
-        end = start + min(width - left, tile_size)
-        canvas.copy_row(y, measured[y], edit depths[start..end])
+        invariant depths.size == width * height and @is_unpacked(depths, left, top, y)
+
+        @copy_row(canvas, measured, left, top, y, edit depths)
       }
     }
   }
@@ -135,9 +162,96 @@ pub fn Scan.unpack(self) -> Picture fails Damaged {
   Picture.of(width, height, depths)
 }
 
+// Where the whole picture can be unpacked, asking for any one pixel gives the same depth.
+pub proof fn depth_at_agrees_with_unpack(scan: Scan, x: Int, y: Int) {
+  require 0 <= x < scan.width(), 0 <= y < scan.height()
+  claim if scan.unpack() returns whole {
+    depth = whole.depths[y * whole.width + x]
+    scan.depth_at(x, y) == if depth == 0 { none } else { some(depth) }
+  }
+}
+
+// Returns the pixels of the tile that have readings, which are then right on the canvas.
+fn Scan.paint_tile(self, left: Size, top: Size, edit canvas: Canvas) -> Mask fails Damaged {
+  require left < @width(), top < @height()
+  proved require left % tile_size == 0, top % tile_size == 0
+  claim never panics
+  claim terminates
+  claim if succeeds { @is_painted(canvas, result, left, top) }
+  claim if fails {
+    any x in 0..@width(), y in 0..@height() { @stored(x, y) is none }
+  }
+
+  var (measured, patches) = @open_tile(left, top)
+  spec first = patches
+  while patches.next(@ladder, measured) is some((square, patch)) {
+    invariant every x: Place, y: Place {
+      if is_in(measured, x, y) {
+        first.depth(@ladder, measured, x, y)
+          == if turn(x, y) < patches.passed() {
+            some(canvas.rows[y][x])
+          } else {
+            patches.depth(@ladder, measured, x, y)
+          }
+      }
+    }
+
+    decreases tile_area - patches.passed()
+
+    proof has_its_turns(square)
+    canvas.paint(square, patch)
+  }
+
+  measured
+}
+
+inline fn Scan.copy_row(
+  self,
+  canvas: Canvas,
+  measured: Mask,
+  left: Size,
+  top: Size,
+  y: Place,
+  edit depths: [u16],
+) {
+  require left < @width(), top + y < @height(), depths.size == @width() * @height()
+  proved require @is_painted(canvas, measured, left, top), @is_unpacked(depths, left, top, y)
+  claim @is_unpacked(depths, left, top, y + 1)
+
+  spec before = depths
+  start = (top + y) * @width() + left
+  end = start + min(@width() - left, tile_size)
+  proof rows_are_apart(@width(), @height(), top + y)
+  canvas.copy_row(y, measured[y], edit depths[start..end])
+  prove every x in left..min(left + tile_size, @width()) {
+    @stored(x, top + y) == depths[(top + y) * @width() + x]
+  } by {
+    prove @stored(left + (x - left), top + y)
+      == if is_in(measured, x - left, y) { canvas.rows[y][x - left] } else { 0 }
+  }
+}
+
 // Reads the holes of the tile whose top left pixel is (left, top), and stops before its patches.
 fn Scan.open_tile(self, left: Size, top: Size) -> (Mask, PatchReader) fails Damaged {
   require left < @width(), top < @height()
+  proved require left % tile_size == 0, top % tile_size == 0
+  claim if succeeds { result.1.passed() == 0 }
+  claim if succeeds {
+    every x: Place, y: Place {
+      if is_in(result.0, x, y) { left + x < @width() and top + y < @height() }
+    }
+  }
+
+  claim every x: Place, y: Place {
+    if left + x < @width() and top + y < @height() {
+      @stored(left + x, top + y)
+        == if succeeds {
+          if is_in(result.0, x, y) { result.1.depth(@ladder, result.0, x, y) } else { some(0) }
+        } else {
+          none
+        }
+    }
+  }
 
   inside = top_left(min(@width() - left, tile_size), min(@height() - top, tile_size))
   var input = Reader.new(@file.tiles[top / tile_size * tiles_along(@width()) + left / tile_size])
