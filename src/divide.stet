@@ -1,16 +1,26 @@
 // Decides how a tile is divided into patches.
 
 import ./bits { Writer }
-import ./holes
-import ./patches { PatchWriter }
+import ./holes { holes_at }
+import ./patches { PatchWriter, Walk, tile_depth }
+import ./picture { is_kept }
 import ./plane { Plane }
-import ./square { Square }
+import ./square {
+  Place, Square, has_its_turns, is_in, passed, quarters_are_in_order, tile_area, turn,
+}
 import ./tile { Tile }
 import ./two_planes
 
 // Returns a tile's holes and then its patches, padded to a whole byte.
 pub fn pack_tile(tile: Tile) -> List<u8> {
   proved require tile.has_readings_inside()
+  claim not result.is_empty()
+
+  // A reader gets each pixel back from these bytes, as the promise says.
+  claim every x: Place, y: Place {
+    tile_depth(result, tile.ladder, tile.inside, x, y) is some(stored)
+      and is_kept(tile.depth(x, y), stored, tile.tolerance)
+  }
 
   var bits = Writer.new()
   holes.write(tile.measured, tile.inside, edit bits)
@@ -39,10 +49,18 @@ fn divide(tile: Tile, square: Square, one_plane: Plane?, edit output: PatchWrite
       and every i in 0..4 { planes[i] == tile.fit_plane(tried.quarter(i), tile.inside) }
   }
 
+  claim every file: List<u8> {
+    if output.output.starts(file) {
+      (old output).output.starts(file)
+        and keeps_between(tile, file, (old output).walk(square), output.walk(square.next()))
+    }
+  }
+
   decreases square.size
 
-  if one_plane is some(plane) { return output.cover(square, :one(plane)) }
+  proof has_its_turns(square)
   if not square.meets(tile.measured) { return }
+  if one_plane is some(plane) { return output.cover(square, :one(plane)) }
 
   // A single pixel always fits one plane, so this square has quarters.
   quarters = [
@@ -56,6 +74,30 @@ fn divide(tile: Tile, square: Square, one_plane: Plane?, edit output: PatchWrite
 
   output.split(square)
   for index in 0..4 {
+    invariant every file: List<u8> {
+      next = if index < 4 { some(square.quarter(index)) } else { square.next() }
+      if output.output.starts(file) {
+        (old output).output.starts(file)
+          and keeps_between(tile, file, (old output).walk(square), output.walk(next))
+      }
+    }
+
+    proof quarters_are_in_order(square, index)
     divide(tile, square.quarter(index), quarters[index], edit output)
+  }
+}
+
+// Whether a reader gets from one point of its walk to another, and each measured pixel on the way
+// gets a depth that keeps the promise.
+spec fn keeps_between(tile: Tile, file: [u8], from: Walk, to: Walk) -> Bool {
+  passed(from.next) <= passed(to.next) and every x: Place, y: Place {
+    depth = from.depth(file, tile.ladder, tile.measured, x, y)
+    if is_in(tile.measured, x, y) and turn(x, y) >= passed(from.next) {
+      if turn(x, y) < passed(to.next) {
+        depth is some(stored) and tile.allows(x, y, stored)
+      } else {
+        depth == to.depth(file, tile.ladder, tile.measured, x, y)
+      }
+    }
   }
 }

@@ -56,7 +56,6 @@ pub fn write(measured: Mask, inside: Mask, edit output: Writer) {
     if is_in(measured, x, y) { is_in(inside, x, y) }
   }
 
-  claim output.position() > (old output).position()
   claim every file: List<u8> {
     if output.starts(file) {
       holes_at(file, (old output).position(), Square.whole_tile(), inside)
@@ -68,7 +67,7 @@ pub fn write(measured: Mask, inside: Mask, edit output: Writer) {
   var square = Square.whole_tile()
   spec var so_far = inside
   loop {
-    invariant square.size >= bitmap_size and output.position() >= (old output).position()
+    invariant square.size >= bitmap_size
     invariant is_done_up_to(so_far, square.start(), measured, inside)
     invariant every file: List<u8> {
       if output.starts(file) {

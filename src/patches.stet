@@ -35,6 +35,14 @@ pub inline fn Patch.depth_at(self, x: Place, y: Place) -> u16 {
   }
 }
 
+pub spec fn Patch.is_for(self, ladder: Ladder, square: Square) -> Bool {
+  match self {
+    :one(plane) => plane.is_for(ladder, square)
+    :two(_, before, beyond) =>
+      square.size > 1 and before.is_for(ladder, square) and beyond.is_for(ladder, square)
+  }
+}
+
 pub spec fn Patch.last_rung(self) -> RungIndex {
   match self {
     :one(plane) | :two(_, _, plane) => plane.rung
@@ -111,24 +119,50 @@ pub spec fn tile_depth(tile: [u8], ladder: Ladder, inside: Mask, x: Place, y: Pl
 }
 
 // Takes a tile's squares in order, each before its quarters.
-pub type PatchWriter { output: Writer, last_rung: RungIndex }
+pub type PatchWriter { pub readonly output: Writer, last_rung: RungIndex }
+
+// The walk of a reader that has read all that was written, and has come to this square.
+pub spec fn PatchWriter.walk(self, next: Square?) -> Walk {
+  Walk { at: @output.position(), last_rung: @last_rung, next }
+}
 
 pub fn PatchWriter.new(take output: Writer) -> PatchWriter { PatchWriter { output, last_rung: 0 } }
 
 pub fn PatchWriter.split(edit self, square: Square) {
   require square.size > 1
+  claim every file: List<u8> {
+    if @output.starts(file) {
+      (old @output).starts(file)
+        and split_at(file, (old @output).position(), square) == @output.position()
+    }
+  }
 
-  @output.field(0b11, 2)
+  @output.flag(true)
+  @output.flag(true)
 }
 
 pub fn PatchWriter.cover(edit self, square: Square, patch: Patch) {
+  claim @last_rung == patch.last_rung()
+  claim every file: List<u8> {
+    if @output.starts(file) { (old @output).starts(file) }
+  }
+
+  claim every file: List<u8>, ladder: Ladder {
+    at = (old @output).position()
+    if @output.starts(file) and patch.is_for(ladder, square) {
+      split_at(file, at, square) is none
+        and patch_at(file, at, ladder, square, old @last_rung) == some((patch, @output.position()))
+    }
+  }
+
   match patch {
     :one(plane) => {
       if square.size > 1 { @output.flag(false) }
       plane.write(square, edit @last_rung, edit @output)
     }
     :two(edge, before, beyond) => {
-      @output.field(0b01, 2)
+      @output.flag(true)
+      @output.flag(false)
       edge.write(square, edit @output)
       before.write(square, edit @last_rung, edit @output)
       beyond.write(square, edit @last_rung, edit @output)

@@ -72,6 +72,33 @@ pub spec fn passed(square: Square?) -> Int {
   if square is some(next) { next.start() } else { tile_area }
 }
 
+// Whether it's the top left quarter of a larger square, or the whole tile.
+pub spec fn Square.is_first(self) -> Bool { @x % (2 * @size) == 0 and @y % (2 * @size) == 0 }
+
+// After a square's quarter comes its next quarter, and after the last, whatever follows the square.
+pub proof fn quarters_are_in_order(square: Square, index: Int) {
+  require square.size > 1, 0 <= index < 4
+  claim square.quarter(index).next()
+    == if index < 3 { some(square.quarter(index + 1)) } else { square.next() }
+
+  prove square.quarter(index).end()
+    == if index < 3 { square.quarter(index + 1).start() } else { square.end() }
+
+  if square.quarter(index).next() is some(next) {
+    if index < 3 {
+      start_decides(next, square.quarter(index + 1))
+    } else {
+      if square.next() is some(other) { start_decides(next, other) }
+    }
+  }
+}
+
+// Of the squares that start at one pixel, only the largest isn't a first quarter.
+proof fn start_decides(a: Square, b: Square) {
+  require a.start() == b.start(), not a.is_first(), not b.is_first()
+  claim a == b
+}
+
 pub proof fn has_its_turns(square: Square) {
   claim every x: Place, y: Place {
     square.has(x, y) == (square.start() <= turn(x, y) < square.end())
@@ -95,7 +122,7 @@ pub fn Square.quarter(self, index: Int) -> Square {
 // square's quarters in order.
 pub fn Square.next(self) -> Square? {
   claim passed(result) == @end()
-  claim if result is some(next) { next.size >= @size }
+  claim if result is some(next) { next.size >= @size and not next.is_first() }
 
   var square = self
   while square.size < tile_size {

@@ -57,9 +57,9 @@ pub spec fn Tile.fits(self, plane: Plane, square: Square, region: Mask) -> Bool 
   }
 }
 
-// Whether a patch keeps the promise at each pixel of the square.
+// Whether a patch can be written for the square, and keeps the promise at each of its pixels.
 pub spec fn Tile.is_kept_by(self, patch: Patch, square: Square) -> Bool {
-  every x: Place, y: Place {
+  patch.is_for(@ladder, square) and every x: Place, y: Place {
     if square.has(x, y) { @allows(x, y, patch.depth_at(x, y)) }
   }
 }

@@ -57,6 +57,7 @@ spec fn is_blank(tile: Tile, square: Square) -> Bool {
 
 // Starts from a flat quarter's plane, and a second one through the pixels that it misses.
 fn grow(tile: Tile, square: Square, quarter: Square) -> Patch? {
+  proved require square.size > 1
   claim if result is some(patch) { tile.is_kept_by(patch, square) }
 
   var region = [u64(0); tile_size]
@@ -69,6 +70,7 @@ fn grow(tile: Tile, square: Square, quarter: Square) -> Patch? {
 }
 
 fn refine(tile: Tile, square: Square, first_guess: Estimate, second_guess: Estimate) -> Patch? {
+  proved require square.size > 1
   claim if result is some(patch) { tile.is_kept_by(patch, square) }
 
   // It always tries the edge that the guesses suggest, and passes over no fit that it finds.
@@ -99,6 +101,7 @@ fn refine(tile: Tile, square: Square, first_guess: Estimate, second_guess: Estim
 }
 
 fn fit_sides(tile: Tile, square: Square, edge: Edge) -> Patch? {
+  proved require square.size > 1
   claim if result is some(patch) { tile.is_kept_by(patch, square) }
   claim if result is none {
     (near_side, far_side) = edge.sides(square)
