@@ -7,10 +7,12 @@
 //   bytes     each tile, which is its holes (holes.stet) and then its patches (patches.stet)
 //   32 bits   the CRC-32 of everything before it
 
+part proofs/container
+
 must not panic
 
 import crc
-import ./bits { Natural, Reader, Writer }
+import ./bits { Natural, Reader, Writer, field_at, flag_at, natural_at }
 import ./camera { Camera, is_possible }
 import ./damaged { Damaged }
 import ./picture { Side }
@@ -29,55 +31,164 @@ pub type TileBytes = List<u8> where it.size < 1 << 24
 pub data Container { header: Header, tiles: List<TileBytes> }
   where tiles.size == tiles_along(header.width) * tiles_along(header.height)
 
+// Whether these bytes are a file that holds just this header and these tiles.
+pub spec fn Container.is_held_by(self, file: [u8]) -> Bool {
+  opaque
+  is_sealed(file) and @is_in_body(file[signature.size..file.size - 4])
+}
+
+// Whether a file has the signature, and the right checksum.
+spec fn is_sealed(file: [u8]) -> Bool {
+  end = file.size - 4
+  end >= signature.size
+    and file.starts_with(signature)
+    and crc.crc32(0, file[..end]) == file.load_le32(end)
+}
+
 pub fn Container.write(self) -> List<u8> {
-  Header { width, height, tolerance, camera } = @header
+  claim if every tile in @tiles { not tile.is_empty() } { @is_held_by(result) }
+
   var output = Writer.new()
-  for letter in signature.bytes { output.field(letter, 8) }
-  for side in [width, height] { output.field(side, 16) }
-  for term in [tolerance.base, tolerance.per_meter, tolerance.per_square_meter] {
-    output.field(term, 16)
-  }
-
-  output.flag(camera is not none)
-  if camera is some(lens) {
-    for number in [lens.focal_x, lens.focal_y, lens.center_x, lens.center_y] {
-      output.field(number.bits(), 32)
+  @header.write(edit output)
+  spec at = output.position()
+  for i, tile in @tiles {
+    invariant every file: List<u8> {
+      if output.starts(file) {
+        identical(header_at(file), some((@header, at)))
+          and sizes_at(file, at, i)
+            == some((@tiles[..i].map(each_tile => each_tile.size), output.position()))
+      }
     }
+
+    output.natural(tile.size)
   }
 
-  for tile in @tiles { output.natural(tile.size) }
-  var bytes = output.finish()
-  for tile in @tiles { bytes.extend(tile) }
+  index = output.finish()
+  var bytes = concat([signature, index])
+  for i, tile in @tiles {
+    invariant bytes == signature.bytes + index + joined(@tiles[..i])
+
+    bytes.extend(tile)
+  }
+
+  spec unsealed = bytes
+  spec body = bytes[signature.size..]
+  prove body.starts_with(index) and body[index.size..] == joined(@tiles)
+  prove if every tile in @tiles { not tile.is_empty() } { @is_in_body(body) }
   bytes.put_le32(crc.crc32(0, bytes))
+  prove bytes[..bytes.size - 4] == unsealed and bytes[signature.size..bytes.size - 4] == body
+  prove is_sealed(bytes)
   bytes
 }
 
+fn Header.write(self, edit output: Writer) {
+  proved require output.position() == 0
+  claim every file: List<u8> {
+    if output.starts(file) { identical(header_at(file), some((self, output.position()))) }
+  }
+
+  output.field(@width, 16)
+  output.field(@height, 16)
+  output.field(@tolerance.base, 16)
+  output.field(@tolerance.per_meter, 16)
+  output.field(@tolerance.per_square_meter, 16)
+  write_camera(@camera, edit output)
+}
+
+fn write_camera(camera: Camera?, edit output: Writer) {
+  claim every file: List<u8> {
+    if output.starts(file) {
+      (old output).starts(file)
+        and identical(camera_at(file, (old output).position()), some((camera, output.position())))
+    }
+  }
+
+  output.flag(camera is not none)
+  lens = camera else return
+  output.field(lens.focal_x.bits(), 32)
+  output.field(lens.focal_y.bits(), 32)
+  output.field(lens.center_x.bits(), 32)
+  output.field(lens.center_y.bits(), 32)
+}
+
 pub fn Container.read(bytes: [u8]) -> Container fails Damaged {
+  claim if succeeds { is_sealed(bytes) }
+  claim every held: Container {
+    if held.is_held_by(bytes) { succeeds and identical(result, held) }
+  }
+
   var input = Reader.new(checked_body(bytes))
+  header = Header.read(edit input)
+  sizes = read_sizes(tiles_along(header.width) * tiles_along(header.height), edit input)
+  Container { header, tiles: cut_into_tiles(input.rest(), sizes) }
+}
+
+fn Header.read(edit input: Reader) -> Header fails Damaged {
+  proved require input.position == 0
+  claim identical(
+    header_at(input.bytes),
+    if succeeds { some((result, input.position)) } else { none },
+  )
+
   width = read_u16(edit input)
   height = read_u16(edit input)
   base = read_u16(edit input)
   per_meter = read_u16(edit input)
   per_square_meter = read_u16(edit input)
   tolerance = Tolerance { base, per_meter, per_square_meter }
-  header = Header { width, height, tolerance, camera: read_camera(edit input) }
+  Header { width, height, tolerance, camera: read_camera(edit input) }
+}
 
-  var sizes = List<Natural>()
-  for _ in 0..tiles_along(width) * tiles_along(height) { sizes.push(input.natural()) }
+fn read_sizes(count: Size, edit input: Reader) -> List<Size> fails Damaged {
+  claim if succeeds { result.size == count }
+  claim if sizes_at(input.bytes, old input.position, count) is some((sizes, end)) {
+    succeeds and result == sizes and input.position == end
+  }
 
-  var rest = input.rest(), tiles = List<TileBytes>()
-  for size in sizes {
+  var sizes = List<Size>()
+  for i in 0..count {
+    invariant sizes_at(input.bytes, old input.position, i) is some((so_far, end))
+      and so_far == sizes
+      and end == input.position
+
+    proof if sizes_at(input.bytes, old input.position, i + 1) is none {
+      shorter_index_reads(input.bytes, old input.position, i + 1, count)
+    }
+
+    sizes.push(input.natural())
+  }
+
+  sizes
+}
+
+fn cut_into_tiles(bytes: [u8], sizes: [Size]) -> List<TileBytes> fails Damaged {
+  claim if succeeds { result.size == sizes.size }
+  claim every held: List<TileBytes> {
+    if are_sizes_of(sizes, held) and bytes == joined(held) { succeeds and result == held }
+  }
+
+  var rest = bytes, tiles = List<TileBytes>()
+  for i, size in sizes {
+    invariant every held: List<TileBytes> {
+      if are_sizes_of(sizes, held) and bytes == joined(held) {
+        tiles == held[..i] and rest == joined(held[i..])
+      }
+    }
+
     if size == 0 or size > rest.size or size >= 1 << 24 { fail :malformed }
     tiles.push(copy rest[..size])
     rest = rest[size..]
   }
 
   if not rest.is_empty() { fail :malformed }
-  Container { header, tiles }
+  tiles
 }
 
 // Returns what's between the signature and the checksum.
 fn checked_body(bytes: [u8]) -> [u8] fails Damaged {
+  claim succeeds == is_sealed(bytes)
+  claim if succeeds { result == bytes[signature.size..bytes.size - 4] }
+
   if not bytes.starts_with(signature) { fail :not_a_scan }
   end = bytes.size - 4
   if end < signature.size or crc.crc32(0, bytes[..end]) != bytes.load_le32(end) {
@@ -90,6 +201,11 @@ fn checked_body(bytes: [u8]) -> [u8] fails Damaged {
 fn read_u16(edit input: Reader) -> u16 fails Damaged { u16(input.field(16)) }
 
 fn read_camera(edit input: Reader) -> Camera? fails Damaged {
+  claim identical(
+    camera_at(input.bytes, old input.position),
+    if succeeds { some((result, input.position)) } else { none },
+  )
+
   if not input.flag() { return none }
   focal_x = F32.from_bits(input.field(32))
   focal_y = F32.from_bits(input.field(32))
