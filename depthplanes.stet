@@ -5,15 +5,25 @@
 
 pub module
 
+part src/proofs/pack
+
 import ./src/camera
-import ./src/container { Container, Header, TileBytes }
+import ./src/container { tiles_along }
 import ./src/damaged
 import ./src/divide
+import ./src/ladder { Ladder }
+import ./src/patches { tile_depth }
 import ./src/picture
 import ./src/scan
-import ./src/square { tile_size }
+import ./src/square { Place, tile_size, top_left }
 import ./src/tile { Tile }
 import ./src/tolerance
+
+pub type TileBytes = container.TileBytes
+
+pub type Header = container.Header
+
+pub type Container = container.Container
 
 pub type Picture = picture.Picture
 pub type Side = picture.Side
@@ -45,11 +55,25 @@ pub fn pack(
 }
 
 fn pack_unchecked(original: Picture, allowed: Tolerance, taken_by: Camera?) -> List<u8> {
+  // The file opens, unpacks and keeps the promise, so the check in `pack` never fails.
+  claim original.is_kept_by(Scan.open(result).unpack(), allowed)
+  claim Scan.open(result).tolerance() == allowed and identical(Scan.open(result).camera(), taken_by)
+
   var tile = Tile.new(allowed), tiles = List<TileBytes>()
+  spec across = tiles_along(original.width)
   for top in 0..original.height by tile_size {
+    invariant tile.tolerance == allowed and tile.ladder == Ladder.new(allowed)
+    invariant tiles.size == top / tile_size * across and keeps_tiles(tiles, original, allowed)
+
     for left in 0..original.width by tile_size {
+      invariant tile.tolerance == allowed and tile.ladder == Ladder.new(allowed)
+      invariant tiles.size == top / tile_size * across + left / tile_size
+        and keeps_tiles(tiles, original, allowed)
+
       tile.load(original, left, top)
-      tiles.push(divide.pack_tile(tile))
+      bytes: TileBytes = divide.pack_tile(tile)
+      proof one_more_tile(tiles, bytes, original, allowed, left, top)
+      tiles.push(bytes)
     }
   }
 
@@ -60,5 +84,8 @@ fn pack_unchecked(original: Picture, allowed: Tolerance, taken_by: Camera?) -> L
     camera: taken_by,
   }
 
-  Container { header, tiles }.write()
+  contents = Container { header, tiles }
+  file = contents.write()
+  proof reads_back(file, contents, original)
+  file
 }

@@ -29,6 +29,7 @@ pub spec fn stored_depth(file: Container, x: Int, y: Int) -> u16? {
   tile_depth(tile, Ladder.new(tolerance), inside, column, row)
 }
 
+pub spec fn Scan.contents(self) -> Container { @file }
 pub spec fn Scan.stored(self, x: Int, y: Int) -> u16? { stored_depth(@file, x, y) }
 
 // A pixel that was asked for isn't in the picture.
@@ -56,6 +57,9 @@ pub data Outline { x: Int, y: Int, size: Int, plane_count: Int }
 pub fn Scan.open(bytes: [u8]) -> Scan fails Damaged {
   claim never panics
   claim terminates
+  claim every held: Container {
+    if held.is_held_by(bytes) { succeeds and identical(result.contents(), held) }
+  }
 
   file = Container.read(bytes)
   Scan { ladder: Ladder.new(file.header.tolerance), file }
