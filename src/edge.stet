@@ -11,6 +11,8 @@
 // So an upright or a level edge is cheap, and every way of cutting a square with a straight line
 // can still be written exactly. That matters because one pixel on the wrong side spoils a fit.
 
+part proofs/edge
+
 import ./bits { Reader, Width, Writer, field_at, natural_at, signed_at }
 import ./damaged { Damaged }
 import ./square { Mask, Place, Square, is_in, tile_size }
@@ -25,6 +27,12 @@ pub type Edge { a: Factor, b: Factor, threshold: Threshold }
   claim @b > 0 or (@b == 0 and @a == 1)
 
 Edge is Equal
+
+// Whether the field for its threshold can hold it, in this square.
+pub spec fn Edge.is_for(self, square: Square) -> Bool {
+  opaque
+  0 <= @threshold - least_threshold(@a, @b, square) < 1 << threshold_width(@a, @b, square)
+}
 
 pub inline fn Edge.is_beyond(self, x: Place, y: Place) -> Bool {
   i32(@a) * i32(x) + i32(@b) * i32(y) >= i32(@threshold)
@@ -66,7 +74,7 @@ fn columns_from(x: Int) -> u64 {
   if x >= tile_size { 0 } else { ~u64(0) <<% max(x, 0) }
 }
 
-data Vector { x: Int, y: Int }
+data Vector { x: Factor, y: Factor }
 
 fn Vector.dot(self, other: Vector) -> Int { @x * other.x + @y * other.y }
 
@@ -83,21 +91,31 @@ const axes = [
 // It searches the Stern-Brocot tree of directions, so it finds one with small factors. A direction
 // that fails gives two pixels that it puts in the wrong order, and they say which way to turn.
 pub fn Edge.between(first: Mask, second: Mask, square: Square) -> Edge? {
+  claim if result is some(edge) { edge.is_for(square) }
+  claim never panics
+  claim terminates
+
   var pair = try closest_pair(first, second, square, axes[0])
 
   // The axes come first, since a slight slant would often do too, and takes more bits.
   for axis in axes {
+    invariant pair.is_in(square)
+
     if separates(axis, first, second, square, edit pair) { return pair.edge(axis) }
   }
 
   for quadrant in 0..4 {
+    invariant pair.is_in(square)
+
     var from = axes[quadrant], to = axes[(quadrant + 1) % 4]
     loop {
-      invariant if quadrant < 2 { min(from.y, to.y) >= 0 } else { max(from.y, to.y) <= 0 }
-      invariant from.y != 0 or to.y != 0
+      invariant pair.is_in(square) and are_neighbors(from, to) and from.is_short() and to.is_short()
+      decreases 4 * tile_size - from.steps() - to.steps()
 
       direction = Vector { x: from.x + to.x, y: from.y + to.y }
       if separates(direction, first, second, square, edit pair) { return pair.edge(direction) }
+
+      proof stays_short(pair, square, from, to)
       if pair.gap(from) > 0 {
         to = direction
       } else if pair.gap(to) > 0 {
@@ -120,6 +138,9 @@ fn separates(
   square: Square,
   edit pair: Pair,
 ) -> Bool {
+  proved require square.meets(first), square.meets(second), pair.is_in(square)
+  claim pair.is_in(square) and result == (pair.gap(direction) > 0)
+
   // The last pair often rules out the next direction too, which saves a pass over the rows.
   if pair.gap(direction) <= 0 { return false }
   pair = closest_pair(first, second, square, direction) else panic("neither set is empty")
@@ -134,6 +155,14 @@ fn Pair.gap(self, direction: Vector) -> Int { direction.dot(@second) - direction
 // Returns the edge that's halfway between the two pixels, and at right angles to the direction.
 fn Pair.edge(self, direction: Vector) -> Edge {
   proved require direction.y != 0 or direction.x.abs() == 1
+  proved require @is_in(Square.whole_tile()), @gap(direction) > 0
+  claim every square: Square {
+    if @is_in(square) { result.is_for(square) }
+  } by {
+    spans_both(self, direction, square)
+  }
+
+  claim never panics
 
   threshold = direction.dot(@first) + (@gap(direction) + 1) / 2
   if direction.y > 0 or (direction.y == 0 and direction.x > 0) {
@@ -145,6 +174,9 @@ fn Pair.edge(self, direction: Vector) -> Edge {
 
 // Returns the pixel of `first` that's furthest along the direction, and the least far of `second`.
 fn closest_pair(first: Mask, second: Mask, square: Square, direction: Vector) -> Pair? {
+  claim (result is not none) == (square.meets(first) and square.meets(second))
+  claim if result is some(pair) { pair.is_in(square) }
+
   backward = Vector { x: -direction.x, y: -direction.y }
   Pair {
     first: try furthest(first, square, direction),
@@ -153,13 +185,23 @@ fn closest_pair(first: Mask, second: Mask, square: Square, direction: Vector) ->
 }
 
 fn furthest(pixels: Mask, square: Square, direction: Vector) -> Vector? {
+  claim (result is not none) == square.meets(pixels)
+  claim if result is some(pixel) { square.has(pixel.x, pixel.y) }
+
   // The key has the distance above the position, so that one `max` keeps both without a branch.
   var best = Int.min_value()
   columns = square.columns()
   for y in square.y..square.y + square.size {
+    invariant (best == Int.min_value()) == every done in square.y..y { pixels[done] & columns == 0 }
+    invariant best == Int.min_value() or square.has(best & 63, (best >> 6) & 63)
+
     row = pixels[y] & columns
     x = if direction.x > 0 { 63 - row.leading_zeros() } else { row.trailing_zeros() }
     key = (direction.dot(Vector { x, y }) * tile_size + y) * tile_size + x
+    proof ends_are_set(row)
+    prove if row != 0 { 0 <= x < tile_size and has_bit(row, x) }
+    prove if row != 0 { has_bit(columns, x) }
+    prove if row != 0 { key & 63 == x and (key >> 6) & 63 == y }
     best = max(best, if row == 0 { Int.min_value() } else { key })
   }
 
