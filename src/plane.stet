@@ -123,6 +123,15 @@ pub fn Plane.near(estimate: Estimate, ladder: Ladder, square: Square) -> Plane? 
   Plane.of(ladder, square, rung, if fine == parts { 0 } else { fine }, rise_x, rise_y)
 }
 
+// Returns the level plane that's on a rung.
+pub fn Plane.level(rung: RungIndex, ladder: Ladder, square: Square) -> Plane {
+  require rung < ladder.rungs.size
+  claim result.is_for(ladder, square)
+  claim every x: Place, y: Place { result.depth_at(x, y) == ladder.rungs[rung].depth }
+
+  Plane.of(ladder, square, rung, 0, 0, 0) else panic("a level plane isn't steep")
+}
+
 // Returns the plane's depth at the center of its square.
 pub fn Plane.center(self, square: Square) -> F64 {
   last = square.size - 1

@@ -28,6 +28,19 @@ pub data Sums {
   yz: Int = 0,
 }
 
+// Whether the totals are within what this many rows can hold. It's loose, but rules out overflow.
+pub spec fn Sums.could_be_of(self, rows: Int) -> Bool {
+  0 <= @count <= rows << 8
+    and 0 <= @x <= rows << 16
+    and 0 <= @y <= rows << 14
+    and 0 <= @xx <= rows << 32
+    and 0 <= @xy <= rows << 22
+    and 0 <= @yy <= rows << 20
+    and 0 <= @z <= rows << 32
+    and 0 <= @xz <= rows << 32
+    and 0 <= @yz <= rows << 38
+}
+
 // Item x of a row has the totals for the pixels to the left of x.
 pub type RunningSums { rows: Box<[[RowSums; tile_size + 1]; tile_size]> }
 
@@ -47,11 +60,17 @@ pub fn RunningSums.set_row(edit self, y: Place, depths: [u16; tile_size]) {
 
 // Adds up the measured pixels that are in both the square and the region.
 pub simd fn RunningSums.over(self, square: Square, region: Mask) -> Sums {
+  claim result.could_be_of(tile_size)
+
   var sums = Sums {}
   columns = square.columns()
   for y in square.y..square.y + square.size {
+    invariant sums.could_be_of(y - square.y)
+
     var pixels = region[y] & columns, row = RowSums {}
     while pixels != 0 {
+      decreases pixels
+
       // Adding the lowest bit clears the first run of ones, and sets the bit after it.
       carried = pixels +% (pixels & (u64(0) -% pixels))
       (start, end) = (@rows[y][pixels.trailing_zeros()], @rows[y][carried.trailing_zeros()])
@@ -67,7 +86,7 @@ pub simd fn RunningSums.over(self, square: Square, region: Mask) -> Sums {
 }
 
 inline fn Sums.add_row(edit self, y: Place, row: RowSums) {
-  count = Int(u16.wrap(row.positions))
+  count = Int(u8.wrap(row.positions))
   x = Int(u16.wrap(row.positions >> 16))
   z = Int(u32.wrap(row.depths))
   @count += count
@@ -84,6 +103,9 @@ inline fn Sums.add_row(edit self, y: Place, row: RowSums) {
 // Returns the least-squares plane, or none if there are no pixels. Where they're all in one line,
 // the plane is level across that line.
 pub fn Sums.best_plane(self, square: Square) -> Estimate? {
+  proved require @could_be_of(tile_size)
+  claim never panics
+
   if @count == 0 { return none }
 
   // These are the covariances times count². They're exact, so a line's determinant is exactly 0.

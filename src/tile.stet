@@ -2,7 +2,7 @@
 
 part proofs/tile
 
-import ./ladder { Ladder }
+import ./ladder { Depth, Ladder }
 import ./patches { Patch }
 import ./picture { Picture, is_kept }
 import ./plane { Estimate, Plane, millimeter, stays_in_range }
@@ -31,7 +31,7 @@ pub type Tile {
   pixels: Box<Pixels>,
   sums: RunningSums,
 }
-  claim is_table_of(@errors, @tolerance)
+  claim @ladder.is_for(@tolerance) and is_table_of(@errors, @tolerance)
   claim every x: Place, y: Place {
     depth = u16.wrap(@pixels.depths[y][x])
     is_in(@measured, x, y) == (depth != 0) and @pixels.holds(x, y, depth, @tolerance.at(depth))
@@ -192,25 +192,48 @@ pub fn Tile.fit_plane(self, square: Square, region: Mask) -> Plane? {
   }
 
   // It gives up only if the least-squares plane breaks the promise, or the format lacks it.
-  claim if @estimate(square, region) is some(best)
+  claim if square.size > 1
+      and @estimate(square, region) is some(best)
       and Plane.near(best, @ladder, square) is some(tried) {
     if @fits(tried, square, region) { result == tried }
   }
 
+  // A single pixel always fits, which is why splitting ends.
+  claim if square.size == 1 and square.meets(@measured) and square.meets(region) {
+    result is not none
+  }
+
+  claim never panics
+  claim terminates
+
+  if square.size == 1 { return @fit_pixel(square, region) }
   estimate = try @estimate(square, region)
   plane = try Plane.near(estimate, @ladder, square)
   room = @room(plane, square, region)
   if room.is_fit() { return plane }
-  if room.above + room.below < 0 { return none }
+  if Int(room.above) + room.below < 0 { return none }
 
-  lift = F64(room.above - room.below) / F64(2 * millimeter)
+  lift = F64(Int(room.above) - room.below) / F64(2 * millimeter)
   centered = Estimate { ..estimate, center: plane.center(square) + lift }
   moved = try Plane.near(centered, @ladder, square)
   if @room(moved, square, region).is_fit() { moved } else { none }
 }
 
+// One pixel's least-squares plane is level at its own depth, so this needs no sums and no floats.
+inline fn Tile.fit_pixel(self, square: Square, region: Mask) -> Plane? {
+  require square.size == 1
+  claim (result is not none) == (square.meets(@measured) and square.meets(region))
+  claim if result is some(found) {
+    found.is_for(@ladder, square) and @fits(found, square, region)
+  }
+
+  depth = Depth.of(@pixels.depths[square.y][square.x]) else return none
+  if not square.meets(region) { return none }
+  Plane.level(@ladder.index_near(depth), @ladder, square)
+}
+
 // How far a plane could move each way before a pixel is out of tolerance. It's negative if one is.
-data Room { above: Int, below: Int }
+data Room { above: i32, below: i32 }
 
 fn Room.is_fit(self) -> Bool { @above >= 0 and @below >= 0 }
 
