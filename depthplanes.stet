@@ -46,6 +46,10 @@ pub fn pack(
 ) -> List<u8> {
   claim original.is_kept_by(Scan.open(result).unpack(), allowed)
 
+  // The only recursion is `divide`, which is at most seven calls deep.
+  claim never panics except ["deep recursion"]
+  claim terminates
+
   file = pack_unchecked(original, allowed, taken_by)
 
   // The original is likely to be thrown away, so the promise is checked on the very bytes.

@@ -13,6 +13,7 @@ import ./damaged { Damaged }
 
 // With this many zeros, a code still fits in what one 64-bit load gives at any bit position.
 const max_zeros = 24
+pub const longest_code = 2 * max_zeros + 1
 
 pub type Width = Int where 0 <= it <= 32
 pub type Natural = Int where 0 <= it < (2 << max_zeros) - 1
@@ -71,6 +72,7 @@ pub fn Writer.new() -> Writer {
 
 pub fn Writer.field(edit self, value: Int, width: Width) {
   require 0 <= value < 1 << width
+  claim @position() == (old self).position() + width
   claim every file: List<u8> {
     if @starts(file) {
       (old self).starts(file)
@@ -118,6 +120,7 @@ pub fn Writer.field(edit self, value: Int, width: Width) {
 }
 
 pub fn Writer.flag(edit self, is_set: Bool) {
+  claim @position() == (old self).position() + 1
   claim every file: List<u8> {
     if @starts(file) {
       (old self).starts(file)
@@ -129,6 +132,7 @@ pub fn Writer.flag(edit self, is_set: Bool) {
 }
 
 pub fn Writer.natural(edit self, value: Natural) {
+  claim @position() <= (old self).position() + longest_code
   claim every file: List<u8> {
     if @starts(file) {
       (old self).starts(file)
@@ -149,6 +153,7 @@ pub fn Writer.natural(edit self, value: Natural) {
 }
 
 pub fn Writer.signed(edit self, value: Signed) {
+  claim @position() <= (old self).position() + longest_code
   claim every file: List<u8> {
     if @starts(file) {
       (old self).starts(file)

@@ -2,7 +2,7 @@
 
 import ./bits { Writer }
 import ./holes { holes_at }
-import ./patches { PatchWriter, Walk, tile_depth }
+import ./patches { PatchWriter, Walk, longest_patch, tile_depth }
 import ./picture { is_kept }
 import ./plane { Plane }
 import ./square {
@@ -14,7 +14,8 @@ import ./two_planes
 // Returns a tile's holes and then its patches, padded to a whole byte.
 pub fn pack_tile(tile: Tile) -> List<u8> {
   proved require tile.has_readings_inside()
-  claim not result.is_empty()
+  claim 0 < result.size < 1 << 24
+  claim never panics except ["deep recursion"]
 
   // A reader gets each pixel back from these bytes, as the promise says.
   claim every x: Place, y: Place {
@@ -56,6 +57,8 @@ fn divide(tile: Tile, square: Square, one_plane: Plane?, edit output: PatchWrite
     }
   }
 
+  claim output.output.position() <= (old output).output.position() + most_bits(square)
+  claim never panics except ["deep recursion"]
   decreases square.size
 
   proof has_its_turns(square)
@@ -74,6 +77,8 @@ fn divide(tile: Tile, square: Square, one_plane: Plane?, edit output: PatchWrite
 
   output.split(square)
   for index in 0..4 {
+    invariant output.output.position()
+      <= (old output).output.position() + 2 + index * most_bits(square.quarter(0))
     invariant every file: List<u8> {
       next = if index < 4 { some(square.quarter(index)) } else { square.next() }
       if output.output.starts(file) {
@@ -101,3 +106,6 @@ spec fn keeps_between(tile: Tile, file: [u8], from: Walk, to: Walk) -> Bool {
     }
   }
 }
+
+// At worst there's a patch for each pixel, and fewer splits than that.
+spec fn most_bits(square: Square) -> Int { (longest_patch + 2) * square.size * square.size - 2 }

@@ -13,7 +13,7 @@
 
 part proofs/edge
 
-import ./bits { Reader, Width, Writer, field_at, natural_at, signed_at }
+import ./bits { Reader, Width, Writer, field_at, longest_code, natural_at, signed_at }
 import ./damaged { Damaged }
 import ./square { Mask, Place, Square, is_in, tile_size }
 
@@ -218,6 +218,8 @@ pub spec fn edge_at(file: [u8], at: Int, square: Square) -> (Edge, Int)? {
 }
 
 pub fn Edge.write(self, square: Square, edit output: Writer) {
+  proved require @is_for(square)
+  claim output.position() <= (old output).position() + 3 * longest_code
   claim every file: List<u8> {
     if output.starts(file) {
       (old output).starts(file)

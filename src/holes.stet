@@ -56,6 +56,7 @@ pub fn write(measured: Mask, inside: Mask, edit output: Writer) {
     if is_in(measured, x, y) { is_in(inside, x, y) }
   }
 
+  claim output.position() <= (old output).position() + 200 * tile_area
   claim every file: List<u8> {
     if output.starts(file) {
       holes_at(file, (old output).position(), Square.whole_tile(), inside)
@@ -68,6 +69,8 @@ pub fn write(measured: Mask, inside: Mask, edit output: Writer) {
   spec var so_far = inside
   loop {
     invariant square.size >= bitmap_size
+    invariant output.position()
+      <= (old output).position() + 200 * square.start() + 2 * (tile_size - square.size)
     invariant is_done_up_to(so_far, square.start(), measured, inside)
     invariant every file: List<u8> {
       if output.starts(file) {

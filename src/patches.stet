@@ -7,13 +7,16 @@
 //   1 0    an edge follows (edge.stet), then the plane before it, and then the plane beyond it
 //   1 1    its four quarters follow
 
-import ./bits { Reader, Writer, flag_at }
+import ./bits { Reader, Writer, flag_at, longest_code }
 import ./damaged { Damaged }
 import ./edge { Edge, edge_at }
 import ./holes { holes_at }
 import ./ladder { Ladder, RungIndex }
 import ./plane { Plane, plane_at }
 import ./square { Mask, Place, Square, has_its_turns, is_in, passed, tile_area, turn }
+
+// No patch takes more bits than this.
+pub const longest_patch = 2 + 11 * longest_code
 
 // What covers a square that isn't split.
 pub type Patch = one(Plane) | two(Edge, Plane, Plane)
@@ -38,8 +41,10 @@ pub inline fn Patch.depth_at(self, x: Place, y: Place) -> u16 {
 pub spec fn Patch.is_for(self, ladder: Ladder, square: Square) -> Bool {
   match self {
     :one(plane) => plane.is_for(ladder, square)
-    :two(_, before, beyond) =>
-      square.size > 1 and before.is_for(ladder, square) and beyond.is_for(ladder, square)
+    :two(edge, before, beyond) => square.size > 1
+      and edge.is_for(square)
+      and before.is_for(ladder, square)
+      and beyond.is_for(ladder, square)
   }
 }
 
@@ -130,6 +135,7 @@ pub fn PatchWriter.new(take output: Writer) -> PatchWriter { PatchWriter { outpu
 
 pub fn PatchWriter.split(edit self, square: Square) {
   require square.size > 1
+  claim @output.position() == (old @output).position() + 2
   claim every file: List<u8> {
     if @output.starts(file) {
       (old @output).starts(file)
@@ -142,7 +148,10 @@ pub fn PatchWriter.split(edit self, square: Square) {
 }
 
 pub fn PatchWriter.cover(edit self, square: Square, patch: Patch) {
+  proved require any ladder: Ladder { patch.is_for(ladder, square) }
   claim @last_rung == patch.last_rung()
+  claim @output.position() <= (old @output).position() + longest_patch
+  claim never panics
   claim every file: List<u8> {
     if @output.starts(file) { (old @output).starts(file) }
   }

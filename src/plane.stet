@@ -13,7 +13,7 @@
 
 must not panic
 
-import ./bits { Reader, Signed, Writer, field_at, signed_at }
+import ./bits { Reader, Signed, Writer, field_at, longest_code, signed_at }
 import ./damaged { Damaged }
 import ./ladder { Ladder, RungIndex }
 import ./square { Place, Span, Square }
@@ -175,6 +175,7 @@ pub spec fn plane_at(
 pub fn Plane.write(self, square: Square, edit last_rung: RungIndex, edit output: Writer) {
   require @fine < 1 << fine_bits(square)
   claim last_rung == @rung
+  claim output.position() <= (old output).position() + 4 * longest_code
   claim every file: List<u8> {
     if output.starts(file) { (old output).starts(file) }
   }

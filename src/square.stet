@@ -81,8 +81,12 @@ pub proof fn quarters_are_in_order(square: Square, index: Int) {
   claim square.quarter(index).next()
     == if index < 3 { some(square.quarter(index + 1)) } else { square.next() }
 
+  quarter_starts(square, index)
+  if index < 3 { quarter_starts(square, index + 1) }
   prove square.quarter(index).end()
-    == if index < 3 { square.quarter(index + 1).start() } else { square.end() }
+      == if index < 3 { square.quarter(index + 1).start() } else { square.end() } by {
+    cases index
+  }
 
   if square.quarter(index).next() is some(next) {
     if index < 3 {
@@ -90,6 +94,16 @@ pub proof fn quarters_are_in_order(square: Square, index: Int) {
     } else {
       if square.next() is some(other) { start_decides(next, other) }
     }
+  }
+}
+
+proof fn quarter_starts(square: Square, index: Int) {
+  spec quarter = square.quarter(index)
+
+  require square.size > 1, 0 <= index < 4
+
+  claim quarter.start() == square.start() + index * quarter.size * quarter.size by {
+    cases square.size, index
   }
 }
 
@@ -108,6 +122,7 @@ pub proof fn has_its_turns(square: Square) {
 // Returns the top left, top right, bottom left or bottom right quarter.
 pub fn Square.quarter(self, index: Int) -> Square {
   require @size > 1, 0 <= index < 4
+  claim 2 * result.size == @size
   claim if index == 0 { result.start() == @start() }
 
   half = @size / 2

@@ -101,7 +101,7 @@ fn refine(tile: Tile, square: Square, first_guess: Estimate, second_guess: Estim
 }
 
 fn fit_sides(tile: Tile, square: Square, edge: Edge) -> Patch? {
-  proved require square.size > 1
+  proved require square.size > 1, edge.is_for(square)
   claim if result is some(patch) { tile.is_kept_by(patch, square) }
   claim if result is none {
     (near_side, far_side) = edge.sides(square)
