@@ -45,6 +45,7 @@ pub fn pack(
   taken_by: Camera? = none,
 ) -> List<u8> {
   claim original.is_kept_by(Scan.open(result).unpack(), allowed)
+  claim Scan.open(result).tolerance() == allowed and identical(Scan.open(result).camera(), taken_by)
 
   // The only recursion is `divide`, which is at most seven calls deep.
   claim never panics except ["deep recursion"]
@@ -53,9 +54,31 @@ pub fn pack(
   file = pack_unchecked(original, allowed, taken_by)
 
   // The original is likely to be thrown away, so the promise is checked on the very bytes.
+  // This is proved never to fail, and is kept in case of a fault in the machine.
   stored = Scan.open(file).unpack() catch _ { panic("a packed picture can be read") }
   if not original.is_kept_by(stored, allowed) { panic("a packed picture is within the tolerance") }
   file
+}
+
+// Any two pixels with readings can be measured, and the same length in the original picture is
+// within the margin.
+pub proof fn lengths_survive_packing(
+  original: Picture,
+  allowed: Tolerance,
+  lens: Camera,
+  from: (Int, Int),
+  to: (Int, Int),
+) {
+  spec opened = Scan.open(pack(original, allowed, lens))
+  spec (first, second) =
+    (original.depth_or_zero(from.0, from.1), original.depth_or_zero(to.0, to.1))
+
+  require first != 0, second != 0
+
+  claim opened.measure(from, to).covers(lens, from, first, to, second)
+
+  one_pixel_is_kept(original, opened, from)
+  one_pixel_is_kept(original, opened, to)
 }
 
 fn pack_unchecked(original: Picture, allowed: Tolerance, taken_by: Camera?) -> List<u8> {

@@ -1,5 +1,7 @@
 // Turns pixels and their depths into lengths in the room.
 
+part proofs/camera
+
 // A pinhole camera, as its calibration gives it. All four are in pixels.
 pub data Camera { focal_x: F32, focal_y: F32, center_x: F32, center_y: F32 }
   where is_possible(focal_x, center_x) and is_possible(focal_y, center_y)
@@ -23,6 +25,16 @@ Length is Shown {
 pub data Reading { x: Int, y: Int, depth: u16, margin: u16 }
 
 pub fn length_between(camera: Camera, from: Reading, to: Reading) -> Length {
+  // Whatever depths the two margins allow, the length between them is within the result's margin.
+  claim every first: u16, second: u16 {
+    if from.could_be(first) and to.could_be(second) {
+      result.covers(camera, (from.x, from.y), first, (to.x, to.y), second)
+    }
+  } by {
+    (start, end) = (ray_through(camera, (from.x, from.y)), ray_through(camera, (to.x, to.y)))
+    if start.is_sane() and end.is_sane() { within_margin(start, end, from, to, first, second) }
+  }
+
   (start, end) = (camera.ray(from), camera.ray(to))
   across = end.x * F64(to.depth) - start.x * F64(from.depth)
   down = end.y * F64(to.depth) - start.y * F64(from.depth)
@@ -30,7 +42,44 @@ pub fn length_between(camera: Camera, from: Reading, to: Reading) -> Length {
 
   // An error in a depth moves that end along its ray, and changes the length by no more than that.
   margin = F64(from.margin) * norm(start.x, start.y, 1.0) + F64(to.margin) * norm(end.x, end.y, 1.0)
+  prove identical(millimeters, distance(start, from.depth, end, to.depth))
+  prove identical(
+    margin,
+    F64(from.margin) * start.vector().length() + F64(to.margin) * end.vector().length(),
+  )
   Length { millimeters, margin }
+}
+
+pub spec fn Reading.could_be(self, depth: u16) -> Bool { (Int(@depth) - depth).abs() <= @margin }
+
+// Whether the distance between two pixels at these depths is within the margin, plus a thousandth
+// of a millimeter for the rounding of floats. It says nothing if either ray isn't sane.
+pub spec fn Length.covers(
+  self,
+  camera: Camera,
+  from: (Int, Int),
+  first: u16,
+  to: (Int, Int),
+  second: u16,
+) -> Bool {
+  opaque
+  (start, end) = (ray_through(camera, from), ray_through(camera, to))
+  if not (start.is_sane() and end.is_sane()) { return true }
+  (@millimeters - distance(start, first, end, second)).abs() <= @margin + 0.001
+}
+
+spec fn ray_through(camera: Camera, pixel: (Int, Int)) -> Ray {
+  Ray {
+    x: (F64(pixel.0) - F64(camera.center_x)) / F64(camera.focal_x),
+    y: (F64(pixel.1) - F64(camera.center_y)) / F64(camera.focal_y),
+  }
+}
+
+// That's every ray within 89.9 degrees of the camera's axis.
+spec fn Ray.is_sane(self) -> Bool { @x.abs() <= 1000.0 and @y.abs() <= 1000.0 }
+
+spec fn distance(start: Ray, first: u16, end: Ray, second: u16) -> F64 {
+  between(start, first, end, second).length()
 }
 
 // How far a pixel's ray goes right and down for each millimeter of depth.

@@ -10,7 +10,7 @@ import ./damaged { Damaged }
 import ./holes
 import ./ladder { Ladder }
 import ./patches { PatchReader, tile_depth }
-import ./picture { Picture, Side }
+import ./picture { Picture, Side, is_kept }
 import ./square { Mask, Place, has_its_turns, is_in, tile_area, tile_size, top_left, turn }
 import ./tolerance { Tolerance }
 
@@ -100,12 +100,33 @@ pub fn Scan.measure(self, from: (Int, Int), to: (Int, Int)) -> Length
     fails Damaged | Outside | Unmeasurable {
   claim never panics
   claim terminates
+  claim succeeds == (@camera() is not none and @has_reading(from) and @has_reading(to))
+
+  // The margin covers every pair of measured depths that the two stored ones could stand for.
+  claim every first: u16, second: u16 {
+    if succeeds and @could_have_been(from, first) and @could_have_been(to, second) {
+      @camera() is some(lens) and result.covers(lens, from, first, to, second)
+    }
+  }
 
   camera = @camera() else fail Unmeasurable.no_camera
   length_between(camera, @reading(from.0, from.1), @reading(to.0, to.1))
 }
 
+pub spec fn Scan.has_reading(self, pixel: (Int, Int)) -> Bool {
+  @stored(pixel.0, pixel.1) is some(depth) and depth != 0
+}
+
+pub spec fn Scan.could_have_been(self, pixel: (Int, Int), measured: u16) -> Bool {
+  @stored(pixel.0, pixel.1) is some(depth) and is_kept(measured, depth, @tolerance())
+}
+
 fn Scan.reading(self, x: Int, y: Int) -> Reading {
+  claim succeeds == @has_reading((x, y))
+  claim every measured: u16 {
+    if succeeds and @could_have_been((x, y), measured) { result.could_be(measured) }
+  }
+
   depth = @depth_at(x, y) else fail Unmeasurable.no_reading(x, y)
   Reading { x, y, depth, margin: @tolerance().margin(depth) }
 }

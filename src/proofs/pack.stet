@@ -100,3 +100,14 @@ proof fn reads_back(file: List<u8>, contents: Container, original: Picture) {
     prove Scan.open(file).stored(x, y) == stored.depth_or_zero(x, y)
   }
 }
+
+proof fn one_pixel_is_kept(original: Picture, opened: Scan, pixel: (Int, Int)) {
+  spec (x, y) = (pixel.0, pixel.1)
+
+  require opened.unpack() returns whole and original.is_kept_by(whole, opened.tolerance())
+  require original.depth_or_zero(x, y) != 0
+
+  claim opened.has_reading(pixel) and opened.could_have_been(pixel, original.depth_or_zero(x, y))
+
+  prove opened.stored(x, y) == opened.unpack().depth_or_zero(x, y)
+}
