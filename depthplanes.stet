@@ -77,6 +77,7 @@ pub proof fn lengths_survive_packing(
 
   claim opened.measure(from, to).covers(lens, from, first, to, second)
 
+  // Each end's measured depth is one that its stored depth could stand for.
   one_pixel_is_kept(original, opened, from)
   one_pixel_is_kept(original, opened, to)
 }
@@ -89,11 +90,9 @@ fn pack_unchecked(original: Picture, allowed: Tolerance, taken_by: Camera?) -> L
   var tile = Tile.new(allowed), tiles = List<TileBytes>()
   spec across = tiles_along(original.width)
   for top in 0..original.height by tile_size {
-    invariant tile.tolerance == allowed and tile.ladder == Ladder.new(allowed)
     invariant tiles.size == top / tile_size * across and keeps_tiles(tiles, original, allowed)
 
     for left in 0..original.width by tile_size {
-      invariant tile.tolerance == allowed and tile.ladder == Ladder.new(allowed)
       invariant tiles.size == top / tile_size * across + left / tile_size
         and keeps_tiles(tiles, original, allowed)
 

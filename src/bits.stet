@@ -86,8 +86,6 @@ pub fn Writer.field(edit self, value: Int, width: Width) {
   prove pending == low_bits.word_with_bits(@pending, @pending_width, u64(value), width)
   proof low_bits.append_keeps_bits(@bytes, @bytes.size, @pending, @pending_width, u64(value), width)
   prove pow2(width) == 1 << width
-  prove value % pow2(width) == value
-  prove low_bits.written_number(@bytes, @bytes.size, pending, before.position(), width) == value
   if total >= 32 { @bytes.put_le32(u32.wrap(pending)) }
   proof low_bits.flush_keeps_bits(
     @bytes,
@@ -104,10 +102,6 @@ pub fn Writer.field(edit self, value: Int, width: Width) {
       before.starts(file) and number_at(file, before.position(), width) == value
     }
   } by {
-    prove every i in 0..@position() {
-      bit_at(file, i) == written_bit(before.bytes, before.bytes.size, pending, i)
-    }
-
     low_bits.written_number_reads_back(
       file,
       before.bytes,
@@ -175,7 +169,6 @@ pub fn Writer.finish(take self) -> List<u8> {
   var bytes = take @bytes
   for k in 0..(@pending_width + 7) / 8 {
     invariant bytes.size == before.bytes.size + k and bytes[..before.bytes.size] == before.bytes
-    invariant every j in 0..k { bytes[before.bytes.size + j] == byte_of(before.pending, j) }
 
     bytes.push(u8.wrap(@pending >> (8 * k)))
   }
@@ -188,11 +181,6 @@ pub fn Writer.finish(take self) -> List<u8> {
     before.pending_width,
     (before.pending_width + 7) / 8,
   )
-  prove every file: List<u8> {
-    if file.starts_with(bytes) { before.starts(file) }
-  } by {
-    prove every i in 0..8 * bytes.size { bit_at(file, i) == bit_at(bytes, i) }
-  }
 
   bytes
 }
@@ -210,7 +198,6 @@ inline fn Reader.peek(self) -> u64 {
   at = @position / 8
   word = if at + 8 <= @bytes.size { @bytes.load_le64(at) } else { @bytes[at..].load_le64_padded() }
   proof low_bits.same_bytes_match(word, @bytes, at)
-  proof low_bits.right_shift_matches(word, @bytes, 8 * at, 64, @position % 8)
   word >> (@position % 8)
 }
 

@@ -12,14 +12,7 @@ pub simd fn Canvas.paint(edit self, square: Square, patch: Patch) {
     @rows[y][x] == if square.has(x, y) { patch.depth_at(x, y) } else { (old @rows)[y][x] }
   }
 
-  for y in square.y..square.y + square.size {
-    invariant every x: Place, row: Place {
-      @rows[row][x]
-        == if square.has(x, row) and row < y { patch.depth_at(x, row) } else { (old @rows)[row][x] }
-    }
-
-    paint_row(edit @rows[y], square, patch, y)
-  }
+  for y in square.y..square.y + square.size { paint_row(edit @rows[y], square, patch, y) }
 }
 
 inline fn paint_row(edit row: [u16; tile_size], square: Square, patch: Patch, y: Place) {

@@ -71,13 +71,7 @@ pub fn Container.write(self) -> List<u8> {
     bytes.extend(tile)
   }
 
-  spec unsealed = bytes
-  spec body = bytes[signature.size..]
-  prove body.starts_with(index) and body[index.size..] == joined(@tiles)
-  prove if every tile in @tiles { not tile.is_empty() } { @is_in_body(body) }
   bytes.put_le32(crc.crc32(0, bytes))
-  prove bytes[..bytes.size - 4] == unsealed and bytes[signature.size..bytes.size - 4] == body
-  prove is_sealed(bytes)
   bytes
 }
 

@@ -1,13 +1,11 @@
 // Decides how a tile is divided into patches.
 
 import ./bits { Writer }
-import ./holes { holes_at }
+import ./holes
 import ./patches { PatchWriter, Walk, longest_patch, tile_depth }
 import ./picture { is_kept }
 import ./plane { Plane }
-import ./square {
-  Place, Square, has_its_turns, is_in, passed, quarters_are_in_order, tile_area, turn,
-}
+import ./square { Place, Square, has_its_turns, is_in, passed, quarters_are_in_order, turn }
 import ./tile { Tile }
 import ./two_planes
 
@@ -79,6 +77,8 @@ fn divide(tile: Tile, square: Square, one_plane: Plane?, edit output: PatchWrite
   for index in 0..4 {
     invariant output.output.position()
       <= (old output).output.position() + 2 + index * most_bits(square.quarter(0))
+
+    // The quarters so far take a reader from this square to the next of them.
     invariant every file: List<u8> {
       next = if index < 4 { some(square.quarter(index)) } else { square.next() }
       if output.output.starts(file) {

@@ -99,16 +99,13 @@ pub fn Edge.between(first: Mask, second: Mask, square: Square) -> Edge? {
 
   // The axes come first, since a slight slant would often do too, and takes more bits.
   for axis in axes {
-    invariant pair.is_in(square)
-
     if separates(axis, first, second, square, edit pair) { return pair.edge(axis) }
   }
 
   for quadrant in 0..4 {
-    invariant pair.is_in(square)
-
     var from = axes[quadrant], to = axes[(quadrant + 1) % 4]
     loop {
+      // Both stay shorter than a tile's side, so their sum is a direction that the format has.
       invariant pair.is_in(square) and are_neighbors(from, to) and from.is_short() and to.is_short()
       decreases 4 * tile_size - from.steps() - to.steps()
 
@@ -199,9 +196,6 @@ fn furthest(pixels: Mask, square: Square, direction: Vector) -> Vector? {
     x = if direction.x > 0 { 63 - row.leading_zeros() } else { row.trailing_zeros() }
     key = (direction.dot(Vector { x, y }) * tile_size + y) * tile_size + x
     proof ends_are_set(row)
-    prove if row != 0 { 0 <= x < tile_size and has_bit(row, x) }
-    prove if row != 0 { has_bit(columns, x) }
-    prove if row != 0 { key & 63 == x and (key >> 6) & 63 == y }
     best = max(best, if row == 0 { Int.min_value() } else { key })
   }
 

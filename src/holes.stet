@@ -68,7 +68,6 @@ pub fn write(measured: Mask, inside: Mask, edit output: Writer) {
   var square = Square.whole_tile()
   spec var so_far = inside
   loop {
-    invariant square.size >= bitmap_size
     invariant output.position()
       <= (old output).position() + 200 * square.start() + 2 * (tile_size - square.size)
     invariant is_done_up_to(so_far, square.start(), measured, inside)
@@ -157,9 +156,6 @@ pub fn read(inside: Mask, edit input: Reader) -> Mask fails Damaged {
   var measured = inside, square = Square.whole_tile()
   loop {
     invariant whole == holes_at(input.bytes, input.position, square, measured)
-    invariant every x: Place, y: Place {
-      if is_in(measured, x, y) { is_in(inside, x, y) }
-    }
 
     decreases (tile_area - square.start(), square.size)
 

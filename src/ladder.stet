@@ -62,7 +62,6 @@ pub fn Ladder.index_near(self, depth: Depth) -> RungIndex {
     if @is_for(tolerance) { tolerance.accepts(u16(depth), @rungs[result].depth) }
   } by {
     below = @index_below(depth)
-    prove @rungs[below].depth <= depth < Int(@rungs[below].depth) + @rungs[below].step
     grows_with_distance(tolerance, @rungs[below].depth, u16(depth))
   }
 

@@ -173,12 +173,11 @@ pub fn Scan.unpack(self) -> Picture fails Damaged {
     invariant depths.size == width * height and @is_unpacked(depths, 0, top, 0)
 
     for left in 0..width by tile_size {
-      invariant depths.size == width * height and @is_unpacked(depths, left, top, 0)
+      // The tiles to the left and above are done.
+      invariant @is_unpacked(depths, left, top, 0)
 
       measured = @paint_tile(left, top, edit canvas)
       for y in 0..min(height - top, tile_size) {
-        invariant depths.size == width * height and @is_unpacked(depths, left, top, y)
-
         @copy_row(canvas, measured, left, top, y, edit depths)
       }
     }
@@ -243,17 +242,9 @@ inline fn Scan.copy_row(
   proved require @is_painted(canvas, measured, left, top), @is_unpacked(depths, left, top, y)
   claim @is_unpacked(depths, left, top, y + 1)
 
-  spec before = depths
   start = (top + y) * @width() + left
   end = start + min(@width() - left, tile_size)
-  proof rows_are_apart(@width(), @height(), top + y)
   canvas.copy_row(y, measured[y], edit depths[start..end])
-  prove every x in left..min(left + tile_size, @width()) {
-    @stored(x, top + y) == depths[(top + y) * @width() + x]
-  } by {
-    prove @stored(left + (x - left), top + y)
-      == if is_in(measured, x - left, y) { canvas.rows[y][x - left] } else { 0 }
-  }
 }
 
 // Reads the holes of the tile whose top left pixel is (left, top), and stops before its patches.

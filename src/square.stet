@@ -82,11 +82,8 @@ pub proof fn quarters_are_in_order(square: Square, index: Int) {
     == if index < 3 { some(square.quarter(index + 1)) } else { square.next() }
 
   quarter_starts(square, index)
-  if index < 3 { quarter_starts(square, index + 1) }
   prove square.quarter(index).end()
-      == if index < 3 { square.quarter(index + 1).start() } else { square.end() } by {
-    cases index
-  }
+    == if index < 3 { square.quarter(index + 1).start() } else { square.end() }
 
   if square.quarter(index).next() is some(next) {
     if index < 3 {
@@ -102,9 +99,7 @@ proof fn quarter_starts(square: Square, index: Int) {
 
   require square.size > 1, 0 <= index < 4
 
-  claim quarter.start() == square.start() + index * quarter.size * quarter.size by {
-    cases square.size, index
-  }
+  claim quarter.start() == square.start() + index * quarter.size * quarter.size
 }
 
 // Of the squares that start at one pixel, only the largest isn't a first quarter.
@@ -177,9 +172,6 @@ pub fn Square.meets(self, mask: Mask) -> Bool {
     if mask[y] & columns != 0 {
       any x: Place { @has(x, y) and is_in(mask, x, y) }
     }
-  } by {
-    x = (mask[y] & columns).trailing_zeros()
-    prove if mask[y] & columns != 0 { has_bit(columns, x) and is_in(mask, x, y) }
   }
 
   mask[@y..@y + @size].any(row => row & columns != 0)

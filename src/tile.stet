@@ -135,8 +135,6 @@ inline fn measured_in(depths: [u16; tile_size]) -> u64 {
 
   var measured = u64(0)
   for x in 0..tile_size {
-    invariant every k in 0..tile_size { has_bit(measured, k) == (k < x and depths[k] != 0) }
-
     measured |= if depths[x] != 0 { u64(1) << x } else { 0 }
   }
 
@@ -165,9 +163,6 @@ inline fn Pixels.set_row(edit self, y: Place, depths: [u16; tile_size], errors: 
   claim every other in 0..tile_size { other == y or @has_same_row(old self, other) }
 
   for x in 0..tile_size {
-    invariant every done in 0..x { @holds(done, y, depths[done], errors[done]) }
-    invariant every other in 0..tile_size { other == y or @has_same_row(old self, other) }
-
     (depth, error) = (i32(depths[x]), i32(errors[x]))
     (low, high) = (depth - error, depth + error)
     @depths[y][x] = depth
@@ -250,7 +245,6 @@ simd fn Tile.room(self, plane: Plane, square: Square, region: Mask) -> Room {
       invariant rooms.are_fits() == @fits_before(plane, square, region, x, y)
 
       used = u32.wrap((region[y] & columns) >> x)
-      proof used_lanes(square, region, x, y, used)
       proof fits_more(self, plane, square, region, x, y, used)
       @narrow(edit rooms, plane, x, y, used)
     }
@@ -296,9 +290,6 @@ inline fn Tile.narrow(self, edit rooms: Rooms, plane: Plane, x: Place, y: Place,
     prove is_used == has_bit32(used, k)
     prove if is_used {
       (to_ceiling >= 0 and to_floor >= 0) == @allows(x + k, y, plane.depth_at(x + k, y))
-    } by {
-      prove height == plane.height_at(x + k, y)
-      limits_are_the_rule(self, plane, x + k, y)
     }
 
     rooms.above[k] = min(rooms.above[k], if is_used { to_ceiling } else { unbounded })

@@ -8,7 +8,7 @@
 import ./edge { Edge }
 import ./patches { Patch }
 import ./plane { Estimate, Plane }
-import ./square { Mask, Place, Square, is_in, tile_size }
+import ./square { Mask, Place, Square, tile_size }
 import ./tile { Tile }
 
 const rounds = 3

@@ -30,12 +30,6 @@ proof fn has_a_direction(v: Vector) {
 proof fn units_dot(a: Vector, b: Vector) {
   require a.is_unit(), b.is_unit()
   claim a.dot(b).abs() <= 1.0 + 1e-13
-
-  difference = Vector { x: a.x - b.x, y: a.y - b.y, z: a.z - b.z }
-  sum = Vector { x: a.x + b.x, y: a.y + b.y, z: a.z + b.z }
-  prove difference.dot(difference) >= 0.0 and sum.dot(sum) >= 0.0
-  prove (difference.dot(difference) - (a.dot(a) + b.dot(b) - 2.0 * a.dot(b))).abs() <= 5e-14
-  prove (sum.dot(sum) - (a.dot(a) + b.dot(b) + 2.0 * a.dot(b))).abs() <= 5e-14
 }
 
 // A shadow is no longer than what casts it.

@@ -32,6 +32,7 @@ proof fn stays_short(pair: Pair, square: Square, from: Vector, to: Vector) {
   claim if pair.gap(from) > 0 or pair.gap(to) > 0 { sum.is_short() }
   claim are_neighbors(from, sum) and are_neighbors(sum, to) and from.steps() > 0 and to.steps() > 0
 
+  // The two gaps are the weights that make the pair's normal from `from` and `to`.
   (a, b) = (pair.gap(from), pair.gap(to))
   prove pair.gap(sum) == a + b
   prove a * to.x - b * from.x == pair.first.y - pair.second.y
@@ -69,6 +70,7 @@ proof fn spans_both(pair: Pair, direction: Vector, square: Square) {
   claim is_spanned(direction, pair.first, square) and is_spanned(direction, pair.second, square)
   claim is_spanned(backward, pair.first, square) and is_spanned(backward, pair.second, square)
 
+  // The edge may face either way.
   spans(direction, pair.first, square)
   spans(direction, pair.second, square)
   spans(backward, pair.first, square)

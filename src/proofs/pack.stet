@@ -43,35 +43,11 @@ proof fn one_more_tile(
   require keeps_tiles(tiles, original, allowed), keeps_tile(bytes, original, allowed, left, top)
 
   claim keeps_tiles(tiles + [bytes], original, allowed)
-
-  place_in_grid(across, left / tile_size, top / tile_size)
-  prove tiles.size % across * tile_size == left and tiles.size / across * tile_size == top
-  unfold keeps_tiles(tiles, original, allowed)
-  unfold keeps_tiles(tiles + [bytes], original, allowed)
-}
-
-proof fn place_in_grid(width: Int, x: Int, y: Int) {
-  require 0 <= x < width, 0 <= y
-  claim (y * width + x) % width == x and (y * width + x) / width == y
 }
 
 spec fn keeps_pixel(contents: Container, original: Picture, x: Int, y: Int) -> Bool {
   scan.stored_depth(contents, x, y) is some(stored)
     and picture.is_kept(original.depth_or_zero(x, y), stored, contents.header.tolerance)
-}
-
-proof fn pixel_is_kept(contents: Container, original: Picture, x: Int, y: Int) {
-  require contents.header.width == original.width, contents.header.height == original.height
-  require keeps_tiles(contents.tiles, original, contents.header.tolerance)
-  require 0 <= x < original.width, 0 <= y < original.height
-  claim keeps_pixel(contents, original, x, y)
-
-  across = tiles_along(original.width)
-  place_in_grid(across, x / tile_size, y / tile_size)
-  bytes = contents.tiles[y / tile_size * across + x / tile_size]
-  prove keeps_tile(bytes, original, contents.header.tolerance, x - x % tile_size, y - y % tile_size)
-  prove original.depth_or_zero(x, y)
-    == original.depth_or_zero(x - x % tile_size + x % tile_size, y - y % tile_size + y % tile_size)
 }
 
 proof fn reads_back(file: List<u8>, contents: Container, original: Picture) {
@@ -84,20 +60,14 @@ proof fn reads_back(file: List<u8>, contents: Container, original: Picture) {
 
   prove every x in 0..original.width, y in 0..original.height {
     keeps_pixel(contents, original, x, y)
-  } by {
-    pixel_is_kept(contents, original, x, y)
   }
 
-  prove identical(Scan.open(file).contents(), contents)
-  prove Scan.open(file).unpack() succeeds
   stored = Scan.open(file).unpack()
   prove every i, measured in original.depths {
     picture.is_kept(measured, stored.depths[i], allowed)
   } by {
     (x, y) = (i % original.width, i / original.width)
-    prove 0 <= x < original.width and 0 <= y < original.height and y * original.width + x == i
     prove keeps_pixel(contents, original, x, y)
-    prove Scan.open(file).stored(x, y) == stored.depth_or_zero(x, y)
   }
 }
 
@@ -108,6 +78,4 @@ proof fn one_pixel_is_kept(original: Picture, opened: Scan, pixel: (Int, Int)) {
   require original.depth_or_zero(x, y) != 0
 
   claim opened.has_reading(pixel) and opened.could_have_been(pixel, original.depth_or_zero(x, y))
-
-  prove opened.stored(x, y) == opened.unpack().depth_or_zero(x, y)
 }

@@ -18,10 +18,3 @@ spec fn Scan.is_unpacked(self, depths: [u16], left: Int, top: Int, rows: Int) ->
     }
   }
 }
-
-proof fn rows_are_apart(width: Side, height: Side, row: Int) {
-  require 0 <= row < height
-  claim 0 <= row * width <= width * height - width
-  claim every y in 0..height { y >= row or y * width + width <= row * width }
-  claim every y in 0..height { y <= row or y * width >= row * width + width }
-}

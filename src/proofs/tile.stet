@@ -49,30 +49,10 @@ spec fn Tile.fits_before(
   }
 }
 
-// A pixel's floor and ceiling let in exactly the heights that keep the promise.
-proof fn limits_are_the_rule(tile: Tile, plane: Plane, x: Place, y: Place) {
-  spec height = plane.height_at(x, y)
-  spec (floor, ceiling) = (tile.pixels.floors[y][x], tile.pixels.ceilings[y][x])
-
-  require Int(height).abs() <= 1 << 29
-
-  claim (floor <= height <= ceiling) == tile.allows(x, y, plane.depth_at(x, y))
-  claim -unbounded <= floor <= unbounded and -unbounded <= ceiling <= unbounded
-
-  prove tile.pixels.holds(x, y, tile.depth(x, y), tile.tolerance.at(tile.depth(x, y)))
-  prove tile.tolerance.accepts(tile.depth(x, y), plane.depth_at(x, y))
-    == is_kept(tile.depth(x, y), plane.depth_at(x, y), tile.tolerance)
-}
-
 spec fn are_used(square: Square, region: Mask, x: Place, y: Place, used: u32) -> Bool {
   every k in 0..lanes {
     has_bit32(used, k) == (square.has(x + k, y) and is_in(region, x + k, y))
   }
-}
-
-proof fn used_lanes(square: Square, region: Mask, x: Place, y: Place, used: u32) {
-  require square.has(x, y), used == u32.wrap((region[y] & square.columns()) >> x)
-  claim are_used(square, region, x, y, used)
 }
 
 proof fn fits_more(
@@ -93,11 +73,5 @@ proof fn fits_more(
     }
   } by {
     if has_bit32(used, k) { stays_in_range(plane, tile.ladder, square, x + k, y) }
-  }
-
-  prove every column: Place {
-    if x <= column < x + lanes {
-      has_bit32(used, column - x) == (square.has(column, y) and is_in(region, column, y))
-    }
   }
 }
