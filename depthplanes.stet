@@ -8,7 +8,7 @@ pub module
 part src/proofs/pack
 
 import ./src/camera
-import ./src/container { tiles_along }
+import ./src/container { Container, Header, TileBytes, tiles_along }
 import ./src/damaged
 import ./src/divide
 import ./src/ladder { Ladder }
@@ -18,12 +18,6 @@ import ./src/scan
 import ./src/square { Place, tile_size, top_left }
 import ./src/tile { Tile }
 import ./src/tolerance
-
-pub type TileBytes = container.TileBytes
-
-pub type Header = container.Header
-
-pub type Container = container.Container
 
 pub type Picture = picture.Picture
 pub type Side = picture.Side

@@ -29,7 +29,9 @@ pub spec fn stored_depth(file: Container, x: Int, y: Int) -> u16? {
   tile_depth(tile, Ladder.new(tolerance), inside, column, row)
 }
 
-pub spec fn Scan.contents(self) -> Container { @file }
+// This isn't a method, which would make Container part of the package's interface.
+pub spec fn contents_of(scan: Scan) -> Container { scan.file }
+
 pub spec fn Scan.stored(self, x: Int, y: Int) -> u16? { stored_depth(@file, x, y) }
 
 // A pixel that was asked for isn't in the picture.
@@ -58,7 +60,7 @@ pub fn Scan.open(bytes: [u8]) -> Scan fails Damaged {
   claim never panics
   claim terminates
   claim every held: Container {
-    if held.is_held_by(bytes) { succeeds and identical(result.contents(), held) }
+    if held.is_held_by(bytes) { succeeds and identical(contents_of(result), held) }
   }
 
   file = Container.read(bytes)
