@@ -65,6 +65,17 @@ test "the margin covers the worst that both ends can do, with any lens" (seed: u
   }
 }
 
+// The proof leaves these out. Their lengths are so large that floats round by more than a micron.
+test "the margin also covers rays that are almost at right angles to the axis" {
+  focal = each(F32(0.001), 1e-20, F32.from_bits(1))
+  center = each(F32(320), -F32.max_value())
+  camera = Camera { focal_x: focal, focal_y: focal, center_x: center, center_y: 240.0 }
+  from = Reading { x: 0, y: 0, depth: 60_000, margin: 5000 }
+  to = Reading { x: 640, y: 480, depth: 1000, margin: 8 }
+  margin = length_between(camera, from, to).margin
+  expect margin.is_finite() and worst_error(camera, from, to) <= margin * (1.0 + 1e-12)
+}
+
 test "a printed length's range holds all of the exact one's" (tenths: u16, margin_tenths: u8) {
   length = Length { millimeters: F64(tenths) / 10.0, margin: F64(margin_tenths) / 10.0 }
   [middle, margin] = "{length}".words().filter_map(word => word.to_int()) else panic("two numbers")

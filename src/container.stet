@@ -38,7 +38,7 @@ pub spec fn Container.is_held_by(self, file: [u8]) -> Bool {
 }
 
 // Whether a file has the signature, and the right checksum.
-spec fn is_sealed(file: [u8]) -> Bool {
+pub spec fn is_sealed(file: [u8]) -> Bool {
   end = file.size - 4
   end >= signature.size
     and file.starts_with(signature)

@@ -5,7 +5,7 @@ part proofs/scan
 import ./bits { Reader }
 import ./camera { Camera, Length, Reading, length_between }
 import ./canvas { Canvas }
-import ./container { Container, Header, tiles_along }
+import ./container { Container, Header, is_sealed, tiles_along }
 import ./damaged { Damaged }
 import ./holes
 import ./ladder { Ladder }
@@ -59,6 +59,7 @@ pub data Outline { x: Int, y: Int, size: Int, plane_count: Int }
 pub fn Scan.open(bytes: [u8]) -> Scan fails Damaged {
   claim never panics
   claim terminates
+  claim if succeeds { is_sealed(bytes) }
   claim every held: Container {
     if held.is_held_by(bytes) { succeeds and identical(contents_of(result), held) }
   }

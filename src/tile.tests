@@ -28,6 +28,15 @@ test "a plane is moved to take in a bump, as far as the tolerance allows" {
   expect fit_whole(drawn(64, 64, (x, y) => if x + y == 0 { 2021 } else { 2000 }), ten_mm) is none
 }
 
+test "a plane is moved to take in a bump, in a square of any size" {
+  square = square_at(List.filled(each(0..=3), 3))
+  bump = each(-14, 14)
+  (odd_x, odd_y) = (square.x + square.size / 2, square.y + square.size / 2)
+  picture = drawn(64, 64, (x, y) => 2001 + if (x, y) == (odd_x, odd_y) { bump } else { 0 })
+  tile = loaded(picture, ten_mm)
+  expect tile.fit_plane(square, tile.inside) is not none
+}
+
 test "the same ripple fits far away, but not nearby" {
   standard = Tolerance.standard()
   expect fit_whole(drawn(64, 64, (x, y) => 4000 + 50 * ((x + y) % 2)), standard) is not none
@@ -38,6 +47,13 @@ test "a single pixel always fits" (tolerance: Tolerance, depth: Depth) {
   tile = loaded(drawn(1, 1, (_, _) => depth), tolerance)
   plane = tile.fit_plane(square_at([0, 0, 0, 0, 0, 0]), tile.inside) else panic("it should fit")
   expect tolerance.accepts(u16(depth), plane.depth_at(0, 0))
+}
+
+test "a single pixel gets its least-squares plane" (tolerance: Tolerance, depth: Depth) {
+  tile = loaded(drawn(64, 64, (_, _) => depth), tolerance)
+  square = square_at([1, 2, 3, 0, 1, 2])
+  best = tile.estimate(square, tile.inside) else panic("there's a pixel")
+  expect tile.fit_plane(square, tile.inside) == Plane.near(best, tile.ladder, square)
 }
 
 test "the vector test of a plane matches the rule" (seed: u32, quarters: Quarters, center: Depth) {
