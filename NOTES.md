@@ -12,7 +12,8 @@
 3. A square is split only when none of the plane fits that were tried meets the tolerance.
 4. Asking for one pixel gives the same depth as unpacking the whole picture, and decodes only the tile that holds it.
 5. A length measured from the file is within its stated margin of the same length in the original picture.
-6. A damaged file is refused, and no file can crash the program that reads it.
+6. A damaged file is refused, and no file can crash or hang the program that reads it.
+7. Every picture can be packed, at any tolerance, without a crash.
 
 ## Other rules
 - A picture's width and height are each from 0 to 65,535, because the file has 16 bits for each.

@@ -41,20 +41,31 @@ These are from bench/main.stet, for 640 by 480 on one core of a Xeon server. No 
 |-|-:|-:|-:|-:|
 | The room | 4,186 | 6 ms | 0.2 ms | 0.5 µs |
 | The room, with half the tolerance | 28,688 | 38 ms | 1.1 ms | 5 µs |
-| The room, exactly | 412,954 | 120 ms | 7 ms | 35 µs |
-| Pure noise | 597,454 | 200 ms | 8 ms | 40 µs |
+| The room, exactly | 412,954 | 100 ms | 7 ms | 35 µs |
+| Pure noise | 597,454 | 180 ms | 8 ms | 40 µs |
 
 ## How sure each promise is
-**Checked on every call.** Every measured pixel comes back within the tolerance for its distance, missing pixels stay missing, and no measured pixel goes missing. `pack` unpacks its own bytes and compares them with the picture, and would panic rather than return a file that breaks this. It's proved that the comparison is exactly this rule, and that `pack` can't skip it. That `pack` never does panic is only tested.
+The proofs cover every picture, tolerance and file. They don't cover running out of memory or stack, and they take the claims of Stet's own libraries as given.
 
 **Proved.**
-- A square is split only after the search for one plane and the search for two have both found nothing. That they find the fits that they should, and judge them rightly, is only tested.
-- No bytes can make `open`, `unpack` or `outlines` panic, short of running out of memory. The same holds for `depth_at` and `measure`, apart from one assertion that the walk of a tile reaches every measured pixel, which is only tested. So is the fact that these calls end.
+- Whatever `pack` returns opens and unpacks, and has the tolerance and the camera that were given. Every measured pixel comes back within the tolerance for its distance, missing pixels stay missing, and no measured pixel goes missing.
+- `pack` ends and never panics. Its one recursion is seven calls deep, and that the stack has room for those is only tested.
+- A square is split only after the searches for one plane and for two have both found nothing.
+  - A plane is judged to fit exactly when each of its pixels is within the tolerance. If the plane that the sums give still fits after it's rounded to the format, it's used.
+  - Two planes are tried in a square of any size that has a flat or a blank quarter, from its nearest and furthest depths and from each flat quarter. An edge that's tried is given up only if one of its sides gets no plane.
+  - Choosing what to try is only tested (see below).
+- If a file unpacks, even a stranger's, `depth_at` gives the same depth for every pixel. Its answer depends only on the header and that pixel's tile.
+- If the file has a camera, any two pixels with readings can be measured, and the same length in the original picture is within the margin, plus 0.001 mm for the rounding of floats. That last part is proved for pixels within 89.9 degrees of the camera's axis.
+- No bytes can make `open`, `depth_at`, `measure`, `unpack` or `outlines` panic or run forever. `open` refuses a file whose signature or checksum is wrong.
 - The allowed error never shrinks with distance.
-- `Tolerance.margin` is at least the distance from a stored depth to any measured one that it could stand for.
+
+**Also checked on every call.** `pack` still unpacks its own bytes and compares them with the picture. That's proved never to fail, and is there in case of a fault in the machine.
 
 **Only tested.**
-- `depth_at` agrees with `unpack`, and `unpack` with a slow reader that was written from the format's description.
-- A measured length is within its margin of the same length in the original picture.
-- Two surfaces with a straight step or corner between them aren't split, at any angle.
-- A file with a flipped bit or a missing end is refused.
+- The search makes good choices. That covers the least-squares arithmetic, rounding a plane to the format, moving it nearer or further, guessing and refining two planes, and finding an edge where there is one. A slip there would make files larger, and couldn't make a depth wrong. The tests have steps at any angle in squares of every size, corners in whole tiles, and the room's two smaller sizes above.
+- The format is still the first version's. The proofs share the arithmetic of planes and edges with the code, so `unpack` is also compared with a slow reader that was written from the format's description, and on a saved file.
+- A margin is almost reached in the worst case. It holds for pixels beyond 89.9 degrees, and when the length is rounded for printing.
+- `outlines` lists the right squares.
+- The checksum notices a flipped bit or a missing end.
+
+The claims are at the top of each function, and `stet prove --list-claims` lists them. The longer lemmas are in src/proofs/.

@@ -75,7 +75,7 @@ spec fn ray_through(camera: Camera, pixel: (Int, Int)) -> Ray {
   }
 }
 
-// That's every ray within 89.9 degrees of the camera's axis.
+// That includes every ray within 89.9 degrees of the camera's axis.
 spec fn Ray.is_sane(self) -> Bool { @x.abs() <= 1000.0 and @y.abs() <= 1000.0 }
 
 spec fn distance(start: Ray, first: u16, end: Ray, second: u16) -> F64 {
