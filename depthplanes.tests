@@ -169,3 +169,14 @@ test "each end brings the margin for its own depth and its own ray" {
   (from, to) = each(((40, 10), (115, 10)), ((115, 10), (40, 10)))
   expect opened.measure(from, to).margin == 8.0 + 1.25 * 65.0
 }
+
+// This is four times the noise of a stereo camera whose deviation is 4 mm at one meter. At 65 m, it
+// allows more than the distance itself.
+const stereo = Tolerance { base: 4, per_meter: 2, per_square_meter: 16 }
+
+test "a stereo camera's tolerance gives a wall a margin of centimeters" {
+  // The rays' lengths are 1 and 1.25, and 72 mm are allowed at two meters.
+  wall = drawn(120, 30, (_, _) => 2000)
+  length = Scan.open(pack(wall, stereo, lens)).measure((40, 10), (115, 10))
+  expect length.margin == 72.0 + 1.25 * 72.0
+}
