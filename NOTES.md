@@ -11,7 +11,7 @@
 2. A pixel with no reading stays missing, and no measured pixel becomes missing.
 3. A square is split only when none of the plane fits that were tried meets the tolerance.
 4. Asking for one pixel gives the same depth as unpacking the whole picture, and decodes only the tile that holds it.
-5. A length measured from the file is within its stated margin of the same length in the original picture.
+5. A length measured from the file is within its stated margin of the same length in the original picture. Neither end adds more to the margin than twice the tolerance at the picture's furthest reading, along its own ray.
 6. A damaged file is refused, and no file can crash or hang the program that reads it.
 7. Every picture can be packed, at any tolerance, without a crash.
 
@@ -24,3 +24,4 @@
 - A file whose checksum is right but whose tile breaks the format opens, and then fails when that part of the tile is read.
 - A Camera's focal lengths are positive, and all four of its numbers are finite.
 - Files that were packed by the first version have to stay readable.
+- A file records the picture's furthest reading only when its margins need that, which is never with the standard or the exact tolerance. Such a file starts with DPL2, and the first version refuses it.

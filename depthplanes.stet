@@ -40,6 +40,7 @@ pub fn pack(
 ) -> List<u8> {
   claim original.is_kept_by(Scan.open(result).unpack(), allowed)
   claim Scan.open(result).tolerance() == allowed and identical(Scan.open(result).camera(), taken_by)
+  claim is_within_limit(original, scan.contents_of(Scan.open(result)).header.furthest)
 
   // The only recursion is `divide`, which is at most seven calls deep.
   claim never panics except ["deep recursion"]
@@ -80,6 +81,7 @@ fn pack_unchecked(original: Picture, allowed: Tolerance, taken_by: Camera?) -> L
   // The file opens, unpacks and keeps the promise, so the check in `pack` never fails.
   claim original.is_kept_by(Scan.open(result).unpack(), allowed)
   claim Scan.open(result).tolerance() == allowed and identical(Scan.open(result).camera(), taken_by)
+  claim is_within_limit(original, scan.contents_of(Scan.open(result)).header.furthest)
 
   var tile = Tile.new(allowed), tiles = List<TileBytes>()
   spec across = tiles_along(original.width)
@@ -102,10 +104,24 @@ fn pack_unchecked(original: Picture, allowed: Tolerance, taken_by: Camera?) -> L
     height: original.height,
     tolerance: allowed,
     camera: taken_by,
+    furthest: furthest_to_record(original, allowed),
   }
 
   contents = Container { header, tiles }
   file = contents.write()
   proof reads_back(file, contents, original)
   file
+}
+
+// A margin has to allow for any reading that a stored depth could stand for, and under a steep
+// tolerance that includes one at 65 m. Recording the furthest reading rules those out. The first
+// version can't read such a file, so it's left out unless a margin could then be more than twice
+// the tolerance at that reading.
+fn furthest_to_record(original: Picture, allowed: Tolerance) -> u16? {
+  claim is_within_limit(original, result)
+
+  furthest = try original.depths.max()
+  error = Int(allowed.at(furthest))
+  widest_margin = allowed.margin(u16(min(furthest + error, 65_535)))
+  if widest_margin > 2 * error { furthest } else { none }
 }

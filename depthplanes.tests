@@ -206,3 +206,12 @@ test "with any tolerance, a margin is wide enough and in scale with the picture"
     expect length.margin <= 2.0 * worst_error * rays + 1e-6
   }
 }
+
+test "with the standard tolerance or none, the first version can read any file" {
+  allowed = each(Tolerance.standard(), Tolerance.exact())
+  for furthest in 0..=65_535 {
+    expect furthest_to_record(drawn(1, 1, (_, _) => furthest), allowed) is none
+  }
+
+  expect pack(cluttered(70, 20, 1), allowed).starts_with("DPL1")
+}

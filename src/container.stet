@@ -1,8 +1,9 @@
 // The outside of a file. In fields of bits (see bits.stet), it has:
 //
-//   32 bits   the letters DPL1
+//   32 bits   the letters DPL1, or DPL2 for a file that has its furthest reading
 //   16 bits   each of the width, the height, and the tolerance's three terms
 //   1 bit     whether a camera follows, as four 32-bit floats: focal x and y, and center x and y
+//   16 bits   in DPL2 only, the furthest reading of the picture that was packed
 //   natural   for each tile, row by row, its size in bytes. These are padded to a whole byte
 //   bytes     each tile, which is its holes (holes.stet) and then its patches (patches.stet)
 //   32 bits   the CRC-32 of everything before it
@@ -19,9 +20,17 @@ import ./picture { Side }
 import ./square { tile_size }
 import ./tolerance { Tolerance }
 
-const signature = "DPL1"
+const first_signature = "DPL1"
+const second_signature = "DPL2"
+const signature_size = 4
 
-pub data Header { width: Side, height: Side, tolerance: Tolerance, camera: Camera? }
+pub data Header {
+  width: Side,
+  height: Side,
+  tolerance: Tolerance,
+  camera: Camera?,
+  furthest: u16? = none,
+}
 
 pub fn tiles_along(side: Side) -> Int { (side + tile_size - 1) / tile_size }
 
@@ -34,15 +43,19 @@ pub data Container { header: Header, tiles: List<TileBytes> }
 // Whether these bytes are a file that holds just this header and these tiles.
 pub spec fn Container.is_held_by(self, file: [u8]) -> Bool {
   opaque
-  is_sealed(file) and @is_in_body(file[signature.size..file.size - 4])
+  is_sealed(file) and @is_in_body(file[signature_size..file.size - 4], has_furthest(file))
 }
 
-// Whether a file has the signature, and the right checksum.
+fn has_signature(file: [u8]) -> Bool {
+  file.starts_with(first_signature) or file.starts_with(second_signature)
+}
+
+fn has_furthest(file: [u8]) -> Bool { file.starts_with(second_signature) }
+
+// Whether a file has a signature, and the right checksum.
 pub spec fn is_sealed(file: [u8]) -> Bool {
   end = file.size - 4
-  end >= signature.size
-    and file.starts_with(signature)
-    and crc.crc32(0, file[..end]) == file.load_le32(end)
+  end >= signature_size and has_signature(file) and crc.crc32(0, file[..end]) == file.load_le32(end)
 }
 
 pub fn Container.write(self) -> List<u8> {
@@ -54,7 +67,7 @@ pub fn Container.write(self) -> List<u8> {
   for i, tile in @tiles {
     invariant every file: List<u8> {
       if output.starts(file) {
-        identical(header_at(file), some((@header, at)))
+        identical(header_at(file, @header.furthest is not none), some((@header, at)))
           and sizes_at(file, at, i)
             == some((@tiles[..i].map(each_tile => each_tile.size), output.position()))
       }
@@ -64,6 +77,7 @@ pub fn Container.write(self) -> List<u8> {
   }
 
   index = output.finish()
+  signature = if @header.furthest is none { first_signature } else { second_signature }
   var bytes = concat([signature, index])
   for i, tile in @tiles {
     invariant bytes == signature.bytes + index + joined(@tiles[..i])
@@ -78,7 +92,9 @@ pub fn Container.write(self) -> List<u8> {
 fn Header.write(self, edit output: Writer) {
   proved require output.position() == 0
   claim every file: List<u8> {
-    if output.starts(file) { identical(header_at(file), some((self, output.position()))) }
+    if output.starts(file) {
+      identical(header_at(file, @furthest is not none), some((self, output.position())))
+    }
   }
 
   output.field(@width, 16)
@@ -87,6 +103,7 @@ fn Header.write(self, edit output: Writer) {
   output.field(@tolerance.per_meter, 16)
   output.field(@tolerance.per_square_meter, 16)
   write_camera(@camera, edit output)
+  if @furthest is some(depth) { output.field(depth, 16) }
 }
 
 fn write_camera(camera: Camera?, edit output: Writer) {
@@ -112,15 +129,15 @@ pub fn Container.read(bytes: [u8]) -> Container fails Damaged {
   }
 
   var input = Reader.new(checked_body(bytes))
-  header = Header.read(edit input)
+  header = Header.read(has_furthest(bytes), edit input)
   sizes = read_sizes(tiles_along(header.width) * tiles_along(header.height), edit input)
   Container { header, tiles: cut_into_tiles(input.rest(), sizes) }
 }
 
-fn Header.read(edit input: Reader) -> Header fails Damaged {
+fn Header.read(with_furthest: Bool, edit input: Reader) -> Header fails Damaged {
   proved require input.position == 0
   claim identical(
-    header_at(input.bytes),
+    header_at(input.bytes, with_furthest),
     if succeeds { some((result, input.position)) } else { none },
   )
 
@@ -130,7 +147,9 @@ fn Header.read(edit input: Reader) -> Header fails Damaged {
   per_meter = read_u16(edit input)
   per_square_meter = read_u16(edit input)
   tolerance = Tolerance { base, per_meter, per_square_meter }
-  Header { width, height, tolerance, camera: read_camera(edit input) }
+  camera = read_camera(edit input)
+  furthest = if with_furthest { some(read_u16(edit input)) } else { none }
+  Header { width, height, tolerance, camera, furthest }
 }
 
 fn read_sizes(count: Size, edit input: Reader) -> List<Size> fails Damaged {
@@ -181,15 +200,15 @@ fn cut_into_tiles(bytes: [u8], sizes: [Size]) -> List<TileBytes> fails Damaged {
 // Returns what's between the signature and the checksum.
 fn checked_body(bytes: [u8]) -> [u8] fails Damaged {
   claim succeeds == is_sealed(bytes)
-  claim if succeeds { result == bytes[signature.size..bytes.size - 4] }
+  claim if succeeds { result == bytes[signature_size..bytes.size - 4] }
 
-  if not bytes.starts_with(signature) { fail :not_a_scan }
+  if not has_signature(bytes) { fail :not_a_scan }
   end = bytes.size - 4
-  if end < signature.size or crc.crc32(0, bytes[..end]) != bytes.load_le32(end) {
+  if end < signature_size or crc.crc32(0, bytes[..end]) != bytes.load_le32(end) {
     fail :bad_checksum
   }
 
-  bytes[signature.size..end]
+  bytes[signature_size..end]
 }
 
 fn read_u16(edit input: Reader) -> u16 fails Damaged { u16(input.field(16)) }

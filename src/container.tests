@@ -12,6 +12,21 @@ test "the layout, worked by hand" {
   expect Container.read(bytes) == sample()
 }
 
+test "the furthest reading follows the camera's flag, in a file of the second version" {
+  var file = sample()
+  file.header.furthest = 0x1234
+  bytes = file.write()
+  expect bytes[..bytes.size - 4]
+    == concat(["DPL2", [65, 0, 2, 0, 4, 0, 2, 0, 2, 0, 0x68, 0x24, 0b110_010_0, 7, 8, 9]])
+  expect Container.read(bytes) == file
+}
+
+test "a file of a later version is refused" {
+  var bytes = sample().write()
+  bytes[3] = '3'
+  expect Container.read(resealed(bytes)) fails :not_a_scan
+}
+
 test "any flipped bit is noticed" {
   good = sample().write()
   for bit in 0..8 * good.size {

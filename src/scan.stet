@@ -73,6 +73,9 @@ pub fn Scan.height(self) -> Side { @file.header.height }
 pub fn Scan.tolerance(self) -> Tolerance { @file.header.tolerance }
 pub fn Scan.camera(self) -> Camera? { @file.header.camera }
 
+// No reading of the picture that was packed was further than this.
+fn Scan.limit(self) -> u16 { @file.header.furthest else 65_535 }
+
 // Returns a pixel's depth in millimeters, or none if it has no reading. It reads one tile, as far
 // as the pixel's patch, and works out no other pixel.
 pub fn Scan.depth_at(self, x: Int, y: Int) -> u16? fails Damaged | Outside {
@@ -121,7 +124,9 @@ pub spec fn Scan.has_reading(self, pixel: (Int, Int)) -> Bool {
 }
 
 pub spec fn Scan.could_have_been(self, pixel: (Int, Int), measured: u16) -> Bool {
-  @stored(pixel.0, pixel.1) is some(depth) and is_kept(measured, depth, @tolerance())
+  @stored(pixel.0, pixel.1) is some(depth)
+    and is_kept(measured, depth, @tolerance())
+    and measured <= @limit()
 }
 
 fn Scan.reading(self, x: Int, y: Int) -> Reading {
@@ -131,7 +136,7 @@ fn Scan.reading(self, x: Int, y: Int) -> Reading {
   }
 
   depth = @depth_at(x, y) else fail Unmeasurable.no_reading(x, y)
-  Reading { x, y, depth, margin: @tolerance().margin(depth) }
+  Reading { x, y, depth, margin: @tolerance().margin(depth, @limit()) }
 }
 
 // Lists the squares that the picture was divided into, tile by tile.

@@ -26,19 +26,22 @@ pub fn Tolerance.accepts(self, measured: u16, stored: u16) -> Bool {
   (measured == 0) == (stored == 0) and (Int(stored) - measured).abs() <= @at(measured)
 }
 
-// Returns how far the measured depth can be from a stored one. That can be more than the tolerance
-// at the stored depth, since the measured one may have been further away.
-pub fn Tolerance.margin(self, stored: u16) -> u16 {
+// Returns how far the measured depth can be from a stored one, if no reading was beyond `limit`.
+// That can be more than the tolerance at the stored depth, since the measured one may have been
+// further away.
+pub fn Tolerance.margin(self, stored: u16, limit: u16 = 65_535) -> u16 {
   claim every measured: u16 {
-    if @accepts(measured, stored) { (Int(stored) - measured).abs() <= result }
+    if measured <= limit and @accepts(measured, stored) { (Int(stored) - measured).abs() <= result }
   }
+
+  claim result <= @at(limit)
 
   // Each margin limits how far away the measured depth was, which may give a smaller margin.
   var margin = u16(65_535)
   loop {
     decreases margin
 
-    furthest = u16(min(Int(stored) + margin, 65_535))
+    furthest = u16(min(Int(stored) + margin, Int(limit)))
     if @at(furthest) >= margin { return margin }
     margin = @at(furthest)
   }

@@ -29,3 +29,9 @@ test "the margin allows for a measured depth that was further than the stored on
   expect tolerance.margin(4990) == 65
   expect Tolerance.exact().margin(4990) == 0
 }
+
+test "a steep tolerance's margin allows for a far reading only if there may have been one" {
+  steep = Tolerance { base: 4, per_meter: 2, per_square_meter: 16 }
+  expect steep.accepts(65_535, 2000) and steep.margin(2000) >= 63_535
+  expect steep.accepts(2077, 2000) and steep.margin(2000, limit: 10_000) == 77
+}

@@ -118,6 +118,7 @@ fn read_plainly(file: [u8]) -> List<u16> {
   var input = Input { bytes: copy file, at: 32 }
   [width, height, base, linear, square] = List.filled_by(5, _ => input.field(16)) else panic("five")
   if input.field(1) == 1 { input.at += 4 * 32 }
+  if file[3] == '2' { input.at += 16 }
   columns = width.ceil_div(64)
   sizes = List.filled_by(columns * height.ceil_div(64), _ => input.natural())
 

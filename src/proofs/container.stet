@@ -2,8 +2,8 @@
 
 part of container
 
-spec fn Container.is_in_body(self, body: [u8]) -> Bool {
-  (header, at) = header_at(body) else return false
+spec fn Container.is_in_body(self, body: [u8], with_furthest: Bool) -> Bool {
+  (header, at) = header_at(body, with_furthest) else return false
   (sizes, end) = sizes_at(body, at, @tiles.size) else return false
   identical(header, @header)
     and are_sizes_of(sizes, @tiles)
@@ -18,7 +18,7 @@ spec fn are_sizes_of(sizes: [Int], tiles: [TileBytes]) -> Bool {
 
 spec fn joined(tiles: [TileBytes]) -> [u8] { tiles.flat_map(tile => tile) }
 
-spec fn header_at(body: [u8]) -> (Header, Int)? {
+spec fn header_at(body: [u8], with_furthest: Bool) -> (Header, Int)? {
   opaque
   (width, _) = try field_at(body, 0, 16)
   (height, _) = try field_at(body, 16, 16)
@@ -32,7 +32,9 @@ spec fn header_at(body: [u8]) -> (Header, Int)? {
     per_square_meter: u16(per_square_meter),
   }
 
-  (Header { width, height, tolerance, camera }, end)
+  if not with_furthest { return (Header { width, height, tolerance, camera }, end) }
+  (furthest, after) = try field_at(body, end, 16)
+  (Header { width, height, tolerance, camera, furthest: u16(furthest) }, after)
 }
 
 spec fn camera_at(body: [u8], at: Int) -> (Camera?, Int)? {

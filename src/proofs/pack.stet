@@ -71,10 +71,15 @@ proof fn reads_back(file: List<u8>, contents: Container, original: Picture) {
   }
 }
 
+spec fn is_within_limit(original: Picture, furthest: u16?) -> Bool {
+  every depth in original.depths { depth <= (furthest else 65_535) }
+}
+
 proof fn one_pixel_is_kept(original: Picture, opened: Scan, pixel: (Int, Int)) {
   spec (x, y) = (pixel.0, pixel.1)
 
   require opened.unpack() returns whole and original.is_kept_by(whole, opened.tolerance())
+  require is_within_limit(original, scan.contents_of(opened).header.furthest)
   require original.depth_or_zero(x, y) != 0
 
   claim opened.has_reading(pixel) and opened.could_have_been(pixel, original.depth_or_zero(x, y))
