@@ -1,10 +1,10 @@
 import random
-import /depthplanes { Scan, pack }
+import /depthplanes { Scan, Tolerance, pack }
 import ./picture { Picture }
 import ./scenes { drawn, square_at }
 
-fn plane_counts(picture: Picture) -> List<Int> {
-  Scan.open(pack(picture)).outlines().map(outline => outline.plane_count)
+fn plane_counts(picture: Picture, allowed: Tolerance = Tolerance.standard()) -> List<Int> {
+  Scan.open(pack(picture, allowed)).outlines().map(outline => outline.plane_count)
 }
 
 // A line through (x, y), whose normal is (a, b).
@@ -138,4 +138,26 @@ test "a step on a slope is found from whichever quarter is flat, in a square of 
     (x, y) = mirrored(column, row, size, flat)
     2500 + 1280 / size * (x - y) + if 4 * (x + y) < 5 * size - 4 { 0 } else { 150 }
   }) == [2]
+}
+
+const ten_mm = Tolerance { base: 10, per_meter: 0, per_square_meter: 0 }
+
+test "a square isn't split when its flat quarter's plane fits all of it" {
+  // The rest is 10 mm nearer or further, and unevenly, so the least-squares plane is tilted.
+  wall = drawn(64, 64, (x, y) => {
+    if x < 32 and y < 32 { return 2001 }
+    if (x >= 32) == ((x + y) % 8 == 0) { 1991 } else { 2011 }
+  })
+
+  expect plane_counts(wall, ten_mm) == [1]
+}
+
+test "a square isn't split when the planes at its nearest and furthest depths fit it" {
+  // The near surface is never more than 10 mm beyond 1001, but its least-squares plane is tilted.
+  step = drawn(64, 64, (x, y) => {
+    if y >= 32 { return 3001 }
+    if (x >= 32) == ((x + y) % 32 == 0) { 1001 } else { 1011 }
+  })
+
+  expect plane_counts(step, ten_mm) == [2]
 }
