@@ -57,6 +57,10 @@ pub spec fn Tile.fits(self, plane: Plane, square: Square, region: Mask) -> Bool 
   }
 }
 
+pub spec fn Tile.fits_when_rounded(self, estimate: Estimate, square: Square, region: Mask) -> Bool {
+  Plane.near(estimate, @ladder, square) is some(plane) and @fits(plane, square, region)
+}
+
 // Whether a patch can be written for the square, and keeps the promise at each of its pixels.
 pub spec fn Tile.is_kept_by(self, patch: Patch, square: Square) -> Bool {
   patch.is_for(@ladder, square) and every x: Place, y: Place {

@@ -9,7 +9,7 @@ import ./edge { Edge }
 import ./patches { Patch }
 import ./plane { Estimate, Plane }
 import ./square { Mask, Place, Square, tile_size }
-import ./tile { Tile }
+import ./tile { Preferences, Tile }
 
 const rounds = 3
 
@@ -27,6 +27,13 @@ pub fn fit(tile: Tile, square: Square, quarters: [Plane?; 4]) -> Patch? {
       and every i in 0..4 {
         quarters[i] is none or grow(tile, square, square.quarter(i)) is none
       }
+  }
+
+  // It never gives up after seeing that its guesses were enough.
+  claim if result is none {
+    every Tile.compare(_, _, first, second) returned pixels {
+      not are_enough(tile, square, first, second, pixels)
+    }
   }
 
   // A straight edge crosses three quarters at most, so the fourth has to be flat or blank.
@@ -53,6 +60,33 @@ spec fn is_blank(tile: Tile, square: Square) -> Bool {
   every x: Place, y: Place {
     if square.has(x, y) { tile.depth(x, y) == 0 }
   }
+}
+
+// Whether two guesses miss no pixel, and still keep the promise once they're rounded to the format.
+// Either one does so alone, or each side of the edge between them has one that does.
+spec fn are_enough(
+  tile: Tile,
+  square: Square,
+  first: Estimate,
+  second: Estimate,
+  pixels: Preferences,
+) -> Bool {
+  if pixels.stray_count != 0 { return false }
+  if either_fits(tile, square, first, second, tile.measured) { return true }
+  edge = Edge.between(pixels.needs_first, pixels.needs_second, square) else return false
+  (near_side, far_side) = edge.sides(square)
+  either_fits(tile, square, first, second, near_side)
+    and either_fits(tile, square, first, second, far_side)
+}
+
+spec fn either_fits(
+  tile: Tile,
+  square: Square,
+  first: Estimate,
+  second: Estimate,
+  region: Mask,
+) -> Bool {
+  tile.fits_when_rounded(first, square, region) or tile.fits_when_rounded(second, square, region)
 }
 
 // Starts from a flat quarter's plane, and a second one through the pixels that it misses.
