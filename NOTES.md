@@ -18,7 +18,7 @@
 ## Other rules
 - A picture's width and height are each from 0 to 65,535, because the file has 16 bits for each.
 - The tolerance is that of the depth that was measured, rounded down to a whole millimeter.
-- The fits that are tried are the least-squares plane, that plane moved nearer or further, and then a few pairs of planes. Pairs are tried only if a quarter of the square is flat or blank. It isn't a search of every possible plane.
+- The fits that are tried are the least-squares plane, that plane moved nearer or further, and then a few pairs of planes. Pairs are tried only if a quarter of the square is flat or blank. The planes that a pair starts from count as tried too, alone or together. It isn't a search of every possible plane.
 - A surface steeper than 2,048 mm for each pixel isn't stored as one plane.
 - A query for a pixel outside the picture fails, and so does measuring to a pixel with no reading. No neighbor is used in its place.
 - A file whose checksum is right but whose tile breaks the format opens, and then fails when that part of the tile is read.

@@ -1,5 +1,5 @@
 # depthplanes
-Stores depth pictures as flat patches that are split along straight edges, so that a mover can measure a sofa or a doorway from a tiny file. The demo's noisy 640 by 480 room goes from 614,400 bytes to 4,202.
+Stores depth pictures as flat patches that are split along straight edges, so that a mover can measure a sofa or a doorway from a tiny file. The demo's noisy 640 by 480 room goes from 614,400 bytes to 4,197.
 
 Each 64 by 64 tile is covered by one sloping plane, or by two with an edge between them. If neither is within the tolerance, it's split in four, and so on. Missing pixels are stored exactly and apart from the planes, so a hole never splits a wall.
 
@@ -39,10 +39,10 @@ These are from bench/main.stet, for 640 by 480 on one core of a Xeon server. No 
 
 | Picture | Bytes | Pack | Unpack | One depth |
 |-|-:|-:|-:|-:|
-| The room | 4,186 | 6 ms | 0.2 ms | 0.5 µs |
-| The room, with half the tolerance | 28,688 | 38 ms | 1.1 ms | 5 µs |
-| The room, exactly | 412,954 | 100 ms | 7 ms | 35 µs |
-| Pure noise | 597,454 | 180 ms | 8 ms | 40 µs |
+| The room | 4,181 | 7 ms | 0.2 ms | 0.5 µs |
+| The room, with half the tolerance | 25,050 | 45 ms | 1.1 ms | 5 µs |
+| The room, exactly | 412,954 | 110 ms | 7 ms | 35 µs |
+| Pure noise | 597,464 | 230 ms | 8 ms | 40 µs |
 
 ## How sure each promise is
 The proofs cover every picture, tolerance and file. They don't cover running out of memory or stack, and they take the claims of Stet's own libraries as given.
@@ -53,6 +53,7 @@ The proofs cover every picture, tolerance and file. They don't cover running out
 - A square is split only after the searches for one plane and for two have both found nothing.
   - A plane is judged to fit exactly when each of its pixels is within the tolerance. If the plane that the sums give still fits after it's rounded to the format, it's used.
   - Two planes are tried in a square of any size that has a flat or a blank quarter, from its nearest and furthest depths and from each flat quarter. An edge that's tried is given up only if one of its sides gets no plane.
+  - If the search sees that the planes it has guessed miss no pixel, and they still fit after rounding, the square isn't split.
   - Choosing what to try is only tested (see below).
 - If a file unpacks, even a stranger's, `depth_at` gives the same depth for every pixel. Its answer depends only on the header and that pixel's tile.
 - If the file has a camera, any two pixels with readings can be measured, and the same length in the original picture is within the margin, plus 0.001 mm for the rounding of floats. That last part is proved for pixels within 89.9 degrees of the camera's axis.

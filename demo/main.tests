@@ -16,7 +16,7 @@ test "the room packs to under 1% of its size, and still gives the furniture's re
 // A search that gives up sooner still keeps every pixel, and shows only in the size of the file.
 test "the room packs as small as README.md says" {
   picture = sensor.capture()
-  expect depthplanes.pack(picture).size <= 4186
+  expect depthplanes.pack(picture).size <= 4181
   expect depthplanes.pack(picture, Tolerance { base: 2, per_meter: 1, per_square_meter: 1 }).size
-    <= 28_688
+    <= 25_050
 }

@@ -206,7 +206,20 @@ pub fn Tile.fit_plane(self, square: Square, region: Mask) -> Plane? {
   claim terminates
 
   if square.size == 1 { return @fit_pixel(square, region) }
-  estimate = try @estimate(square, region)
+  @fit_near(try @estimate(square, region), square, region)
+}
+
+// Returns the estimate, rounded to the format and moved nearer or further if it has to be, if it's
+// then within the tolerance at each pixel that's in both the square and the region.
+pub fn Tile.fit_near(self, estimate: Estimate, square: Square, region: Mask) -> Plane? {
+  claim if result is some(found) {
+    found.is_for(@ladder, square) and @fits(found, square, region)
+  }
+
+  claim if @fits_when_rounded(estimate, square, region) {
+    result == Plane.near(estimate, @ladder, square)
+  }
+
   plane = try Plane.near(estimate, @ladder, square)
   room = @room(plane, square, region)
   if room.is_fit() { return plane }

@@ -2,8 +2,9 @@
 //
 // A large square has millions of possible edges, so they aren't tried one by one. The search
 // guesses the two planes, sees which pixels need each, and looks for an edge between those. If that
-// gives no fit, it fits each plane again to the pixels that were nearer to it. The guesses only
-// decide what's tried: Tile.fit_plane tests both sides of each edge in full.
+// gives no fit, it fits each plane again to the pixels that were nearer to it. Guesses that miss no
+// pixel are also tried as they are, which may show that one plane is enough after all.
+// Comparing guesses only decides what's tried: Tile.fit_near tests each plane in full.
 
 import ./edge { Edge }
 import ./patches { Patch }
@@ -30,11 +31,7 @@ pub fn fit(tile: Tile, square: Square, quarters: [Plane?; 4]) -> Patch? {
   }
 
   // It never gives up after seeing that its guesses were enough.
-  claim if result is none {
-    every Tile.compare(_, _, first, second) returned pixels {
-      not are_enough(tile, square, first, second, pixels)
-    }
-  }
+  claim if result is none { no_guesses_were_enough(tile, square) }
 
   // A straight edge crosses three quarters at most, so the fourth has to be flat or blank.
   is_clear = 4.any_below(i => quarters[i] is not none or not square.quarter(i).meets(tile.measured))
@@ -59,6 +56,12 @@ pub fn fit(tile: Tile, square: Square, quarters: [Plane?; 4]) -> Patch? {
 spec fn is_blank(tile: Tile, square: Square) -> Bool {
   every x: Place, y: Place {
     if square.has(x, y) { tile.depth(x, y) == 0 }
+  }
+}
+
+spec fn no_guesses_were_enough(tile: Tile, square: Square) -> Bool {
+  every Tile.compare(_, _, first, second) returned pixels {
+    not are_enough(tile, square, first, second, pixels)
   }
 }
 
@@ -93,14 +96,21 @@ spec fn either_fits(
 fn grow(tile: Tile, square: Square, quarter: Square) -> Patch? {
   proved require square.size > 1
   claim if result is some(patch) { tile.is_kept_by(patch, square) }
+  claim if result is none { no_guesses_were_enough(tile, square) }
 
   var region = [u64(0); tile_size]
   region[quarter.y..quarter.y + quarter.size].fill(quarter.columns())
   first = try tile.estimate(square, region)
 
   // Against itself a plane is never nearer, so every pixel that it misses is in `needs_first`.
-  missed = tile.compare(square, first, first).needs_first
-  refine(tile, square, first, try tile.estimate(square, missed))
+  pixels = tile.compare(square, first, first)
+  second = if pixels.stray_count == 0 {
+    first
+  } else {
+    try tile.estimate(square, pixels.needs_first)
+  }
+
+  refine(tile, square, first, second)
 }
 
 fn refine(tile: Tile, square: Square, first_guess: Estimate, second_guess: Estimate) -> Patch? {
@@ -116,14 +126,25 @@ fn refine(tile: Tile, square: Square, first_guess: Estimate, second_guess: Estim
   }
 
   claim if result is none {
+    pixels = tile.compare(square, first_guess, second_guess)
+    not are_enough(tile, square, first_guess, second_guess, pixels)
+  }
+
+  claim if result is none {
     every fit_sides(_) returned found { found is none }
   }
+
+  claim if result is none { no_guesses_were_enough(tile, square) }
 
   var first = first_guess, second = second_guess, last_stray_count = Int.max_value()
   for _ in 0..rounds {
     pixels = tile.compare(square, first, second)
     edge = Edge.between(pixels.needs_first, pixels.needs_second, square)
     if edge is some(found) and fit_sides(tile, square, found) is some(patch) { return patch }
+    if pixels.stray_count == 0 and fit_guesses(tile, square, first, second, edge) is some(patch) {
+      return patch
+    }
+
     if pixels.stray_count >= last_stray_count { break }
 
     last_stray_count = pixels.stray_count
@@ -144,6 +165,43 @@ fn fit_sides(tile: Tile, square: Square, edge: Edge) -> Patch? {
 
   (before, beyond) = edge.sides(square)
   :two(edge, try tile.fit_plane(square, before), try tile.fit_plane(square, beyond))
+}
+
+// Least squares can tilt a plane out of the tolerance where the guess that led to it was within.
+fn fit_guesses(
+  tile: Tile,
+  square: Square,
+  first: Estimate,
+  second: Estimate,
+  between: Edge?,
+) -> Patch? {
+  proved require square.size > 1, if between is some(edge) { edge.is_for(square) }
+  claim if result is some(patch) { tile.is_kept_by(patch, square) }
+  claim if result is none {
+    every pixels: Preferences {
+      if between == Edge.between(pixels.needs_first, pixels.needs_second, square) {
+        not are_enough(tile, square, first, second, pixels)
+      }
+    }
+  }
+
+  edge = between else return :one(try fit_either(tile, square, first, second, tile.measured))
+  (before, beyond) = edge.sides(square)
+  :two(
+    edge,
+    try fit_either(tile, square, first, second, before),
+    try fit_either(tile, square, first, second, beyond),
+  )
+}
+
+fn fit_either(
+  tile: Tile,
+  square: Square,
+  first: Estimate,
+  second: Estimate,
+  region: Mask,
+) -> Plane? {
+  tile.fit_near(first, square, region) else tile.fit_near(second, square, region)
 }
 
 fn complement(pixels: Mask, square: Square) -> Mask {
