@@ -181,29 +181,45 @@ test "a stereo camera's tolerance gives a wall a margin of centimeters" {
   expect length.margin == 72.0 + 1.25 * 72.0
 }
 
+test "a reading through a window doesn't widen the margins of the room" {
+  far = each(20_000, 55_000)
+  wall = drawn(130, 30, (x, _) => if x >= 128 { far } else { 2000 })
+  length = Scan.open(pack(wall, stereo, lens)).measure((40, 10), (115, 10))
+  expect length.margin == 77.0 + 1.25 * 77.0
+}
+
 // Most terms that are drawn from a whole u16 would allow any error at any depth.
 fn any_tolerance(edit rng: random.Rng) -> Tolerance {
   terms = List.filled_by(3, _ => u16(rng.below(1 << rng.below(13))))
   Tolerance { base: terms[0], per_meter: terms[1], per_square_meter: terms[2] }
 }
 
-test "with any tolerance, a margin is wide enough and in scale with the picture" (seed: u32) {
+// Returns the tolerance at the furthest depth that a pixel could have been measured at.
+fn worst_error(opened: Scan, x: Int, y: Int, furthest: u16) -> F64 {
+  stored = opened.depth_at(x, y) else panic("it has a reading")
+  var measured = furthest
+  while not opened.tolerance().accepts(measured, stored) { measured -= 1 }
+  F64(opened.tolerance().at(measured))
+}
+
+test "with any tolerance, a margin is wide enough and in scale with each end" (seed: u32) {
   var rng = random.new(seed)
   allowed = any_tolerance(edit rng)
-  range = 1 << rng.between(8, 16)
-  original = drawn(41, 11, (_, _) => rng.between(1, range - 1))
+  furthest = rng.between(1, min(1 << rng.between(8, 20), 65_535))
+  range = rng.between(1, max(furthest >> rng.below(6), 1))
+  original = drawn(41, 11, (x, y) => if x + y == 0 { furthest } else { rng.between(1, range) })
   opened = Scan.open(pack(original, allowed, lens))
-  worst_error = F64(allowed.at(original.depths.max() else panic("there are pixels")))
-  for _ in 0..20 {
-    (x, y) = (rng.below(41), rng.below(11))
-    (start, end) = (point_at(original, 40, 10), point_at(original, x, y))
+  start = point_at(original, 40, 10)
+  for (x, y) in [(0, 0), (rng.below(41), rng.below(11))] {
+    end = point_at(original, x, y)
     length = opened.measure((40, 10), (x, y))
     expect (length.millimeters - end[0].hypot(end[1]).hypot(end[2] - start[2])).abs()
       <= length.margin + 1e-6
 
-    // Neither end can have moved along its ray by more than the furthest reading may.
-    rays = 1.0 + end[0].hypot(end[1]).hypot(end[2]) / end[2]
-    expect length.margin <= 2.0 * worst_error * rays + 1e-6
+    ray = end[0].hypot(end[1]).hypot(end[2]) / end[2]
+    worst =
+      worst_error(opened, 40, 10, u16(furthest)) + ray * worst_error(opened, x, y, u16(furthest))
+    expect length.margin <= 2.0 * worst + 1e-6
   }
 }
 
