@@ -11,7 +11,7 @@
 2. A pixel with no reading stays missing, and no measured pixel becomes missing.
 3. A square is split only when none of the plane fits that were tried meets the tolerance.
 4. Asking for one pixel gives the same depth as unpacking the whole picture, and decodes only the tile that holds it.
-5. A length measured from the file is within its stated margin of the same length in the original picture. Neither end adds more to the margin than twice the tolerance at the picture's furthest reading, along its own ray.
+5. A length measured from the file is within its stated margin of the same length in the original picture. Neither end adds more to the margin than twice the tolerance of the furthest reading that it could stand for, along its own ray.
 6. A damaged file is refused, and no file can crash or hang the program that reads it.
 7. Every picture can be packed, at any tolerance, without a crash.
 

@@ -65,7 +65,7 @@ The proofs cover every picture, tolerance and file. They don't cover running out
 **Only tested.**
 - The search makes good choices. That covers the least-squares arithmetic, rounding a plane to the format, moving it nearer or further, guessing and refining two planes, and finding an edge where there is one. A slip there would make files larger, and couldn't make a depth wrong. The tests have steps at any angle in squares of every size, corners in whole tiles, and the room's two smaller sizes above.
 - The format is as it's described, and the first version's files still read the same. The proofs share the arithmetic of planes and edges with the code, so `unpack` is also compared with a slow reader that was written from the format's description, and on a saved file.
-- A margin isn't needlessly wide: each end adds at most twice the tolerance at the picture's furthest reading, along its ray. It holds for pixels beyond 89.9 degrees, and when the length is rounded for printing.
+- A margin isn't needlessly wide: each end adds at most twice the tolerance of the furthest reading that it could stand for, along its ray. It holds for pixels beyond 89.9 degrees, and when the length is rounded for printing.
 - `outlines` lists the right squares.
 - The checksum notices a flipped bit or a missing end.
 

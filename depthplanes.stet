@@ -115,13 +115,10 @@ fn pack_unchecked(original: Picture, allowed: Tolerance, taken_by: Camera?) -> L
 
 // A margin has to allow for any reading that a stored depth could stand for, and under a steep
 // tolerance that includes one at 65 m. Recording the furthest reading rules those out. The first
-// version can't read such a file, so it's left out unless a margin could then be more than twice
-// the tolerance at that reading.
+// version can't read such a file, so it's left out unless that could more than double a margin.
 fn furthest_to_record(original: Picture, allowed: Tolerance) -> u16? {
   claim is_within_limit(original, result)
 
   furthest = try original.depths.max()
-  error = Int(allowed.at(furthest))
-  widest_margin = allowed.margin(u16(min(furthest + error, 65_535)))
-  if widest_margin > 2 * error { furthest } else { none }
+  if allowed.needs_limit(furthest) { furthest } else { none }
 }

@@ -47,6 +47,16 @@ pub fn Tolerance.margin(self, stored: u16, limit: u16 = 65_535) -> u16 {
   }
 }
 
+// Whether a margin could be more than twice as wide without knowing that this is the furthest
+// reading.
+pub fn Tolerance.needs_limit(self, limit: u16) -> Bool {
+  // The limit matters most at the furthest depth that can be stored, and at the nearest one that
+  // could stand for a reading of 65,535 mm.
+  furthest = u16(min(Int(limit) + @at(limit), 65_535))
+  nearest = (65_535 - @at(65_535)).clamp(0, furthest)
+  [nearest, furthest].any(stored => @margin(stored) > 2 * Int(@margin(stored, limit)))
+}
+
 // The allowed error never shrinks with distance.
 pub proof fn grows_with_distance(tolerance: Tolerance, near: u16, far: u16) {
   require near <= far
