@@ -23,14 +23,16 @@ fn main() {
 
 | Call | What it does |
 |-|-|
-| `pack(picture, tolerance, camera)` | Returns the file's bytes. The last two can be left out, but measuring needs the camera. |
+| `pack(picture, tolerance, camera)` | Returns the file's bytes. The last two can be left out, but measuring needs the camera. Building a `Camera` panics unless its numbers are finite and its focal lengths positive. |
 | `Scan.open(bytes)` | Checks the checksum and reads the index, or fails with `Damaged`. It decodes no tile. |
 | `scan.depth_at(x, y)` | Returns one depth, or none for a missing pixel. It reads only that pixel's tile. |
 | `scan.measure(from, to)` | Returns the distance in the room between two pixels, with a margin for what packing may have changed. The sensor's own error, and picking a pixel beside the edge, come on top of that. |
 | `scan.unpack()` | Returns the whole picture. If a stranger sent the file, look at `width()` and `height()` first, since a blank picture of 8 GB packs to under 2 MB. |
 | `scan.outlines()` | Lists the squares, and whether each has one plane or two. |
 
-At m meters, a `Tolerance` allows `base + per_meter * m + per_square_meter * m * m` millimeters. The standard one is 4, 2 and 2, which is 8 mm at one meter and 28 mm at three. Set it to at least four times your sensor's standard deviation, or the file fills up with noise. `Tolerance.exact()` loses nothing.
+At m meters, a `Tolerance` allows `base + per_meter * m + per_square_meter * m * m` millimeters. The standard one is 4, 2 and 2, which is 8 mm at one meter and 28 mm at three. Set it to at least four times your sensor's standard deviation, or the file fills up with noise. `Tolerance.exact()` loses nothing, and its file can be larger than a very noisy picture.
+
+If your sensor marks a bad reading as 65,535, change those to 0 first. With a `per_square_meter` of 15 or more, one such reading gives the room's lengths margins of over 100 m.
 
 demo/main.stet scans a made-up living room and measures its sofa and doorway. Build and run it with `stet build demo/main.stet -o tmp/demo && tmp/demo`. The format is described at the top of src/container.stet.
 
@@ -53,7 +55,7 @@ The proofs cover every picture, tolerance and file. They don't cover running out
 - A square is split only after the searches for one plane and for two have both found nothing.
   - A plane is judged to fit exactly when each of its pixels is within the tolerance. If the plane that the sums give still fits after it's rounded to the format, it's used.
   - Two planes are tried in a square of any size that has a flat or a blank quarter, from its nearest and furthest depths and from each flat quarter. An edge that's tried is given up only if one of its sides gets no plane.
-  - If the search sees that the planes it has guessed miss no pixel, and they still fit after rounding, the square isn't split.
+  - If the search sees that a guessed plane misses no pixel, or that two do with an edge that it finds, and they still fit after rounding, the square isn't split.
   - Choosing what to try is only tested (see below).
 - If a file unpacks, even a stranger's, `depth_at` gives the same depth for every pixel. Its answer depends only on the header and that pixel's tile.
 - If the file has a camera, any two pixels with readings can be measured, and the same length in the original picture is within the margin, plus 0.001 mm for the rounding of floats. That last part is proved for pixels within 89.9 degrees of the camera's axis.
@@ -63,9 +65,10 @@ The proofs cover every picture, tolerance and file. They don't cover running out
 **Also checked on every call.** `pack` still unpacks its own bytes and compares them with the picture. That's proved never to fail, and is there in case of a fault in the machine.
 
 **Only tested.**
-- The search makes good choices. That covers the least-squares arithmetic, rounding a plane to the format, moving it nearer or further, guessing and refining two planes, and finding an edge where there is one. A slip there would make files larger, and couldn't make a depth wrong. The tests have steps at any angle in squares of every size, corners in whole tiles, and the room's two smaller sizes above.
+- The search makes good choices. That covers the least-squares arithmetic, rounding a plane to the format, moving it nearer or further, guessing and refining two planes, seeing which pixels a guess misses, and finding an edge where there is one. A slip there would make files larger, and couldn't make a depth wrong. The tests have steps at any angle in squares of every size, corners in whole tiles, and the room's two smaller sizes above.
 - The format is as it's described, and the first version's files still read the same. The proofs share the arithmetic of planes and edges with the code, so `unpack` is also compared with a slow reader that was written from the format's description, and on a saved file.
-- A margin isn't needlessly wide: each end adds at most twice the tolerance of the furthest reading that it could stand for, along its ray. It holds for pixels beyond 89.9 degrees, and when the length is rounded for printing.
+- In a file that this version packed, each end of a length adds to its margin at most twice the tolerance of the furthest reading that it could stand for, along its ray. Sideways lengths are usually much closer than their margins say.
+- A margin also holds for pixels beyond 89.9 degrees, and when the length is rounded for printing.
 - `outlines` lists the right squares.
 - The checksum notices a flipped bit or a missing end.
 
