@@ -1,10 +1,6 @@
 # Notes
 
 ## Open questions
-- **Which curve does the allowed error follow?** SPEC.md only says that it grows with distance, as the sensor's does. The caller gives a constant, a linear and a quadratic term, which covers the usual sensors. The default is a guess, and should be set from the surveyors' real sensor.
-- **Is a pixel's distance taken along the camera's axis, or along the pixel's own ray?** Measuring assumes the axis, which is what most depth cameras report. Packing doesn't depend on it.
-- **How is "no reading" marked?** It's taken to be a depth of 0, with readings from 1 to 65,535 mm. Some sensors also use 65,535. That's kept as a reading, and under a steep tolerance it makes every margin useless.
-- **Flat in what sense?** A plane here is linear in a pixel's column and row. Perspective bends a real floor slightly in those terms, so one that's seen at a low angle takes a few more squares.
 - **Should `unpack` refuse a very large picture?** SPEC.md gives no limit, so there's none. A blank file of 1.4 MB unpacks to 8.6 GB, which would end a program on a phone, against rule 6. For now the caller has to look at the width and the height first.
 - **Should a margin be as narrow as it can be?** It adds up how far each end can move, in whatever direction. README.md's wall gets ± 33 mm where packing can change the length by 7 mm at most, so a mover may reject a doorway that's wide enough.
 
@@ -18,10 +14,14 @@
 7. Every picture can be packed, at any tolerance, without a crash.
 
 ## Other rules
+- The caller gives the tolerance as a constant, a linear and a quadratic term. The default is 4, 2 and 2.
+- A depth is taken along the camera's axis, and not along the pixel's own ray. Only measuring depends on that.
+- Only 0 means no reading. 65,535 is a reading like any other, and README.md warns of sensors that use it as a mark.
+- A plane is linear in a pixel's column and row. Perspective bends a real floor slightly in those terms, so one that's seen at a low angle takes more squares.
 - A picture's width and height are each from 0 to 65,535, because the file has 16 bits for each.
 - The tolerance is that of the depth that was measured, rounded down to a whole millimeter.
 - The fits that are tried are the least-squares plane, that plane moved nearer or further, and then a few pairs of planes. Pairs are tried only if a quarter of the square is flat or blank. The planes that a pair starts from count as tried too, alone or together. It isn't a search of every possible plane.
-- A surface steeper than 2,048 mm for each pixel isn't stored as one plane. A flat surface that fills only part of a square may not be either, mostly when its plane leaves the range of depths before the square's center.
+- A surface steeper than 2,048 mm for each pixel isn't stored as one plane. A flat surface that fills only part of a square may not be either, mostly when its plane leaves the range of depths before the square's center. That's acceptable, and so is an exact file that's larger than its picture.
 - A query for a pixel outside the picture fails, and so does measuring to a pixel with no reading. No neighbor is used in its place.
 - A file whose checksum is right but whose tile breaks the format opens, and then fails when that part of the tile is read.
 - A Camera's focal lengths are positive, and all four of its numbers are finite.
