@@ -91,6 +91,48 @@ test "the outlines show where a picture was split" {
   expect outlines[3] == Outline { x: 64, y: 16, size: 16, plane_count: 1 }
 }
 
+test "an outline's position is in the whole picture, and not in its tile" {
+  box = drawn(128, 128, (x, y) => if 64 <= x < 80 and 80 <= y < 96 { 900 } else { 2000 })
+  squares = [
+    (0, 0, 64),
+    (64, 0, 64),
+    (0, 64, 64),
+    (64, 64, 16),
+    (80, 64, 16),
+    (64, 80, 16),
+    (80, 80, 16),
+    (96, 64, 32),
+    (64, 96, 32),
+    (96, 96, 32),
+  ]
+
+  expect Scan.open(pack(box)).outlines()
+    == squares.map(((x, y, size)) => Outline { x, y, size, plane_count: 1 })
+}
+
+test "each reading is in just one outline, and each outline has a reading" (
+  width: SmallSide,
+  height: SmallSide,
+  seed: u32,
+) {
+  original = cluttered(width, height, seed)
+  var uncovered = original.depths.map(depth => if depth == 0 { 0 } else { 1 })
+  for outline in Scan.open(pack(original)).outlines() {
+    var has_reading = false
+    for y in outline.y..min(outline.y + outline.size, height) {
+      for x in outline.x..min(outline.x + outline.size, width) {
+        if original.depths[y * width + x] == 0 { continue }
+        has_reading = true
+        uncovered[y * width + x] -= 1
+      }
+    }
+
+    expect has_reading
+  }
+
+  expect uncovered.all(count => count == 0)
+}
+
 test "a forged file is read or refused, and never causes a panic" (seed: u32) {
   var rng = random.new(seed)
   good = pack(cluttered(70, 20, seed))
