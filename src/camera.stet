@@ -22,10 +22,10 @@ Length is Shown {
 }
 
 // A pixel, its depth along the camera's axis, and how far off that depth may be.
-pub data Reading { x: Int, y: Int, depth: u16, margin: u16 }
+pub data Reading { x: Int, y: Int, depth: u16, leeway: u16 }
 
 pub fn length_between(camera: Camera, from: Reading, to: Reading) -> Length {
-  // Whatever depths the two margins allow, the length between them is within the result's margin.
+  // Whatever depths the two leeways allow, the length between them is within the result's margin.
   claim every first: u16, second: u16 {
     if from.could_be(first) and to.could_be(second) {
       result.covers(camera, (from.x, from.y), first, (to.x, to.y), second)
@@ -41,16 +41,16 @@ pub fn length_between(camera: Camera, from: Reading, to: Reading) -> Length {
   millimeters = norm(across, down, F64(to.depth) - F64(from.depth))
 
   // An error in a depth moves that end along its ray, and changes the length by no more than that.
-  margin = F64(from.margin) * norm(start.x, start.y, 1.0) + F64(to.margin) * norm(end.x, end.y, 1.0)
+  margin = F64(from.leeway) * norm(start.x, start.y, 1.0) + F64(to.leeway) * norm(end.x, end.y, 1.0)
   prove identical(millimeters, distance(start, from.depth, end, to.depth))
   prove identical(
     margin,
-    F64(from.margin) * start.vector().length() + F64(to.margin) * end.vector().length(),
+    F64(from.leeway) * start.vector().length() + F64(to.leeway) * end.vector().length(),
   )
   Length { millimeters, margin }
 }
 
-pub spec fn Reading.could_be(self, depth: u16) -> Bool { (Int(@depth) - depth).abs() <= @margin }
+pub spec fn Reading.could_be(self, depth: u16) -> Bool { (Int(@depth) - depth).abs() <= @leeway }
 
 // Whether the distance between two pixels at these depths is within the margin, plus a thousandth
 // of a millimeter for the rounding of floats. It says nothing if either ray isn't sane.

@@ -11,13 +11,13 @@ fn plain_length(camera: Camera, from: Reading, to: Reading) -> F64 {
   (a[0] - b[0]).hypot(a[1] - b[1]).hypot(a[2] - b[2])
 }
 
-// Returns the most that the length changes when each end moves as far as its margin allows.
+// Returns the most that the length changes when each end moves as far as its leeway allows.
 fn worst_error(camera: Camera, from: Reading, to: Reading) -> F64 {
   stated = length_between(camera, from, to).millimeters
   var worst = 0.0
   for (first, second) in [(-1, -1), (-1, 1), (1, -1), (1, 1)] {
-    start = Reading { ..from, depth: u16(from.depth + first * from.margin) }
-    end = Reading { ..to, depth: u16(to.depth + second * to.margin) }
+    start = Reading { ..from, depth: u16(from.depth + first * from.leeway) }
+    end = Reading { ..to, depth: u16(to.depth + second * to.leeway) }
     worst = max(worst, (plain_length(camera, start, end) - stated).abs())
   }
 
@@ -27,8 +27,8 @@ fn worst_error(camera: Camera, from: Reading, to: Reading) -> F64 {
 test "a margin, worked by hand" {
   // The rays are (2, 2, 1) and (4, -8, 1), whose lengths are 3 and 9.
   camera = Camera { focal_x: 10.0, focal_y: 5.0, center_x: 30.0, center_y: 50.0 }
-  near = Reading { x: 50, y: 60, depth: 1000, margin: 7 }
-  far = Reading { x: 70, y: 10, depth: 3000, margin: 20 }
+  near = Reading { x: 50, y: 60, depth: 1000, leeway: 7 }
+  far = Reading { x: 70, y: 10, depth: 3000, leeway: 20 }
   expect length_between(camera, near, far).margin == 3.0 * 7.0 + 9.0 * 20.0
   expect length_between(camera, far, near) == length_between(camera, near, far)
 }
@@ -37,16 +37,16 @@ test "the margin is just enough when one end moves straight away from the other"
   // Both pixels are on one ray, which is 9 times as long as its depth.
   camera = Camera { focal_x: 10.0, focal_y: 5.0, center_x: 30.0, center_y: 50.0 }
   (first, second) = each((u16(7), u16(0)), (0, 20), (7, 20))
-  from = Reading { x: 70, y: 10, depth: 1000, margin: first }
-  to = Reading { x: 70, y: 10, depth: 3000, margin: second }
+  from = Reading { x: 70, y: 10, depth: 1000, leeway: first }
+  to = Reading { x: 70, y: 10, depth: 3000, leeway: second }
   expect length_between(camera, from, to).margin.is_near(worst_error(camera, from, to), 1e-9)
 }
 
-// Half of these have no margin, so that one end's share can't hide a slip in the other's.
+// Half of these have no leeway, so that one end's share can't hide a slip in the other's.
 fn any_reading(edit rng: random.Rng) -> Reading {
   depth = rng.between(1, 1 << rng.between(1, 15))
-  margin = if rng.chance(0.5) { 0 } else { rng.below(depth) }
-  Reading { x: rng.below(640), y: rng.below(480), depth: u16(depth), margin: u16(margin) }
+  leeway = if rng.chance(0.5) { 0 } else { rng.below(depth) }
+  Reading { x: rng.below(640), y: rng.below(480), depth: u16(depth), leeway: u16(leeway) }
 }
 
 test "the margin covers the worst that both ends can do, with any lens" (seed: u32) {
@@ -70,8 +70,8 @@ test "the margin also covers rays that are almost at right angles to the axis" {
   focal = each(F32(0.001), 1e-20, F32.from_bits(1))
   center = each(F32(320), -F32.max_value())
   camera = Camera { focal_x: focal, focal_y: focal, center_x: center, center_y: 240.0 }
-  from = Reading { x: 0, y: 0, depth: 60_000, margin: 5000 }
-  to = Reading { x: 640, y: 480, depth: 1000, margin: 8 }
+  from = Reading { x: 0, y: 0, depth: 60_000, leeway: 5000 }
+  to = Reading { x: 640, y: 480, depth: 1000, leeway: 8 }
   margin = length_between(camera, from, to).margin
   expect margin.is_finite() and worst_error(camera, from, to) <= margin * (1.0 + 1e-12)
 }

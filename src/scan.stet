@@ -136,7 +136,7 @@ fn Scan.reading(self, x: Int, y: Int) -> Reading {
   }
 
   depth = @depth_at(x, y) else fail Unmeasurable.no_reading(x, y)
-  Reading { x, y, depth, margin: @tolerance().margin(depth, @limit()) }
+  Reading { x, y, depth, leeway: @tolerance().margin(depth, @limit()) }
 }
 
 // Lists the squares that the picture was divided into, tile by tile.

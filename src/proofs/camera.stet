@@ -159,13 +159,13 @@ proof fn moving_the_ends(
 }
 
 proof fn within_margin(start: Ray, end: Ray, from: Reading, to: Reading, first: u16, second: u16) {
-  spec margin = F64(from.margin) * start.vector().length() + F64(to.margin) * end.vector().length()
+  spec margin = F64(from.leeway) * start.vector().length() + F64(to.leeway) * end.vector().length()
 
   require start.is_sane(), end.is_sane(), from.could_be(first), to.could_be(second)
 
   claim (distance(start, from.depth, end, to.depth) - distance(start, first, end, second)).abs()
     <= margin + 0.001
 
-  moving_the_ends(start, end, from.depth, to.depth, first, second, from.margin, to.margin)
-  moving_the_ends(start, end, first, second, from.depth, to.depth, from.margin, to.margin)
+  moving_the_ends(start, end, from.depth, to.depth, first, second, from.leeway, to.leeway)
+  moving_the_ends(start, end, first, second, from.depth, to.depth, from.leeway, to.leeway)
 }
