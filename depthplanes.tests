@@ -212,6 +212,42 @@ test "each end brings the margin for its own depth and its own ray" {
   expect opened.measure(from, to).margin == 8.0 + 1.25 * 65.0
 }
 
+// This is README.md's camera.
+const surveyor = Camera { focal_x: 500.0, focal_y: 500.0, center_x: 319.5, center_y: 239.5 }
+
+fn wall_at(depth: Int, allowed: Tolerance = Tolerance.standard()) -> Scan {
+  Scan.open(pack(drawn(640, 480, (_, _) => depth), allowed, surveyor))
+}
+
+test "a length across a wall has a margin of much less than its ends' leeways" {
+  length = wall_at(2000).measure((220, 240), (420, 240))
+  expect (length.millimeters - 800.0).abs() <= 0.01 and (length.margin - 6.4).abs() <= 0.01
+  expect "{length}" == "800 ± 7 mm"
+  expect "{wall_at(2000, Tolerance.exact()).measure((220, 240), (420, 240))}" == "800 ± 0 mm"
+}
+
+test "a doorway of 768 mm is known to pass a sofa of 730" {
+  (from, to) = each(((260, 240), (380, 240)), ((380, 240), (260, 240)))
+  length = wall_at(3200).measure(from, to)
+  expect (length.millimeters - 768.0).abs() <= 0.01 and (length.margin - 7.44).abs() <= 0.01
+  expect "{length}" == "768 ± 8 mm"
+}
+
+test "a pixel is no distance from itself, but its neighbor may be at another depth" {
+  opened = wall_at(2000)
+  expect "{opened.measure((220, 240), (220, 240))}" == "0 ± 0 mm"
+
+  // The two readings may have been 2016 and 1985.
+  length = opened.measure((220, 240), (221, 240))
+  expect (length.millimeters - 4.0).abs() <= 0.01 and 28.61 <= length.margin <= 29.64
+}
+
+test "a length that's mostly in depth keeps most of both leeways" {
+  steps = drawn(120, 30, (x, _) => if x < 64 { 1000 } else { 5000 })
+  length = Scan.open(pack(steps, taken_by: lens)).measure((40, 10), (115, 10))
+  expect (length.millimeters - 5482.93).abs() <= 0.01 and 85.88 <= length.margin <= 86.63
+}
+
 // This is four times the noise of a stereo camera whose deviation is 4 mm at one meter. At 65 m, it
 // allows more than the distance itself.
 const stereo = Tolerance { base: 4, per_meter: 2, per_square_meter: 16 }

@@ -177,3 +177,8 @@ test "a file from the first version still reads the same" {
   expect scan.camera() == Sensor { width: 80, height: 60 }.camera()
   expect scan.depth_at(40, 30) == 3549
 }
+
+test "a file from the first version gets a narrow margin too" {
+  // The depths are 3693 and 3794, whose leeways of 39 and 41 can change the length by 15.51.
+  expect "{Scan.open(first_version).measure((20, 20), (45, 20))}" == "1455 ± 16 mm"
+}
