@@ -35,6 +35,9 @@ pub fn length_between(camera: Camera, from: Reading, to: Reading) -> Length {
     if start.is_sane() and end.is_sane() { within_margin(start, end, from, to, first, second) }
   }
 
+  // The margin is no wider than what some move within the two leeways does to the length.
+  claim is_narrow(result, camera, from, to)
+
   (start, end) = (camera.ray(from), camera.ray(to))
   across = end.x * F64(to.depth) - start.x * F64(from.depth)
   down = end.y * F64(to.depth) - start.y * F64(from.depth)
@@ -50,7 +53,7 @@ pub fn length_between(camera: Camera, from: Reading, to: Reading) -> Length {
   Length { millimeters, margin }
 }
 
-pub spec fn Reading.could_be(self, depth: u16) -> Bool { (Int(@depth) - depth).abs() <= @leeway }
+pub spec fn Reading.could_be(self, depth: Int) -> Bool { (Int(@depth) - depth).abs() <= @leeway }
 
 // Whether the distance between two pixels at these depths is within the margin, plus a thousandth
 // of a millimeter for the rounding of floats. It says nothing if either ray isn't sane.
@@ -68,6 +71,21 @@ pub spec fn Length.covers(
   (@millimeters - distance(start, first, end, second)).abs() <= @margin + 0.001
 }
 
+// Whether moving each end along its ray, by no more than its leeway, can change the length by the
+// whole margin, give or take a hundredth of a millimeter. It says nothing if either ray isn't sane.
+pub spec fn is_narrow(length: Length, camera: Camera, from: Reading, to: Reading) -> Bool {
+  opaque
+  (start, end) = (ray_through(camera, (from.x, from.y)), ray_through(camera, (to.x, to.y)))
+  if not (start.is_sane() and end.is_sane()) { return true }
+  any first: Int, second: Int {
+    from.could_be(first)
+      and to.could_be(second)
+      and length.margin
+        <= (distance(start, first, end, second) - distance(start, from.depth, end, to.depth)).abs()
+          + 0.01
+  }
+}
+
 spec fn ray_through(camera: Camera, pixel: (Int, Int)) -> Ray {
   Ray {
     x: (F64(pixel.0) - F64(camera.center_x)) / F64(camera.focal_x),
@@ -78,7 +96,7 @@ spec fn ray_through(camera: Camera, pixel: (Int, Int)) -> Ray {
 // That includes every ray within 89.9 degrees of the camera's axis.
 spec fn Ray.is_sane(self) -> Bool { @x.abs() <= 1000.0 and @y.abs() <= 1000.0 }
 
-spec fn distance(start: Ray, first: u16, end: Ray, second: u16) -> F64 {
+spec fn distance(start: Ray, first: Int, end: Ray, second: Int) -> F64 {
   between(start, first, end, second).length()
 }
 

@@ -1,24 +1,23 @@
 import random
 
-// How far apart two readings are, worked out with none of the package's code.
-fn plain_length(camera: Camera, from: Reading, to: Reading) -> F64 {
-  [a, b] = [from, to].map(end => {
-    z = F64(end.depth)
-    x = (F64(end.x) - F64(camera.center_x)) * z / F64(camera.focal_x)
-    [x, (F64(end.y) - F64(camera.center_y)) * z / F64(camera.focal_y), z]
-  }) else panic("there are two")
-
-  (a[0] - b[0]).hypot(a[1] - b[1]).hypot(a[2] - b[2])
+// Where a reading is once its depth has moved by this share of its leeway, worked out with none of
+// the package's code.
+fn plain_point(camera: Camera, end: Reading, share: F64) -> [F64; 3] {
+  z = F64(end.depth) + share * F64(end.leeway)
+  x = (F64(end.x) - F64(camera.center_x)) * z / F64(camera.focal_x)
+  [x, (F64(end.y) - F64(camera.center_y)) * z / F64(camera.focal_y), z]
 }
 
-// Returns the most that the length changes when each end moves as far as its leeway allows.
+// Returns the most that the length changes when each end moves by all, half or none of its leeway.
 fn worst_error(camera: Camera, from: Reading, to: Reading) -> F64 {
   stated = length_between(camera, from, to).millimeters
+  shares = [-1.0, -0.5, 0.0, 0.5, 1.0]
   var worst = 0.0
-  for (first, second) in [(-1, -1), (-1, 1), (1, -1), (1, 1)] {
-    start = Reading { ..from, depth: u16(from.depth + first * from.leeway) }
-    end = Reading { ..to, depth: u16(to.depth + second * to.leeway) }
-    worst = max(worst, (plain_length(camera, start, end) - stated).abs())
+  for first in shares {
+    for second in shares {
+      (a, b) = (plain_point(camera, from, first), plain_point(camera, to, second))
+      worst = max(worst, ((a[0] - b[0]).hypot(a[1] - b[1]).hypot(a[2] - b[2]) - stated).abs())
+    }
   }
 
   worst
@@ -42,14 +41,20 @@ test "the margin is just enough when one end moves straight away from the other"
   expect length_between(camera, from, to).margin.is_near(worst_error(camera, from, to), 1e-9)
 }
 
-// Half of these have no leeway, so that one end's share can't hide a slip in the other's.
+// Half of these have no leeway, so that one end's share can't hide a slip in the other's. A steep
+// tolerance gives a leeway that's more than the depth, and so do some of these.
 fn any_reading(edit rng: random.Rng) -> Reading {
   depth = rng.between(1, 1 << rng.between(1, 15))
-  leeway = if rng.chance(0.5) { 0 } else { rng.below(depth) }
+  leeway = if rng.chance(0.5) {
+    0
+  } else {
+    rng.below(if rng.chance(0.8) { depth } else { 65_536 })
+  }
+
   Reading { x: rng.below(640), y: rng.below(480), depth: u16(depth), leeway: u16(leeway) }
 }
 
-test "the margin covers the worst that both ends can do, with any lens" (seed: u32) {
+test "the margin is the worst that both ends can do, with any lens" (seed: u32) {
   var rng = random.new(seed)
   camera = Camera {
     focal_x: F32(rng.between(1, 1 << rng.between(1, 11))),
@@ -61,7 +66,8 @@ test "the margin covers the worst that both ends can do, with any lens" (seed: u
   for _ in 0..50 {
     from = any_reading(edit rng)
     to = any_reading(edit rng)
-    expect worst_error(camera, from, to) <= length_between(camera, from, to).margin + 1e-6
+    worst = worst_error(camera, from, to)
+    expect worst - 1e-6 <= length_between(camera, from, to).margin <= worst + 0.01
   }
 }
 

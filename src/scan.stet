@@ -3,7 +3,7 @@
 part proofs/scan
 
 import ./bits { Reader }
-import ./camera { Camera, Length, Reading, length_between }
+import ./camera { Camera, Length, Reading, is_narrow, length_between }
 import ./canvas { Canvas }
 import ./container { Container, Header, is_sealed, tiles_along }
 import ./damaged { Damaged }
@@ -115,6 +115,13 @@ pub fn Scan.measure(self, from: (Int, Int), to: (Int, Int)) -> Length
     }
   }
 
+  // It's no wider than the two leeways can make the error, and one pixel has no error.
+  claim if succeeds {
+    @camera() is some(lens) and is_narrow(result, lens, @reading_at(from), @reading_at(to))
+  }
+
+  claim if succeeds and from == to { result.millimeters == 0.0 and result.margin == 0.0 }
+
   camera = @camera() else fail Unmeasurable.no_camera
   length_between(camera, @reading(from.0, from.1), @reading(to.0, to.1))
 }
@@ -129,8 +136,15 @@ pub spec fn Scan.could_have_been(self, pixel: (Int, Int), measured: u16) -> Bool
     and measured <= @limit()
 }
 
+// A pixel's stored depth, with the leeway that the file's tolerance gives it.
+spec fn Scan.reading_at(self, pixel: (Int, Int)) -> Reading {
+  depth = @stored(pixel.0, pixel.1) else 0
+  Reading { x: pixel.0, y: pixel.1, depth, leeway: @tolerance().margin(depth, @limit()) }
+}
+
 fn Scan.reading(self, x: Int, y: Int) -> Reading {
   claim succeeds == @has_reading((x, y))
+  claim if succeeds { result == @reading_at((x, y)) }
   claim every measured: u16 {
     if succeeds and @could_have_been((x, y), measured) { result.could_be(measured) }
   }

@@ -16,7 +16,7 @@ spec fn Vector.is_unit(self) -> Bool { @is_within(1.001) and (@dot(self) - 1.0).
 
 spec fn Ray.vector(self) -> Vector { Vector { x: @x, y: @y, z: 1.0 } }
 
-spec fn between(start: Ray, first: u16, end: Ray, second: u16) -> Vector {
+spec fn between(start: Ray, first: Int, end: Ray, second: Int) -> Vector {
   (a, b) = (F64(first), F64(second))
   Vector { x: end.x * b - start.x * a, y: end.y * b - start.y * a, z: b - a }
 }
