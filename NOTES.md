@@ -2,14 +2,13 @@
 
 ## Open questions
 - **Should `unpack` refuse a very large picture?** SPEC.md gives no limit, so there's none. A blank file of 1.4 MB unpacks to 8.6 GB, which would end a program on a phone, against rule 6. For now the caller has to look at the width and the height first.
-- **Should a margin be as narrow as it can be?** It adds up how far each end can move, in whatever direction. README.md's wall gets ± 33 mm where packing can change the length by 7 mm at most, so a mover may reject a doorway that's wide enough.
 
 ## Rules that must always hold
 1. Every measured pixel comes back within the tolerance for the distance that was measured.
 2. A pixel with no reading stays missing, and no measured pixel becomes missing.
 3. A square is split only when none of the plane fits that were tried meets the tolerance.
 4. Asking for one pixel gives the same depth as unpacking the whole picture, and decodes only the tile that holds it.
-5. A length measured from the file is within its stated margin of the same length in the original picture. Neither end adds more to the margin than twice the tolerance of the furthest reading that it could stand for, along its own ray.
+5. A length measured from the file is within its stated margin of the same length in the original picture. The margin is no wider than the two leeways can make the error, plus 0.01 mm. An end's leeway is the most that its stored depth can be off, which is `Tolerance.margin` for the file. Neither end adds more to the margin than twice the tolerance of the furthest reading that it could stand for, along its own ray.
 6. A damaged file is refused, and no file can crash or hang the program that reads it.
 7. Every picture can be packed, at any tolerance, without a crash.
 
@@ -23,6 +22,8 @@
 - The fits that are tried are the least-squares plane, that plane moved nearer or further, and then a few pairs of planes. Pairs are tried only if a quarter of the square is flat or blank. The planes that a pair starts from count as tried too, alone or together. It isn't a search of every possible plane.
 - A surface steeper than 2,048 mm for each pixel isn't stored as one plane. A flat surface that fills only part of a square may not be either, mostly when its plane leaves the range of depths before the square's center. That's acceptable, and so is an exact file that's larger than its picture.
 - A query for a pixel outside the picture fails, and so does measuring to a pixel with no reading. No neighbor is used in its place.
+- A pixel measured to itself gives 0 ± 0 mm, if it has a reading. A file that was packed exactly has margins of 0.
+- A margin lets each end move by its whole leeway both ways, even where that's past the camera or beyond 65,535 mm.
 - A file whose checksum is right but whose tile breaks the format opens, and then fails when that part of the tile is read.
 - A Camera's focal lengths are positive, and all four of its numbers are finite.
 - Files that were packed by the first version have to stay readable.

@@ -17,7 +17,7 @@ fn main() {
 
   scan = Scan.open(file)
   if scan.depth_at(10, 20) is some(depth) { Console.print("{depth} mm away") }  // 2000 mm away
-  Console.print("{scan.measure((220, 240), (420, 240))}")  // 800 ± 33 mm
+  Console.print("{scan.measure((220, 240), (420, 240))}")  // 800 ± 7 mm
 }
 ```
 
@@ -29,6 +29,10 @@ fn main() {
 | `scan.measure(from, to)` | Returns the distance in the room between two pixels, with a margin for what packing may have changed. The sensor's own error, and picking a pixel beside the edge, come on top of that. |
 | `scan.unpack()` | Returns the whole picture. If a stranger sent the file, look at `width()` and `height()` first, since a blank picture of 8 GB packs to under 2 MB. |
 | `scan.outlines()` | Lists the squares, and whether each has one plane or two. |
+
+An end's *leeway* is the most that its stored depth can be off, which is 16 mm at 2 m with the standard tolerance. A length's margin is the most that it changes if each end moves along its own ray by up to its leeway. So a length across the view has a narrow margin, and one in depth or between neighboring pixels has about both leeways.
+
+Picking a pixel that's one off costs 6 mm at 3 m, for each end, with the focal length of 500 above. That's the depth over the focal length, and it isn't in the margin. It's for a surface that faces the camera. One that slants away costs more, and a pixel that misses the object measures to whatever is behind it.
 
 At m meters, a `Tolerance` allows `base + per_meter * m + per_square_meter * m * m` millimeters. The standard one is 4, 2 and 2, which is 8 mm at one meter and 28 mm at three. Set it to at least four times your sensor's standard deviation, or the file fills up with noise. `Tolerance.exact()` loses nothing, and its file can be larger than a very noisy picture.
 
@@ -59,6 +63,7 @@ The proofs cover every picture, tolerance and file. They don't cover running out
   - Choosing what to try is only tested (see below).
 - If a file unpacks, even a stranger's, `depth_at` gives the same depth for every pixel. Its answer depends only on the header and that pixel's tile.
 - If the file has a camera, any two pixels with readings can be measured, and the same length in the original picture is within the margin, plus 0.001 mm for the rounding of floats. That last part is proved for pixels within 89.9 degrees of the camera's axis.
+- For the same pixels, the margin is no wider than some move within the two leeways changes the length, plus 0.01 mm. Any pixel with a reading is 0 ± 0 mm from itself.
 - No bytes can make `open`, `depth_at`, `measure`, `unpack` or `outlines` panic or run forever. `open` refuses a file whose signature or checksum is wrong.
 - The allowed error never shrinks with distance.
 
@@ -67,7 +72,8 @@ The proofs cover every picture, tolerance and file. They don't cover running out
 **Only tested.**
 - The search makes good choices. That covers the least-squares arithmetic, rounding a plane to the format, moving it nearer or further, guessing and refining two planes, seeing which pixels a guess misses, and finding an edge where there is one. A slip there would make files larger, and couldn't make a depth wrong. The tests have steps at any angle in squares of every size, corners in whole tiles, and the room's two smaller sizes above.
 - The format is as it's described, and the first version's files still read the same. The proofs share the arithmetic of planes and edges with the code, so `unpack` is also compared with a slow reader that was written from the format's description, and on a saved file.
-- In a file that this version packed, each end of a length adds to its margin at most twice the tolerance of the furthest reading that it could stand for, along its ray. Sideways lengths are usually much closer than their margins say.
+- In a file that this version packed, each end of a length adds to its margin at most twice the tolerance of the furthest reading that it could stand for, along its ray. The proof that a margin is narrow takes the leeways as `Tolerance.margin` gives them.
+- A file that was packed exactly has margins of just 0.
 - A margin also holds for pixels beyond 89.9 degrees, and when the length is rounded for printing.
 - `outlines` lists the right squares.
 - The checksum notices a flipped bit or a missing end.

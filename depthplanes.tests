@@ -164,6 +164,7 @@ test "measuring needs a camera, and a reading at each end" {
   expect Scan.open(pack(holed)).measure((1, 1), (3, 3)) fails Unmeasurable.no_camera
   opened = Scan.open(pack(holed, taken_by: lens))
   expect opened.measure((1, 1), (2, 5)) fails Unmeasurable.no_reading(2, 5)
+  expect opened.measure((2, 5), (2, 5)) fails Unmeasurable.no_reading(2, 5)
   expect opened.measure((9, 1), (1, 1)) fails Outside { x: 9, y: 1 }
 }
 
@@ -204,12 +205,19 @@ test "a length stays within its margin when packing has moved both ends as far a
   expect 0.999 * length.margin < error <= length.margin
 }
 
-test "each end brings the margin for its own depth and its own ray" {
-  // The rays are (0, 0, 1) and (0.75, 0, 1), whose lengths are 1 and 1.25.
+// The rays of (40, 10) and (115, 10) are (0, 0, 1) and (0.75, 0, 1). The length between them grows
+// most when the first comes nearer and the second goes further.
+fn expect_leeways(opened: Scan, length: Length, first: F64, second: F64) {
+  near = F64(opened.depth_at(40, 10) else panic("it has a reading")) - first
+  far = F64(opened.depth_at(115, 10) else panic("it has a reading")) + second
+  expect (length.millimeters + length.margin - (0.75 * far).hypot(far - near)).abs() <= 1e-9
+}
+
+test "each end brings the leeway for its own depth and its own ray" {
   steps = drawn(120, 30, (x, _) => if x < 64 { 1000 } else { 5000 })
   opened = Scan.open(pack(steps, taken_by: lens))
   (from, to) = each(((40, 10), (115, 10)), ((115, 10), (40, 10)))
-  expect opened.measure(from, to).margin == 8.0 + 1.25 * 65.0
+  expect_leeways(opened, opened.measure(from, to), 8.0, 65.0)
 }
 
 // This is README.md's camera.
@@ -242,6 +250,12 @@ test "a pixel is no distance from itself, but its neighbor may be at another dep
   expect (length.millimeters - 4.0).abs() <= 0.01 and 28.61 <= length.margin <= 29.64
 }
 
+test "picking a pixel that's one off costs 6 mm at 3 m, as README.md says" {
+  opened = wall_at(3000, Tolerance.exact())
+  expect "{opened.measure((220, 240), (420, 240))}" == "1200 ± 0 mm"
+  expect "{opened.measure((220, 240), (421, 240))}" == "1206 ± 0 mm"
+}
+
 test "a length that's mostly in depth keeps most of both leeways" {
   steps = drawn(120, 30, (x, _) => if x < 64 { 1000 } else { 5000 })
   length = Scan.open(pack(steps, taken_by: lens)).measure((40, 10), (115, 10))
@@ -253,17 +267,17 @@ test "a length that's mostly in depth keeps most of both leeways" {
 const stereo = Tolerance { base: 4, per_meter: 2, per_square_meter: 16 }
 
 test "a stereo camera's tolerance gives a wall a margin of centimeters" {
-  // The rays' lengths are 1 and 1.25, and 72 mm are allowed at two meters.
+  // 72 mm are allowed at two meters.
   wall = drawn(120, 30, (_, _) => 2000)
-  length = Scan.open(pack(wall, stereo, lens)).measure((40, 10), (115, 10))
-  expect length.margin == 72.0 + 1.25 * 72.0
+  opened = Scan.open(pack(wall, stereo, lens))
+  expect_leeways(opened, opened.measure((40, 10), (115, 10)), 72.0, 72.0)
 }
 
 test "a reading through a window doesn't widen the margins of the room" {
   far = each(20_000, 55_000)
   wall = drawn(130, 30, (x, _) => if x >= 128 { far } else { 2000 })
-  length = Scan.open(pack(wall, stereo, lens)).measure((40, 10), (115, 10))
-  expect length.margin == 77.0 + 1.25 * 77.0
+  opened = Scan.open(pack(wall, stereo, lens))
+  expect_leeways(opened, opened.measure((40, 10), (115, 10)), 77.0, 77.0)
 }
 
 // Most terms that are drawn from a whole u16 would allow any error at any depth.
@@ -299,6 +313,18 @@ test "with any tolerance, a margin is wide enough and in scale with each end" (s
       worst_error(opened, 40, 10, u16(furthest)) + ray * worst_error(opened, x, y, u16(furthest))
     expect length.margin <= 2.0 * worst + 1e-6
   }
+}
+
+test "a file that was packed exactly has no margins" (seed: u32) {
+  var rng = random.new(seed)
+  opened = Scan.open(pack(drawn(9, 9, (_, _) => rng.between(1, 65_535)), Tolerance.exact(), lens))
+  expect opened.measure((rng.below(9), rng.below(9)), (rng.below(9), rng.below(9))).margin == 0.0
+}
+
+test "one reading of 65,535 under a steep tolerance makes margins useless, as README.md warns" {
+  marked = drawn(130, 30, (x, y) => if (x, y) == (129, 29) { 65_535 } else { 2000 })
+  opened = Scan.open(pack(marked, Tolerance { ..stereo, per_square_meter: 15 }, surveyor))
+  expect opened.measure((10, 10), (110, 10)).margin > 100_000.0
 }
 
 test "with the standard tolerance or none, the first version can read any file" {

@@ -26,32 +26,55 @@ pub data Reading { x: Int, y: Int, depth: u16, leeway: u16 }
 
 pub fn length_between(camera: Camera, from: Reading, to: Reading) -> Length {
   // Whatever depths the two leeways allow, the length between them is within the result's margin.
+  // If both ends are the same reading, they had the same depth.
   claim every first: u16, second: u16 {
-    if from.could_be(first) and to.could_be(second) {
+    if from.could_be(first) and to.could_be(second) and (from != to or first == second) {
       result.covers(camera, (from.x, from.y), first, (to.x, to.y), second)
     }
   } by {
     (start, end) = (ray_through(camera, (from.x, from.y)), ray_through(camera, (to.x, to.y)))
-    if start.is_sane() and end.is_sane() { within_margin(start, end, from, to, first, second) }
+    if start.is_sane() and end.is_sane() {
+      if from == to {
+        no_distance(start, first)
+      } else {
+        within_margin(start, end, from, to, first, second)
+      }
+    }
   }
 
   // The margin is no wider than what some move within the two leeways does to the length.
-  claim is_narrow(result, camera, from, to)
+  claim is_narrow(result, camera, from, to) by {
+    (start, end) = (ray_through(camera, (from.x, from.y)), ray_through(camera, (to.x, to.y)))
+    if start.is_sane() and end.is_sane() { reaches_a_limit(result, camera, from, to) }
+  }
 
+  claim if from == to { result.millimeters == 0.0 and result.margin == 0.0 }
+
+  if from == to { return Length { millimeters: 0.0, margin: 0.0 } }
   (start, end) = (camera.ray(from), camera.ray(to))
-  across = end.x * F64(to.depth) - start.x * F64(from.depth)
-  down = end.y * F64(to.depth) - start.y * F64(from.depth)
-  millimeters = norm(across, down, F64(to.depth) - F64(from.depth))
+  millimeters = span(start, from.depth, end, to.depth)
 
-  // An error in a depth moves that end along its ray, and changes the length by no more than that.
-  margin = F64(from.leeway) * norm(start.x, start.y, 1.0) + F64(to.leeway) * norm(end.x, end.y, 1.0)
-  prove identical(millimeters, distance(start, from.depth, end, to.depth))
-  prove identical(
-    margin,
-    F64(from.leeway) * start.vector().length() + F64(to.leeway) * end.vector().length(),
+  // A length is a convex function of its two depths. So it grows most with each end at one limit of
+  // its leeway, and no move shortens it by more than the opposite move lengthens it.
+  margin = max(
+    max(
+      (span(start, from.nearest(), end, to.nearest()) - millimeters).abs(),
+      (span(start, from.nearest(), end, to.furthest()) - millimeters).abs(),
+    ),
+    max(
+      (span(start, from.furthest(), end, to.nearest()) - millimeters).abs(),
+      (span(start, from.furthest(), end, to.furthest()) - millimeters).abs(),
+    ),
   )
+
+  prove identical(margin, worst_change(start, end, from, to))
   Length { millimeters, margin }
 }
+
+// These may be outside the range of readings. Cutting one short would make the margin too narrow,
+// since it also stands for the opposite move.
+fn Reading.nearest(self) -> Int { Int(@depth) - @leeway }
+fn Reading.furthest(self) -> Int { Int(@depth) + @leeway }
 
 pub spec fn Reading.could_be(self, depth: Int) -> Bool { (Int(@depth) - depth).abs() <= @leeway }
 
@@ -80,10 +103,13 @@ pub spec fn is_narrow(length: Length, camera: Camera, from: Reading, to: Reading
   any first: Int, second: Int {
     from.could_be(first)
       and to.could_be(second)
-      and length.margin
-        <= (distance(start, first, end, second) - distance(start, from.depth, end, to.depth)).abs()
-          + 0.01
+      and length.margin <= change(start, end, from, to, first, second) + 0.01
   }
+}
+
+// How much the length between two readings changes if they move to these depths.
+spec fn change(start: Ray, end: Ray, from: Reading, to: Reading, first: Int, second: Int) -> F64 {
+  (distance(start, first, end, second) - distance(start, from.depth, end, to.depth)).abs()
 }
 
 spec fn ray_through(camera: Camera, pixel: (Int, Int)) -> Ray {
@@ -110,4 +136,12 @@ fn Camera.ray(self, pixel: Reading) -> Ray {
   }
 }
 
-fn norm(x: F64, y: F64, z: F64) -> F64 { (x * x + y * y + z * z).sqrt() }
+// Returns the length between the points at these depths on two rays.
+fn span(start: Ray, first: Int, end: Ray, second: Int) -> F64 {
+  claim identical(result, distance(start, first, end, second))
+
+  across = end.x * F64(second) - start.x * F64(first)
+  down = end.y * F64(second) - start.y * F64(first)
+  deep = F64(second) - F64(first)
+  (across * across + down * down + deep * deep).sqrt()
+}

@@ -24,11 +24,13 @@ fn worst_error(camera: Camera, from: Reading, to: Reading) -> F64 {
 }
 
 test "a margin, worked by hand" {
-  // The rays are (2, 2, 1) and (4, -8, 1), whose lengths are 3 and 9.
+  // The rays are (2, 2, 1) and (4, -8, 1). The ends are furthest apart at depths of 1007 and 3020.
   camera = Camera { focal_x: 10.0, focal_y: 5.0, center_x: 30.0, center_y: 50.0 }
   near = Reading { x: 50, y: 60, depth: 1000, leeway: 7 }
   far = Reading { x: 70, y: 10, depth: 3000, leeway: 20 }
-  expect length_between(camera, near, far).margin == 3.0 * 7.0 + 9.0 * 20.0
+  stated = F64(10_000).hypot(26_000.0).hypot(2000.0)
+  longest = F64(10_066).hypot(26_174.0).hypot(2013.0)
+  expect (length_between(camera, near, far).margin - (longest - stated)).abs() <= 1e-9
   expect length_between(camera, far, near) == length_between(camera, near, far)
 }
 

@@ -108,9 +108,13 @@ pub fn Scan.measure(self, from: (Int, Int), to: (Int, Int)) -> Length
   claim terminates
   claim succeeds == (@camera() is not none and @has_reading(from) and @has_reading(to))
 
-  // The margin covers every pair of measured depths that the two stored ones could stand for.
+  // The margin covers every pair of measured depths that the two stored ones could stand for. One
+  // pixel had just one depth.
   claim every first: u16, second: u16 {
-    if succeeds and @could_have_been(from, first) and @could_have_been(to, second) {
+    if succeeds
+        and @could_have_been(from, first)
+        and @could_have_been(to, second)
+        and (from != to or first == second) {
       @camera() is some(lens) and result.covers(lens, from, first, to, second)
     }
   }
