@@ -133,6 +133,20 @@ test "each reading is in just one outline, and each outline has a reading" (
   expect uncovered.all(count => count == 0)
 }
 
+// The file of a picture with no readings, made without the memory for that picture.
+fn blank_file(width: Side, height: Side) -> List<u8> {
+  one_tile = Container.read(pack(drawn(1, 1, (_, _) => 0)))
+  tiles = List.filled(tiles_along(width) * tiles_along(height), one_tile.tiles[0])
+  Container { header: Header { ..one_tile.header, width, height }, tiles }.write()
+}
+
+test "a small file of over 50,000,000 pixels opens, but isn't unpacked" {
+  opened = Scan.open(blank_file(10_000, 5001))
+  expect opened.depth_at(9999, 5000) is none
+  built = opened.unpack().depths.size catch _ { 0 }
+  expect built == 0
+}
+
 test "a forged file is read or refused, and never causes a panic" (seed: u32) {
   var rng = random.new(seed)
   good = pack(cluttered(70, 20, seed))
