@@ -2,6 +2,7 @@
 
 part proofs/scan
 
+import cost
 import ./bits { Reader }
 import ./camera { Camera, Length, Reading, is_narrow, length_between }
 import ./canvas { Canvas }
@@ -184,6 +185,9 @@ pub fn Scan.unpack(self) -> Picture fails Damaged {
   claim never panics
   claim terminates
 
+  // Whatever the file says, a call takes the memory for no more than 50,000,000 pixels.
+  claim cost.memory() <= 2 * 50_000_000 + 65_536
+
   claim if succeeds { result.width == @width() and result.height == @height() }
   claim if succeeds {
     every x in 0..@width(), y in 0..@height() { @stored(x, y) == result.depth_or_zero(x, y) }
@@ -210,6 +214,11 @@ pub fn Scan.unpack(self) -> Picture fails Damaged {
   }
 
   Picture.of(width, height, depths)
+}
+
+// Unless the caller raises the limit, no file unpacks to more than 50,000,000 pixels.
+pub proof fn unpack_is_limited(scan: Scan) {
+  claim if scan.unpack() returns whole { whole.depths.size <= 50_000_000 }
 }
 
 // Where the whole picture can be unpacked, asking for any one pixel gives the same depth.
