@@ -1,7 +1,7 @@
 # Notes
 
 ## Open questions
-- **Should `unpack` refuse a very large picture?** SPEC.md gives no limit, so there's none. A blank file of 1.4 MB unpacks to 8.6 GB, which would end a program on a phone, against rule 6. For now the caller has to look at the width and the height first.
+None.
 
 ## Rules that must always hold
 1. Every measured pixel comes back within the tolerance for the distance that was measured.
@@ -10,7 +10,8 @@
 4. Asking for one pixel gives the same depth as unpacking the whole picture, and decodes only the tile that holds it.
 5. A length measured from the file is within its stated margin of the same length in the original picture. The margin is no wider than the two leeways can make the error, plus 0.01 mm. An end's leeway is the most that its stored depth can be off, which is `Tolerance.margin` for the file. Neither end adds more to the margin than twice the tolerance of the furthest reading that it could stand for, along its own ray.
 6. A damaged file is refused, and no file can crash or hang the program that reads it.
-7. Every picture can be packed, at any tolerance, without a crash.
+7. Every picture can be packed, at any tolerance, without a crash. It comes back from `unpack` with any limit that admits it.
+8. Unless the caller raises the limit, no file makes `unpack` build more than 50,000,000 pixels.
 
 ## Other rules
 - The caller gives the tolerance as a constant, a linear and a quadratic term. The default is 4, 2 and 2.
@@ -25,6 +26,7 @@
 - A pixel measured to itself gives 0 ± 0 mm, if it has a reading. A file that was packed exactly has margins of 0.
 - A margin lets each end move by its whole leeway both ways, even where that's past the camera or beyond 65,535 mm.
 - A file whose checksum is right but whose tile breaks the format opens, and then fails when that part of the tile is read.
+- `unpack` compares the size with its limit before it reads any tile, so a file that's too large and also breaks the format fails as too large. A negative limit admits no picture.
 - A Camera's focal lengths are positive, and all four of its numbers are finite.
 - Files that were packed by the first version have to stay readable.
 - A file records the picture's furthest reading only when its margins need that, which is never with the standard or the exact tolerance. Such a file starts with DPL2, and the first version refuses it.

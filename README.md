@@ -27,7 +27,7 @@ fn main() {
 | `Scan.open(bytes)` | Checks the checksum and reads the index, or fails with `Damaged`. It decodes no tile. |
 | `scan.depth_at(x, y)` | Returns one depth, or none for a missing pixel. It reads only that pixel's tile. |
 | `scan.measure(from, to)` | Returns the distance in the room between two pixels, with a margin for what packing may have changed. The sensor's own error, and picking a pixel beside the edge, come on top of that. |
-| `scan.unpack()` | Returns the whole picture. If a stranger sent the file, look at `width()` and `height()` first, since a blank picture of 8 GB packs to under 2 MB. |
+| `scan.unpack(limit)` | Returns the whole picture, at 2 bytes a pixel. One of more than `limit` pixels fails with `TooLarge`, which gives the width, the height and the limit. Left out, the limit is 50,000,000, since a blank picture of 8 GB packs to under 2 MB. No other call has a limit. |
 | `scan.outlines()` | Lists the squares, and whether each has one plane or two. |
 
 An end's *leeway* is the most that its stored depth can be off, which is 16 mm at 2 m with the standard tolerance. A length's margin is the most that it changes if each end moves along its own ray by up to its leeway. So a length across the view has a narrow margin, and one in depth or between neighboring pixels has about both leeways.
@@ -54,7 +54,7 @@ These are from bench/main.stet, for 640 by 480 on one core of a Xeon server. No 
 The proofs cover every picture, tolerance and file. They don't cover running out of memory or stack, and they take the claims of Stet's own libraries as given.
 
 **Proved.**
-- Whatever `pack` returns opens and unpacks, and has the tolerance and the camera that were given. Every measured pixel comes back within the tolerance for its distance, missing pixels stay missing, and no measured pixel goes missing.
+- Whatever `pack` returns opens, unpacks with any limit that admits its size, and has the tolerance and the camera that were given. Every measured pixel comes back within the tolerance for its distance, missing pixels stay missing, and no measured pixel goes missing.
 - `pack` ends and never panics. Its one recursion is seven calls deep, and that the stack has room for those is only tested.
 - A square is split only after the searches for one plane and for two have both found nothing.
   - A plane is judged to fit exactly when each of its pixels is within the tolerance. If the plane that the sums give still fits after it's rounded to the format, it's used.
@@ -64,6 +64,7 @@ The proofs cover every picture, tolerance and file. They don't cover running out
 - If a file unpacks, even a stranger's, `depth_at` gives the same depth for every pixel. Its answer depends only on the header and that pixel's tile.
 - If the file has a camera, any two pixels with readings can be measured, and the same length in the original picture is within the margin, plus 0.001 mm for the rounding of floats. That last part is proved for pixels within 89.9 degrees of the camera's axis.
 - For the same pixels, the margin is no wider than some move within the two leeways changes the length, plus 0.01 mm. Any pixel with a reading is 0 ± 0 mm from itself.
+- `unpack` fails with `TooLarge` just when the picture has more pixels than the limit, which is 50,000,000 unless another is given. That refusal takes no memory, and no file makes it take more than 4 bytes for each pixel of the limit, plus 64 KB, in Stet's model of memory.
 - No bytes can make `open`, `depth_at`, `measure`, `unpack` or `outlines` panic or run forever. `open` refuses a file whose signature or checksum is wrong.
 - The allowed error never shrinks with distance.
 

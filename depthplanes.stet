@@ -28,6 +28,7 @@ pub type Length = camera.Length
 pub type Scan = scan.Scan
 pub type Outline = scan.Outline
 pub type Outside = scan.Outside
+pub type TooLarge = scan.TooLarge
 pub type Unmeasurable = scan.Unmeasurable
 pub type Damaged = damaged.Damaged
 
@@ -38,7 +39,7 @@ pub fn pack(
   allowed: Tolerance = Tolerance.standard(),
   taken_by: Camera? = none,
 ) -> List<u8> {
-  claim original.is_kept_by(Scan.open(result).unpack(), allowed)
+  claim original.is_kept_by(Scan.open(result).unpack(original.depths.size), allowed)
   claim Scan.open(result).tolerance() == allowed and identical(Scan.open(result).camera(), taken_by)
   claim is_within_limit(original, scan.contents_of(Scan.open(result)).header.furthest)
 
@@ -50,9 +51,28 @@ pub fn pack(
 
   // The original is likely to be thrown away, so the promise is checked on the very bytes.
   // This is proved never to fail, and is kept in case of a fault in the machine.
-  stored = Scan.open(file).unpack() catch _ { panic("a packed picture can be read") }
+  stored = Scan.open(file).unpack(original.depths.size) catch _ {
+    panic("a packed picture can be read")
+  }
+
   if not original.is_kept_by(stored, allowed) { panic("a packed picture is within the tolerance") }
   file
+}
+
+// Every picture comes back within the tolerance, with any limit that admits it.
+pub proof fn pictures_survive_packing(
+  original: Picture,
+  allowed: Tolerance,
+  taken_by: Camera?,
+  limit: Int,
+) {
+  spec opened = Scan.open(pack(original, allowed, taken_by))
+
+  require limit >= original.width * original.height
+
+  claim original.is_kept_by(opened.unpack(limit), allowed)
+
+  higher_limit_gives_the_same(opened, original.depths.size, limit)
 }
 
 // Any two pixels with readings can be measured, and the same length in the original picture is
@@ -79,7 +99,7 @@ pub proof fn lengths_survive_packing(
 
 fn pack_unchecked(original: Picture, allowed: Tolerance, taken_by: Camera?) -> List<u8> {
   // The file opens, unpacks and keeps the promise, so the check in `pack` never fails.
-  claim original.is_kept_by(Scan.open(result).unpack(), allowed)
+  claim original.is_kept_by(Scan.open(result).unpack(original.depths.size), allowed)
   claim Scan.open(result).tolerance() == allowed and identical(Scan.open(result).camera(), taken_by)
   claim is_within_limit(original, scan.contents_of(Scan.open(result)).header.furthest)
 

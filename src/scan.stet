@@ -53,6 +53,15 @@ Unmeasurable is Shown {
   }
 }
 
+// The picture has more pixels than `unpack` was allowed to build. The file may be sound.
+pub data TooLarge { width: Int, height: Int, limit: Int }
+
+TooLarge is Shown {
+  fn text(self) -> Text {
+    "a picture of {@width} by {@height} is over the limit of {@limit} pixels for unpacking"
+  }
+}
+
 // A square that has a reading and wasn't split. It may reach past the picture's border.
 pub data Outline { x: Int, y: Int, size: Int, plane_count: Int }
 
@@ -180,24 +189,28 @@ pub fn Scan.outlines(self) -> List<Outline> fails Damaged {
 }
 
 // Decodes every pixel. A blank picture takes 2 bytes a pixel here and almost nothing in the file,
-// so look at the width and the height first if the file comes from a stranger.
-pub fn Scan.unpack(self) -> Picture fails Damaged {
+// so one of more than `limit` pixels is refused.
+pub fn Scan.unpack(self, limit: Int = 50_000_000) -> Picture fails Damaged | TooLarge {
   claim never panics
   claim terminates
 
-  // Whatever the file says, a call takes the memory for no more than 50,000,000 pixels.
-  claim cost.memory() <= 2 * 50_000_000 + 65_536
+  // Whatever the file says, the limit bounds the memory that a call takes, and a refusal takes
+  // none. The prover's model of memory charges twice the size of the depths.
+  claim cost.memory() <= 4 * max(limit, 0) + 65_536
+  claim if fails TooLarge(_) { cost.memory() == 0 }
+  claim (fails TooLarge) == (@width() * @height() > limit)
 
   claim if succeeds { result.width == @width() and result.height == @height() }
   claim if succeeds {
     every x in 0..@width(), y in 0..@height() { @stored(x, y) == result.depth_or_zero(x, y) }
   }
 
-  claim if fails {
+  claim if fails Damaged(_) {
     any x in 0..@width(), y in 0..@height() { @stored(x, y) is none }
   }
 
   (width, height) = (@width(), @height())
+  if width * height > limit { fail TooLarge { width, height, limit } }
   var depths = List.filled(width * height, u16(0)), canvas = Canvas.new()
   for top in 0..height by tile_size {
     invariant depths.size == width * height and @is_unpacked(depths, 0, top, 0)
@@ -222,9 +235,9 @@ pub proof fn unpack_is_limited(scan: Scan) {
 }
 
 // Where the whole picture can be unpacked, asking for any one pixel gives the same depth.
-pub proof fn depth_at_agrees_with_unpack(scan: Scan, x: Int, y: Int) {
+pub proof fn depth_at_agrees_with_unpack(scan: Scan, limit: Int, x: Int, y: Int) {
   require 0 <= x < scan.width(), 0 <= y < scan.height()
-  claim if scan.unpack() returns whole {
+  claim if scan.unpack(limit) returns whole {
     depth = whole.depths[y * whole.width + x]
     scan.depth_at(x, y) == if depth == 0 { none } else { some(depth) }
   }

@@ -1,11 +1,34 @@
-// Runs the widest and the tallest pictures, and a large photo's size, through each call.
+// Runs the widest and the tallest pictures, and a large photo's size, through each call, and
+// then the pictures on each side of the limit for unpacking.
 
-import depthplanes { Camera, Picture, Scan, Tolerance }
+import depthplanes { Camera, Picture, Scan, Tolerance, TooLarge }
 
 fn main() {
   try_size(65_535, 70)
   try_size(70, 65_535)
   try_size(4032, 3024)
+  try_the_limit()
+}
+
+fn blank(width: Int, height: Int) -> Scan {
+  Scan.open(depthplanes.pack(Picture.new(width, height, List.filled(width * height, u16(0)))))
+}
+
+fn try_the_limit() {
+  if blank(10_000, 5000).unpack().depths.size != 50_000_000 { panic("pixels were lost") }
+
+  over = blank(10_000, 5001)
+  if over.depth_at(9999, 5000) is not none { panic("a blank picture has a reading") }
+  if over.unpack(50_010_000).depths.size != 50_010_000 { panic("pixels were lost") }
+  _ = over.unpack() catch TooLarge(refusal) {
+    if refusal != (TooLarge { width: 10_000, height: 5001, limit: 50_000_000 }) {
+      panic("{refusal}")
+    }
+
+    return
+  }
+
+  panic("a picture over the limit was unpacked")
 }
 
 // Sloping stripes at three distances, with a pattern of holes.

@@ -56,18 +56,30 @@ proof fn reads_back(file: List<u8>, contents: Container, original: Picture) {
   require contents.header.width == original.width, contents.header.height == original.height
   require keeps_tiles(contents.tiles, original, allowed), contents.is_held_by(file)
 
-  claim original.is_kept_by(Scan.open(file).unpack(), allowed)
+  claim original.is_kept_by(Scan.open(file).unpack(original.depths.size), allowed)
 
   prove every x in 0..original.width, y in 0..original.height {
     keeps_pixel(contents, original, x, y)
   }
 
-  stored = Scan.open(file).unpack()
+  stored = Scan.open(file).unpack(original.depths.size)
   prove every i, measured in original.depths {
     picture.is_kept(measured, stored.depths[i], allowed)
   } by {
     (x, y) = (i % original.width, i / original.width)
     prove keeps_pixel(contents, original, x, y)
+  }
+}
+
+proof fn higher_limit_gives_the_same(opened: Scan, lower: Int, higher: Int) {
+  require lower <= higher, opened.unpack(lower) succeeds
+
+  claim opened.unpack(higher) == opened.unpack(lower)
+
+  (first, second) = (opened.unpack(lower), opened.unpack(higher))
+  prove every i, depth in first.depths { second.depths[i] == depth } by {
+    (x, y) = (i % first.width, i / first.width)
+    prove opened.stored(x, y) == first.depth_or_zero(x, y)
   }
 }
 
@@ -78,7 +90,8 @@ spec fn is_within_limit(original: Picture, furthest: u16?) -> Bool {
 proof fn one_pixel_is_kept(original: Picture, opened: Scan, pixel: (Int, Int)) {
   spec (x, y) = (pixel.0, pixel.1)
 
-  require opened.unpack() returns whole and original.is_kept_by(whole, opened.tolerance())
+  require opened.unpack(original.depths.size) returns whole
+    and original.is_kept_by(whole, opened.tolerance())
   require is_within_limit(original, scan.contents_of(opened).header.furthest)
   require original.depth_or_zero(x, y) != 0
 
