@@ -24,6 +24,7 @@ pub type Side = picture.Side
 pub type WrongSize = picture.WrongSize
 pub type Tolerance = tolerance.Tolerance
 pub type Camera = camera.Camera
+pub type BadCalibration = camera.BadCalibration
 pub type Length = camera.Length
 pub type Scan = scan.Scan
 pub type Outline = scan.Outline

@@ -183,6 +183,15 @@ test "a forged file is read or refused, and never causes a panic" (seed: u32) {
 
 const lens = Camera { focal_x: 100.0, focal_y: 50.0, center_x: 40.0, center_y: 10.0 }
 
+test "making a camera from a bad calibration fails, and names the first wrong number" {
+  (nan, infinity) = (F32.from_bits(0x7fc0_0000), F32.infinity())
+  expect Camera.new(0.0, 500.0, 319.5, 239.5) fails BadCalibration.focal_x
+  expect Camera.new(500.0, -1.0, nan, 239.5) fails BadCalibration.focal_y
+  expect Camera.new(500.0, 500.0, 319.5, infinity) fails BadCalibration.center_y
+  expect Camera.new(500.0, 500.0, -3.0, 0.0)
+    == Camera { focal_x: 500.0, focal_y: 500.0, center_x: -3.0, center_y: 0.0 }
+}
+
 test "lengths, worked by hand" {
   steps = drawn(90, 30, (x, _) => if x < 50 { 1000 } else { 2200 })
   opened = Scan.open(pack(steps, Tolerance.exact(), lens))

@@ -6,6 +6,23 @@ part proofs/camera
 pub data Camera { focal_x: F32, focal_y: F32, center_x: F32, center_y: F32 }
   where is_possible(focal_x, center_x) and is_possible(focal_y, center_y)
 
+// Names a number that no camera could have.
+pub type BadCalibration = focal_x | focal_y | center_x | center_y
+
+BadCalibration is Shown {
+  fn text(self) -> Text {
+    match self {
+      :focal_x | :focal_y => "the camera's {@name} has to be positive and finite"
+      :center_x | :center_y => "the camera's {@name} has to be finite"
+    }
+  }
+}
+
+pub fn Camera.new(focal_x: F32, focal_y: F32, center_x: F32, center_y: F32) -> Camera
+    fails BadCalibration {
+  Camera { focal_x, focal_y, center_x, center_y }
+}
+
 pub fn is_possible(focal: F32, center: F32) -> Bool {
   focal > 0.0 and focal.is_finite() and center.is_finite()
 }
