@@ -20,6 +20,19 @@ BadCalibration is Shown {
 
 pub fn Camera.new(focal_x: F32, focal_y: F32, center_x: F32, center_y: F32) -> Camera
     fails BadCalibration {
+  spec are_focals_right = is_possible(focal_x, 0.0) and is_possible(focal_y, 0.0)
+
+  claim never panics
+  claim succeeds == (is_possible(focal_x, center_x) and is_possible(focal_y, center_y))
+  claim if succeeds {
+    identical(result, Camera { focal_x, focal_y, center_x, center_y })
+  }
+
+  // A failure names the first number that would be wrong in a camera that's otherwise right.
+  claim (fails :focal_x) == not is_possible(focal_x, 0.0)
+  claim (fails :focal_y) == (is_possible(focal_x, 0.0) and not is_possible(focal_y, 0.0))
+  claim (fails :center_x) == (are_focals_right and not is_possible(1.0, center_x))
+
   Camera { focal_x, focal_y, center_x, center_y }
 }
 
