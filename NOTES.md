@@ -12,6 +12,7 @@ None.
 6. A damaged file is refused, and no file can crash or hang the program that reads it.
 7. Every picture can be packed, at any tolerance, without a crash. It comes back from `unpack` with any limit that admits it.
 8. Unless the caller raises the limit, no file makes `unpack` build more than 50,000,000 pixels.
+9. No calibration makes `Camera.new` panic.
 
 ## Other rules
 - The caller gives the tolerance as a constant, a linear and a quadratic term. The default is 4, 2 and 2.

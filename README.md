@@ -12,7 +12,7 @@ import movers/depthplanes { Camera, Picture, Scan, Tolerance }
 fn main() {
   // Depths are in millimeters, row by row, and 0 means no reading. This is a wall 2 m away.
   picture = Picture.new(640, 480, List.filled(640 * 480, u16(2000)))
-  camera = Camera { focal_x: 500.0, focal_y: 500.0, center_x: 319.5, center_y: 239.5 }
+  camera = Camera.new(focal_x: 500.0, focal_y: 500.0, center_x: 319.5, center_y: 239.5)
   file = depthplanes.pack(picture, Tolerance.standard(), camera)
 
   scan = Scan.open(file)
@@ -23,7 +23,8 @@ fn main() {
 
 | Call | What it does |
 |-|-|
-| `pack(picture, tolerance, camera)` | Returns the file's bytes. The last two can be left out, but measuring needs the camera. Building a `Camera` panics unless its numbers are finite and its focal lengths positive. |
+| `Camera.new(focal_x, focal_y, center_x, center_y)` | Makes a camera, or fails with a `BadCalibration` that names the first wrong number. All four have to be finite, and the focal lengths positive. Writing the record, as in `Camera { … }`, works too, but panics on a wrong number. |
+| `pack(picture, tolerance, camera)` | Returns the file's bytes. The last two can be left out, but measuring needs the camera. |
 | `Scan.open(bytes)` | Checks the checksum and reads the index, or fails with `Damaged`. It decodes no tile. |
 | `scan.depth_at(x, y)` | Returns one depth, or none for a missing pixel. It reads only that pixel's tile. |
 | `scan.measure(from, to)` | Returns the distance in the room between two pixels, with a margin for what packing may have changed. The sensor's own error, and picking a pixel beside the edge, come on top of that. |
@@ -66,6 +67,7 @@ The proofs cover every picture, tolerance and file. They don't cover running out
 - For the same pixels, the margin is no wider than some move within the two leeways changes the length, plus 0.01 mm. Any pixel with a reading is 0 ± 0 mm from itself.
 - `unpack` fails with `TooLarge` just when the picture has more pixels than the limit, which is 50,000,000 unless another is given. That refusal takes no memory, and no file makes it take more than 4 bytes for each pixel of the limit, plus 64 KB, in Stet's model of memory.
 - No bytes can make `open`, `depth_at`, `measure`, `unpack` or `outlines` panic or run forever. `open` refuses a file whose signature or checksum is wrong.
+- `Camera.new` never panics. It accepts just the numbers that a `Camera` can hold and keeps them as they are, or else names the first wrong one.
 - The allowed error never shrinks with distance.
 
 **Also checked on every call.** `pack` still unpacks its own bytes and compares them with the picture. That's proved never to fail, and is there in case of a fault in the machine.

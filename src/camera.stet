@@ -18,6 +18,7 @@ BadCalibration is Shown {
   }
 }
 
+// Fails where building the record would panic, and names the first wrong number.
 pub fn Camera.new(focal_x: F32, focal_y: F32, center_x: F32, center_y: F32) -> Camera
     fails BadCalibration {
   spec are_focals_right = is_possible(focal_x, 0.0) and is_possible(focal_y, 0.0)
@@ -33,6 +34,10 @@ pub fn Camera.new(focal_x: F32, focal_y: F32, center_x: F32, center_y: F32) -> C
   claim (fails :focal_y) == (is_possible(focal_x, 0.0) and not is_possible(focal_y, 0.0))
   claim (fails :center_x) == (are_focals_right and not is_possible(1.0, center_x))
 
+  if not (focal_x > 0.0 and focal_x.is_finite()) { fail :focal_x }
+  if not (focal_y > 0.0 and focal_y.is_finite()) { fail :focal_y }
+  if not center_x.is_finite() { fail :center_x }
+  if not center_y.is_finite() { fail :center_y }
   Camera { focal_x, focal_y, center_x, center_y }
 }
 

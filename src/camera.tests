@@ -23,6 +23,11 @@ fn worst_error(camera: Camera, from: Reading, to: Reading) -> F64 {
   worst
 }
 
+test "a bad calibration's message names the number, and says what it has to be" {
+  expect "{BadCalibration.focal_y}" == "the camera's focal_y has to be positive and finite"
+  expect "{BadCalibration.center_x}" == "the camera's center_x has to be finite"
+}
+
 test "a margin, worked by hand" {
   // The rays are (2, 2, 1) and (4, -8, 1). The ends are furthest apart at depths of 1007 and 3020.
   camera = Camera { focal_x: 10.0, focal_y: 5.0, center_x: 30.0, center_y: 50.0 }
