@@ -131,17 +131,6 @@ proof fn change_in_range(
 ) {
   require start.is_sane(), end.is_sane(), is_in_reach(first), is_in_reach(second)
   claim 0.0 <= change(start, end, from, to, first, second) <= 1e9
-
-  stays_in_range(start, from.depth, end, to.depth)
-  stays_in_range(start, first, end, second)
-}
-
-proof fn largest_of_four(a: F64, b: F64, c: F64, d: F64) {
-  spec largest = max(max(a, b), max(c, d))
-
-  require 0.0 <= a <= 1e9, 0.0 <= b <= 1e9, 0.0 <= c <= 1e9, 0.0 <= d <= 1e9
-
-  claim a <= largest and b <= largest and c <= largest and d <= largest and largest <= 1e9
 }
 
 proof fn no_limit_is_worse(
@@ -164,12 +153,6 @@ proof fn no_limit_is_worse(
   change_in_range(start, end, from, to, near, to.furthest())
   change_in_range(start, end, from, to, far, to.nearest())
   change_in_range(start, end, from, to, far, to.furthest())
-  largest_of_four(
-    change(start, end, from, to, near, to.nearest()),
-    change(start, end, from, to, near, to.furthest()),
-    change(start, end, from, to, far, to.nearest()),
-    change(start, end, from, to, far, to.furthest()),
-  )
 }
 
 proof fn reaches_a_limit(length: Length, camera: Camera, from: Reading, to: Reading) {
@@ -191,7 +174,7 @@ proof fn no_distance(ray: Ray, depth: u16) {
   claim 0.0 <= distance(ray, depth, ray, depth) <= 1e-6
 }
 
-// The prover follows the rounding of a sum only when its terms are plain numbers.
+// These four add up the errors as plain numbers, which the prover finds much easier.
 proof fn longest_shadow_adds_up(
   cast: F64,
   longest: F64,
@@ -269,7 +252,6 @@ proof fn no_shadow_is_longer(
   longest = between(start, a, end, b)
   stays_in_range(start, from.depth, end, to.depth)
   stays_in_range(start, a, end, b)
-  shadow_is_linear(unit, start, first, end, second)
   shadow_is_linear(unit, start, a, end, b)
   shadow_grows(along_start, first, a, along_end, second, b)
   shadow(unit, longest)
@@ -361,8 +343,6 @@ proof fn within_margin(start: Ray, end: Ray, from: Reading, to: Reading, first: 
   claim (distance(start, from.depth, end, to.depth) - distance(start, first, end, second)).abs()
     <= worst_change(start, end, from, to) + 0.001
 
-  stays_in_range(start, from.depth, end, to.depth)
-  stays_in_range(start, first, end, second)
   no_limit_is_worse(start, end, from, to, from.nearest(), to.nearest())
   grows_within_margin(start, end, from, to, first, second)
   shrinks_within_margin(start, end, from, to, first, second)
