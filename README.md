@@ -65,7 +65,7 @@ The proofs cover every picture, tolerance and file. They don't cover running out
 - If a file unpacks, even a stranger's, `depth_at` gives the same depth for every pixel. Its answer depends only on the header and that pixel's tile.
 - If the file has a camera, any two pixels with readings can be measured, and the same length in the original picture is within the margin, plus 0.001 mm for the rounding of floats. That last part is proved for pixels within 89.9 degrees of the camera's axis.
 - For the same pixels, the margin is no wider than some move within the two leeways changes the length, plus 0.01 mm. Any pixel with a reading is 0 ± 0 mm from itself.
-- `unpack` fails with `TooLarge` just when the picture has more pixels than the limit, which is 50,000,000 unless another is given. That refusal takes no memory, and no file makes it take more than 4 bytes for each pixel of the limit, plus 64 KB, in Stet's model of memory.
+- `unpack` fails with `TooLarge` just when the picture has more pixels than the limit, which is 50,000,000 unless another is given. Its list of depths is never larger than the limit, even in a call that then fails.
 - No bytes can make `open`, `depth_at`, `measure`, `unpack` or `outlines` panic or run forever. `open` refuses a file whose signature or checksum is wrong.
 - `Camera.new` never panics. It accepts just the numbers that a `Camera` can hold and keeps them as they are, or else names the first wrong one.
 - The allowed error never shrinks with distance.

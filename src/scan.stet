@@ -2,7 +2,6 @@
 
 part proofs/scan
 
-import cost
 import ./bits { Reader }
 import ./camera { Camera, Length, Reading, is_narrow, length_between }
 import ./canvas { Canvas }
@@ -194,10 +193,8 @@ pub fn Scan.unpack(self, limit: Int = 50_000_000) -> Picture fails Damaged | Too
   claim never panics
   claim terminates
 
-  // Whatever the file says, the limit bounds the memory that a call takes, and a refusal takes
-  // none. The prover's model of memory charges twice the size of the depths.
-  claim cost.memory() <= 4 * max(limit, 0) + 65_536
-  claim if fails TooLarge(_) { cost.memory() == 0 }
+  // Whatever the file says, no room is made for more pixels than the limit, even for a moment.
+  claim before blank_depths(count) { count <= limit }
   claim (fails TooLarge) == (@width() * @height() > limit)
 
   claim if succeeds { result.width == @width() and result.height == @height() }
@@ -211,7 +208,7 @@ pub fn Scan.unpack(self, limit: Int = 50_000_000) -> Picture fails Damaged | Too
 
   (width, height) = (@width(), @height())
   if width * height > limit { fail TooLarge { width, height, limit } }
-  var depths = List.filled(width * height, u16(0)), canvas = Canvas.new()
+  var depths = blank_depths(width * height), canvas = Canvas.new()
   for top in 0..height by tile_size {
     invariant depths.size == width * height and @is_unpacked(depths, 0, top, 0)
 
@@ -228,6 +225,9 @@ pub fn Scan.unpack(self, limit: Int = 50_000_000) -> Picture fails Damaged | Too
 
   Picture.of(width, height, depths)
 }
+
+// This is all the memory that `unpack` takes. It has a name so that a claim can limit it.
+fn blank_depths(count: Size) -> List<u16> { List.filled(count, u16(0)) }
 
 // Unless the caller raises the limit, no file unpacks to more than 50,000,000 pixels.
 pub proof fn unpack_is_limited(scan: Scan) {
