@@ -1,7 +1,7 @@
 # Notes
 
 ## Open questions
-None.
+1. Which is the camera's side of a line in a room? A track's pixel can be half a pixel off the line through the taps, so its ray may pass the tape without meeting it. For now, the sides are divided by the plane that holds the tape and faces the camera squarely. It only matters when the reach is about a pixel's width or less.
 
 ## Rules that must always hold
 1. Every measured pixel comes back within the tolerance for the distance that was measured.
@@ -13,6 +13,8 @@ None.
 7. Every picture can be packed, at any tolerance, without a crash. It comes back from `unpack` with any limit that admits it.
 8. Unless the caller raises the limit, no file makes `unpack` build more than 50,000,000 pixels.
 9. No calibration makes `Camera.new` panic.
+10. The range that a file gives an opening or a thing contains the original picture's, so packing can change a verdict only to unsure. An exact file gives just the original's range, and any other is little wider than the leeways force. These hold to 0.01 mm, within 89.9 degrees of the camera's axis.
+11. Measuring an opening or a thing reads only tiles that its track crosses, and no file, taps or reach can crash or hang it.
 
 ## Other rules
 - The caller gives the tolerance as a constant, a linear and a quadratic term. The default is 4, 2 and 2.
@@ -26,6 +28,12 @@ None.
 - A query for a pixel outside the picture fails, and so does measuring to a pixel with no reading. No neighbor is used in its place.
 - A pixel measured to itself gives 0 ± 0 mm, if it has a reading. A file that was packed exactly has margins of 0.
 - A margin lets each end move by its whole leeway both ways, even where that's past the camera or beyond 65,535 mm.
+- A track has the nearest pixel in each column, or in each row if it's steeper than 45 degrees. Ties go to the lower number.
+- A reading that's just the reach from the tape is solid, and a stop that's just the reach from the last solid reading hides nothing.
+- A measured range's ends are rounded to the nearest 0.001 mm, so that a gap of just 768 mm isn't printed or judged as a little more or less.
+- An opening reads its track between the taps. A thing reads its track from each tap out to the picture's border, so a broken tile there fails it even if it's beyond the stop.
+- If several things are wrong with a call for an opening or a thing, it fails as `measure` would, then for taps on one pixel, and then for the reach.
+- The two sides of a thing may go through an opening either way round. A range with no most never counts toward passing as a side, and never makes a thing too large as a width or a height.
 - A file whose checksum is right but whose tile breaks the format opens, and then fails when that part of the tile is read.
 - `unpack` compares the size with its limit before it reads any tile, so a file that's too large and also breaks the format fails as too large. A negative limit admits no picture.
 - A Camera's focal lengths are positive, and all four of its numbers are finite.
