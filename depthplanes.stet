@@ -14,10 +14,12 @@ import ./src/divide
 import ./src/ladder { Ladder }
 import ./src/patches { tile_depth }
 import ./src/picture
+import ./src/range
 import ./src/scan
 import ./src/square { Place, tile_size, top_left }
 import ./src/tile { Tile }
 import ./src/tolerance
+import ./src/verdict
 
 pub type Picture = picture.Picture
 pub type Side = picture.Side
@@ -32,6 +34,10 @@ pub type Outside = scan.Outside
 pub type TooLarge = scan.TooLarge
 pub type Unmeasurable = scan.Unmeasurable
 pub type Damaged = damaged.Damaged
+pub type Range = range.Range
+pub type BadRange = range.BadRange
+pub type Verdict = verdict.Verdict
+pub type NegativeSpare = verdict.NegativeSpare
 
 // Returns the bytes of a file that holds the picture to within the tolerance. The file can only
 // give lengths if it has the camera that took the picture.
@@ -58,6 +64,13 @@ pub fn pack(
 
   if not original.is_kept_by(stored, allowed) { panic("a packed picture is within the tolerance") }
   file
+}
+
+// Says whether a thing with these three sides goes straight through an opening, with `spare`
+// millimeters left over in both width and height. The sides may be in any order.
+pub fn judge(sides: [Range; 3], width: Range, height: Range, spare: Int = 0) -> Verdict
+    fails NegativeSpare {
+  verdict.judge(sides, width, height, spare)
 }
 
 // Every picture comes back within the tolerance, with any limit that admits it.
