@@ -108,8 +108,8 @@ pub fn length_between(camera: Camera, from: Reading, to: Reading) -> Length {
 
 // These may be outside the range of readings. Cutting one short would make the margin too narrow,
 // since it also stands for the opposite move.
-fn Reading.nearest(self) -> Int { Int(@depth) - @leeway }
-fn Reading.furthest(self) -> Int { Int(@depth) + @leeway }
+pub fn Reading.nearest(self) -> Int { Int(@depth) - @leeway }
+pub fn Reading.furthest(self) -> Int { Int(@depth) + @leeway }
 
 pub spec fn Reading.could_be(self, depth: Int) -> Bool { (Int(@depth) - depth).abs() <= @leeway }
 

@@ -1,0 +1,76 @@
+// Axes that suit two taps. Whatever their depths, the tape is in the plane through their two rays.
+//
+// The x axis is the first tap's ray. The y axis is in that plane, toward the second tap, and the z
+// axis is at right angles to the plane. The camera is at the origin.
+
+import vectors { Vec3 }
+import ./camera { Camera, Reading }
+import ./interval { Interval }
+import ./track { Pixel, Track }
+
+// How far a pixel's ray goes along each axis for each millimeter of depth.
+pub type Ray = Vec3<F64>
+
+pub type Frame {
+  camera: Camera,
+  axes: [Vec3<F64>; 3],
+
+  // The length of the first tap's ray.
+  pub readonly stretch: F64,
+
+  // The tape's x rises by `slope + slope_per_share * share` for each unit of y, where `share` is
+  // how much of the second tap's depth is beyond the first's.
+  pub readonly slope: F64,
+  pub readonly slope_per_share: F64,
+}
+
+pub fn Frame.new(camera: Camera, track: Track) -> Frame {
+  first = ray_of(camera, track.from)
+
+  // Subtracting the two rays could give 0, with a long enough lens.
+  step = Vec3 {
+    x: F64(track.to.0 - track.from.0) / F64(camera.focal_x),
+    y: F64(track.to.1 - track.from.1) / F64(camera.focal_y),
+    z: 0.0,
+  }
+
+  normal = first.cross(step)
+  (stretch, area) = (first.length(), normal.length())
+  (x, z) = (first / stretch, normal / area)
+  Frame {
+    camera,
+    axes: [x, z.cross(x), z],
+    stretch,
+    slope: first.dot(step) / area,
+    slope_per_share: first.dot(first) / area,
+  }
+}
+
+fn ray_of(camera: Camera, pixel: Pixel) -> Vec3<F64> {
+  Vec3 {
+    x: (F64(pixel.0) - F64(camera.center_x)) / F64(camera.focal_x),
+    y: (F64(pixel.1) - F64(camera.center_y)) / F64(camera.focal_y),
+    z: 1.0,
+  }
+}
+
+pub fn Frame.ray(self, pixel: Pixel) -> Ray {
+  ray = ray_of(@camera, pixel)
+  Vec3 { x: ray.dot(@axes[0]), y: ray.dot(@axes[1]), z: ray.dot(@axes[2]) }
+}
+
+// The depths that a reading could have had in the original picture.
+pub data Depths { nearest: u16, furthest: u16 } where 1 <= nearest <= furthest
+
+pub fn Depths.interval(self) -> Interval { Interval { low: F64(@nearest), high: F64(@furthest) } }
+
+// The part of a ray where a reading could have been.
+pub data Spot { ray: Ray, depths: Depths }
+
+pub fn Frame.spot(self, reading: Reading) -> Spot {
+  require reading.depth != 0
+
+  nearest = u16(max(reading.nearest(), 1))
+  furthest = u16(min(reading.furthest(), 65_535))
+  Spot { ray: @ray((reading.x, reading.y)), depths: Depths { nearest, furthest } }
+}

@@ -1,0 +1,103 @@
+// The line in the room through what two taps show, and where a reading is compared to it.
+//
+// A file only bounds each depth, so a Tape stands for every line that some depths of the taps
+// allow, and its answers hold for all of them. With exact depths, every interval here is one
+// number.
+
+import ./frame { Depths, Frame, Ray, Spot }
+import ./interval { Interval }
+
+// A Tape's answers loosen as its taps' depths spread, so those are cut into this many parts each.
+// The time that a call takes goes by the square of it.
+const part_count = 16
+
+// Floats may put a reading that's just at the reach this many millimeters further.
+const rounding = 1e-9
+
+// A unit vector in the frame's plane.
+data Direction { x: Interval, y: Interval }
+
+pub type Tape {
+  stretch: F64,
+  first_depth: Interval,
+  along: Direction,
+  away: Direction,  // At right angles to the tape, and away from the camera.
+  squared_reach: F64,
+}
+
+// Returns tapes that together stand for every line through the two taps.
+pub fn tapes_through(frame: Frame, first: Depths, second: Depths, reach: Int) -> List<Tape> {
+  parts_of(first).flat_map(a => parts_of(second).map(b => Tape.new(frame, a, b, reach)))
+}
+
+fn parts_of(depths: Depths) -> List<Depths> {
+  spread = Int(depths.furthest) - depths.nearest
+  size = spread / part_count + 1
+  List.filled_by(spread / size + 1, i => {
+    nearest = depths.nearest + i * size
+    Depths { nearest: u16(nearest), furthest: u16(min(nearest + size - 1, Int(depths.furthest))) }
+  })
+}
+
+fn Tape.new(frame: Frame, first: Depths, second: Depths, reach: Int) -> Tape {
+  slope = Interval {
+    low: slope_of(frame, first.furthest, second.nearest),
+    high: slope_of(frame, first.nearest, second.furthest),
+  }
+
+  sine = Interval { low: sine_of(slope.low), high: sine_of(slope.high) }
+  cosine = Interval { low: cosine_of(slope.squared().high), high: cosine_of(slope.squared().low) }
+  Tape {
+    stretch: frame.stretch,
+    first_depth: first.interval(),
+    along: Direction { x: sine, y: cosine },
+    away: Direction { x: cosine, y: sine.negated() },
+    squared_reach: square_of_reach(reach),
+  }
+}
+
+fn slope_of(frame: Frame, first: u16, second: u16) -> F64 {
+  frame.slope + frame.slope_per_share * (1.0 - F64(first) / F64(second))
+}
+
+fn cosine_of(squared_slope: F64) -> F64 { 1.0 / (1.0 + squared_slope).sqrt() }
+
+// Unlike `slope * cosine`, each step of this moves one way as the slope grows, even in floats.
+fn sine_of(slope: F64) -> F64 {
+  if slope.abs() < 1e-20 { return 0.0 }
+  size = cosine_of(1.0 / (slope * slope))
+  if slope < 0.0 { -size } else { size }
+}
+
+fn square_of_reach(reach: Int) -> F64 { (F64(reach) + rounding) * (F64(reach) + rounding) }
+
+// Returns the nearest place on the tape to a point, in millimeters from the first tap.
+pub fn Tape.mark(self, ray: Ray, depth: Interval) -> Interval { @measure(@along, ray, depth) }
+
+// Returns how far a point is from the first tap, in one direction. It's split into the way between
+// the two rays at that tap's depth, and the rest of the way along the point's own ray. That keeps
+// the distance from the camera, which is large, from being multiplied by an uncertain direction.
+fn Tape.measure(self, direction: Direction, ray: Ray, depth: Interval) -> Interval {
+  sideways = direction.y.scaled(ray.y)
+  between_rays = direction.x.scaled(ray.x - @stretch).plus(sideways).times(@first_depth)
+  along_ray = direction.x.scaled(ray.x).plus(sideways).times(depth.minus(@first_depth))
+  between_rays.plus(along_ray)
+}
+
+// What a reading could be. With exact depths, just one of these is true.
+pub data Kinds { solid: Bool, in_front: Bool, behind: Bool }
+
+pub fn Kinds.is_surely_solid(self) -> Bool { not @in_front and not @behind }
+
+pub fn Tape.kinds(self, spot: Spot) -> Kinds {
+  depth = spot.depths.interval()
+  away = @measure(@away, spot.ray, depth)
+
+  // A track's pixel can be half a pixel off the plane.
+  aside = depth.scaled(spot.ray.z).squared()
+  Kinds {
+    solid: away.squared().low + aside.low <= @squared_reach,
+    in_front: away.low < 0.0 and away.low * away.low + aside.high > @squared_reach,
+    behind: away.high >= 0.0 and away.high * away.high + aside.high > @squared_reach,
+  }
+}

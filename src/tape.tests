@@ -1,0 +1,67 @@
+import ./camera { Camera, Reading }
+import ./track { Track }
+
+const lens = Camera { focal_x: 100.0, focal_y: 50.0, center_x: 40.0, center_y: 10.0 }
+
+fn exactly(depth: u16) -> Depths { Depths { nearest: depth, furthest: depth } }
+
+fn spot_at(frame: Frame, x: Int, y: Int, depth: u16, leeway: u16 = 0) -> Spot {
+  frame.spot(Reading { x, y, depth, leeway })
+}
+
+const solid = Kinds { solid: true, in_front: false, behind: false }
+const in_front = Kinds { solid: false, in_front: true, behind: false }
+const behind = Kinds { solid: false, in_front: false, behind: true }
+
+test "a mark is the nearest place on a slanted tape" {
+  // The tape goes from (0, 0, 1000) to (800, 0, 1600). The points are (300, 0, 1000),
+  // (0, 200, 2000) and (-100, 0, 500).
+  frame = Frame.new(lens, Track { from: (40, 10), to: (90, 10) })
+  tape = Tape.new(frame, exactly(1000), exactly(1600), 150)
+  (pixel, depth, expected) = each(
+    ((90, 10), 1600.0, 1000.0),
+    ((70, 10), 1000.0, 240.0),
+    ((40, 15), 2000.0, 600.0),
+    ((20, 10), 500.0, -380.0),
+  )
+  mark = tape.mark(frame.ray(pixel), Interval.at(depth))
+  expect mark.low == mark.high and (mark.low - expected).abs() <= 1e-9
+}
+
+test "a reading that's just the reach from the tape is solid" {
+  frame = Frame.new(lens, Track { from: (3, 10), to: (90, 10) })
+  tape = Tape.new(frame, exactly(3200), exactly(3200), 150)
+  for x in 0..120 {
+    expect [3049, 3050, 3350, 3351].map(depth => tape.kinds(spot_at(frame, x, 10, u16(depth))))
+      == [in_front, solid, solid, behind]
+  }
+}
+
+test "being off the plane of the taps adds to a reading's distance" {
+  // One row down is 22 mm at 1100.
+  frame = Frame.new(lens, Track { from: (3, 10), to: (90, 10) })
+  spot = spot_at(frame, 50, 11, 1100)
+  expect Tape.new(frame, exactly(1000), exactly(1000), 102).kinds(spot) == behind
+  expect Tape.new(frame, exactly(1000), exactly(1000), 103).kinds(spot) == solid
+}
+
+test "a leeway leaves a reading's kind in doubt only near the reach" {
+  frame = Frame.new(lens, Track { from: (3, 10), to: (90, 10) })
+  tape = Tape.new(frame, exactly(3200), exactly(3200), 150)
+  expect tape.kinds(spot_at(frame, 50, 10, 3250, 100)) == solid
+  expect tape.kinds(spot_at(frame, 50, 10, 3251, 100)) == Kinds { ..solid, behind: true }
+  expect tape.kinds(spot_at(frame, 50, 10, 3149, 100)) == Kinds { ..solid, in_front: true }
+  expect tape.kinds(spot_at(frame, 50, 10, 3451, 100)) == behind
+}
+
+test "a tap's depths are cut into a few parts that leave none out" (ends: [u16; 2]) {
+  depths = Depths {
+    nearest: max(min(ends[0], ends[1]), 1),
+    furthest: max(max(ends[0], ends[1]), 1),
+  }
+
+  parts = parts_of(depths)
+  expect parts.size <= part_count
+  expect parts[0].nearest == depths.nearest and parts[parts.size - 1].furthest == depths.furthest
+  for i in 1..parts.size { expect parts[i].nearest - 1 == parts[i - 1].furthest }
+}
