@@ -33,6 +33,7 @@ pub type Outline = scan.Outline
 pub type Outside = scan.Outside
 pub type TooLarge = scan.TooLarge
 pub type Unmeasurable = scan.Unmeasurable
+pub type BadTaps = scan.BadTaps
 pub type Damaged = damaged.Damaged
 pub type Range = range.Range
 pub type BadRange = range.BadRange

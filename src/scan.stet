@@ -7,12 +7,16 @@ import ./camera { Camera, Length, Reading, is_narrow, length_between }
 import ./canvas { Canvas }
 import ./container { Container, Header, is_sealed, tiles_along }
 import ./damaged { Damaged }
+import ./frame { Frame, Spot }
 import ./holes
 import ./ladder { Ladder }
+import ./opening
 import ./patches { PatchReader, tile_depth }
 import ./picture { Picture, Side, is_kept }
+import ./range { Range }
 import ./square { Mask, Place, has_its_turns, is_in, tile_area, tile_size, top_left, turn }
 import ./tolerance { Tolerance }
+import ./track { Pixel, Track }
 
 pub type Scan { file: Container, ladder: Ladder }
   claim @ladder == Ladder.new(@file.header.tolerance)
@@ -48,6 +52,18 @@ Unmeasurable is Shown {
     match self {
       :no_camera => "the scan was packed without its camera, so it can't give lengths"
       :no_reading(x, y) => "the pixel ({x}, {y}) has no reading"
+    }
+  }
+}
+
+// Why two taps that have readings still can't be measured from.
+pub type BadTaps = one_pixel | short_reach(Int)
+
+BadTaps is Shown {
+  fn text(self) -> Text {
+    match self {
+      :one_pixel => "the two taps are on one pixel"
+      :short_reach(reach) => "the reach has to be at least 1 mm, and is {reach}"
     }
   }
 }
@@ -163,7 +179,48 @@ fn Scan.reading(self, x: Int, y: Int) -> Reading {
   }
 
   depth = @depth_at(x, y) else fail Unmeasurable.no_reading(x, y)
+  @with_leeway(x, y, depth)
+}
+
+fn Scan.with_leeway(self, x: Int, y: Int, depth: u16) -> Reading {
   Reading { x, y, depth, leeway: @tolerance().margin(depth, @limit()) }
+}
+
+const default_reach = 150
+
+// Returns the size of the gap between two taps, which are on either side of it. A reading is part
+// of an edge if it's within `reach` millimeters of the line through what the taps show.
+pub fn Scan.measure_opening(
+  self,
+  from: (Int, Int),
+  to: (Int, Int),
+  reach: Int = default_reach,
+) -> Range fails Damaged | Outside | Unmeasurable | BadTaps {
+  (track, frame) = @survey(from, to, reach)
+  opening.measure(frame, @spots(frame, track.between()), reach)
+}
+
+// Checks a call's taps and reach. It puts the taps in one order, so that floats round the same way
+// for both.
+fn Scan.survey(self, from: Pixel, to: Pixel, reach: Int) -> (Track, Frame) {
+  camera = @camera() else fail Unmeasurable.no_camera
+  _ = @reading(from.0, from.1)
+  _ = @reading(to.0, to.1)
+  if from == to { fail BadTaps.one_pixel }
+  if reach < 1 { fail BadTaps.short_reach(reach) }
+  track = if from < to { Track { from, to } } else { Track { from: to, to: from } }
+  (track, Frame.new(camera, track))
+}
+
+// Returns a spot for each of these pixels that has a reading.
+fn Scan.spots(self, frame: Frame, pixels: [Pixel]) -> List<Spot> {
+  var spots = List<Spot>()
+  for (x, y) in pixels {
+    depth = @depth_at(x, y) else continue
+    spots.push(frame.spot(@with_leeway(x, y, depth)))
+  }
+
+  spots
 }
 
 // Lists the squares that the picture was divided into, tile by tile.

@@ -101,3 +101,11 @@ pub fn Tape.kinds(self, spot: Spot) -> Kinds {
     behind: away.high >= 0.0 and away.high * away.high + aside.high > @squared_reach,
   }
 }
+
+// A reading as one Tape sees it.
+pub data Sight { ray: Ray, depth: Interval, kinds: Kinds, mark: Interval }
+
+pub fn Tape.sight(self, spot: Spot) -> Sight {
+  depth = spot.depths.interval()
+  Sight { ray: spot.ray, depth, kinds: @kinds(spot), mark: @mark(spot.ray, depth) }
+}

@@ -1,5 +1,6 @@
 // Runs the widest and the tallest pictures, and a large photo's size, through each call, and
-// then the pictures on each side of the limit for unpacking.
+// then the pictures on each side of the limit for unpacking. Last, it measures a doorway in a
+// picture that's over that limit.
 
 import depthplanes { Camera, Picture, Scan, Tolerance, TooLarge }
 
@@ -8,6 +9,7 @@ fn main() {
   try_size(70, 65_535)
   try_size(4032, 3024)
   try_the_limit()
+  try_a_doorway()
 }
 
 fn blank(width: Int, height: Int) -> Scan {
@@ -28,6 +30,21 @@ fn try_the_limit() {
     return
   }
 
+  panic("a picture over the limit was unpacked")
+}
+
+fn try_a_doorway() {
+  depths =
+    List.filled_by(10_000 * 5001, i => u16(if 261 <= i % 10_000 <= 378 { 4700 } else { 3200 }))
+  camera = Camera { focal_x: 500.0, focal_y: 500.0, center_x: 319.5, center_y: 239.5 }
+  scan =
+    Scan.open(depthplanes.pack(Picture.new(10_000, 5001, depths), Tolerance.standard(), camera))
+  width = scan.measure_opening((240, 240), (400, 240))
+  if not (728.0 <= width.least <= 748.8 and width.most is some(most) and 761.6 <= most <= 782.0) {
+    panic("the doorway is {width}")
+  }
+
+  _ = scan.unpack() catch TooLarge(_) { return }
   panic("a picture over the limit was unpacked")
 }
 

@@ -1,0 +1,80 @@
+import depthplanes { BadTaps, Damaged, Outside, Range, Scan, Tolerance, Unmeasurable, pack }
+import /src/container { Container }
+import ./rooms { Band, doorway, exact, expect_between, expect_range, standard, surveyor, wall_with }
+
+fn across(scan: Scan, reach: Int = 150) -> Range {
+  scan.measure_opening((240, 240), (400, 240), reach)
+}
+
+test "a doorway is measured from rough taps, in either order" {
+  scan = exact(wall_with([doorway]))
+  expect_range(across(scan), 748.8, 761.6)
+  expect "{across(scan)}" == "748 to 762 mm"
+  expect_range(scan.measure_opening((431, 300), (205, 300)), 748.8, 761.6)
+  expect_between(across(scan), across(standard(wall_with([doorway]))), 728.0, 782.0)
+}
+
+test "slanted taps overstate a width" {
+  expect_range(exact(wall_with([doorway])).measure_opening((240, 220), (400, 260)), 771.46, 785.43)
+}
+
+test "the inside of a jamb doesn't narrow a doorway" {
+  jamb = [3315, 3300, 3285, 3271, 3256, 3242, 3227, 3213]
+  picture = wall_with(List.filled_by(8, i => (540 + i, 540 + i, jamb[i])) + [(429, 539, 4700)])
+  range = exact(picture).measure_opening((410, 240), (570, 240))
+  expect_range(range, 754.46, 767.43)
+  expect_between(range, standard(picture).measure_opening((410, 240), (570, 240)), 695.0, 805.0)
+}
+
+fn doorway_with(bands: [Band]) -> Scan { exact(wall_with([doorway] + bands)) }
+
+test "missing pixels at an edge lower the least, and things in the middle don't" {
+  scan = doorway_with([(261, 265, 0), (300, 300, 0), (320, 330, 1500)])
+  expect_range(across(scan), 716.8, 761.6)
+}
+
+test "an opening with no readings may not be one" {
+  expect_range(across(doorway_with([(261, 378, 0)])), 0.0, 761.6)
+}
+
+test "a hidden jamb may be anywhere behind what hides it" {
+  expect_range(across(doorway_with([(251, 280, 1500)])), 620.8, 825.6)
+}
+
+test "a post leaves the wider of its two gaps" {
+  expect_range(across(doorway_with([(300, 303, 3200)])), 473.6, 486.4)
+}
+
+test "a door that's within the reach closes the opening" {
+  scan = doorway_with([(261, 378, 3340)])
+  expect_range(scan.measure_opening((240, 240), (400, 240)), 0.0, 6.68)
+  expect_range(across(scan, 100), 748.8, 761.6)
+}
+
+test "a gap of a whole number of millimeters prints as that" {
+  expect "{across(exact(wall_with([(261, 379, 4700)])))}" == "755 to 768 mm"
+  expect "{across(exact(wall_with([(261, 381, 4700)])))}" == "768 to 781 mm"
+}
+
+test "an opening needs a camera, two pixels with readings and a reach" {
+  picture = wall_with([doorway, (300, 300, 0)])
+  scan = exact(picture)
+  expect across(Scan.open(pack(picture))) fails Unmeasurable.no_camera
+  expect scan.measure_opening((240, 240), (640, 0)) fails Outside { x: 640, y: 0 }
+  expect scan.measure_opening((300, 240), (400, 240)) fails Unmeasurable.no_reading(300, 240)
+  expect scan.measure_opening((240, 240), (240, 240)) fails BadTaps.one_pixel
+  expect across(scan, 0) fails BadTaps.short_reach(0)
+}
+
+test "bad taps are explained" {
+  expect "{BadTaps.one_pixel}" == "the two taps are on one pixel"
+  expect "{BadTaps.short_reach(-2)}" == "the reach has to be at least 1 mm, and is -2"
+}
+
+test "an opening reads only the tiles that its track crosses" {
+  var file = Container.read(pack(wall_with([doorway]), Tolerance.exact(), surveyor))
+  file.tiles[file.tiles.size - 1] = [0]
+  scan = Scan.open(file.write())
+  expect_range(across(scan), 748.8, 761.6)
+  expect scan.measure_opening((240, 470), (630, 470)) fails Damaged.malformed
+}
