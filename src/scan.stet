@@ -15,6 +15,7 @@ import ./patches { PatchReader, tile_depth }
 import ./picture { Picture, Side, is_kept }
 import ./range { Range }
 import ./square { Mask, Place, has_its_turns, is_in, tile_area, tile_size, top_left, turn }
+import ./thing
 import ./tolerance { Tolerance }
 import ./track { Pixel, Track }
 
@@ -198,6 +199,21 @@ pub fn Scan.measure_opening(
 ) -> Range fails Damaged | Outside | Unmeasurable | BadTaps {
   (track, frame) = @survey(from, to, reach)
   opening.measure(frame, @spots(frame, track.between()), reach)
+}
+
+// Returns the size of a thing, along the line through two taps that are on one face of it, near its
+// ends. It's followed outward from each tap while its readings are within `reach` millimeters of
+// that line. There's no most if an end is hidden, or beyond the picture.
+pub fn Scan.measure_thing(
+  self,
+  from: (Int, Int),
+  to: (Int, Int),
+  reach: Int = default_reach,
+) -> Range fails Damaged | Outside | Unmeasurable | BadTaps {
+  (track, frame) = @survey(from, to, reach)
+  first = @spots(frame, track.reversed().onward(@width(), @height()))
+  second = @spots(frame, track.onward(@width(), @height()))
+  thing.measure(frame, first, second, reach)
 }
 
 // Checks a call's taps and reach. It puts the taps in one order, so that floats round the same way

@@ -102,6 +102,15 @@ pub fn Tape.kinds(self, spot: Spot) -> Kinds {
   }
 }
 
+// Whether two readings could be further than the reach from each other.
+pub fn may_be_apart(first: Spot, second: Spot, reach: Int) -> Bool {
+  (a, b) = (first.depths.interval(), second.depths.interval())
+  x = b.scaled(second.ray.x).minus(a.scaled(first.ray.x))
+  y = b.scaled(second.ray.y).minus(a.scaled(first.ray.y))
+  z = b.scaled(second.ray.z).minus(a.scaled(first.ray.z))
+  x.squared().plus(y.squared()).plus(z.squared()).high > square_of_reach(reach)
+}
+
 // A reading as one Tape sees it.
 pub data Sight { ray: Ray, depth: Interval, kinds: Kinds, mark: Interval }
 

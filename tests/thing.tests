@@ -1,0 +1,76 @@
+import depthplanes {
+  BadTaps, Camera, Damaged, Outside, Picture, Range, Scan, Tolerance, Unmeasurable, pack,
+}
+import /src/container { Container }
+import /src/scenes { drawn }
+import ./rooms { Band, exact, expect_between, expect_range, standard, surveyor, wall_with }
+
+fn sofa_with(bands: [Band]) -> Picture { wall_with([(122, 518, 2400), (170, 469, 2900)] + bands) }
+
+fn along(scan: Scan, reach: Int = 150) -> Range {
+  scan.measure_thing((130, 350), (505, 350), reach)
+}
+
+test "a sofa is measured from a tap on each arm, in either order" {
+  scan = exact(sofa_with([]))
+  expect_range(along(scan), 1900.8, 1910.4)
+  expect "{along(scan)}" == "1900 to 1911 mm"
+  expect scan.measure_thing((505, 350), (130, 350)) == along(scan)
+  expect_between(along(scan), along(standard(sofa_with([]))), 1868.0, 1943.0)
+}
+
+test "missing pixels are passed, and raise the most if they're at the end" {
+  expect_range(along(exact(sofa_with([(510, 510, 0), (519, 521, 0)]))), 1900.8, 1924.8)
+}
+
+test "there's no most if a lamp hides the end" {
+  range = along(exact(sofa_with([(515, 530, 1500)])))
+  expect (range.least - 1881.6).abs() <= 0.01 and "{range}" == "at least 1881 mm"
+}
+
+test "there's no most if the thing runs out of the picture, or only missing pixels follow it" {
+  expect "{along(exact(sofa_with([(519, 639, 2400)])))}" == "at least 2481 mm"
+  expect "{along(exact(sofa_with([(0, 121, 0)])))}" == "at least 1900 mm"
+}
+
+test "the floor in front of a fridge doesn't hide its foot" {
+  fridge = drawn(640, 480, (_, y) => match y {
+    0..=199 => 3200
+    200..=439 => 2400
+    else => (480_000.0 / (F64(y) - 239.5)).round().to_int_clamped()
+  })
+
+  range = exact(fridge).measure_thing((320, 210), (320, 430))
+  expect_range(range, 1149.81, 1158.99)
+  expect_between(range, standard(fridge).measure_thing((320, 210), (320, 430)), 1115.0, 1200.0)
+}
+
+test "a stop in front hides the end only if it's further than the reach from the last reading" {
+  // The last reading is at (120, 0, 2400), and the stop at (210, 0, 2280), which is 150 away.
+  camera = Camera { focal_x: 380.0, focal_y: 380.0, center_x: 0.0, center_y: 0.0 }
+  depths = [9000, 2500, 2500] + List.filled(16, 0) + [2400] + List.filled(15, 0) + [2280]
+  scan = Scan.open(pack(drawn(36, 1, (x, _) => depths[x]), Tolerance.exact(), camera))
+  expect scan.measure_thing((1, 0), (2, 0)).most is not none
+  expect scan.measure_thing((1, 0), (2, 0), 149).most is none
+}
+
+test "a thing needs a camera, two pixels with readings and a reach" {
+  picture = sofa_with([(300, 300, 0)])
+  scan = exact(picture)
+  expect along(Scan.open(pack(picture))) fails Unmeasurable.no_camera
+  expect scan.measure_thing((640, 0), (130, 350)) fails Outside { x: 640, y: 0 }
+  expect scan.measure_thing((130, 350), (300, 350)) fails Unmeasurable.no_reading(300, 350)
+  expect scan.measure_thing((130, 350), (130, 350)) fails BadTaps.one_pixel
+  expect along(scan, 0) fails BadTaps.short_reach(0)
+}
+
+test "a thing reads only the tiles that its track crosses outside the taps" {
+  var file = Container.read(pack(sofa_with([]), Tolerance.exact(), surveyor))
+  for i, edit tile in file.tiles {
+    if i is not (50 | 51 | 52 | 57 | 58 | 59) { tile = [0] }
+  }
+
+  expect_range(along(Scan.open(file.write())), 1900.8, 1910.4)
+  file.tiles[58] = [0]
+  expect along(Scan.open(file.write())) fails Damaged.malformed
+}
