@@ -32,7 +32,7 @@ pub fn Track.pixel(self, step: Int) -> Pixel {
 
 // Returns the whole number that's nearest to a fraction, or the lower of two that are as near.
 fn nearest(top: Int, bottom: Int) -> Int {
-  require top.abs() <= 1 << 32, 1 <= bottom <= 65_535
+  require -(1 << 32) <= top <= 1 << 32, 1 <= bottom <= 65_535
   claim -bottom <= 2 * (result * bottom - top) < bottom
 
   (2 * top + bottom - 1).floor_div(2 * bottom)

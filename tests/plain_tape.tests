@@ -41,7 +41,14 @@ fn Question.readings(self, picture: Picture) -> List<Seen> {
   if a.0 < b.0 { readings } else { readings.reversed() }
 }
 
-data Tape { question: Question, readings: List<Seen>, first: Int, last: Int, start: Point, along: Point }
+data Tape {
+  question: Question,
+  readings: List<Seen>,
+  first: Int,
+  last: Int,
+  start: Point,
+  along: Point,
+}
 
 fn Tape.new(question: Question, picture: Picture) -> Tape {
   readings = question.readings(picture)
@@ -129,7 +136,10 @@ pub fn plain_thing(question: Question, picture: Picture) -> Answer {
     if tape.is_in_front(i) and not tape.is_in_reach(way) { has_most = false }
   }
 
-  Answer { least: spread(marks), most: if has_most { spread(marks + stop_marks) } else { F64.infinity() } }
+  Answer {
+    least: spread(marks),
+    most: if has_most { spread(marks + stop_marks) } else { F64.infinity() },
+  }
 }
 
 fn spread(marks: [F64]) -> F64 {
