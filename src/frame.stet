@@ -64,6 +64,16 @@ pub data Depths { nearest: u16, furthest: u16 } where 1 <= nearest <= furthest
 
 pub fn Depths.interval(self) -> Interval { Interval { low: F64(@nearest), high: F64(@furthest) } }
 
+pub fn Depths.spread(self) -> u16 { @furthest - @nearest }
+
+pub fn Depths.near_half(self) -> Depths { Depths { ..self, furthest: @nearest + @spread() / 2 } }
+
+pub fn Depths.far_half(self) -> Depths {
+  require @nearest < @furthest
+
+  Depths { ..self, nearest: @nearest + @spread() / 2 + 1 }
+}
+
 // The part of a ray where a reading could have been.
 pub data Spot { ray: Ray, depths: Depths }
 

@@ -4,19 +4,16 @@ import ./frame { Frame, Spot }
 import ./gaps { Obstacle, longest_gap }
 import ./interval { Interval }
 import ./range { Range, measured_range }
-import ./tape { Sight, Tape, tapes_through }
+import ./search { Taps }
+import ./tape { Sight, Tape }
 
 // The spots are the track's readings from one tap to the other, including both.
 pub fn measure(frame: Frame, spots: [Spot], reach: Int) -> Range {
   require spots.size >= 2
 
-  var least = F64.infinity(), most = 0.0
-  for tape in tapes_through(frame, spots[0].depths, spots[spots.size - 1].depths, reach) {
-    sights = spots.map(spot => tape.sight(spot))
-    least = min(least, longest_uncovered(tape, sights))
-    most = max(most, longest_unmarked(sights))
-  }
-
+  taps = Taps { frame, first: spots[0].depths, second: spots[spots.size - 1].depths, reach }
+  least = taps.lower_bound(tape => longest_uncovered(tape, spots.map(spot => tape.sight(spot))))
+  most = taps.upper_bound(tape => longest_unmarked(spots.map(spot => tape.sight(spot))))
   measured_range(least, most)
 }
 

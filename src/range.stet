@@ -41,11 +41,12 @@ pub spec fn Range.contains(self, inner: Range) -> Bool {
   inner.least <= inner_most <= most
 }
 
-// This isn't a method, which would let callers skip the checks in `Range.new`.
-pub fn measured_range(least: F64, most: F64?) -> Range {
-  Range { least: to_microns(least), most: most.map(length => to_microns(length)) }
+// An infinite most stands for none. This isn't a method, which would let callers skip the checks in
+// `Range.new`.
+pub fn measured_range(least: F64, most: F64) -> Range {
+  Range { least: to_microns(least), most: if most.is_finite() { to_microns(most) } else { none } }
 }
 
 // Rounds a length in millimeters to three places. Without that, floats could make a gap of just
 // 768 mm print as 769, or too narrow for a thing of 768.
-pub fn to_microns(length: F64) -> F64 { (length * 1000.0).round() / 1000.0 }
+pub fn to_microns(length: F64) -> F64 { (length * 1000.0 + 0.5).floor() / 1000.0 }

@@ -2,7 +2,7 @@ test "a range prints rounded outward" {
   expect "{Range.new(748.8, 761.6)}" == "748 to 762 mm"
   expect "{Range.new(748.0, 748.0)}" == "748 to 748 mm"
   expect "{Range.new(-0.0, -0.0)}" == "0 to 0 mm"
-  expect "{measured_range(1881.6, none)}" == "at least 1881 mm"
+  expect "{measured_range(1881.6, F64.infinity())}" == "at least 1881 mm"
 }
 
 test "the rounding of floats doesn't cost a measured range a millimeter" {

@@ -7,10 +7,6 @@
 import ./frame { Depths, Frame, Ray, Spot }
 import ./interval { Interval }
 
-// A Tape's answers loosen as its taps' depths spread, so those are cut into this many parts each.
-// The time that a call takes goes by the square of it.
-const part_count = 16
-
 // Floats may put a reading that's just at the reach this many millimeters further.
 const rounding = 1e-9
 
@@ -25,21 +21,7 @@ pub type Tape {
   squared_reach: F64,
 }
 
-// Returns tapes that together stand for every line through the two taps.
-pub fn tapes_through(frame: Frame, first: Depths, second: Depths, reach: Int) -> List<Tape> {
-  parts_of(first).flat_map(a => parts_of(second).map(b => Tape.new(frame, a, b, reach)))
-}
-
-fn parts_of(depths: Depths) -> List<Depths> {
-  spread = Int(depths.furthest) - depths.nearest
-  size = spread / part_count + 1
-  List.filled_by(spread / size + 1, i => {
-    nearest = depths.nearest + i * size
-    Depths { nearest: u16(nearest), furthest: u16(min(nearest + size - 1, Int(depths.furthest))) }
-  })
-}
-
-fn Tape.new(frame: Frame, first: Depths, second: Depths, reach: Int) -> Tape {
+pub fn Tape.new(frame: Frame, first: Depths, second: Depths, reach: Int) -> Tape {
   slope = Interval {
     low: slope_of(frame, first.furthest, second.nearest),
     high: slope_of(frame, first.nearest, second.furthest),

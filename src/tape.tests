@@ -53,15 +53,3 @@ test "a leeway leaves a reading's kind in doubt only near the reach" {
   expect tape.kinds(spot_at(frame, 50, 10, 3149, 100)) == Kinds { ..solid, in_front: true }
   expect tape.kinds(spot_at(frame, 50, 10, 3451, 100)) == behind
 }
-
-test "a tap's depths are cut into a few parts that leave none out" (ends: [u16; 2]) {
-  depths = Depths {
-    nearest: max(min(ends[0], ends[1]), 1),
-    furthest: max(max(ends[0], ends[1]), 1),
-  }
-
-  parts = parts_of(depths)
-  expect parts.size <= part_count
-  expect parts[0].nearest == depths.nearest and parts[parts.size - 1].furthest == depths.furthest
-  for i in 1..parts.size { expect parts[i].nearest - 1 == parts[i - 1].furthest }
-}

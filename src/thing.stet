@@ -3,20 +3,16 @@
 import ./frame { Frame, Spot }
 import ./interval { Interval }
 import ./range { Range, measured_range }
-import ./tape { Tape, may_be_apart, tapes_through }
+import ./search { Taps }
+import ./tape { Tape, may_be_apart }
 
 // Each list is a tap, and then the track's readings outward from it to the picture's border.
 pub fn measure(frame: Frame, first: [Spot], second: [Spot], reach: Int) -> Range {
   require not first.is_empty(), not second.is_empty()
 
-  var least = F64.infinity(), most: F64? = 0.0
-  for tape in tapes_through(frame, first[0].depths, second[0].depths, reach) {
-    least = min(least, sure_length(tape, first, second))
-    if most is some(so_far) {
-      most = possible_length(tape, first, second, reach).map(length => max(so_far, length))
-    }
-  }
-
+  taps = Taps { frame, first: first[0].depths, second: second[0].depths, reach }
+  least = taps.lower_bound(tape => sure_length(tape, first, second))
+  most = taps.upper_bound(tape => possible_length(tape, first, second, reach) else F64.infinity())
   measured_range(least, most)
 }
 

@@ -19,7 +19,7 @@ test "a sofa passes, is unsure or is too large as more is spared, in any order o
 }
 
 test "a side with no most can go along the way through, but isn't known to fit across it" {
-  (long, short) = (measured_range(1881.6, none), measured_range(100.0, none))
+  (long, short) = (measured_range(1881.6, F64.infinity()), measured_range(100.0, F64.infinity()))
   expect through_the_doorway([long, Range.new(880.0, 890.0), Range.new(730.0, 740.0)]) == :passes
   expect through_the_doorway([long, just(880.0), short]) == :unsure
 }
@@ -35,7 +35,7 @@ test "the spare counts in the height too" {
 }
 
 test "nothing is too large for an opening with no most" {
-  gap = measured_range(500.0, none)
+  gap = measured_range(500.0, F64.infinity())
   expect judge([just(9000.0), just(9000.0), just(9000.0)], gap, gap) == :unsure
 }
 
