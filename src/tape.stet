@@ -84,6 +84,21 @@ pub fn Tape.kinds(self, spot: Spot) -> Kinds {
   }
 }
 
+// Returns a spot without those of its furthest depths that can't be in front.
+pub fn Tape.part_in_front(self, spot: Spot) -> Spot {
+  var kept = spot.depths
+  for power in reverse 0..16 {
+    count = 1 << power
+    if count > kept.spread() { continue }
+    far = Depths { ..kept, nearest: u16(kept.furthest - count + 1) }
+    if not @kinds(Spot { ..spot, depths: far }).in_front {
+      kept = Depths { ..kept, furthest: far.nearest - 1 }
+    }
+  }
+
+  Spot { ..spot, depths: kept }
+}
+
 // Whether two readings could be further than the reach from each other.
 pub fn may_be_apart(first: Spot, second: Spot, reach: Int) -> Bool {
   (a, b) = (first.depths.interval(), second.depths.interval())

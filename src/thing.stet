@@ -58,7 +58,10 @@ fn possible_marks(tape: Tape, spots: [Spot], reach: Int) -> Interval? {
   var marks = tape.mark(spots[0].ray, spots[0].depths.interval())
   for i in 1..spots.size {
     (last, sight) = (spots[i - 1], tape.sight(spots[i]))
-    if sight.kinds.in_front and may_be_apart(last, spots[i], reach) { return none }
+    if sight.kinds.in_front and may_be_apart(last, tape.part_in_front(spots[i]), reach) {
+      return none
+    }
+
     if not sight.kinds.is_surely_solid() {
       marks = marks.hull(tape.mark(sight.ray, last.depths.interval()))
     }
