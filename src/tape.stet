@@ -14,8 +14,9 @@ const rounding = 1e-9
 data Direction { x: Interval, y: Interval }
 
 pub type Tape {
+  pub readonly first: Depths,
+  pub readonly second: Depths,
   stretch: F64,
-  first_depth: Interval,
   along: Direction,
   away: Direction,  // At right angles to the tape, and away from the camera.
   squared_reach: F64,
@@ -30,8 +31,9 @@ pub fn Tape.new(frame: Frame, first: Depths, second: Depths, reach: Int) -> Tape
   sine = Interval { low: sine_of(slope.low), high: sine_of(slope.high) }
   cosine = Interval { low: cosine_of(slope.squared().high), high: cosine_of(slope.squared().low) }
   Tape {
+    first,
+    second,
     stretch: frame.stretch,
-    first_depth: first.interval(),
     along: Direction { x: sine, y: cosine },
     away: Direction { x: cosine, y: sine.negated() },
     squared_reach: square_of_reach(reach),
@@ -61,8 +63,8 @@ pub fn Tape.mark(self, ray: Ray, depth: Interval) -> Interval { @measure(@along,
 // the distance from the camera, which is large, from being multiplied by an uncertain direction.
 fn Tape.measure(self, direction: Direction, ray: Ray, depth: Interval) -> Interval {
   sideways = direction.y.scaled(ray.y)
-  between_rays = direction.x.scaled(ray.x - @stretch).plus(sideways).times(@first_depth)
-  along_ray = direction.x.scaled(ray.x).plus(sideways).times(depth.minus(@first_depth))
+  between_rays = direction.x.scaled(ray.x - @stretch).plus(sideways).times(@first.interval())
+  along_ray = direction.x.scaled(ray.x).plus(sideways).times(depth.minus(@first.interval()))
   between_rays.plus(along_ray)
 }
 

@@ -1,6 +1,6 @@
 // Measures something that two taps are on, such as a sofa.
 
-import ./frame { Frame, Spot }
+import ./frame { Depths, Frame, Spot }
 import ./interval { Interval }
 import ./range { Range, measured_range }
 import ./search { Taps }
@@ -20,7 +20,7 @@ pub fn measure(frame: Frame, first: [Spot], second: [Spot], reach: Int) -> Range
 fn sure_length(tape: Tape, first: [Spot], second: [Spot]) -> F64 {
   require not first.is_empty(), not second.is_empty()
 
-  marks = sure_marks(tape, first).hull(sure_marks(tape, second))
+  marks = sure_marks(tape, tape.first, first).hull(sure_marks(tape, tape.second, second))
   max(marks.high - marks.low, 0.0)
 }
 
@@ -33,10 +33,11 @@ fn possible_length(tape: Tape, first: [Spot], second: [Spot], reach: Int) -> F64
 
 // Returns how far the marks on one side surely go each way: one is at `low` or before, and one at
 // `high` or after. So `low` may be the greater.
-fn sure_marks(tape: Tape, spots: [Spot]) -> Interval {
+fn sure_marks(tape: Tape, tap: Depths, spots: [Spot]) -> Interval {
   require not spots.is_empty()
 
-  var marks = sure_mark(tape, spots[0])
+  // The tap is on the tape, so it has only the depths that this tape stands for.
+  var marks = sure_mark(tape, Spot { ..spots[0], depths: tap })
   for i in 1..spots.size {
     if not tape.kinds(spots[i]).is_surely_solid() { break }
     marks = marks.hull(sure_mark(tape, spots[i]))

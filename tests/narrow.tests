@@ -69,3 +69,13 @@ test "a slanted thing that's far away keeps its most" {
   most = most_of(scan.measure_thing(question.from, question.to))
   expect -0.001 <= most - best_score(scan, picture => plain_thing(question, picture).most) <= 20.0
 }
+
+// Here the leeways can make the reading next to each tap a stop, so the taps alone give the least.
+test "a tap's own mark moves with the tape" {
+  scan = packed(x => 6500 + 20 * (x - 24) + if 8 <= x < 40 { 0 } else { 1500 })
+  question = Question { camera, from: (14, 0), to: (30, 0), reach: 150 }
+  least = scan.measure_thing(question.from, question.to).least
+  expect -0.001
+    <= -best_score(scan, picture => -plain_thing(question, picture).least) - least
+    <= 20.0
+}
