@@ -101,13 +101,15 @@ pub fn Tape.part_in_front(self, spot: Spot) -> Spot {
   Spot { ..spot, depths: kept }
 }
 
-// Whether two readings could be further than the reach from each other.
+// Whether two readings could be further than the reach from each other. The way between them is
+// split along the second's ray and across it, since the leeways hardly change the part across.
+// Both parts, and the reach, are multiplied by that ray's length.
 pub fn may_be_apart(first: Spot, second: Spot, reach: Int) -> Bool {
   (a, b) = (first.depths.interval(), second.depths.interval())
-  x = b.scaled(second.ray.x).minus(a.scaled(first.ray.x))
-  y = b.scaled(second.ray.y).minus(a.scaled(first.ray.y))
-  z = b.scaled(second.ray.z).minus(a.scaled(first.ray.z))
-  x.squared().plus(y.squared()).plus(z.squared()).high > square_of_reach(reach)
+  squared_ray = second.ray.dot(second.ray)
+  along = b.scaled(squared_ray).minus(a.scaled(first.ray.dot(second.ray)))
+  across = a.scaled(first.ray.cross(second.ray).length())
+  along.squared().plus(across.squared()).high > square_of_reach(reach) * squared_ray
 }
 
 // A reading as one Tape sees it.

@@ -64,8 +64,9 @@ test "a sofa's range is narrow, however it slants" {
 // Here a reading can be in front, and can be over the reach from the last one, but not both at
 // once.
 test "a slanted thing that's far away keeps its most" {
-  scan = packed(x => 5000 + 30 * (x - 24) + if 8 <= x < 40 { 0 } else { 1500 })
-  question = Question { camera, from: (9, 0), to: (30, 0), reach: 150 }
+  (middle, slope, tap) = each((5000, 30, 30), (5200, -20, 33))
+  scan = packed(x => middle + slope * (x - 24) + if 8 <= x < 40 { 0 } else { 1500 })
+  question = Question { camera, from: (9, 0), to: (tap, 0), reach: 150 }
   most = most_of(scan.measure_thing(question.from, question.to))
   expect -0.001 <= most - best_score(scan, picture => plain_thing(question, picture).most) <= 20.0
 }
