@@ -1,6 +1,7 @@
-// Packs a scan of a living room, and measures the sofa and the doorway from the packed bytes.
+// Packs a scan of a living room, measures the sofa and the doorway from the packed bytes, and says
+// whether one goes through the other.
 
-import depthplanes { Scan, Tolerance }
+import depthplanes { Range, Scan, Tolerance, Verdict }
 import ./room { Point, Sensor }
 
 const sensor = Sensor { width: 640, height: 480 }
@@ -29,6 +30,36 @@ const things = [
   },
 ]
 
+// Each pair is a rough one, some centimeters from the edges that it's meant for.
+data Taps { from: Point, to: Point }
+
+const beside_the_doorway = Taps { from: [780.0, 1200.0, 3800.0], to: [1850.0, 1210.0, 3800.0] }
+const above_and_below_it = Taps { from: [1000.0, 330.0, 3800.0], to: [1000.0, 2500.0, 3780.0] }
+const along_the_sofa = Taps { from: [-1420.0, 2200.0, 2850.0], to: [430.0, 2210.0, 2850.0] }
+
+fn opening_between(scan: Scan, taps: Taps) -> Range {
+  scan.measure_opening(sensor.pixel_of(taps.from), sensor.pixel_of(taps.to))
+}
+
+fn thing_under(scan: Scan, taps: Taps) -> Range {
+  scan.measure_thing(sensor.pixel_of(taps.from), sensor.pixel_of(taps.to))
+}
+
+// The sofa's depth and height come from its maker, who gives them to within 5 mm.
+data Plan { name: Text, depth: F64, height: F64, spare: Int = 0 }
+
+const plans = [
+  Plan { name: "the sofa as it is", depth: 900.0, height: 770.0 },
+  Plan { name: "with its back taken off", depth: 900.0, height: 550.0 },
+  Plan { name: "in 100 mm of padding", depth: 900.0, height: 770.0, spare: 100 },
+]
+
+fn verdict_on(plan: Plan, length: Range, width: Range, height: Range) -> Verdict {
+  depthplanes.judge([length, about(plan.depth), about(plan.height)], width, height, plan.spare)
+}
+
+fn about(size: F64) -> Range { Range.new(size - 5.0, size + 5.0) }
+
 fn main() {
   // The surveyor packs the picture. These bytes are the whole file.
   picture = sensor.capture()
@@ -47,5 +78,16 @@ fn main() {
   for thing in things {
     length = scan.measure(sensor.pixel_of(thing.from), sensor.pixel_of(thing.to))
     Console.print("{thing.name} measures {length}, and is really {thing.real_length}")
+  }
+
+  // With rough taps, the package finds the edges itself.
+  width = opening_between(scan, beside_the_doorway)
+  height = opening_between(scan, above_and_below_it)
+  length = thing_under(scan, along_the_sofa)
+  Console.print("from rough taps, the doorway is {width} wide and {height} high")
+  Console.print("the sofa is {length} long")
+
+  for plan in plans {
+    Console.print("{plan.name}: {verdict_on(plan, length, width, height)}")
   }
 }

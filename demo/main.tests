@@ -20,3 +20,20 @@ test "the room packs as small as README.md says" {
   expect depthplanes.pack(picture, Tolerance { base: 2, per_meter: 1, per_square_meter: 1 }).size
     <= 25_050
 }
+
+fn expect_holds(range: Range, real_length: F64) {
+  most = range.most else panic("the end is in sight")
+  expect range.least <= real_length <= most and most - range.least <= 110.0
+}
+
+test "rough taps give ranges that hold the real sizes, and each plan gets another verdict" {
+  scan = Scan.open(depthplanes.pack(sensor.capture(), Tolerance.standard(), sensor.camera()))
+  width = opening_between(scan, beside_the_doorway)
+  height = opening_between(scan, above_and_below_it)
+  length = thing_under(scan, along_the_sofa)
+  expect_holds(width, 820.0)
+  expect_holds(height, 2030.0)
+  expect_holds(length, 2000.0)
+  expect plans.map(plan => verdict_on(plan, length, width, height))
+    == [:unsure, :passes, :too_large]
+}
