@@ -3,7 +3,7 @@
 import depthplanes { Picture, Scan, Tolerance }
 import random
 import extra/timing
-import /demo/room { Sensor }
+import /demo/room { Point, Sensor }
 
 const sensor = Sensor { width: 640, height: 480 }
 
@@ -11,6 +11,10 @@ data Case { name: Text, picture: Picture, tolerance: Tolerance, file: List<u8> }
 
 fn Case.new(name: Str, picture: Picture, tolerance: Tolerance) -> Case {
   Case { name, picture, tolerance, file: depthplanes.pack(picture, tolerance) }
+}
+
+fn taps_at(from: Point, to: Point) -> ((Int, Int), (Int, Int)) {
+  (sensor.pixel_of(from), sensor.pixel_of(to))
 }
 
 fn main() {
@@ -25,8 +29,11 @@ fn main() {
   ]
 
   pixels = timing.inputs(List.filled_by(1000, _ => (rng.below(640), rng.below(480))))
+  doorway = timing.inputs([taps_at([780.0, 1200.0, 3800.0], [1850.0, 1210.0, 3800.0])])
+  sofa = timing.inputs([taps_at([-1420.0, 2200.0, 2850.0], [430.0, 2210.0, 2850.0])])
   for case in cases {
     scan = Scan.open(case.file)
+    with_camera = Scan.open(depthplanes.pack(case.picture, case.tolerance, sensor.camera()))
     report = timing.run(timing.Options { rounds: 20 }, (edit bench) => {
       bench.time(
         "pack",
@@ -36,6 +43,8 @@ fn main() {
       bench.time("open", timing.inputs([case.file]), file => Scan.open(file).width())
       bench.time("unpack", timing.inputs([scan]), opened => opened.unpack())
       bench.time("one depth", pixels, ((x, y)) => scan.depth_at(x, y))
+      bench.time("opening", doorway, ((from, to)) => with_camera.measure_opening(from, to))
+      bench.time("thing", sofa, ((from, to)) => with_camera.measure_thing(from, to))
     })
 
     Console.print("{case.name}: {case.file.size.with_commas()} bytes\n{report.text()}")

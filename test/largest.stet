@@ -73,6 +73,10 @@ fn try_size(width: Int, height: Int) {
   if 50 * file.size > 2 * width * height { panic("the file is over 2% of the picture") }
 
   diagonal = scan.measure((0, 0), (right, bottom))
+  gap = scan.measure_opening((0, 0), (right, bottom))
+  thing = scan.measure_thing((0, 0), (right / 50, bottom / 50), Int.max_value())
+  if thing.most is not none { panic("a thing that fills the picture is {thing}") }
+  Console.print("its widest gap is {gap}, and it's {thing} long")
   Console.print(
     "{width} by {height}: {file.size} bytes, {scan.outlines().size} squares, {diagonal} across"
   )
