@@ -157,6 +157,8 @@ spec fn ray_through(camera: Camera, pixel: (Int, Int)) -> Ray {
 // That includes every ray within 89.9 degrees of the camera's axis.
 spec fn Ray.is_sane(self) -> Bool { @x.abs() <= 1000.0 and @y.abs() <= 1000.0 }
 
+pub spec fn Camera.sees(self, pixel: (Int, Int)) -> Bool { ray_through(self, pixel).is_sane() }
+
 spec fn distance(start: Ray, first: Int, end: Ray, second: Int) -> F64 {
   between(start, first, end, second).length()
 }

@@ -3,6 +3,8 @@
 // The x axis is the first tap's ray. The y axis is in that plane, toward the second tap, and the z
 // axis is at right angles to the plane. The camera is at the origin.
 
+part proofs/frame
+
 import vectors { Vec3 }
 import ./camera { Camera, Reading }
 import ./interval { Interval }
@@ -24,25 +26,26 @@ pub type Frame {
   pub readonly slope_per_share: F64,
 }
 
+// Whether nothing that's worked out from these can overflow, which holds within 89.9 degrees.
+pub spec fn Frame.is_sane(self) -> Bool {
+  0.0 <= @stretch <= 1e12 and -1e50 <= @slope <= 1e50 and 0.0 <= @slope_per_share <= 1e50
+}
+
+pub spec fn is_sane(ray: Ray) -> Bool { is_within(ray, 2e12) }
+
 pub fn Frame.new(camera: Camera, track: Track) -> Frame {
-  first = ray_of(camera, track.from)
-
-  // Subtracting the two rays could give 0, with a long enough lens.
-  step = Vec3 {
-    x: F64(track.to.0 - track.from.0) / F64(camera.focal_x),
-    y: F64(track.to.1 - track.from.1) / F64(camera.focal_y),
-    z: 0.0,
-  }
-
-  normal = first.cross(step)
+  (first, step) = (ray_of(camera, track.from), step_of(camera, track))
+  size = max(step.x.abs(), step.y.abs())
+  heading = step / size
+  normal = first.cross(heading)
   (stretch, area) = (first.length(), normal.length())
   (x, z) = (first / stretch, normal / area)
   Frame {
     camera,
     axes: [x, z.cross(x), z],
     stretch,
-    slope: first.dot(step) / area,
-    slope_per_share: first.dot(first) / area,
+    slope: first.dot(heading) / area,
+    slope_per_share: first.dot(first) / area / size,
   }
 }
 
@@ -54,6 +57,15 @@ fn ray_of(camera: Camera, pixel: Pixel) -> Vec3<F64> {
   }
 }
 
+// The second tap's ray less the first's. Subtracting the two could give 0, with a long enough lens.
+fn step_of(camera: Camera, track: Track) -> Vec3<F64> {
+  Vec3 {
+    x: F64(track.to.0 - track.from.0) / F64(camera.focal_x),
+    y: F64(track.to.1 - track.from.1) / F64(camera.focal_y),
+    z: 0.0,
+  }
+}
+
 pub fn Frame.ray(self, pixel: Pixel) -> Ray {
   ray = ray_of(@camera, pixel)
   Vec3 { x: ray.dot(@axes[0]), y: ray.dot(@axes[1]), z: ray.dot(@axes[2]) }
@@ -61,6 +73,8 @@ pub fn Frame.ray(self, pixel: Pixel) -> Ray {
 
 // The depths that a reading could have had in the original picture.
 pub data Depths { nearest: u16, furthest: u16 } where 1 <= nearest <= furthest
+
+pub spec fn Depths.has(self, depth: u16) -> Bool { @nearest <= depth <= @furthest }
 
 pub fn Depths.interval(self) -> Interval { Interval { low: F64(@nearest), high: F64(@furthest) } }
 

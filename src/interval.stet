@@ -4,7 +4,17 @@
 // the same formula gives in floats, with no allowance for rounding. It holds little else if each
 // wide interval appears in the formula just once.
 
+part proofs/interval
+
 pub data Interval { low: F64, high: F64 }
+
+pub spec fn Interval.has(self, number: F64) -> Bool { @low <= number <= @high }
+
+pub spec fn Interval.is_within(self, limit: F64) -> Bool {
+  -limit <= @low <= limit and -limit <= @high <= limit
+}
+
+pub spec fn Interval.is_finite(self) -> Bool { @low.is_finite() and @high.is_finite() }
 
 pub fn Interval.at(number: F64) -> Interval { Interval { low: number, high: number } }
 
@@ -28,8 +38,8 @@ pub fn Interval.times(self, other: Interval) -> Interval {
 }
 
 pub fn Interval.squared(self) -> Interval {
-  (least, most) = (max(max(@low, -@high), 0.0), max(-@low, @high))
-  Interval { low: least * least, high: most * most }
+  (a, b) = (@low * @low, @high * @high)
+  Interval { low: if @low <= 0.0 <= @high { 0.0 } else { min(a, b) }, high: max(a, b) }
 }
 
 // Returns the smallest interval that holds both.

@@ -1,0 +1,51 @@
+// Why each operation on intervals holds the same operation on any numbers in them.
+
+part of interval
+
+pub proof fn plus_holds(a: Interval, x: F64, b: Interval, y: F64) {
+  require a.is_finite(), b.is_finite(), a.has(x), b.has(y)
+  claim a.plus(b).has(x + y)
+
+  prove a.low + b.low <= x + b.low <= x + y
+  prove x + y <= a.high + y <= a.high + b.high
+}
+
+pub proof fn minus_holds(a: Interval, x: F64, b: Interval, y: F64) {
+  require a.is_finite(), b.is_finite(), a.has(x), b.has(y)
+  claim a.minus(b).has(x - y)
+
+  prove a.low - b.high <= x - b.high <= x - y
+  prove x - y <= a.high - y <= a.high - b.low
+}
+
+pub proof fn scaled_holds(a: Interval, x: F64, factor: F64) {
+  require a.is_finite(), factor.is_finite(), a.has(x)
+  claim a.scaled(factor).has(x * factor)
+}
+
+pub proof fn times_holds(a: Interval, x: F64, b: Interval, y: F64) {
+  require a.is_finite(), b.is_finite(), a.has(x), b.has(y)
+  claim a.times(b).has(x * y)
+
+  scaled_holds(a, x, b.low)
+  scaled_holds(a, x, b.high)
+  scaled_holds(b, y, x)
+}
+
+pub proof fn square_grows(small: F64, large: F64) {
+  require 0.0 <= small <= large or large <= small <= 0.0, large.is_finite()
+  claim 0.0 <= small * small <= large * large
+
+  prove small * small <= small * large <= large * large
+}
+
+pub proof fn squared_holds(a: Interval, x: F64) {
+  require a.is_finite(), a.has(x)
+  claim a.squared().has(x * x) and a.squared().low >= 0.0
+
+  square_grows(a.low, a.low)
+  square_grows(a.high, a.high)
+  square_grows(x, if x < 0.0 { a.low } else { a.high })
+  if a.low > 0.0 { square_grows(a.low, x) }
+  if a.high < 0.0 { square_grows(a.high, x) }
+}
