@@ -31,7 +31,7 @@ pub spec fn Frame.is_sane(self) -> Bool {
   0.0 <= @stretch <= 1e12 and -1e50 <= @slope <= 1e50 and 0.0 <= @slope_per_share <= 1e50
 }
 
-pub spec fn is_sane(ray: Ray) -> Bool { is_within(ray, 2e12) }
+pub spec fn is_sane_ray(ray: Ray) -> Bool { is_within(ray, 2e12) }
 
 pub fn Frame.new(camera: Camera, track: Track) -> Frame {
   (first, step) = (ray_of(camera, track.from), step_of(camera, track))
@@ -78,6 +78,10 @@ pub spec fn Depths.has(self, depth: u16) -> Bool { @nearest <= depth <= @furthes
 
 pub fn Depths.interval(self) -> Interval { Interval { low: F64(@nearest), high: F64(@furthest) } }
 
+pub fn Depths.hull(self, other: Depths) -> Depths {
+  Depths { nearest: min(@nearest, other.nearest), furthest: max(@furthest, other.furthest) }
+}
+
 pub fn Depths.spread(self) -> u16 { @furthest - @nearest }
 
 pub fn Depths.near_half(self) -> Depths { Depths { ..self, furthest: @nearest + @spread() / 2 } }
@@ -90,6 +94,13 @@ pub fn Depths.far_half(self) -> Depths {
 
 // The part of a ray where a reading could have been.
 pub data Spot { ray: Ray, depths: Depths }
+
+// A reading as it was in the original picture.
+pub spec data Point { ray: Ray, depth: u16 }
+
+pub spec fn Spot.has(self, point: Point) -> Bool {
+  identical(@ray, point.ray) and @depths.has(point.depth)
+}
 
 pub fn Frame.spot(self, reading: Reading) -> Spot {
   require reading.depth != 0

@@ -16,8 +16,6 @@ pub spec fn Interval.is_within(self, limit: F64) -> Bool {
 
 pub spec fn Interval.is_finite(self) -> Bool { @low.is_finite() and @high.is_finite() }
 
-pub fn Interval.at(number: F64) -> Interval { Interval { low: number, high: number } }
-
 pub fn Interval.plus(self, other: Interval) -> Interval {
   Interval { low: @low + other.low, high: @high + other.high }
 }

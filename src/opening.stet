@@ -1,6 +1,6 @@
 // Measures the gap between two taps, such as a doorway.
 
-import ./frame { Frame, Spot }
+import ./frame { Depths, Frame, Spot }
 import ./gaps { Obstacle, longest_gap }
 import ./interval { Interval }
 import ./range { Range, measured_range }
@@ -36,7 +36,7 @@ fn longest_uncovered(tape: Tape, sights: [Sight]) -> F64 {
 }
 
 // Readings that could be solid, with nothing after them so far that's surely solid or behind.
-data Waiting { marks: Interval, depths: Interval }
+data Waiting { marks: Interval, depths: Depths }
 
 // Lists what solid readings could cover, from their own marks to the next pixel that's solid or
 // behind. Where that pixel is in doubt, the readings that are waiting for it share one cover.
@@ -44,7 +44,7 @@ fn covers_onward(tape: Tape, sights: [Sight]) -> List<Obstacle> {
   var covers = List<Obstacle>(), waiting: Waiting? = none
   for sight in sights {
     if waiting is some(earlier) and (sight.kinds.solid or sight.kinds.behind) {
-      cover = earlier.marks.hull(tape.mark(sight.ray, earlier.depths))
+      cover = earlier.marks.hull(tape.mark(sight.spot.ray, earlier.depths))
       covers.push(Obstacle { begins: cover.low, ends: cover.high })
     }
 
@@ -56,6 +56,6 @@ fn covers_onward(tape: Tape, sights: [Sight]) -> List<Obstacle> {
 }
 
 fn joined(waiting: Waiting?, sight: Sight) -> Waiting {
-  earlier = waiting else return Waiting { marks: sight.mark, depths: sight.depth }
-  Waiting { marks: earlier.marks.hull(sight.mark), depths: earlier.depths.hull(sight.depth) }
+  earlier = waiting else return Waiting { marks: sight.mark, depths: sight.spot.depths }
+  Waiting { marks: earlier.marks.hull(sight.mark), depths: earlier.depths.hull(sight.spot.depths) }
 }

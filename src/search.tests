@@ -1,5 +1,4 @@
 import ./camera { Camera }
-import ./interval { Interval }
 import ./track { Track }
 
 const lens = Camera { focal_x: 100.0, focal_y: 100.0, center_x: 40.0, center_y: 10.0 }
@@ -19,7 +18,7 @@ test "the bounds on a mark hold for every two depths of the taps, and are close"
 ) {
   taps =
     taps_with(Depths { nearest: 2000, furthest: 2040 }, Depths { nearest: 2500, furthest: 2570 })
-  (ray, at) = (taps.frame.ray((column, 15)), Interval.at(F64(depth)))
+  (ray, at) = (taps.frame.ray((column, 15)), exactly(depth))
   var marks = List<F64>()
   for first in u16(2000)..=2040 {
     for second in u16(2500)..=2570 {

@@ -4,7 +4,9 @@
 // allow, and its answers hold for all of them. With exact depths, every interval here is one
 // number.
 
-import ./frame { Depths, Frame, Ray, Spot }
+part proofs/tape
+
+import ./frame { Depths, Frame, Point, Ray, Spot, is_sane_ray }
 import ./interval { Interval }
 
 // Floats may put a reading that's just at the reach this many millimeters further.
@@ -22,21 +24,99 @@ pub type Tape {
   squared_reach: F64,
 }
 
+// The tape for one depth of each tap. Its methods are the plain formulas that a Tape bounds.
+pub spec data Line { first: u16, stretch: F64, sine: F64, cosine: F64, squared_reach: F64 }
+
+pub spec fn line_through(frame: Frame, first: u16, second: u16, reach: Int) -> Line {
+  opaque
+  slope = slope_of(frame, first, second)
+  Line {
+    first,
+    stretch: frame.stretch,
+    sine: sine_of(slope),
+    cosine: cosine_of(slope * slope),
+    squared_reach: square_of_reach(reach),
+  }
+}
+
+spec fn Line.measure(self, x: F64, y: F64, ray: Ray, depth: u16) -> F64 {
+  (x * (ray.x - @stretch) + y * ray.y) * F64(@first)
+    + (x * ray.x + y * ray.y) * (F64(depth) - F64(@first))
+}
+
+pub spec fn Line.mark(self, ray: Ray, depth: u16) -> F64 {
+  opaque
+  @measure(@sine, @cosine, ray, depth)
+}
+
+spec fn Line.away(self, point: Point) -> F64 { @measure(@cosine, -@sine, point.ray, point.depth) }
+
+pub spec fn Line.is_solid(self, point: Point) -> Bool {
+  opaque
+  (away, aside) = (@away(point), F64(point.depth) * point.ray.z)
+  away * away + aside * aside <= @squared_reach
+}
+
+pub spec fn Line.is_in_front(self, point: Point) -> Bool {
+  opaque
+  not @is_solid(point) and @away(point) < 0.0
+}
+
+pub spec fn are_apart(first: Point, second: Point, reach: Int) -> Bool {
+  opaque
+  (a, b, squared_ray) = (F64(first.depth), F64(second.depth), second.ray.dot(second.ray))
+  along = b * squared_ray - a * first.ray.dot(second.ray)
+  across = a * first.ray.cross(second.ray).length()
+  along * along + across * across > square_of_reach(reach) * squared_ray
+}
+
+pub spec fn Tape.is_sane(self) -> Bool {
+  opaque
+  0.0 <= @stretch <= 1e12 and @along.is_sane() and @away.is_sane()
+}
+
+pub spec fn Tape.has(self, line: Line) -> Bool {
+  opaque
+  @is_sane()
+    and @first.has(line.first)
+    and identical(@stretch, line.stretch)
+    and @along.has(line.sine, line.cosine)
+    and @away.has(line.cosine, -line.sine)
+    and @squared_reach == line.squared_reach
+}
+
 pub fn Tape.new(frame: Frame, first: Depths, second: Depths, reach: Int) -> Tape {
+  claim result.first == first and result.second == second
+  claim if frame.is_sane() { result.is_sane() } by { new_is_sane(frame, first, second) }
+  claim every a: u16, b: u16 {
+    if frame.is_sane() and first.has(a) and second.has(b) {
+      result.has(line_through(frame, a, b, reach))
+    }
+  } by {
+    new_holds(frame, first, a, second, b)
+    reach_is_sane(reach)
+  }
+
+  along = direction_of(frame, first, second)
+  Tape {
+    first,
+    second,
+    stretch: frame.stretch,
+    along,
+    away: Direction { x: along.y, y: along.x.negated() },
+    squared_reach: square_of_reach(reach),
+  }
+}
+
+fn direction_of(frame: Frame, first: Depths, second: Depths) -> Direction {
   slope = Interval {
     low: slope_of(frame, first.furthest, second.nearest),
     high: slope_of(frame, first.nearest, second.furthest),
   }
 
-  sine = Interval { low: sine_of(slope.low), high: sine_of(slope.high) }
-  cosine = Interval { low: cosine_of(slope.squared().high), high: cosine_of(slope.squared().low) }
-  Tape {
-    first,
-    second,
-    stretch: frame.stretch,
-    along: Direction { x: sine, y: cosine },
-    away: Direction { x: cosine, y: sine.negated() },
-    squared_reach: square_of_reach(reach),
+  Direction {
+    x: Interval { low: sine_of(slope.low), high: sine_of(slope.high) },
+    y: Interval { low: cosine_of(slope.squared().high), high: cosine_of(slope.squared().low) },
   }
 }
 
@@ -56,15 +136,28 @@ fn sine_of(slope: F64) -> F64 {
 fn square_of_reach(reach: Int) -> F64 { (F64(reach) + rounding) * (F64(reach) + rounding) }
 
 // Returns the nearest place on the tape to a point, in millimeters from the first tap.
-pub fn Tape.mark(self, ray: Ray, depth: Interval) -> Interval { @measure(@along, ray, depth) }
+pub fn Tape.mark(self, ray: Ray, depths: Depths) -> Interval {
+  claim if @is_sane() and is_sane_ray(ray) { result.is_finite() } by {
+    measure_is_sane(self, @along, ray, depths)
+  }
+
+  claim every line: Line, depth: u16 {
+    if @has(line) and is_sane_ray(ray) and depths.has(depth) { result.has(line.mark(ray, depth)) }
+  } by {
+    measure_holds(self, line, @along, line.sine, line.cosine, ray, depths, depth)
+  }
+
+  @measure(@along, ray, depths)
+}
 
 // Returns how far a point is from the first tap, in one direction. It's split into the way between
 // the two rays at that tap's depth, and the rest of the way along the point's own ray. That keeps
 // the distance from the camera, which is large, from being multiplied by an uncertain direction.
-fn Tape.measure(self, direction: Direction, ray: Ray, depth: Interval) -> Interval {
+fn Tape.measure(self, direction: Direction, ray: Ray, depths: Depths) -> Interval {
   sideways = direction.y.scaled(ray.y)
   between_rays = direction.x.scaled(ray.x - @stretch).plus(sideways).times(@first.interval())
-  along_ray = direction.x.scaled(ray.x).plus(sideways).times(depth.minus(@first.interval()))
+  along_ray =
+    direction.x.scaled(ray.x).plus(sideways).times(depths.interval().minus(@first.interval()))
   between_rays.plus(along_ray)
 }
 
@@ -73,12 +166,21 @@ pub data Kinds { solid: Bool, in_front: Bool, behind: Bool }
 
 pub fn Kinds.is_surely_solid(self) -> Bool { not @in_front and not @behind }
 
+pub spec fn Kinds.allow(self, line: Line, point: Point) -> Bool {
+  if line.is_solid(point) { @solid } else if line.is_in_front(point) { @in_front } else { @behind }
+}
+
 pub fn Tape.kinds(self, spot: Spot) -> Kinds {
-  depth = spot.depths.interval()
-  away = @measure(@away, spot.ray, depth)
+  claim every line: Line, point: Point {
+    if @has(line) and is_sane_ray(spot.ray) and spot.has(point) { result.allow(line, point) }
+  } by {
+    kinds_hold(self, line, spot, point)
+  }
+
+  away = @measure(@away, spot.ray, spot.depths)
 
   // A track's pixel can be half a pixel off the plane.
-  aside = depth.scaled(spot.ray.z).squared()
+  aside = spot.depths.interval().scaled(spot.ray.z).squared()
   Kinds {
     solid: away.squared().low + aside.low <= @squared_reach,
     in_front: away.low < 0.0 and away.low * away.low + aside.high > @squared_reach,
@@ -88,8 +190,21 @@ pub fn Tape.kinds(self, spot: Spot) -> Kinds {
 
 // Returns a spot without those of its furthest depths that can't be in front.
 pub fn Tape.part_in_front(self, spot: Spot) -> Spot {
+  claim identical(result.ray, spot.ray)
+  claim every line: Line, point: Point {
+    if @has(line) and is_sane_ray(spot.ray) and spot.has(point) and line.is_in_front(point) {
+      result.has(point)
+    }
+  }
+
   var kept = spot.depths
   for power in reverse 0..16 {
+    invariant every line: Line, point: Point {
+      if @has(line) and is_sane_ray(spot.ray) and spot.has(point) and line.is_in_front(point) {
+        kept.has(point.depth)
+      }
+    }
+
     count = 1 << power
     if count > kept.spread() { continue }
     far = Depths { ..kept, nearest: u16(kept.furthest - count + 1) }
@@ -105,6 +220,18 @@ pub fn Tape.part_in_front(self, spot: Spot) -> Spot {
 // split along the second's ray and across it, since the leeways hardly change the part across.
 // Both parts, and the reach, are multiplied by that ray's length.
 pub fn may_be_apart(first: Spot, second: Spot, reach: Int) -> Bool {
+  claim every start: Point, end: Point {
+    if is_sane_ray(first.ray)
+        and is_sane_ray(second.ray)
+        and first.has(start)
+        and second.has(end)
+        and are_apart(start, end, reach) {
+      result
+    }
+  } by {
+    apart_holds(first, start, second, end)
+  }
+
   (a, b) = (first.depths.interval(), second.depths.interval())
   squared_ray = second.ray.dot(second.ray)
   along = b.scaled(squared_ray).minus(a.scaled(first.ray.dot(second.ray)))
@@ -113,9 +240,8 @@ pub fn may_be_apart(first: Spot, second: Spot, reach: Int) -> Bool {
 }
 
 // A reading as one Tape sees it.
-pub data Sight { ray: Ray, depth: Interval, kinds: Kinds, mark: Interval }
+pub data Sight { spot: Spot, kinds: Kinds, mark: Interval }
 
 pub fn Tape.sight(self, spot: Spot) -> Sight {
-  depth = spot.depths.interval()
-  Sight { ray: spot.ray, depth, kinds: @kinds(spot), mark: @mark(spot.ray, depth) }
+  Sight { spot, kinds: @kinds(spot), mark: @mark(spot.ray, spot.depths) }
 }

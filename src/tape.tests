@@ -19,12 +19,12 @@ test "a mark is the nearest place on a slanted tape" {
   frame = Frame.new(lens, Track { from: (40, 10), to: (90, 10) })
   tape = Tape.new(frame, exactly(1000), exactly(1600), 150)
   (pixel, depth, expected) = each(
-    ((90, 10), 1600.0, 1000.0),
-    ((70, 10), 1000.0, 240.0),
-    ((40, 15), 2000.0, 600.0),
-    ((20, 10), 500.0, -380.0),
+    ((90, 10), 1600, 1000.0),
+    ((70, 10), 1000, 240.0),
+    ((40, 15), 2000, 600.0),
+    ((20, 10), 500, -380.0),
   )
-  mark = tape.mark(frame.ray(pixel), Interval.at(depth))
+  mark = tape.mark(frame.ray(pixel), exactly(u16(depth)))
   expect mark.low == mark.high and (mark.low - expected).abs() <= 1e-9
 }
 

@@ -47,7 +47,7 @@ fn sure_marks(tape: Tape, tap: Depths, spots: [Spot]) -> Interval {
 }
 
 fn sure_mark(tape: Tape, spot: Spot) -> Interval {
-  mark = tape.mark(spot.ray, spot.depths.interval())
+  mark = tape.mark(spot.ray, spot.depths)
   Interval { low: mark.high, high: mark.low }
 }
 
@@ -56,7 +56,7 @@ fn sure_mark(tape: Tape, spot: Spot) -> Interval {
 fn possible_marks(tape: Tape, spots: [Spot], reach: Int) -> Interval? {
   require not spots.is_empty()
 
-  var marks = tape.mark(spots[0].ray, spots[0].depths.interval())
+  var marks = tape.mark(spots[0].ray, spots[0].depths)
   for i in 1..spots.size {
     (last, sight) = (spots[i - 1], tape.sight(spots[i]))
     if sight.kinds.in_front and may_be_apart(last, tape.part_in_front(spots[i]), reach) {
@@ -64,7 +64,7 @@ fn possible_marks(tape: Tape, spots: [Spot], reach: Int) -> Interval? {
     }
 
     if not sight.kinds.is_surely_solid() {
-      marks = marks.hull(tape.mark(sight.ray, last.depths.interval()))
+      marks = marks.hull(tape.mark(spots[i].ray, last.depths))
     }
 
     if not sight.kinds.solid { return marks }

@@ -11,7 +11,7 @@ pub proof fn frames_are_sane(camera: Camera, track: Track, pixel: Pixel) {
 
   require camera.sees(track.from), camera.sees(track.to), camera.sees(pixel)
 
-  claim frame.is_sane() and is_sane(frame.ray(pixel))
+  claim frame.is_sane() and is_sane_ray(frame.ray(pixel))
 
   (first, step) = (ray_of(camera, track.from), step_of(camera, track))
   step_is_sane(track.from.0, track.to.0, camera.center_x, camera.focal_x)
@@ -77,5 +77,5 @@ proof fn slopes_are_sane(first: Vec3<F64>, heading: Vec3<F64>, area: F64, size: 
 
 proof fn ray_is_sane(ray: Vec3<F64>, x: Vec3<F64>, z: Vec3<F64>) {
   require is_within(ray, 1000.0), is_within(x, 13_000.0), is_within(z, 13_000.0)
-  claim is_sane(Vec3 { x: ray.dot(x), y: ray.dot(z.cross(x)), z: ray.dot(z) })
+  claim is_sane_ray(Vec3 { x: ray.dot(x), y: ray.dot(z.cross(x)), z: ray.dot(z) })
 }
