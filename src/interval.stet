@@ -16,6 +16,10 @@ pub spec fn Interval.is_within(self, limit: F64) -> Bool {
 
 pub spec fn Interval.is_finite(self) -> Bool { @low.is_finite() and @high.is_finite() }
 
+pub spec fn Interval.is_between(self, from: F64, to: F64) -> Bool { from <= @low <= @high <= to }
+
+pub fn Interval.length(self) -> F64 { @high - @low }
+
 pub fn Interval.plus(self, other: Interval) -> Interval {
   Interval { low: @low + other.low, high: @high + other.high }
 }

@@ -49,3 +49,16 @@ pub proof fn squared_holds(a: Interval, x: F64) {
   if a.low > 0.0 { square_grows(a.low, x) }
   if a.high < 0.0 { square_grows(a.high, x) }
 }
+
+pub proof fn holds_no_longer(outer: Interval) {
+  require outer.is_finite()
+
+  claim not outer.length().is_nan() and (outer.length() <= 0.0 or outer.low <= outer.high)
+  claim every inner: Interval {
+    if inner.is_finite() and outer.low <= inner.low and inner.high <= outer.high {
+      inner.length() <= outer.length()
+    }
+  } by {
+    prove inner.high - inner.low <= outer.high - inner.low <= outer.high - outer.low
+  }
+}
