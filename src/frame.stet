@@ -31,7 +31,10 @@ pub spec fn Frame.is_sane(self) -> Bool {
   0.0 <= @stretch <= 1e12 and -1e50 <= @slope <= 1e50 and 0.0 <= @slope_per_share <= 1e50
 }
 
-pub spec fn is_sane_ray(ray: Ray) -> Bool { is_within(ray, 2e12) }
+pub spec fn is_sane_ray(ray: Ray) -> Bool {
+  opaque
+  is_within(ray, 2e12)
+}
 
 pub fn Frame.new(camera: Camera, track: Track) -> Frame {
   (first, step) = (ray_of(camera, track.from), step_of(camera, track))
@@ -100,6 +103,15 @@ pub spec data Point { ray: Ray, depth: u16 }
 
 pub spec fn Spot.has(self, point: Point) -> Bool {
   identical(@ray, point.ray) and @depths.has(point.depth)
+}
+
+// Whether the points could be the originals of the spots, one for one.
+pub spec fn could_be(spots: [Spot], points: [Point]) -> Bool {
+  spots.size == points.size and every i, spot in spots { spot.has(points[i]) }
+}
+
+pub spec fn are_sane(spots: [Spot]) -> Bool {
+  every spot in spots { is_sane_ray(spot.ray) }
 }
 
 pub fn Frame.spot(self, reading: Reading) -> Spot {

@@ -1,38 +1,133 @@
 // Measures the gap between two taps, such as a doorway.
 
-import ./frame { Depths, Frame, Spot }
-import ./gaps { Obstacle, longest_gap }
+part proofs/opening
+
+import ./frame { Depths, Frame, Point, Spot, are_sane, could_be }
+import ./gaps { Obstacle, are_finite, is_clear, longest_gap }
 import ./interval { Interval }
 import ./range { Range, measured_range }
 import ./search { Taps }
-import ./tape { Sight, Tape }
+import ./tape { Line, Sight, Tape, line_through }
+
+// Whether a range contains the one for these exact readings, which run from one tap to the other.
+pub spec fn is_contained(points: [Point], frame: Frame, reach: Int, range: Range) -> Bool {
+  opaque
+  if points.size < 2 { return false }
+  line = line_through(frame, points[0].depth, points[points.size - 1].depth, reach)
+  is_long_enough = every gap: Interval {
+    if is_unmarked(gap, line, points) { range.reaches(gap.length()) }
+  }
+
+  is_short_enough = range.starts_by(0.0) or any gap: Interval {
+    is_uncovered(gap, line, points) and range.starts_by(gap.length())
+  }
+
+  is_long_enough and is_short_enough
+}
+
+spec fn is_between_taps(gap: Interval, line: Line, points: [Point]) -> Bool {
+  points.size >= 2
+    and gap.is_between(line.own_mark(points[0]), line.own_mark(points[points.size - 1]))
+}
+
+spec fn is_unmarked(gap: Interval, line: Line, points: [Point]) -> Bool {
+  is_between_taps(gap, line, points) and every point in points {
+    if line.is_solid(point) {
+      gap.high <= line.own_mark(point) or line.own_mark(point) <= gap.low
+    }
+  }
+}
+
+spec fn is_uncovered(gap: Interval, line: Line, points: [Point]) -> Bool {
+  is_between_taps(gap, line, points)
+    and is_uncovered_onward(gap, line, points)
+    and is_uncovered_onward(gap, line, points.reversed())
+}
+
+spec fn is_uncovered_onward(gap: Interval, line: Line, points: [Point]) -> Bool {
+  every j in 0..points.size, i in 0..j { is_clear_of_pair(gap, line, points, i, j) }
+}
+
+// If `j` is the next pixel after solid reading `i` that isn't in front, the gap isn't between the
+// two marks that they make.
+spec fn is_clear_of_pair(gap: Interval, line: Line, points: [Point], i: Int, j: Int) -> Bool {
+  if j >= points.size or not is_waiting(line, points, i, j) or line.is_in_front(points[j]) {
+    return true
+  }
+
+  (own, edge) = (line.own_mark(points[i]), line.mark(points[j].ray, points[i].depth))
+  (gap.high <= own and gap.high <= edge) or (own <= gap.low and edge <= gap.low)
+}
+
+// Whether reading `i` is solid, and all those after it and before `j` are in front.
+spec fn is_waiting(line: Line, points: [Point], i: Int, j: Int) -> Bool {
+  0 <= i < j <= points.size
+    and line.is_solid(points[i])
+    and every k in i + 1..j { line.is_in_front(points[k]) }
+}
 
 // The spots are the track's readings from one tap to the other, including both.
 pub fn measure(frame: Frame, spots: [Spot], reach: Int) -> Range {
   require spots.size >= 2
+  claim every points: List<Point> {
+    if frame.is_sane() and are_sane(spots) and could_be(spots, points) {
+      is_contained(points, frame, reach, result)
+    }
+  }
 
   taps = Taps { frame, first: spots[0].depths, second: spots[spots.size - 1].depths, reach }
-  least = taps.lower_bound(tape => longest_uncovered(tape, spots.map(spot => tape.sight(spot))))
-  most = taps.upper_bound(tape => longest_unmarked(spots.map(spot => tape.sight(spot))))
+  least = taps.lower_bound(tape => longest_uncovered(tape, spots))
+  most = taps.upper_bound(tape => longest_unmarked(tape, spots))
   measured_range(least, most)
 }
 
 // Only a reading that's surely solid narrows the opening, and then by as little as it could.
-fn longest_unmarked(sights: [Sight]) -> F64 {
-  require sights.size >= 2
+fn longest_unmarked(tape: Tape, spots: [Spot]) -> F64 {
+  require spots.size >= 2
+  claim if tape.is_sane() and are_sane(spots) { result >= 0.0 }
+  claim every line: Line, points: List<Point>, gap: Interval {
+    if tape.has(line)
+        and are_sane(spots)
+        and could_be(spots, points)
+        and is_unmarked(gap, line, points) {
+      gap.length() <= result
+    }
+  }
 
+  sights = sights_of(tape, spots)
   marks = sights
     .filter(sight => sight.kinds.is_surely_solid())
     .map(sight => Obstacle { begins: sight.mark.high, ends: sight.mark.low })
+  prove if tape.is_sane() and are_sane(spots) { are_finite(marks) }
   longest_gap(marks, sights[0].mark.low, sights[sights.size - 1].mark.high)
 }
 
 // Any reading that could be solid narrows the opening, by as much as it could.
-fn longest_uncovered(tape: Tape, sights: [Sight]) -> F64 {
-  require sights.size >= 2
+fn longest_uncovered(tape: Tape, spots: [Spot]) -> F64 {
+  require spots.size >= 2
+  claim if tape.is_sane() and are_sane(spots) { result >= 0.0 }
+  claim every line: Line, points: List<Point> {
+    if tape.has(line) and are_sane(spots) and could_be(spots, points) and result > 0.0 {
+      any gap: Interval { is_uncovered(gap, line, points) and result <= gap.length() }
+    }
+  }
 
-  covers = covers_onward(tape, sights) + covers_onward(tape, sights.reversed())
-  longest_gap(covers, sights[0].mark.high, sights[sights.size - 1].mark.low)
+  sights = sights_of(tape, spots)
+  (onward, back) = (covers_onward(tape, sights), covers_onward(tape, sights.reversed()))
+  prove if tape.is_sane() and are_sane(spots) { are_finite(onward + back) }
+  longest_gap(onward + back, sights[0].mark.high, sights[sights.size - 1].mark.low)
+}
+
+fn sights_of(tape: Tape, spots: [Spot]) -> List<Sight> {
+  claim result.size == spots.size
+  claim if tape.is_sane() and are_sane(spots) { are_sane_sights(result) }
+  claim every line: Line, points: List<Point> {
+    if tape.has(line) and are_sane(spots) and could_be(spots, points) {
+      allow(result, line, points)
+    }
+  }
+
+  spots.map(spot => tape.sight(spot))
 }
 
 // Readings that could be solid, with nothing after them so far that's surely solid or behind.
@@ -41,8 +136,35 @@ data Waiting { marks: Interval, depths: Depths }
 // Lists what solid readings could cover, from their own marks to the next pixel that's solid or
 // behind. Where that pixel is in doubt, the readings that are waiting for it share one cover.
 fn covers_onward(tape: Tape, sights: [Sight]) -> List<Obstacle> {
+  spec is_sane = tape.is_sane() and are_sane_sights(sights)
+
+  claim if is_sane { are_finite(result) }
+  claim every line: Line, points: List<Point>, gap: Interval {
+    if is_sane and tape.has(line) and allow(sights, line, points) and is_clear(gap, result) {
+      is_uncovered_onward(gap, line, points)
+    }
+  }
+
   var covers = List<Obstacle>(), waiting: Waiting? = none
-  for sight in sights {
+  for at, sight in sights {
+    invariant if is_sane {
+      are_finite(covers) and if waiting is some(earlier) { earlier.marks.is_finite() }
+    }
+
+    invariant every line: Line, points: List<Point>, i: Int {
+      if is_sane and allow(sights, line, points) and is_waiting(line, points, i, at) {
+        waiting is some(earlier)
+          and earlier.marks.has(line.own_mark(points[i]))
+          and earlier.depths.has(points[i].depth)
+      }
+    }
+
+    invariant every line: Line, points: List<Point>, gap: Interval {
+      if is_sane and tape.has(line) and allow(sights, line, points) and is_clear(gap, covers) {
+        every j in 0..at, i in 0..j { is_clear_of_pair(gap, line, points, i, j) }
+      }
+    }
+
     if waiting is some(earlier) and (sight.kinds.solid or sight.kinds.behind) {
       cover = earlier.marks.hull(tape.mark(sight.spot.ray, earlier.depths))
       covers.push(Obstacle { begins: cover.low, ends: cover.high })

@@ -44,9 +44,48 @@ pub spec fn Range.contains(self, inner: Range) -> Bool {
 // An infinite most stands for none. This isn't a method, which would let callers skip the checks in
 // `Range.new`.
 pub fn measured_range(least: F64, most: F64) -> Range {
+  claim every length: F64 {
+    if least <= length { result.starts_by(length) }
+  } by {
+    rounding_keeps_order(least, length)
+  }
+
+  claim every length: F64 {
+    if length <= most { result.reaches(length) }
+  } by {
+    rounding_keeps_order(length, most)
+  }
+
+  claim (result.most is not none) == most.is_finite()
+
   Range { least: to_microns(least), most: if most.is_finite() { to_microns(most) } else { none } }
 }
 
 // Rounds a length in millimeters to three places. Without that, floats could make a gap of just
 // 768 mm print as 769, or too narrow for a thing of 768.
-pub fn to_microns(length: F64) -> F64 { (length * 1000.0 + 0.5).floor() / 1000.0 }
+pub fn to_microns(length: F64) -> F64 {
+  claim if length.abs() <= 1e9 { (result - length).abs() <= 0.001 }
+
+  (length * 1000.0 + 0.5).floor() / 1000.0
+}
+
+// These two compare a range with a length that's rounded as its own ends are.
+pub spec fn Range.starts_by(self, length: F64) -> Bool {
+  opaque
+  @least <= to_microns(length)
+}
+
+pub spec fn Range.reaches(self, length: F64) -> Bool {
+  opaque
+  most = @most else return true
+  to_microns(length) <= most
+}
+
+proof fn rounding_keeps_order(short: F64, long: F64) {
+  require short <= long
+  claim to_microns(short) <= to_microns(long)
+
+  prove short * 1000.0 <= long * 1000.0
+  prove short * 1000.0 + 0.5 <= long * 1000.0 + 0.5
+  prove (short * 1000.0 + 0.5).floor() <= (long * 1000.0 + 0.5).floor()
+}

@@ -56,6 +56,15 @@ pub fn Taps.upper_bound(self, bound_for: pure fn(Tape) -> F64) -> F64 {
 }
 
 pub fn Taps.lower_bound(self, bound_for: pure fn(Tape) -> F64) -> F64 {
+  claim any first: Depths, second: Depths { identical(result, bound_for(@tape(first, second))) }
+  claim every a: u16, b: u16 {
+    if @first.has(a) and @second.has(b) {
+      any first: Depths, second: Depths {
+        first.has(a) and second.has(b) and not (bound_for(@tape(first, second)) < result)
+      }
+    }
+  }
+
   -@upper_bound(tape => -bound_for(tape))
 }
 

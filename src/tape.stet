@@ -49,6 +49,8 @@ pub spec fn Line.mark(self, ray: Ray, depth: u16) -> F64 {
   @measure(@sine, @cosine, ray, depth)
 }
 
+pub spec fn Line.own_mark(self, point: Point) -> F64 { @mark(point.ray, point.depth) }
+
 spec fn Line.away(self, point: Point) -> F64 { @measure(@cosine, -@sine, point.ray, point.depth) }
 
 pub spec fn Line.is_solid(self, point: Point) -> Bool {
@@ -58,8 +60,12 @@ pub spec fn Line.is_solid(self, point: Point) -> Bool {
 }
 
 pub spec fn Line.is_in_front(self, point: Point) -> Bool {
+  not @is_solid(point) and @is_nearer(point)
+}
+
+spec fn Line.is_nearer(self, point: Point) -> Bool {
   opaque
-  not @is_solid(point) and @away(point) < 0.0
+  @away(point) < 0.0
 }
 
 pub spec fn are_apart(first: Point, second: Point, reach: Int) -> Bool {
@@ -242,6 +248,18 @@ pub fn may_be_apart(first: Spot, second: Spot, reach: Int) -> Bool {
 // A reading as one Tape sees it.
 pub data Sight { spot: Spot, kinds: Kinds, mark: Interval }
 
+pub spec fn Sight.is_sane(self) -> Bool { is_sane_ray(@spot.ray) and @mark.is_finite() }
+
+pub spec fn Sight.allows(self, line: Line, point: Point) -> Bool {
+  @spot.has(point) and @kinds.allow(line, point) and @mark.has(line.own_mark(point))
+}
+
 pub fn Tape.sight(self, spot: Spot) -> Sight {
+  claim identical(result.spot, spot)
+  claim if @is_sane() and is_sane_ray(spot.ray) { result.is_sane() }
+  claim every line: Line, point: Point {
+    if @has(line) and is_sane_ray(spot.ray) and spot.has(point) { result.allows(line, point) }
+  }
+
   Sight { spot, kinds: @kinds(spot), mark: @mark(spot.ray, spot.depths) }
 }
