@@ -19,6 +19,7 @@ import ./src/scan
 import ./src/square { Place, tile_size, top_left }
 import ./src/tile { Tile }
 import ./src/tolerance
+import ./src/track { Track, is_inside }
 import ./src/verdict
 
 pub type Picture = picture.Picture
@@ -110,6 +111,42 @@ pub proof fn lengths_survive_packing(
   // Each end's measured depth is one that its stored depth could stand for.
   one_pixel_is_kept(original, opened, from)
   one_pixel_is_kept(original, opened, to)
+}
+
+// An opening or a thing can be measured from any two pixels with readings, and its range contains
+// the one that the original picture gives.
+pub proof fn ranges_survive_packing(
+  original: Picture,
+  allowed: Tolerance,
+  lens: Camera,
+  from: (Int, Int),
+  to: (Int, Int),
+  reach: Int,
+) {
+  spec opened = Scan.open(pack(original, allowed, lens))
+
+  require original.depth_or_zero(from.0, from.1) != 0, original.depth_or_zero(to.0, to.1) != 0
+  require from != to, 1 <= reach <= Int.max_value()
+
+  claim scan.contains_opening(
+    opened.measure_opening(from, to, reach),
+    original,
+    lens,
+    Track.through(from, to),
+    reach,
+  )
+  claim scan.contains_thing(
+    opened.measure_thing(from, to, reach),
+    original,
+    lens,
+    Track.through(from, to),
+    reach,
+  )
+
+  all_pixels_are_kept(original, opened)
+  one_pixel_is_kept(original, opened, from)
+  one_pixel_is_kept(original, opened, to)
+  track_can_be_read(original, opened, Track.through(from, to))
 }
 
 fn pack_unchecked(original: Picture, allowed: Tolerance, taken_by: Camera?) -> List<u8> {

@@ -116,6 +116,10 @@ pub spec fn are_sane(spots: [Spot]) -> Bool {
 
 pub fn Frame.spot(self, reading: Reading) -> Spot {
   require reading.depth != 0
+  claim identical(result.ray, @ray((reading.x, reading.y)))
+  claim every depth: u16 {
+    result.depths.has(depth) == (depth != 0 and reading.could_be(depth))
+  }
 
   nearest = u16(max(reading.nearest(), 1))
   furthest = u16(min(reading.furthest(), 65_535))

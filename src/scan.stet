@@ -7,7 +7,7 @@ import ./camera { Camera, Length, Reading, is_narrow, length_between }
 import ./canvas { Canvas }
 import ./container { Container, Header, is_sealed, tiles_along }
 import ./damaged { Damaged }
-import ./frame { Frame, Spot }
+import ./frame { Frame, Point, Spot, are_sane, could_be, frames_are_sane, is_sane_ray }
 import ./holes
 import ./ladder { Ladder }
 import ./opening
@@ -17,7 +17,7 @@ import ./range { Range }
 import ./square { Mask, Place, has_its_turns, is_in, tile_area, tile_size, top_left, turn }
 import ./thing
 import ./tolerance { Tolerance }
-import ./track { Pixel, Track }
+import ./track { Pixel, Track, is_inside }
 
 pub type Scan { file: Container, ladder: Ladder }
   claim @ladder == Ladder.new(@file.header.tolerance)
@@ -197,6 +197,18 @@ pub fn Scan.measure_opening(
   to: (Int, Int),
   reach: Int = default_reach,
 ) -> Range fails Damaged | Outside | Unmeasurable | BadTaps {
+  claim never panics
+  claim terminates
+
+  // No pixel off the track can make it fail.
+  claim succeeds == (@accepts(from, to, reach) and @can_read(Track.through(from, to).between()))
+  claim every original: Picture {
+    if succeeds and @could_be_of(original) {
+      @camera() is some(lens)
+        and contains_opening(result, original, lens, Track.through(from, to), reach)
+    }
+  }
+
   (track, frame) = @survey(from, to, reach)
   opening.measure(frame, @spots(frame, track.between()), reach)
 }
@@ -210,28 +222,152 @@ pub fn Scan.measure_thing(
   to: (Int, Int),
   reach: Int = default_reach,
 ) -> Range fails Damaged | Outside | Unmeasurable | BadTaps {
+  claim never panics
+  claim terminates
+
+  // No pixel off the track can make it fail, and nor can one between the taps.
+  claim succeeds
+    == (@accepts(from, to, reach)
+      and @can_read(Track.through(from, to).reversed().onward(@width(), @height()))
+      and @can_read(Track.through(from, to).onward(@width(), @height())))
+
+  claim every original: Picture {
+    if succeeds and @could_be_of(original) {
+      @camera() is some(lens)
+        and contains_thing(result, original, lens, Track.through(from, to), reach)
+    }
+  }
+
   (track, frame) = @survey(from, to, reach)
   first = @spots(frame, track.reversed().onward(@width(), @height()))
   second = @spots(frame, track.onward(@width(), @height()))
   thing.measure(frame, first, second, reach)
 }
 
-// Checks a call's taps and reach. It puts the taps in one order, so that floats round the same way
-// for both.
+pub spec fn Scan.accepts(self, from: Pixel, to: Pixel, reach: Int) -> Bool {
+  @camera() is not none and @has_reading(from) and @has_reading(to) and from != to and reach >= 1
+}
+
+pub spec fn Scan.can_read(self, pixels: [Pixel]) -> Bool {
+  every pixel in pixels { @stored(pixel.0, pixel.1) is not none }
+}
+
+// Whether the file could have been packed from this picture.
+pub spec fn Scan.could_be_of(self, original: Picture) -> Bool {
+  original.width == @width() and original.height == @height() and every pixel: Pixel {
+    if is_inside(pixel, @width(), @height()) {
+      @could_have_been(pixel, original.depth_or_zero(pixel.0, pixel.1))
+    }
+  }
+}
+
+// Whether a range contains the one that the original's own depths give. These two say nothing if
+// the track goes beyond 89.9 degrees from the axis.
+pub spec fn contains_opening(
+  range: Range,
+  original: Picture,
+  lens: Camera,
+  track: Track,
+  reach: Int,
+) -> Bool {
+  (frame, pixels) = (Frame.new(lens, track), track.between())
+  not sees_all(lens, pixels)
+    or opening.is_contained(points_of(original, frame, pixels), frame, reach, range)
+}
+
+pub spec fn contains_thing(
+  range: Range,
+  original: Picture,
+  lens: Camera,
+  track: Track,
+  reach: Int,
+) -> Bool {
+  (frame, width, height) = (Frame.new(lens, track), original.width, original.height)
+  if not (is_inside(track.from, width, height) and is_inside(track.to, width, height)) {
+    return false
+  }
+
+  (first, second) = (track.reversed().onward(width, height), track.onward(width, height))
+  not (sees_all(lens, first) and sees_all(lens, second))
+    or thing.is_contained(
+      points_of(original, frame, first),
+      points_of(original, frame, second),
+      frame,
+      reach,
+      range,
+    )
+}
+
+spec fn sees_all(lens: Camera, pixels: [Pixel]) -> Bool {
+  every pixel in pixels { lens.sees(pixel) }
+}
+
+// The original's readings at these pixels, without the missing ones.
+spec fn points_of(original: Picture, frame: Frame, pixels: [Pixel]) -> [Point] {
+  pixel = pixels.last() else return []
+  depth = original.depth_or_zero(pixel.0, pixel.1)
+  before = points_of(original, frame, pixels[..pixels.size - 1])
+  if depth == 0 { before } else { before + [Point { ray: frame.ray(pixel), depth }] }
+}
+
+// Checks a call's taps and reach.
 fn Scan.survey(self, from: Pixel, to: Pixel, reach: Int) -> (Track, Frame) {
+  claim succeeds == @accepts(from, to, reach)
+  claim if succeeds { result.0 == Track.through(from, to) }
+  claim if succeeds {
+    @camera() is some(lens) and identical(result.1, Frame.new(lens, result.0))
+  }
+
+  claim every pixel: Pixel {
+    if succeeds
+        and @camera() is some(lens)
+        and lens.sees(from)
+        and lens.sees(to)
+        and lens.sees(pixel) {
+      result.1.is_sane() and is_sane_ray(result.1.ray(pixel))
+    }
+  } by {
+    if @camera() is some(lens) { frames_are_sane(lens, result.0, pixel) }
+  }
+
   camera = @camera() else fail Unmeasurable.no_camera
   _ = @reading(from.0, from.1)
   _ = @reading(to.0, to.1)
   if from == to { fail BadTaps.one_pixel }
   if reach < 1 { fail BadTaps.short_reach(reach) }
-  track = if from < to { Track { from, to } } else { Track { from: to, to: from } }
+  track = Track.through(from, to)
   (track, Frame.new(camera, track))
 }
 
 // Returns a spot for each of these pixels that has a reading.
 fn Scan.spots(self, frame: Frame, pixels: [Pixel]) -> List<Spot> {
+  claim succeeds == @can_read(pixels)
+  claim if succeeds and pixels.size >= 1 and @has_reading(pixels[0]) { result.size >= 1 }
+  claim if succeeds
+      and pixels.size >= 2
+      and @has_reading(pixels[0])
+      and @has_reading(pixels[pixels.size - 1]) {
+    result.size >= 2
+  }
+
+  claim if succeeds and every pixel in pixels { is_sane_ray(frame.ray(pixel)) } { are_sane(result) }
+  claim every original: Picture {
+    if succeeds and @could_be_of(original) { could_be(result, points_of(original, frame, pixels)) }
+  }
+
   var spots = List<Spot>()
-  for (x, y) in pixels {
+  for i, (x, y) in pixels {
+    invariant @can_read(pixels[..i])
+    invariant if i >= 1 and @has_reading(pixels[0]) { spots.size >= 1 }
+    invariant if i >= 2 and @has_reading(pixels[0]) and @has_reading(pixels[i - 1]) {
+      spots.size >= 2
+    }
+
+    invariant if every pixel in pixels { is_sane_ray(frame.ray(pixel)) } { are_sane(spots) }
+    invariant every original: Picture {
+      if @could_be_of(original) { could_be(spots, points_of(original, frame, pixels[..i])) }
+    }
+
     depth = @depth_at(x, y) else continue
     spots.push(frame.spot(@with_leeway(x, y, depth)))
   }

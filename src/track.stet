@@ -13,6 +13,13 @@ pub fn is_inside(pixel: Pixel, width: Side, height: Side) -> Bool {
   0 <= pixel.0 < width and 0 <= pixel.1 < height
 }
 
+// Puts two taps in one order, so that floats round the same way for both.
+pub fn Track.through(a: Pixel, b: Pixel) -> Track {
+  require is_possible(a), is_possible(b), a != b
+
+  if a < b { Track { from: a, to: b } } else { Track { from: b, to: a } }
+}
+
 // The same pixels, in the other order.
 pub fn Track.reversed(self) -> Track { Track { from: @to, to: @from } }
 
@@ -23,6 +30,7 @@ pub fn Track.length(self) -> Int { max((@to.0 - @from.0).abs(), (@to.1 - @from.1
 // Returns the pixel that's this many steps from the first tap.
 pub fn Track.pixel(self, step: Int) -> Pixel {
   require 0 <= step <= 65_535
+  claim max((result.0 - @from.0).abs(), (result.1 - @from.1).abs()) == step
 
   (
     @from.0 + nearest((@to.0 - @from.0) * step, @length()),
@@ -42,6 +50,10 @@ fn nearest(top: Int, bottom: Int) -> Int {
 pub fn Track.between(self) -> List<Pixel> {
   claim result.size == @length() + 1 and every step, pixel in result { pixel == @pixel(step) }
   claim result[0] == @from and result[result.size - 1] == @to
+  claim every pixel in result {
+    min(@from.0, @to.0) <= pixel.0 <= max(@from.0, @to.0)
+      and min(@from.1, @to.1) <= pixel.1 <= max(@from.1, @to.1)
+  }
 
   List.filled_by(@length() + 1, step => @pixel(step))
 }
@@ -49,7 +61,9 @@ pub fn Track.between(self) -> List<Pixel> {
 // Lists the second tap, and the pixels beyond it until the track leaves the picture.
 pub fn Track.onward(self, width: Side, height: Side) -> List<Pixel> {
   require is_inside(@to, width, height)
-  claim result.first() == @to
+  claim never panics
+  claim terminates
+  claim result.size >= 1 and result[0] == @to
   claim every i, pixel in result {
     pixel == @pixel(@length() + i) and is_inside(pixel, width, height)
   }
@@ -58,6 +72,7 @@ pub fn Track.onward(self, width: Side, height: Side) -> List<Pixel> {
 
   var pixels = List<Pixel>()
   loop {
+    invariant @length() + pixels.size <= 65_535
     decreases 65_535 - pixels.size
 
     pixel = @pixel(@length() + pixels.size)
