@@ -28,6 +28,10 @@ fn main() {
 | `Scan.open(bytes)` | Checks the checksum and reads the index, or fails with `Damaged`. It decodes no tile. |
 | `scan.depth_at(x, y)` | Returns one depth, or none for a missing pixel. It reads only that pixel's tile. |
 | `scan.measure(from, to)` | Returns the distance in the room between two pixels, with a margin for what packing may have changed. The sensor's own error, and picking a pixel beside the edge, come on top of that. |
+| `scan.measure_opening(from, to, reach)` | Returns a `Range` for the gap between two rough taps, such as a doorway (see below). |
+| `scan.measure_thing(from, to, reach)` | Returns a `Range` for something that two rough taps are on, such as a sofa. |
+| `Range.new(least, most)` | Makes a range from two known numbers, or fails with `BadRange` unless they're finite and 0 ≤ least ≤ most. |
+| `judge(sides, width, height, spare)` | Says whether a thing with three sides goes through an opening. A negative spare fails with `NegativeSpare`. |
 | `scan.unpack(limit)` | Returns the whole picture, at 2 bytes a pixel. One of more than `limit` pixels fails with `TooLarge`, which gives the width, the height and the limit. Left out, the limit is 50,000,000, since a blank picture of 8 GB packs to under 2 MB. No other call has a limit. |
 | `scan.outlines()` | Lists the squares, and whether each has one plane or two. |
 
@@ -39,7 +43,41 @@ At m meters, a `Tolerance` allows `base + per_meter * m + per_square_meter * m *
 
 If your sensor marks a bad reading as 65,535, change those to 0 first. With a `per_square_meter` of 15 or more, one such reading gives the room's lengths margins of over 100 m.
 
-demo/main.stet scans a made-up living room and measures its sofa and doorway. Build and run it with `stet build demo/main.stet -o tmp/demo && tmp/demo`. The format is described at the top of src/container.stet.
+demo/main.stet scans a made-up living room, measures its sofa and doorway, and says whether the sofa passes. Build and run it with `stet build demo/main.stet -o tmp/demo && tmp/demo`. The format is described at the top of src/container.stet.
+
+## Will it pass?
+`measure` needs each edge's exact pixel. These calls find the edges from rough taps.
+
+```stet
+import movers/depthplanes { Range, Scan }
+
+fn report(scan: Scan) {
+  width = scan.measure_opening((240, 240), (400, 240))  // Such as "748 to 762 mm"
+  length = scan.measure_thing((130, 350), (505, 350))   // Or "at least 1881 mm", if an end is hidden
+  sides = [length, Range.new(880.0, 890.0), Range.new(730.0, 740.0)]
+  match depthplanes.judge(sides, width, Range.new(1966.0, 1979.0), spare: 5) {
+    :passes => Console.print("it passes")
+    :too_large => Console.print("it's too large")
+    :unsure => Console.print("measure it by hand")
+  }
+}
+```
+
+The *tape* is the straight line in the room through what the two taps show. A reading along it is *solid* if it's within the *reach* of the tape, which is 150 mm unless you give another. A `Range` has a `least` and an optional `most`, in millimeters, and prints rounded outward. It allows for packing, for the width of a pixel, and for edges that are hidden or have no readings. The sensor's own error comes on top.
+
+**Where to tap.** The taps may be in either order.
+- For an opening, tap the wall or the frame on each side of it, straight across from each other. For a doorway's height, tap the wall above it and the floor at the threshold. The answer is the widest gap between the taps, so a post leaves the wider of its two sides. A closed door that's set back by less than the reach counts as solid.
+- For a thing, tap one face of it near each end, such as the fronts of a sofa's two arms. What's between the taps doesn't count. It's followed outward until a reading isn't solid, so anything that touches it in the same line is counted too. There's no most if it runs out of the picture, or if something in front may hide an end.
+- Keep the taps well apart, since close ones leave the tape's direction in doubt. Keep the reach above twice the leeway, which is 31 mm at 3.2 m with the standard tolerance. Otherwise a flat wall may not count as solid, and the range is wide.
+
+Both calls fail as `measure` does, and with `BadTaps` for two taps on one pixel or a reach under 1. They read only tiles that the line through the taps crosses, so they work on a picture that's too large to unpack.
+
+**The verdict.** A thing *passes* if two of its sides, each at its most plus the spare, are within the least width and height. It's *too large* if no two sides, each at its least plus the spare, are within the most width and height. Otherwise it's *unsure*. The spare is 0 unless you give another.
+
+**Limits.**
+- Slanted taps overstate a width, since the length is along the tape. Taps that are 14 degrees off level add 23 mm to a doorway of 755, which could make a sofa seem to pass.
+- Glass isn't seen. A depth sensor looks through it or gets no reading, so a glass door can measure as an opening.
+- Tilting isn't tried. The thing goes straight through with its sides square to the opening, so one that's too large may still go through at an angle.
 
 ## Speed
 These are from bench/main.stet, for 640 by 480 on one core of a Xeon server. No real sensor's pictures have been tried, and their ragged edges will take more room than the demo's.
@@ -50,6 +88,8 @@ These are from bench/main.stet, for 640 by 480 on one core of a Xeon server. No 
 | The room, with half the tolerance | 25,050 | 45 ms | 1.1 ms | 5 µs |
 | The room, exactly | 412,954 | 110 ms | 7 ms | 35 µs |
 | Pure noise | 597,464 | 230 ms | 8 ms | 40 µs |
+
+The room's doorway or sofa takes from 1 to 10 ms to measure from rough taps. That time goes by the number of pixels along the line, and the slowest that was tried took 11 s, for 65,535 pixels of noise.
 
 ## How sure each promise is
 The proofs cover every picture, tolerance and file. They don't cover running out of memory or stack, and they take the claims of Stet's own libraries as given.
@@ -65,8 +105,11 @@ The proofs cover every picture, tolerance and file. They don't cover running out
 - If a file unpacks, even a stranger's, `depth_at` gives the same depth for every pixel. Its answer depends only on the header and that pixel's tile.
 - If the file has a camera, any two pixels with readings can be measured, and the same length in the original picture is within the margin, plus 0.001 mm for the rounding of floats. That last part is proved for pixels within 89.9 degrees of the camera's axis.
 - For the same pixels, the margin is no wider than some move within the two leeways changes the length, plus 0.01 mm. Any pixel with a reading is 0 ± 0 mm from itself.
+- If a picture was packed with its camera, an opening or a thing can be measured from any two different pixels with readings, with any reach of 1 or more. The range contains the one that the original's depths give, with both rounded to 0.001 mm, and a thing has a most only if the original's has. That's proved if the pixels that are read are within 89.9 degrees of the axis. The original's range is stated with the package's own formulas for one exact tape, and that those are the right geometry is only tested.
+- Those two calls fail just when there's no camera, a tap has no reading or is outside the picture, the taps are one pixel, the reach is under 1, or a pixel that they need on the line can't be read.
+- `judge` gives the verdict that's described above, and fails just for a negative spare. If each range is replaced by one that contains it, the verdict stays the same or becomes unsure. `Range.new` accepts just the numbers that are described, and keeps them.
 - `unpack` fails with `TooLarge` just when the picture has more pixels than the limit, which is 50,000,000 unless another is given. Its list of depths is never larger than the limit, even in a call that then fails.
-- No bytes can make `open`, `depth_at`, `measure`, `unpack` or `outlines` panic or run forever. `open` refuses a file whose signature or checksum is wrong.
+- No bytes can make `open`, `depth_at`, `measure`, `measure_opening`, `measure_thing`, `unpack` or `outlines` panic or run forever, and nor can any taps or reach. `open` refuses a file whose signature or checksum is wrong.
 - `Camera.new` never panics. It accepts just the numbers that a `Camera` can hold and keeps them as they are, or else names the first wrong one.
 - The allowed error never shrinks with distance.
 
@@ -78,6 +121,9 @@ The proofs cover every picture, tolerance and file. They don't cover running out
 - In a file that this version packed, each end of a length adds to its margin at most twice the tolerance of the furthest reading that it could stand for, along its ray. The proof that a margin is narrow takes the leeways as `Tolerance.margin` gives them.
 - A file that was packed exactly has margins of just 0.
 - A margin also holds for pixels beyond 89.9 degrees, and when the length is rounded for printing.
+- An exact file gives just the original's range for an opening or a thing, and an opening always has a most. That's compared with a slow version that was written from the rules, which also checks the line's pixels, the marks on the tape and which readings are solid.
+- Any other file's range is little wider than the leeways force. In the tests' doorways and sofas at 3.2 m, each end is within 8 mm of the furthest that a search of possible originals could move it. It can be a leeway or more wider where readings are about a reach from the tape, and there a thing can, rarely, lose a most that every original has.
+- A range prints rounded outward. Its ends are finite and in order with any camera, even beyond 89.9 degrees.
 - `outlines` lists the right squares.
 - The checksum notices a flipped bit or a missing end.
 
