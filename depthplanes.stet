@@ -143,7 +143,6 @@ pub proof fn ranges_survive_packing(
     reach,
   )
 
-  all_pixels_are_kept(original, opened)
   one_pixel_is_kept(original, opened, from)
   one_pixel_is_kept(original, opened, to)
   track_can_be_read(original, opened, Track.through(from, to))

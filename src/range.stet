@@ -53,6 +53,7 @@ pub fn measured_range(least: F64, most: F64) -> Range {
   claim every length: F64 {
     if length <= most { result.reaches(length) }
   } by {
+    // The same holds for the most.
     rounding_keeps_order(length, most)
   }
 

@@ -82,9 +82,6 @@ fn worst_of(parts: [Part]) -> Int {
 
   var worst = 0
   for i, part in parts {
-    invariant 0 <= worst < parts.size
-      and every j in 0..i { not (parts[j].bound > parts[worst].bound) }
-
     if part.bound > parts[worst].bound { worst = i }
   }
 

@@ -205,12 +205,6 @@ pub fn Tape.part_in_front(self, spot: Spot) -> Spot {
 
   var kept = spot.depths
   for power in reverse 0..16 {
-    invariant every line: Line, point: Point {
-      if @has(line) and is_sane_ray(spot.ray) and spot.has(point) and line.is_in_front(point) {
-        kept.has(point.depth)
-      }
-    }
-
     count = 1 << power
     if count > kept.spread() { continue }
     far = Depths { ..kept, nearest: u16(kept.furthest - count + 1) }

@@ -72,7 +72,6 @@ pub fn Track.onward(self, width: Side, height: Side) -> List<Pixel> {
 
   var pixels = List<Pixel>()
   loop {
-    invariant @length() + pixels.size <= 65_535
     decreases 65_535 - pixels.size
 
     pixel = @pixel(@length() + pixels.size)

@@ -100,6 +100,8 @@ pub proof fn widening_only_adds_doubt(
       and only_adds_doubt(sides[i], height, wide_sides[i], wide_height, spare)
   } by {
     one_side_widens(sides[i], width, wide_sides[i], wide_width, spare)
+
+    // The same holds for the height.
     one_side_widens(sides[i], height, wide_sides[i], wide_height, spare)
   }
 }

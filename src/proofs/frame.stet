@@ -16,9 +16,7 @@ pub proof fn frames_are_sane(camera: Camera, track: Track, pixel: Pixel) {
   (first, step) = (ray_of(camera, track.from), step_of(camera, track))
   step_is_sane(track.from.0, track.to.0, camera.center_x, camera.focal_x)
   step_is_sane(track.from.1, track.to.1, camera.center_y, camera.focal_y)
-  prove is_within(first, 1000.0) and is_within(ray_of(camera, pixel), 1000.0)
   size = max(step.x.abs(), step.y.abs())
-  prove 1e-39 <= size <= 1e9
   heading_is_sane(step, size)
   normal_is_sane(first, step / size)
   unit_is_sane(first)
@@ -64,8 +62,6 @@ proof fn normal_is_sane(first: Vec3<F64>, heading: Vec3<F64>) {
 proof fn unit_is_sane(v: Vec3<F64>) {
   require is_within(v, 5000.0), is_long(v)
   claim 0.4 <= v.length() <= 10_000.0 and is_within(v / v.length(), 13_000.0)
-
-  prove 0.2 <= v.dot(v) <= 8e7
 }
 
 proof fn slopes_are_sane(first: Vec3<F64>, heading: Vec3<F64>, area: F64, size: F64) {

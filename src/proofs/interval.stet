@@ -43,8 +43,7 @@ pub proof fn squared_holds(a: Interval, x: F64) {
   require a.is_finite(), a.has(x)
   claim a.squared().has(x * x) and a.squared().low >= 0.0
 
-  square_grows(a.low, a.low)
-  square_grows(a.high, a.high)
+  // A square is no more than that of the end on its own side of 0.
   square_grows(x, if x < 0.0 { a.low } else { a.high })
   if a.low > 0.0 { square_grows(a.low, x) }
   if a.high < 0.0 { square_grows(a.high, x) }

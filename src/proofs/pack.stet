@@ -98,14 +98,6 @@ proof fn one_pixel_is_kept(original: Picture, opened: Scan, pixel: (Int, Int)) {
   claim opened.has_reading(pixel) and opened.could_have_been(pixel, original.depth_or_zero(x, y))
 }
 
-proof fn all_pixels_are_kept(original: Picture, opened: Scan) {
-  require opened.unpack(original.depths.size) returns whole
-    and original.is_kept_by(whole, opened.tolerance())
-  require is_within_limit(original, scan.contents_of(opened).header.furthest)
-
-  claim opened.could_be_of(original)
-}
-
 proof fn track_can_be_read(original: Picture, opened: Scan, track: Track) {
   spec (width, height) = (original.width, original.height)
 

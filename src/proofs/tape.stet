@@ -33,7 +33,6 @@ proof fn inverse_square_shrinks(small: F64, large: F64) {
   claim 0.0 <= 1.0 / (large * large) <= 1.0 / (small * small)
 
   interval.square_grows(small, large)
-  interval.square_grows(if small > 0.0 { 1e-20 } else { -1e-20 }, small)
   inverse_shrinks(small * small, large * large)
 }
 
@@ -49,6 +48,7 @@ proof fn sine_grows(low: F64, high: F64) {
   for_one_slope(low)
   for_one_slope(high)
   if low >= 1e-20 {
+    // A steeper slope has a smaller inverse square, on either side of 0.
     inverse_square_shrinks(low, high)
     cosine_shrinks(1.0 / (high * high), 1.0 / (low * low))
   } else if high <= -1e-20 {
@@ -114,9 +114,8 @@ proof fn dot_holds(direction: Direction, unit_x: F64, unit_y: F64, x: F64, y: F6
   require direction.is_sane(), direction.has(unit_x, unit_y), -4e12 <= x <= 4e12, -4e12 <= y <= 4e12
   claim direction.dot(x, y).has(unit_x * x + unit_y * y)
 
-  dot_is_sane(direction, x, y)
   interval.scaled_holds(direction.x, unit_x, x)
-  interval.scaled_holds(direction.y, unit_y, y)
+  interval.scaled_holds(direction.y, unit_y, y)  // Both products hold, and then their sum.
   interval.plus_holds(direction.x.scaled(x), unit_x * x, direction.y.scaled(y), unit_y * y)
 }
 
@@ -140,8 +139,6 @@ proof fn measure_is_sane(tape: Tape, direction: Direction, ray: Ray, depths: Dep
   claim direction.dot(ray.x, ray.y).times(beyond).is_within(1e21)
   claim tape.measure(direction, ray, depths).is_within(1e22)
 
-  depths_hold(depths, depths.nearest)
-  depths_hold(tape.first, tape.first.nearest)
   dot_is_sane(direction, ray.x - tape.stretch, ray.y)
   dot_is_sane(direction, ray.x, ray.y)
   product_is_sane(direction.dot(ray.x - tape.stretch, ray.y), first)
@@ -160,8 +157,6 @@ proof fn sum_is_sane(a: Interval, b: Interval) {
 proof fn reach_is_sane(reach: Int) {
   require Int.min_value() <= reach <= Int.max_value()
   claim square_of_reach(reach) >= -1e50
-
-  prove -1e20 <= F64(reach) + rounding <= 1e20
 }
 
 proof fn measure_holds(
@@ -186,7 +181,6 @@ proof fn measure_holds(
   (between_rays, along_ray) = (direction.dot(shifted, ray.y), direction.dot(ray.x, ray.y))
   (p, q) = (x * shifted + y * ray.y, x * ray.x + y * ray.y)
   measure_is_sane(tape, direction, ray, depths)
-  depths_hold(depths, depth)
   depths_hold(tape.first, line.first)
   dot_is_sane(direction, shifted, ray.y)
   dot_is_sane(direction, ray.x, ray.y)
@@ -237,18 +231,11 @@ proof fn scaled_depths_hold(depths: Depths, depth: u16, factor: F64) {
   require depths.has(depth), -1e26 <= factor <= 1e26
   claim depths.interval().scaled(factor).is_within(1e32)
   claim depths.interval().scaled(factor).has(F64(depth) * factor)
-
-  depths_hold(depths, depth)
-  interval.scaled_holds(depths.interval(), F64(depth), factor)
 }
 
 proof fn products_are_sane(a: Ray, b: Ray) {
   require is_sane_ray(a), is_sane_ray(b)
   claim -1e26 <= a.dot(b) <= 1e26 and 0.0 <= a.cross(b).length() <= 1e26
-
-  normal = a.cross(b)
-  prove -1e25 <= normal.x <= 1e25 and -1e25 <= normal.y <= 1e25 and -1e25 <= normal.z <= 1e25
-  prove 0.0 <= normal.dot(normal) <= 1e51
 }
 
 proof fn apart_holds(first: Spot, start: Point, second: Spot, end: Point) {

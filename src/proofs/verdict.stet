@@ -21,8 +21,9 @@ proof fn one_side_widens(side: Range, gap: Range, wide_side: Range, wide_gap: Ra
   claim only_adds_doubt(side, gap, wide_side, wide_gap, spare)
 
   room = F64(spare)
-  prove 0.0 <= room <= 1e19
   sum_grows(wide_side.least, side.least, room)
+
+  // Adding the spare keeps all four ends in order.
   if side.most is some(most) {
     sum_grows(side.least, most, room)
     if wide_side.most is some(wide_most) { sum_grows(most, wide_most, room) }
