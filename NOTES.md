@@ -1,12 +1,12 @@
 # Notes
 
 ## Open questions
-1. Which is the camera's side of a line in a room? A track's pixel can be half a pixel off the line through the taps, so its ray may pass the tape without meeting it. For now, the sides are divided by the plane that holds the tape and faces the camera squarely. It only matters when the reach is about a pixel's width or less.
+1. Should blanking be allowed to cost accuracy, to get a wall back to whole squares? A stored depth may already be at the end of its tolerance, so moving it to a shared plane could break rules 1, 5 and 10. For now the rules win, and blanking moves no depth. So in a file that wasn't packed exactly, a wall goes back to whole squares only where one plane gives just the depths that its pieces had. Elsewhere it keeps its pieces, whose sizes hint at where something stood. Joining them all would need a wider tolerance in the new file.
 
 ## Rules that must always hold
-1. Every measured pixel comes back within the tolerance for the distance that was measured.
-2. A pixel with no reading stays missing, and no measured pixel becomes missing.
-3. A square is split only when none of the plane fits that were tried meets the tolerance.
+1. Every measured pixel comes back within the tolerance for the distance that was measured, however often the file has been blanked elsewhere.
+2. A pixel with no reading stays missing, and no measured pixel becomes missing unless it's blanked.
+3. A square is split only when none of the plane fits that were tried meets the tolerance. In blanking, a fit meets it only if it gives each reading just the depth that it had.
 4. Asking for one pixel gives the same depth as unpacking the whole picture, and decodes only the tile that holds it.
 5. A length measured from the file is within its stated margin of the same length in the original picture. The margin is no wider than the two leeways can make the error, plus 0.01 mm. An end's leeway is the most that its stored depth can be off, which is `Tolerance.margin` for the file. Neither end adds more to the margin than twice the tolerance of the furthest reading that it could stand for, along its own ray.
 6. A damaged file is refused, and no file can crash or hang the program that reads it.
@@ -15,6 +15,8 @@
 9. No calibration makes `Camera.new` panic.
 10. The range that a file gives an opening or a thing contains the original picture's, so packing can change a verdict only to unsure. An exact file gives just the original's range, and any other is little wider than the leeways force. These hold to 0.01 mm, within 89.9 degrees of the camera's axis.
 11. Measuring an opening or a thing reads only tiles that its track crosses, and no file, taps or reach can crash or hang it.
+12. After blanking, no pixel of the rectangle has a reading, and a pixel outside it has one just if it had one before. In rules 5 and 10, a blanked file's original is the picture without the blanked readings.
+13. Blanking reads only tiles that its rectangle touches, and no file or rectangle can crash or hang it.
 
 ## Other rules
 - The caller gives the tolerance as a constant, a linear and a quadratic term. The default is 4, 2 and 2.
@@ -29,13 +31,15 @@
 - A pixel measured to itself gives 0 ± 0 mm, if it has a reading. A file that was packed exactly has margins of 0.
 - A margin lets each end move by its whole leeway both ways, even where that's past the camera or beyond 65,535 mm.
 - A track has the nearest pixel in each column, or in each row if it's steeper than 45 degrees. Ties go to the lower number.
+- The two sides of a tape are divided by the plane that holds it and faces the camera squarely. That settles which is the camera's side when a pixel's ray passes beside the tape.
 - A reading that's just the reach from the tape is solid, and a stop that's just the reach from the last solid reading hides nothing.
 - A measured range's ends are rounded to the nearest 0.001 mm, so that a gap of just 768 mm isn't printed or judged as a little more or less.
 - An opening reads its track between the taps. A thing reads its track from each tap out to the picture's border, so a broken tile there fails it even if it's beyond the stop.
 - If several things are wrong with a call for an opening or a thing, it fails as `measure` would, then for taps on one pixel, and then for the reach.
 - The two sides of a thing may go through an opening either way round. A range with no most never counts toward passing as a side, and never makes a thing too large as a width or a height.
 - A file whose checksum is right but whose tile breaks the format opens, and then fails when that part of the tile is read.
+- Blanking checks its first corner, then its second, and then each tile that it touches. Such a tile is read to its last patch, even if the rectangle covers all of it.
 - `unpack` compares the size with its limit before it reads any tile, so a file that's too large and also breaks the format fails as too large. A negative limit admits no picture.
 - A Camera's focal lengths are positive, and all four of its numbers are finite.
 - Files that were packed by the first version have to stay readable.
-- A file records the picture's furthest reading only when its margins need that, which is never with the standard or the exact tolerance. Such a file starts with DPL2, and the first version refuses it.
+- A file records the picture's furthest reading only when its margins need that, which is never with the standard or the exact tolerance. Such a file starts with DPL2, and the first version refuses it. Blanking keeps that number, even if the reading was in the rectangle, since the margins still need it.
