@@ -2,6 +2,7 @@
 
 part proofs/tile
 
+import ./canvas { Canvas }
 import ./ladder { Depth, Ladder }
 import ./patches { Patch }
 import ./picture { Picture, is_kept }
@@ -31,7 +32,7 @@ pub type Tile {
   pixels: Box<Pixels>,
   sums: RunningSums,
 }
-  claim @ladder.is_for(@tolerance) and is_table_of(@errors, @tolerance)
+  claim is_table_of(@errors, @tolerance)
   claim every x: Place, y: Place {
     depth = u16.wrap(@pixels.depths[y][x])
     is_in(@measured, x, y) == (depth != 0) and @pixels.holds(x, y, depth, @tolerance.at(depth))
@@ -80,10 +81,17 @@ fn grid_of(value: i32) -> Grid { [[value; tile_size + lanes]; tile_size] }
 pub fn Tile.new(tolerance: Tolerance) -> Tile {
   claim result.tolerance == tolerance and result.ladder == Ladder.new(tolerance)
 
+  Tile.on(Ladder.new(tolerance), tolerance)
+}
+
+// If the ladder is for a wider tolerance, even a single pixel may have no plane that fits.
+pub fn Tile.on(take ladder: Ladder, tolerance: Tolerance) -> Tile {
+  claim result.tolerance == tolerance and result.ladder == old ladder
+
   Tile {
     tolerance,
     errors: [],
-    ladder: Ladder.new(tolerance),
+    ladder,
     inside: [0; tile_size],
     measured: [0; tile_size],
     pixels: Box.of(Pixels {
@@ -119,6 +127,21 @@ pub fn Tile.load(edit self, picture: Picture, left: Size, top: Size) {
       depths[..width].copy_from(picture.depths[start..start + width])
     }
 
+    @load_row(y, depths)
+  }
+}
+
+// Loads a tile that was decoded, as if only the pixels in `measured` had readings.
+pub fn Tile.load_decoded(edit self, canvas: Canvas, measured: Mask, inside: Mask) {
+  claim @tolerance == old @tolerance and @ladder == old @ladder and @inside == inside
+  claim every x: Place, y: Place {
+    @depth(x, y) == if is_in(measured, x, y) { canvas.rows[y][x] } else { 0 }
+  }
+
+  @inside = inside
+  for y in 0..tile_size {
+    var depths = [u16(0); tile_size]
+    canvas.copy_row(y, measured[y], edit depths)
     @load_row(y, depths)
   }
 }
@@ -197,9 +220,9 @@ pub fn Tile.fit_plane(self, square: Square, region: Mask) -> Plane? {
     if @fits(tried, square, region) { result == tried }
   }
 
-  // A single pixel always fits, which is why splitting ends.
+  // On the tolerance's own ladder a single pixel always fits, which is why splitting ends.
   claim if square.size == 1 and square.meets(@measured) and square.meets(region) {
-    result is not none
+    result is not none or not @ladder.is_for(@tolerance)
   }
 
   claim never panics
@@ -234,14 +257,19 @@ pub fn Tile.fit_near(self, estimate: Estimate, square: Square, region: Mask) -> 
 // One pixel's least-squares plane is level at its own depth, so this needs no sums and no floats.
 inline fn Tile.fit_pixel(self, square: Square, region: Mask) -> Plane? {
   require square.size == 1
-  claim (result is not none) == (square.meets(@measured) and square.meets(region))
+  claim if @ladder.is_for(@tolerance) {
+    (result is not none) == (square.meets(@measured) and square.meets(region))
+  }
+
   claim if result is some(found) {
     found.is_for(@ladder, square) and @fits(found, square, region)
   }
 
   depth = Depth.of(@pixels.depths[square.y][square.x]) else return none
   if not square.meets(region) { return none }
-  Plane.level(@ladder.index_near(depth), @ladder, square)
+  rung = @ladder.index_near(depth)
+  if not @tolerance.accepts(u16(depth), @ladder.rungs[rung].depth) { return none }
+  Plane.level(rung, @ladder, square)
 }
 
 // How far a plane could move each way before a pixel is out of tolerance. It's negative if one is.

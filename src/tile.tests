@@ -78,3 +78,31 @@ test "the vector test of a plane matches the rule" (seed: u32, quarters: Quarter
   is_fit = loaded(picture, tolerance).room(plane, square, region).is_fit()
   expect is_fit == (is_ignored or tolerance.accepts(u16(odd), exact))
 }
+
+// The rungs for 10 mm are at 1, 11, 21 and so on.
+fn exact_on_coarse_ladder(picture: Picture) -> Tile {
+  var tile = Tile.on(Ladder.new(ten_mm), Tolerance.exact())
+  tile.load(picture, 0, 0)
+  tile
+}
+
+test "with no tolerance on a coarse ladder, a single pixel fits only if it's on a rung" {
+  depth = each(2000, 2001, 2002)
+  tile = exact_on_coarse_ladder(drawn(1, 1, (_, _) => depth))
+  expect (tile.fit_plane(square_at([0, 0, 0, 0, 0, 0]), tile.inside) is none) == (depth != 2001)
+}
+
+test "with no tolerance on a coarse ladder, a whole tile fits between rungs, but has to be flat" {
+  step = each(0, 1)
+  tile = exact_on_coarse_ladder(drawn(64, 64, (x, y) => 2005 + step * ((x + y) % 2)))
+  expect (tile.fit_plane(Square.whole_tile(), tile.inside) is none) == (step == 1)
+}
+
+test "a decoded tile has just the readings that it's told of" {
+  var tile = loaded(drawn(64, 64, (_, _) => 900), ten_mm), canvas = Canvas.new()
+  whole = Square.whole_tile()
+  canvas.paint(whole, :one(Plane.level(200, tile.ladder, whole)))
+  tile.load_decoded(canvas, top_left(3, 2), top_left(50, 40))
+  expect tile.measured == top_left(3, 2) and tile.inside == top_left(50, 40)
+  expect tile.depth_range(whole) == (2001, 2001)
+}
