@@ -2,15 +2,19 @@
 
 import ./bits { Writer }
 import ./holes
-import ./patches { PatchWriter, Walk, longest_patch, tile_depth }
+import ./patches { Patch, PatchWriter, Walk, longest_patch, tile_depth }
 import ./picture { is_kept }
 import ./plane { Plane }
 import ./square { Place, Square, has_its_turns, is_in, passed, quarters_are_in_order, turn }
 import ./tile { Tile }
 import ./two_planes
 
-// Returns a tile's holes and then its patches, padded to a whole byte.
-pub fn pack_tile(tile: Tile) -> List<u8> {
+// What covers each of a tile's squares that isn't split.
+pub type Division = Map<Square, Patch>
+
+// Returns a tile's holes and then its patches, padded to a whole byte. If the tile's depths were
+// decoded from `earlier`, its patches are tried as well, so that none of its squares is split.
+pub fn pack_tile(tile: Tile, earlier: Division = Map()) -> List<u8> {
   proved require tile.has_readings_inside()
   claim 0 < result.size < 1 << 24
   claim never panics except ["deep recursion"]
@@ -25,13 +29,19 @@ pub fn pack_tile(tile: Tile) -> List<u8> {
   holes.write(tile.measured, tile.inside, edit bits)
   var output = PatchWriter.new(bits)
   whole = Square.whole_tile()
-  divide(tile, whole, tile.fit_plane(whole, tile.inside), edit output)
+  divide(tile, earlier, whole, tile.fit_plane(whole, tile.inside), edit output)
   output.finish()
 }
 
 // `one_plane` is the square's single plane, if one fits. The caller has had to find that already,
 // because the search for two planes starts from the quarters that are flat.
-fn divide(tile: Tile, square: Square, one_plane: Plane?, edit output: PatchWriter) {
+fn divide(
+  tile: Tile,
+  earlier: Division,
+  square: Square,
+  one_plane: Plane?,
+  edit output: PatchWriter,
+) {
   proved require tile.has_readings_inside(), one_plane == tile.fit_plane(square, tile.inside)
 
   // Each patch that's written keeps the promise at every pixel of its square.
@@ -63,7 +73,13 @@ fn divide(tile: Tile, square: Square, one_plane: Plane?, edit output: PatchWrite
   if not square.meets(tile.measured) { return }
   if one_plane is some(plane) { return output.cover(square, :one(plane)) }
 
-  // A single pixel always fits one plane, so this square has quarters.
+  // A plane that's no longer needed has to go, since it shows what was blanked.
+  kept = earlier.get(square)
+  if kept is some(patch) and tile.one_plane_of(patch, square) is some(plane) {
+    return output.cover(square, :one(plane))
+  }
+
+  // A single pixel always fits one plane, new or earlier, so this square has quarters.
   quarters = [
     tile.fit_plane(square.quarter(0), tile.inside),
     tile.fit_plane(square.quarter(1), tile.inside),
@@ -72,6 +88,7 @@ fn divide(tile: Tile, square: Square, one_plane: Plane?, edit output: PatchWrite
   ]
 
   if two_planes.fit(tile, square, quarters) is some(patch) { return output.cover(square, patch) }
+  if kept is some(patch) { return output.cover(square, patch) }
 
   output.split(square)
   for index in 0..4 {
@@ -88,7 +105,7 @@ fn divide(tile: Tile, square: Square, one_plane: Plane?, edit output: PatchWrite
     }
 
     proof quarters_are_in_order(square, index)
-    divide(tile, square.quarter(index), quarters[index], edit output)
+    divide(tile, earlier, square.quarter(index), quarters[index], edit output)
   }
 }
 

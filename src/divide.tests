@@ -1,5 +1,6 @@
 import ./bits { Reader }
-import ./patches { Patch, PatchReader }
+import ./ladder { Ladder }
+import ./patches { PatchReader }
 import ./picture { Picture }
 import ./scenes { cluttered, drawn }
 import ./tolerance { Tolerance }
@@ -9,9 +10,12 @@ fn patches_of(
   picture: Picture,
   tolerance: Tolerance = Tolerance.standard(),
 ) -> List<(Square, Patch)> {
-  var tile = Tile.new(tolerance)
+  patches_in(Tile.new(tolerance), picture, Map())
+}
+
+fn patches_in(take tile: Tile, picture: Picture, earlier: Division) -> List<(Square, Patch)> {
   tile.load(picture, 0, 0)
-  bytes = pack_tile(tile)
+  bytes = pack_tile(tile, earlier)
   var input = Reader.new(bytes)
   measured = holes.read(tile.inside, edit input)
   var reader = PatchReader.new(input), found = List<(Square, Patch)>(), checked = 0
@@ -21,7 +25,7 @@ fn patches_of(
       for x in square.x..min(square.x + square.size, picture.width) {
         depth = picture.depths[y * picture.width + x]
         if depth == 0 { continue }
-        expect tolerance.accepts(depth, patch.depth_at(x, y))
+        expect tile.tolerance.accepts(depth, patch.depth_at(x, y))
         checked += 1
       }
     }
@@ -95,4 +99,40 @@ test "no square is split that a plainly fitted plane would cover" (seed: u32) {
     if worst_plain_error(picture, square) is some(error) { expect error > 20.0 - unit - 0.5 }
     for index in 0..4 { pending.push(square.quarter(index)) }
   }
+}
+
+// Packs a picture of one tile, and then divides what's decoded again, without the pixels that are
+// gone. It returns both divisions, and checks that no depth has moved.
+fn divided_twice(
+  picture: Picture,
+  is_gone: fn(Int, Int) -> Bool,
+) -> (List<(Square, Patch)>, List<(Square, Patch)>) {
+  first = patches_of(picture)
+  decoded = drawn(picture.width, picture.height, (x, y) => {
+    if is_gone(x, y) or picture.depths[y * picture.width + x] == 0 { return 0 }
+    (_, patch) = first.first_where(((square, _)) => square.has(x, y)) else panic("it's covered")
+    patch.depth_at(x, y)
+  })
+
+  tile = Tile.on(Ladder.new(Tolerance.standard()), Tolerance.exact())
+  (first, patches_in(tile, decoded, Map.of_pairs(first)))
+}
+
+test "dividing again moves no depth, and splits no square further" (seed: u32) {
+  (first, second) = divided_twice(cluttered(30, 24, seed), (x, y) => x < seed % 30 and y < 9)
+  for (square, _) in second {
+    expect not first.any(
+      ((before, _)) => before.size > square.size and before.has(square.x, square.y)
+    )
+  }
+}
+
+test "dividing again drops the plane of what's gone" {
+  step = drawn(64, 64, (x, y) => if x < 40 { 1900 + 7 * x / 3 + y / 5 } else { 900 + 11 * y / 7 })
+
+  // Three pixels are too few to find their plane from.
+  corner = each(0, 61)
+  (first, second) = divided_twice(step, (x, y) => not (corner <= x < corner + 3 and y == x))
+  expect first.map(((_, patch)) => patch.plane_count()) == [2]
+  expect second.map(((square, patch)) => (square.size, patch.plane_count())) == [(64, 1)]
 }

@@ -254,6 +254,20 @@ pub fn Tile.fit_near(self, estimate: Estimate, square: Square, region: Mask) -> 
   if @room(moved, square, region).is_fit() { moved } else { none }
 }
 
+// Returns a plane of the patch that's within the tolerance in the whole square, if there is one.
+pub fn Tile.one_plane_of(self, patch: Patch, square: Square) -> Plane? {
+  proved require @is_kept_by(patch, square)
+  claim if result is some(plane) { @is_kept_by(:one(plane), square) }
+  claim if patch is :one(plane) { result == plane }
+
+  match patch {
+    :one(plane) => plane
+    :two(_, before, _) if @room(before, square, @measured).is_fit() => before
+    :two(_, _, beyond) if @room(beyond, square, @measured).is_fit() => beyond
+    :two(_, _, _) => none
+  }
+}
+
 // One pixel's least-squares plane is level at its own depth, so this needs no sums and no floats.
 inline fn Tile.fit_pixel(self, square: Square, region: Mask) -> Plane? {
   require square.size == 1
