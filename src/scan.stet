@@ -1,12 +1,13 @@
 // A packed picture that's open for reading.
 
-part proofs/scan
+part blank, proofs/scan
 
 import ./bits { Reader }
 import ./camera { Camera, Length, Reading, is_narrow, length_between }
 import ./canvas { Canvas }
-import ./container { Container, Header, is_sealed, tiles_along }
+import ./container { Container, Header, TileBytes, is_sealed, tiles_along }
 import ./damaged { Damaged }
+import ./divide { Division }
 import ./frame { Frame, Point, Spot, are_sane, could_be, frames_are_sane, is_sane_ray }
 import ./holes
 import ./ladder { Ladder }
@@ -14,8 +15,10 @@ import ./opening
 import ./patches { PatchReader, tile_depth }
 import ./picture { Picture, Side, is_kept }
 import ./range { Range }
+import ./rectangle { Rectangle }
 import ./square { Mask, Place, has_its_turns, is_in, tile_area, tile_size, top_left, turn }
 import ./thing
+import ./tile { Tile }
 import ./tolerance { Tolerance }
 import ./track { Pixel, Track, is_inside }
 
@@ -526,8 +529,14 @@ fn Scan.open_tile(self, left: Size, top: Size) -> (Mask, PatchReader) fails Dama
     }
   }
 
-  inside = top_left(min(@width() - left, tile_size), min(@height() - top, tile_size))
   var input = Reader.new(@file.tiles[top / tile_size * tiles_along(@width()) + left / tile_size])
-  measured = holes.read(inside, edit input)
+  measured = holes.read(@inside(left, top), edit input)
   (measured, PatchReader.new(input))
+}
+
+// Returns the pixels that the picture covers, in the tile whose top left pixel is (left, top).
+inline fn Scan.inside(self, left: Size, top: Size) -> Mask {
+  require left < @width(), top < @height()
+
+  top_left(min(@width() - left, tile_size), min(@height() - top, tile_size))
 }
