@@ -31,6 +31,7 @@ fn main() {
   pixels = timing.inputs(List.filled_by(1000, _ => (rng.below(640), rng.below(480))))
   doorway = timing.inputs([taps_at([780.0, 1200.0, 3800.0], [1850.0, 1210.0, 3800.0])])
   sofa = timing.inputs([taps_at([-1420.0, 2200.0, 2850.0], [430.0, 2210.0, 2850.0])])
+  person = timing.inputs([((290, 90), (349, 409))])
   for case in cases {
     scan = Scan.open(case.file)
     with_camera = Scan.open(depthplanes.pack(case.picture, case.tolerance, sensor.camera()))
@@ -45,6 +46,7 @@ fn main() {
       bench.time("one depth", pixels, ((x, y)) => scan.depth_at(x, y))
       bench.time("opening", doorway, ((from, to)) => with_camera.measure_opening(from, to))
       bench.time("thing", sofa, ((from, to)) => with_camera.measure_thing(from, to))
+      bench.time("blank", person, ((from, to)) => scan.blank(from, to))
     })
 
     Console.print("{case.name}: {case.file.size.with_commas()} bytes\n{report.text()}")

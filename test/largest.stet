@@ -1,6 +1,6 @@
 // Runs the widest and the tallest pictures, and a large photo's size, through each call, and
-// then the pictures on each side of the limit for unpacking. Last, it measures a doorway in a
-// picture that's over that limit.
+// then the pictures on each side of the limit for unpacking. Last, it measures a doorway and
+// blanks a corner in pictures that are over that limit.
 
 import depthplanes { Camera, Picture, Scan, Tolerance, TooLarge }
 
@@ -10,6 +10,7 @@ fn main() {
   try_size(4032, 3024)
   try_the_limit()
   try_a_doorway()
+  try_blanking()
 }
 
 fn blank(width: Int, height: Int) -> Scan {
@@ -48,6 +49,19 @@ fn try_a_doorway() {
   panic("a picture over the limit was unpacked")
 }
 
+fn try_blanking() {
+  wall = Picture.new(10_000, 5001, List.filled(10_000 * 5001, u16(2000)))
+  before = Scan.open(depthplanes.pack(wall, Tolerance.exact()))
+  after = Scan.open(before.blank((9990, 4990), (9999, 5000)))
+  if after.depth_at(9999, 5000) is not none { panic("a blanked pixel has a reading") }
+  if after.depth_at(9989, 5000) != 2000 { panic("the wall has moved") }
+
+  emptied = Scan.open(after.blank((0, 0), (9999, 5000)))
+  if not emptied.outlines().is_empty() { panic("a blanked picture has a reading") }
+  _ = after.unpack() catch TooLarge(_) { return }
+  panic("a picture over the limit was unpacked")
+}
+
 // Sloping stripes at three distances, with a pattern of holes.
 fn depth_at(x: Int, y: Int) -> u16 {
   if (7 * x + 13 * y) % 1009 == 1 {
@@ -71,6 +85,14 @@ fn try_size(width: Int, height: Int) {
   }
 
   if 50 * file.size > 2 * width * height { panic("the file is over 2% of the picture") }
+
+  framed = Scan.open(scan.blank((1, 1), (right - 1, bottom - 1))).unpack()
+  for i, depth in framed.depths {
+    is_blanked = 0 < i % width < right and 0 < i / width < bottom
+    if depth != if is_blanked { 0 } else { stored.depths[i] } {
+      panic("a pixel is blanked wrongly")
+    }
+  }
 
   diagonal = scan.measure((0, 0), (right, bottom))
   gap = scan.measure_opening((0, 0), (right, bottom))
