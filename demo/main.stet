@@ -1,5 +1,5 @@
 // Packs a scan of a living room, measures the sofa and the doorway from the packed bytes, and says
-// whether one goes through the other.
+// whether one goes through the other. Last, it blanks a safe that the crew isn't to see.
 
 import depthplanes { Range, Scan, Tolerance, Verdict }
 import ./room { Point, Sensor }
@@ -60,6 +60,21 @@ fn verdict_on(plan: Plan, length: Range, width: Range, height: Range) -> Verdict
 
 fn about(size: F64) -> Range { Range.new(size - 5.0, size + 5.0) }
 
+// The safe is on the shelf. The rectangle leaves some room around it, so that no edge of it shows.
+const around_the_safe = Taps { from: [-970.0, 380.0, 3600.0], to: [-490.0, 790.0, 3600.0] }
+const on_the_safe: Point = [-750.0, 570.0, 3600.0]
+
+fn without_the_safe(scan: Scan) -> List<u8> {
+  scan.blank(sensor.pixel_of(around_the_safe.from), sensor.pixel_of(around_the_safe.to))
+}
+
+fn reading_at(scan: Scan, pixel: (Int, Int)) -> Text {
+  match scan.depth_at(pixel.0, pixel.1) {
+    some(depth) => "is {depth} mm away"
+    none => "has no reading"
+  }
+}
+
 fn main() {
   // The surveyor packs the picture. These bytes are the whole file.
   picture = sensor.capture()
@@ -70,10 +85,7 @@ fn main() {
 
   // The mover opens it, and asks about a few pixels without unpacking the rest.
   scan = Scan.open(file)
-  match scan.depth_at(320, 240) {
-    some(depth) => Console.print("the middle of the picture is {depth} mm away")
-    none => Console.print("the middle of the picture has no reading")
-  }
+  Console.print("the middle of the picture {reading_at(scan, (320, 240))}")
 
   for thing in things {
     length = scan.measure(sensor.pixel_of(thing.from), sensor.pixel_of(thing.to))
@@ -90,4 +102,12 @@ fn main() {
   for plan in plans {
     Console.print("{plan.name}: {verdict_on(plan, length, width, height)}")
   }
+
+  // The office has only the file, and makes another one for the crew.
+  for_the_crew = Scan.open(without_the_safe(scan))
+  safe = sensor.pixel_of(on_the_safe)
+  Console.print("the safe {reading_at(scan, safe)}")
+  Console.print("once it's blanked, it {reading_at(for_the_crew, safe)}")
+  Console.print("{scan.outlines().size} squares became {for_the_crew.outlines().size}")
+  Console.print("the doorway is still {opening_between(for_the_crew, beside_the_doorway)} wide")
 }

@@ -37,3 +37,15 @@ test "rough taps give ranges that hold the real sizes, and each plan gets anothe
   expect plans.map(plan => verdict_on(plan, length, width, height))
     == [:unsure, :passes, :too_large]
 }
+
+test "blanking hides all of the safe, and leaves the doorway as it was" {
+  scan = Scan.open(depthplanes.pack(sensor.capture(), Tolerance.standard(), sensor.camera()))
+  blanked = Scan.open(without_the_safe(scan))
+  expect reading_at(scan, sensor.pixel_of(on_the_safe)) != "has no reading"
+  for i in 0..8 {
+    corner = [[-900.0, -600.0][i % 2], [450.0, 700.0][i / 2 % 2], [3600.0, 3800.0][i / 4]]
+    expect reading_at(blanked, sensor.pixel_of(corner)) == "has no reading"
+  }
+
+  expect opening_between(blanked, beside_the_doorway) == opening_between(scan, beside_the_doorway)
+}
