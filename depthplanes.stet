@@ -15,6 +15,7 @@ import ./src/ladder { Ladder }
 import ./src/patches { tile_depth }
 import ./src/picture
 import ./src/range
+import ./src/rectangle { is_between }
 import ./src/scan
 import ./src/square { Place, tile_size, top_left }
 import ./src/tile { Tile }
@@ -146,6 +147,33 @@ pub proof fn ranges_survive_packing(
   one_pixel_is_kept(original, opened, from)
   one_pixel_is_kept(original, opened, to)
   track_can_be_read(original, opened, Track.through(from, to))
+}
+
+// What `pack` returns could be of its picture, which is all that `measure`, `measure_opening` and
+// `measure_thing` need to be right about that picture.
+pub proof fn packing_is_faithful(original: Picture, allowed: Tolerance, taken_by: Camera?) {
+  claim Scan.open(pack(original, allowed, taken_by)).could_be_of(original)
+}
+
+// Blanking such a file works, and adds no error. The new file could be of the same picture without
+// the rectangle's readings, so this goes on holding however often it's blanked.
+pub proof fn blanking_is_faithful(
+  opened: Scan,
+  original: Picture,
+  from: (Int, Int),
+  to: (Int, Int),
+  rest: Picture,
+) {
+  spec (width, height) = (original.width, original.height)
+
+  require opened.could_be_of(original), is_inside(from, width, height), is_inside(to, width, height)
+  require rest.width == width, rest.height == height
+  require every x in 0..width, y in 0..height {
+    rest.depth_or_zero(x, y)
+      == if is_between(from, to, x, y) { 0 } else { original.depth_or_zero(x, y) }
+  }
+
+  claim Scan.open(opened.blank(from, to)).could_be_of(rest)
 }
 
 fn pack_unchecked(original: Picture, allowed: Tolerance, taken_by: Camera?) -> List<u8> {

@@ -35,7 +35,7 @@ pub data Header {
 pub fn tiles_along(side: Side) -> Int { (side + tile_size - 1) / tile_size }
 
 // A tile of 4,096 separate planes takes about 20 KB.
-pub type TileBytes = List<u8> where it.size < 1 << 24
+pub type TileBytes = List<u8> where 0 < it.size < 1 << 24
 
 pub data Container { header: Header, tiles: List<TileBytes> }
   where tiles.size == tiles_along(header.width) * tiles_along(header.height)
@@ -59,7 +59,7 @@ pub spec fn is_sealed(file: [u8]) -> Bool {
 }
 
 pub fn Container.write(self) -> List<u8> {
-  claim if every tile in @tiles { not tile.is_empty() } { @is_held_by(result) }
+  claim @is_held_by(result)
 
   var output = Writer.new()
   @header.write(edit output)

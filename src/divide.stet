@@ -16,6 +16,7 @@ pub type Division = Map<Square, Patch>
 // decoded from `earlier`, its patches are tried as well, so that none of its squares is split.
 pub fn pack_tile(tile: Tile, earlier: Division = Map()) -> List<u8> {
   proved require tile.has_readings_inside()
+  proved require is_kept_by_all(tile, earlier), can_cover(tile, earlier, Square.whole_tile())
   claim 0 < result.size < 1 << 24
   claim never panics except ["deep recursion"]
 
@@ -43,6 +44,7 @@ fn divide(
   edit output: PatchWriter,
 ) {
   proved require tile.has_readings_inside(), one_plane == tile.fit_plane(square, tile.inside)
+  proved require is_kept_by_all(tile, earlier), can_cover(tile, earlier, square)
 
   // Each patch that's written keeps the promise at every pixel of its square.
   claim before PatchWriter.cover(_, covered, patch) { tile.is_kept_by(patch, covered) }
@@ -52,6 +54,8 @@ fn divide(
   claim before PatchWriter.split(_, split) {
     tile.fit_plane(split, tile.inside) is none and two_planes.fit(square: split) returned none
   }
+
+  claim before PatchWriter.split(_, split) { not earlier.has(split) }
 
   claim before two_planes.fit(_, tried, planes) {
     tried.size > 1
@@ -75,11 +79,17 @@ fn divide(
 
   // A plane that's no longer needed has to go, since it shows what was blanked.
   kept = earlier.get(square)
+  prove if kept is some(patch) { tile.is_kept_by(patch, square) }
   if kept is some(patch) and tile.one_plane_of(patch, square) is some(plane) {
+    prove every x: Place, y: Place {
+      if square.has(x, y) { tile.allows(x, y, plane.depth_at(x, y)) }
+    }
+
     return output.cover(square, :one(plane))
   }
 
   // A single pixel always fits one plane, new or earlier, so this square has quarters.
+  proof if kept is none { can_cover_quarters(tile, earlier, square) }
   quarters = [
     tile.fit_plane(square.quarter(0), tile.inside),
     tile.fit_plane(square.quarter(1), tile.inside),
@@ -106,6 +116,39 @@ fn divide(
 
     proof quarters_are_in_order(square, index)
     divide(tile, earlier, square.quarter(index), quarters[index], edit output)
+  }
+}
+
+pub spec fn is_kept_by_all(tile: Tile, earlier: Division) -> Bool {
+  opaque
+  every square, patch in earlier { tile.is_kept_by(patch, square) }
+}
+
+// Whether splitting the square has to end, because any single pixel fits a plane, or else because
+// each reading comes to an earlier square.
+pub spec fn can_cover(tile: Tile, earlier: Division, square: Square) -> Bool {
+  opaque
+  tile.ladder.is_for(tile.tolerance) or every x: Place, y: Place {
+    if square.has(x, y) and is_in(tile.measured, x, y) { is_covered(earlier, x, y, square.size) }
+  }
+}
+
+// Whether the pixel is in an earlier square that's no larger than this.
+pub spec fn is_covered(earlier: Division, x: Place, y: Place, size: Int) -> Bool {
+  any part: Square { earlier.has(part) and part.has(x, y) and part.size <= size }
+}
+
+proof fn can_cover_quarters(tile: Tile, earlier: Division, square: Square) {
+  require can_cover(tile, earlier, square), square.meets(tile.measured), not earlier.has(square)
+  claim square.size > 1 or tile.ladder.is_for(tile.tolerance)
+  claim if square.size > 1 {
+    every index in 0..4 { can_cover(tile, earlier, square.quarter(index)) }
+  }
+
+  prove every x: Place, y: Place, part: Square {
+    if square.has(x, y) and part.has(x, y) and part.size <= square.size {
+      part == square or 2 * part.size <= square.size
+    }
   }
 }
 

@@ -229,6 +229,7 @@ pub fn Edge.write(self, square: Square, edit output: Writer) {
 pub fn Edge.read(square: Square, edit input: Reader) -> Edge fails Damaged {
   claim edge_at(input.bytes, old input.position, square)
     == if succeeds { some((result, input.position)) } else { none }
+  claim if succeeds { result.is_for(square) }
 
   b = Factor.of(input.natural()) else fail :malformed
   a = Factor.of(if b > 0 { input.signed() } else { 1 }) else fail :malformed

@@ -231,6 +231,7 @@ pub inline fn PatchReader.next(edit self, ladder: Ladder, measured: Mask) -> (Sq
     }
   }
 
+  claim if succeeds and result is some((found, patch)) { patch.is_for(ladder, found) }
   claim if fails { not is_blank(measured, from, tile_area) }
   claim if fails {
     every x: Place, y: Place { (old self).depth(ladder, measured, x, y) is none }

@@ -204,7 +204,7 @@ pub inline fn Plane.read(
 ) -> Plane fails Damaged {
   claim plane_at(input.bytes, old input.position, ladder, square, old last_rung)
     == if succeeds { some((result, input.position)) } else { none }
-  claim if succeeds { last_rung == result.rung }
+  claim if succeeds { last_rung == result.rung and result.is_for(ladder, square) }
 
   rung = last_rung + input.signed()
   fine = Int(input.field(fine_bits(square)))

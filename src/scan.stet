@@ -1,22 +1,22 @@
 // A packed picture that's open for reading.
 
-part blank, proofs/scan
+part blank, proofs/blank, proofs/scan
 
 import ./bits { Reader }
 import ./camera { Camera, Length, Reading, is_narrow, length_between }
 import ./canvas { Canvas }
 import ./container { Container, Header, TileBytes, is_sealed, tiles_along }
 import ./damaged { Damaged }
-import ./divide { Division }
+import ./divide { Division, can_cover, is_covered, is_kept_by_all }
 import ./frame { Frame, Point, Spot, are_sane, could_be, frames_are_sane, is_sane_ray }
 import ./holes
 import ./ladder { Ladder }
 import ./opening
-import ./patches { PatchReader, tile_depth }
+import ./patches { Patch, PatchReader, tile_depth }
 import ./picture { Picture, Side, is_kept }
 import ./range { Range }
-import ./rectangle { Rectangle }
-import ./square { Mask, Place, has_its_turns, is_in, tile_area, tile_size, top_left, turn }
+import ./rectangle { Rectangle, is_between }
+import ./square { Mask, Place, Square, has_its_turns, is_in, tile_area, tile_size, top_left, turn }
 import ./thing
 import ./tile { Tile }
 import ./tolerance { Tolerance }
@@ -462,9 +462,13 @@ fn Scan.paint_tile(self, left: Size, top: Size, edit canvas: Canvas) -> Mask fai
   claim never panics
   claim terminates
   claim if succeeds { @is_painted(canvas, result, left, top) }
-  claim if fails {
-    any x in 0..@width(), y in 0..@height() { @stored(x, y) is none }
+  claim if succeeds {
+    every x: Place, y: Place {
+      if is_in(result, x, y) { left + x < @width() and top + y < @height() }
+    }
   }
+
+  claim fails == @is_broken(left, top)
 
   var (measured, patches) = @open_tile(left, top)
   spec first = patches

@@ -140,6 +140,12 @@ pub fn Tile.load_decoded(edit self, canvas: Canvas, measured: Mask, inside: Mask
 
   @inside = inside
   for y in 0..tile_size {
+    invariant every x: Place, done: Place {
+      if done < y {
+        @depth(x, done) == if is_in(measured, x, done) { canvas.rows[done][x] } else { 0 }
+      }
+    }
+
     var depths = [u16(0); tile_size]
     canvas.copy_row(y, measured[y], edit depths)
     @load_row(y, depths)

@@ -18,3 +18,10 @@ spec fn Scan.is_unpacked(self, depths: [u16], left: Int, top: Int, rows: Int) ->
     }
   }
 }
+
+// Whether the tile whose top left pixel is (left, top) breaks the format.
+spec fn Scan.is_broken(self, left: Int, top: Int) -> Bool {
+  any x: Place, y: Place {
+    left + x < @width() and top + y < @height() and @stored(left + x, top + y) is none
+  }
+}
