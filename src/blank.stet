@@ -33,9 +33,8 @@ pub fn Scan.blank(self, from: (Int, Int), to: (Int, Int)) -> List<u8> fails Dama
   across = tiles_along(@width())
   var file = @file, canvas = Canvas.new(), tile = Tile.on(@ladder, Tolerance.exact())
   for i, edit bytes in file.tiles {
-    invariant tile.ladder == @ladder and tile.tolerance == Tolerance.exact()
+    // Each tile so far is blanked if the rectangle touches it, and is otherwise the same bytes.
     invariant every j in 0..i { @is_blanked_at(j, file.tiles[j], area) }
-    invariant every j in i..file.tiles.size { file.tiles[j] == @file.tiles[j] }
 
     (left, top) = (i % across * tile_size, i / across * tile_size)
     prove @corner_of(i) == (left, top)

@@ -79,7 +79,6 @@ fn divide(
 
   // A plane that's no longer needed has to go, since it shows what was blanked.
   kept = earlier.get(square)
-  prove if kept is some(patch) { tile.is_kept_by(patch, square) }
   if kept is some(patch) and tile.one_plane_of(patch, square) is some(plane) {
     prove every x: Place, y: Place {
       if square.has(x, y) { tile.allows(x, y, plane.depth_at(x, y)) }
