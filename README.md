@@ -33,6 +33,7 @@ fn main() {
 | `Range.new(least, most)` | Makes a range from two known numbers, or fails with `BadRange` unless they're finite and 0 ≤ least ≤ most. |
 | `judge(sides, width, height, spare)` | Says whether a thing with three sides goes through an opening. A negative spare fails with `NegativeSpare`. |
 | `scan.unpack(limit)` | Returns the whole picture, at 2 bytes a pixel. One of more than `limit` pixels fails with `TooLarge`, which gives the width, the height and the limit. Left out, the limit is 50,000,000, since a blank picture of 8 GB packs to under 2 MB. No other call has a limit. |
+| `scan.blank(from, to)` | Returns the bytes of a new file that has no readings in a rectangle (see below). |
 | `scan.outlines()` | Lists the squares, and whether each has one plane or two. |
 
 An end's *leeway* is the most that its stored depth can be off, which is 16 mm at 2 m with the standard tolerance. A length's margin is the most that it changes if each end moves along its own ray by up to its leeway. So a length across the view has a narrow margin, and one in depth or between neighboring pixels has about both leeways.
@@ -43,7 +44,7 @@ At m meters, a `Tolerance` allows `base + per_meter * m + per_square_meter * m *
 
 If your sensor marks a bad reading as 65,535, change those to 0 first. With a `per_square_meter` of 15 or more, one such reading gives the room's lengths margins of over 100 m.
 
-demo/main.stet scans a made-up living room, measures its sofa and doorway, and says whether the sofa passes. Build and run it with `stet build demo/main.stet -o tmp/demo && tmp/demo`. The format is described at the top of src/container.stet.
+demo/main.stet scans a made-up living room, measures its sofa and doorway, says whether the sofa passes, and blanks a safe. Build and run it with `stet build demo/main.stet -o tmp/demo && tmp/demo`. The format is described at the top of src/container.stet.
 
 ## Will it pass?
 `measure` needs each edge's exact pixel. These calls find the edges from rough taps.
@@ -79,6 +80,26 @@ Both calls fail as `measure` does, and with `BadTaps` for two taps on one pixel 
 - Glass isn't seen. A depth sensor looks through it or gets no reading, so a glass door can measure as an opening.
 - Tilting isn't tried. The thing goes straight through with its sides square to the opening, so one that's too large may still go through at an angle.
 
+## Blanking something private
+`blank` removes a person or a safe from a file, without the original picture.
+
+```stet
+import movers/depthplanes { Scan }
+
+fn for_the_crew(file: [u8]) -> List<u8> { Scan.open(file).blank((290, 90), (349, 409)) }
+```
+
+The two pixels are opposite corners, in either order. No pixel of the rectangle, including its border, has a reading in the new file. Every other pixel keeps just the depth that it had, so blanking adds no error, however often it's done. The size, the tolerance and the camera stay the same, and so does the scan that's open.
+
+**A blanked obstacle is no longer seen, so an opening can measure wider than it is.** A doorway with a post in it goes from 473 to 748 mm at the least once the post is blanked, and a sofa that doesn't fit could then seem to pass. Measure before you blank, or tell the crew.
+
+Each tile that the rectangle touches is divided afresh, and the others are copied unread, so it works on a picture that's too large to unpack. It fails with `Outside` for a corner that isn't in the picture, and with `Damaged` if a tile that it touches breaks the format.
+
+**What's left to see.** In a file that was packed exactly, the new tiles depend only on the readings that are left. Any other file can keep these traces:
+- A wall's pieces are joined only where that moves no depth, since a depth may already be at the end of its tolerance. Pieces that remain hint at where something stood. In the tests, a wall of 80 tiles with a person in front goes from 116 squares to 86 with the standard tolerance, and to 80 if it's exact.
+- A plane or an edge that's still needed outside the rectangle may be kept as it was, and shows how that surface went on inside, as far as its square reaches. So leave some room around what's private. Whole tiles, which start at multiples of 64, leave neither of these traces.
+- With a steep tolerance, a file records its furthest reading for the sake of its margins. That number stays, even if the reading is blanked.
+
 ## Speed
 These are from bench/main.stet, for 640 by 480 on one core of a Xeon server. No real sensor's pictures have been tried, and their ragged edges will take more room than the demo's.
 
@@ -90,6 +111,8 @@ These are from bench/main.stet, for 640 by 480 on one core of a Xeon server. No 
 | Pure noise | 597,464 | 230 ms | 8 ms | 40 µs |
 
 The room's doorway or sofa takes from 1 to 10 ms to measure from rough taps. That time goes by the number of pixels along the line, and the slowest that was tried took 11 s, for 65,535 pixels of noise.
+
+Blanking 60 by 320 pixels takes 1 ms in the room, and 25 ms in pure noise. That time goes by the tiles that are touched, and nearly all of a wall of 65,535 by 65,535 took 10 s.
 
 ## How sure each promise is
 The proofs cover every picture, tolerance and file. They don't cover running out of memory or stack, and they take the claims of Stet's own libraries as given.
@@ -107,6 +130,9 @@ The proofs cover every picture, tolerance and file. They don't cover running out
 - For the same pixels, the margin is no wider than some move within the two leeways changes the length, plus 0.01 mm. Any pixel with a reading is 0 ± 0 mm from itself.
 - If a picture was packed with its camera, an opening or a thing can be measured from any two different pixels with readings, with any reach of 1 or more. The range contains the one that the original's depths give, with both rounded to 0.001 mm, and a thing has a most only if the original's has. That's proved if the pixels that are read are within 89.9 degrees of the axis. The original's range is stated with the package's own formulas for one exact tape, and that those are the right geometry is only tested.
 - Those two calls fail just when there's no camera, a tap has no reading or is outside the picture, the taps are one pixel, the reach is under 1, or a pixel that they need on the line can't be read.
+- What `blank` returns opens, and has the same size, tolerance and camera. No pixel of the rectangle has a reading, and every other pixel reads just as it did before, even in a stranger's file. It fails just when a corner is outside the picture, or a tile that the rectangle touches can't be read.
+- A file from `pack` can be blanked any number of times, and each reading that's left is still within the tolerance of what was measured. Its margins and ranges then hold for the original without the blanked readings.
+- No file or rectangle can make `blank` panic or run forever. It uses `pack`'s recursion, whose room on the stack is only tested.
 - `judge` gives the verdict that's described above, and fails just for a negative spare. If each range is replaced by one that contains it, the verdict stays the same or becomes unsure. `Range.new` accepts just the numbers that are described, and keeps them.
 - `unpack` fails with `TooLarge` just when the picture has more pixels than the limit, which is 50,000,000 unless another is given. Its list of depths is never larger than the limit, even in a call that then fails.
 - No bytes can make `open`, `depth_at`, `measure`, `measure_opening`, `measure_thing`, `unpack` or `outlines` panic or run forever, and nor can any taps or reach. `open` refuses a file whose signature or checksum is wrong.
@@ -124,6 +150,7 @@ The proofs cover every picture, tolerance and file. They don't cover running out
 - An exact file gives just the original's range for an opening or a thing, and an opening always has a most. That's compared with a slow version that was written from the rules, which also checks the line's pixels, the marks on the tape and which readings are solid.
 - Any other file's range is little wider than the leeways force. In the tests' doorways and sofas at 3.2 m, each end is within 8 mm of the furthest that a search of possible originals could move it. It can be a leeway or more wider where readings are about a reach from the tape, and there a thing can, rarely, lose a most that every original has.
 - A range prints rounded outward. Its ends are finite and in order with any camera, even beyond 89.9 degrees.
+- Blanking an exact file gives the bytes that packing the picture without those readings would. In any other, no square is split further than it was, a flat wall whose pieces have one depth is joined, and a plane that no reading needs is dropped.
 - `outlines` lists the right squares.
 - The checksum notices a flipped bit or a missing end.
 

@@ -96,3 +96,15 @@ test "a broken tile is carried over, unless the rectangle touches it" {
   (from, to) = each(((600, 470), (610, 475)), ((575, 447), (576, 448)), ((0, 0), (639, 479)))
   expect scan.blank(from, to) fails Damaged.malformed
 }
+
+test "a blanked post is no longer seen, so its opening measures wider, as README.md warns" {
+  scan = exact(wall_with([doorway, (300, 303, 3200)]))
+  expect_range(scan.measure_opening((240, 240), (400, 240)), 473.6, 486.4)
+  blanked = Scan.open(scan.blank((295, 0), (310, 479)))
+  expect_range(blanked.measure_opening((240, 240), (400, 240)), 748.8, 761.6)
+}
+
+test "with the standard tolerance, the wall keeps a few pieces, as README.md says" {
+  scan = standard(person_at_a_wall())
+  expect scan.outlines().size == 116 and Scan.open(without_the_person(scan)).outlines().size == 86
+}
