@@ -91,7 +91,7 @@ fn for_the_crew(file: [u8]) -> List<u8> { Scan.open(file).blank((290, 90), (349,
 
 The two pixels are opposite corners, in either order. No pixel of the rectangle, including its border, has a reading in the new file. Every other pixel keeps just the depth that it had, so blanking adds no error, however often it's done. The size, the tolerance and the camera stay the same, and so does the scan that's open.
 
-**A blanked obstacle is no longer seen, so an opening can measure wider than it is.** A doorway with a post in it goes from 473 to 748 mm at the least once the post is blanked, and a sofa that doesn't fit could then seem to pass. Measure before you blank, or tell the crew.
+**A blanked obstacle is no longer seen, so an opening can measure wider than it is.** A doorway in which a post leaves 480 mm measures about 755 once the post is blanked, so a sofa that doesn't fit could seem to pass. Measure before you blank, or tell the crew.
 
 Each tile that the rectangle touches is divided afresh, and the others are copied unread, so it works on a picture that's too large to unpack. It fails with `Outside` for a corner that isn't in the picture, and with `Damaged` if a tile that it touches breaks the format.
 
