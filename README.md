@@ -76,6 +76,7 @@ Both calls fail as `measure` does, and with `BadTaps` for two taps on one pixel 
 **The verdict.** A thing *passes* if two of its sides, each at its most plus the spare, are within the least width and height. It's *too large* if no two sides, each at its least plus the spare, are within the most width and height. Otherwise it's *unsure*. The spare is 0 unless you give another.
 
 **Limits.**
+- Face the wall or the thing squarely. Seen at an angle, its real size can be outside the range, above all where an edge is hidden or has no readings. At 45 degrees, a doorway of 750 mm with a person in front of one side measured at least 801 (bug 1 in REVIEWS.md).
 - Slanted taps overstate a width, since the length is along the tape. Taps that are 14 degrees off level add 23 mm to a doorway of 755, which could make a sofa seem to pass.
 - Glass isn't seen. A depth sensor looks through it or gets no reading, so a glass door can measure as an opening.
 - Tilting isn't tried. The thing goes straight through with its sides square to the opening, so one that's too large may still go through at an angle.
@@ -117,37 +118,40 @@ Blanking 60 by 320 pixels takes 1 ms in the room, and 25 ms in pure noise. That 
 ## How sure each promise is
 The proofs cover every picture, tolerance and file. They don't cover running out of memory or stack, and they take the claims of Stet's own libraries as given.
 
-**Proved.**
-- Whatever `pack` returns opens, unpacks with any limit that admits its size, and has the tolerance and the camera that were given. Every measured pixel comes back within the tolerance for its distance, missing pixels stay missing, and no measured pixel goes missing.
-- `pack` ends and never panics. Its one recursion is seven calls deep, and that the stack has room for those is only tested.
-- A square is split only after the searches for one plane and for two have both found nothing.
-  - A plane is judged to fit exactly when each of its pixels is within the tolerance. If the plane that the sums give still fits after it's rounded to the format, it's used.
-  - Two planes are tried in a square of any size that has a flat or a blank quarter, from its nearest and furthest depths and from each flat quarter. An edge that's tried is given up only if one of its sides gets no plane.
-  - If the search sees that a guessed plane misses no pixel, or that two do with an edge that it finds, and they still fit after rounding, the square isn't split.
-  - Choosing what to try is only tested (see below).
-- If a file unpacks, even a stranger's, `depth_at` gives the same depth for every pixel. Its answer depends only on the header and that pixel's tile.
-- If the file has a camera, any two pixels with readings can be measured, and the same length in the original picture is within the margin, plus 0.001 mm for the rounding of floats. That last part is proved for pixels within 89.9 degrees of the camera's axis.
-- For the same pixels, the margin is no wider than some move within the two leeways changes the length, plus 0.01 mm. Any pixel with a reading is 0 ± 0 mm from itself.
-- If a picture was packed with its camera, an opening or a thing can be measured from any two different pixels with readings, with any reach of 1 or more. The range contains the one that the original's depths give, with both rounded to 0.001 mm, and a thing has a most only if the original's has. That's proved if the pixels that are read are within 89.9 degrees of the axis. The original's range is stated with the package's own formulas for one exact tape, and that those are the right geometry is only tested.
-- Those two calls fail just when there's no camera, a tap has no reading or is outside the picture, the taps are one pixel, the reach is under 1, or a pixel that they need on the line can't be read.
-- What `blank` returns opens, and has the same size, tolerance and camera. No pixel of the rectangle has a reading, and every other pixel reads just as it did before, even in a stranger's file. It fails just when a corner is outside the picture, or a tile that the rectangle touches can't be read.
-- A file from `pack` can be blanked any number of times, and each reading that's left is still within the tolerance of what was measured. Its margins and ranges then hold for the original without the blanked readings.
-- No file or rectangle can make `blank` panic or run forever. It uses `pack`'s recursion, whose room on the stack is only tested.
-- `judge` gives the verdict that's described above, and fails just for a negative spare. If each range is replaced by one that contains it, the verdict stays the same or becomes unsure. `Range.new` accepts just the numbers that are described, and keeps them.
-- `unpack` fails with `TooLarge` just when the picture has more pixels than the limit, which is 50,000,000 unless another is given. Its list of depths is never larger than the limit, even in a call that then fails.
-- No bytes can make `open`, `depth_at`, `measure`, `measure_opening`, `measure_thing`, `unpack` or `outlines` panic or run forever, and nor can any taps or reach. `open` refuses a file whose signature or checksum is wrong.
-- `Camera.new` never panics. It accepts just the numbers that a `Camera` can hold and keeps them as they are, or else names the first wrong one.
+**Proved, for packing and reading.**
+- Whatever `pack` returns opens and unpacks, given a limit that admits its size, and has the tolerance and the camera that were given. Every measured pixel comes back within the tolerance for its distance, missing pixels stay missing, and no measured pixel goes missing.
 - The allowed error never shrinks with distance.
+- A square is split only after the searches for one plane and for two have both found nothing. They try the square's least-squares plane, and then pairs of planes if a quarter of it is flat or blank. They can miss a fit that exists, and how well they choose is only tested.
+- If a file unpacks, even a stranger's, `depth_at` gives the same depth for every pixel. Its answer depends only on the header and that pixel's tile.
+- `unpack` fails with `TooLarge` just when the picture has more pixels than the limit, which is 50,000,000 unless another is given. It never makes room for more depths than that.
+- `open` refuses a file whose signature or checksum is wrong.
+
+**Proved, for measuring.** These compare a file with the picture that was packed, and not with the real room. The rules on margins and ranges are proved for pixels within 89.9 degrees of the camera's axis.
+- If the file has a camera, any two pixels with readings can be measured. The same length in the original picture is within the margin, give or take 0.001 mm.
+- The margin is no wider than the two leeways can make the error, plus 0.01 mm. That the leeways themselves are narrow is only tested. A pixel with a reading is 0 ± 0 mm from itself.
+- The range for an opening or a thing contains the one that the original's depths give by the same formulas, to 0.001 mm. A thing has a most only if the original's has. So packing never narrows a range, but it isn't proved that a range holds the real size, and at an angle it may not (see "Limits").
+- Those two calls fail just when there's no camera, a tap has no reading or is outside the picture, the taps are one pixel, the reach is under 1, or a pixel that they need on the line can't be read.
+- `judge` gives the verdict that's described above, and fails just for a negative spare. Widening the ranges can change a verdict only to unsure.
+- `Camera.new` and `Range.new` accept just the numbers that are described above, and keep them as they are. `Camera.new` names the first wrong one.
+
+**Proved, for blanking.** These are about the depths that the new file gives. It isn't proved that its bytes hide what was blanked, and they can keep traces (see "What's left to see").
+- What `blank` returns opens, and has the same size, tolerance and camera. No pixel of the rectangle has a reading, and every other pixel reads just as it did before, even in a stranger's file.
+- It fails just when a corner is outside the picture, or a tile that the rectangle touches can't be read.
+- A file from `pack` can be blanked any number of times, and each reading that's left is still within the tolerance of what was measured. Its margins and ranges then hold for the original without the blanked readings.
+
+**Proved not to crash.**
+- No input can make `pack`, `open`, `depth_at`, `measure`, `measure_opening`, `measure_thing`, `unpack`, `outlines` or `blank` panic or run forever. `Camera.new`, `Range.new` and `judge` never panic.
+- Memory and stack are left out. `pack` and `blank` recurse seven calls deep, and that there's room for those is only tested. `outlines` has no limit, and a stranger's file of 8.6 MB made it take 1.3 GB.
 
 **Also checked on every call.** `pack` still unpacks its own bytes and compares them with the picture. That's proved never to fail, and is there in case of a fault in the machine.
 
 **Only tested.**
-- The search makes good choices. That covers the least-squares arithmetic, rounding a plane to the format, moving it nearer or further, guessing and refining two planes, seeing which pixels a guess misses, and finding an edge where there is one. A slip there would make files larger, and couldn't make a depth wrong. The tests have steps at any angle in squares of every size, corners in whole tiles, and the room's two smaller sizes above.
+- The search makes good choices. That covers the least-squares arithmetic, rounding a plane to the format, moving it nearer or further, guessing and refining two planes, seeing which pixels a guess misses, and finding an edge where there is one. A slip there would make files larger, and couldn't make a depth wrong. In an exact file, a hole does sometimes split a sloping wall (bug 2 in REVIEWS.md). The tests have steps at any angle in squares of every size, corners in whole tiles, and the room's two smaller sizes above.
 - The format is as it's described, and the first version's files still read the same. The proofs share the arithmetic of planes and edges with the code, so `unpack` is also compared with a slow reader that was written from the format's description, and on a saved file.
-- In a file that this version packed, each end of a length adds to its margin at most twice the tolerance of the furthest reading that it could stand for, along its ray. The proof that a margin is narrow takes the leeways as `Tolerance.margin` gives them.
+- In a file that this version packed, each end of a length adds to its margin at most twice the tolerance of the furthest reading that it could stand for, along its ray.
 - A file that was packed exactly has margins of just 0.
 - A margin also holds for pixels beyond 89.9 degrees, and when the length is rounded for printing.
-- An exact file gives just the original's range for an opening or a thing, and an opening always has a most. That's compared with a slow version that was written from the rules, which also checks the line's pixels, the marks on the tape and which readings are solid.
+- The formulas for an opening or a thing follow the rules under "Will it pass?". An exact file gives just the original's range, and an opening always has a most. That's compared with a slow version that was written from the rules, which also checks the line's pixels, the marks on the tape and which readings are solid.
 - Any other file's range is little wider than the leeways force. In the tests' doorways and sofas at 3.2 m, each end is within 8 mm of the furthest that a search of possible originals could move it. It can be a leeway or more wider where readings are about a reach from the tape, and there a thing can, rarely, lose a most that every original has.
 - A range prints rounded outward. Its ends are finite and in order with any camera, even beyond 89.9 degrees.
 - Blanking an exact file gives the bytes that packing the picture without those readings would. In any other, no square is split further than it was, a flat wall whose pieces have one depth is joined, and a plane that no reading needs is dropped.
