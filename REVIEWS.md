@@ -33,3 +33,44 @@ Unless a case says otherwise, the picture is 640 by 480 with all rows alike, and
 - 1,000 pairs of rough taps on its sofa, doorway and safe. The standard file's range always held the real size, though the safe, whose front is 200 mm from the wall, never had a most.
 - A search for a thing that loses a most which every original has, as README.md says can happen. I found none.
 - Margins at 1,200 drawn tolerances, verdicts that tie at a fraction of a millimeter, files cut short, doubled or lengthened, and README.md's examples from another project.
+
+## 2027-01-07, a second look, of 270449e
+The code, the picture's size and the camera are as in the review above. Every wall here faces the camera squarely, as README.md asks. "The sofa" is case 4 of the ticket on rough taps (6fa825e): 2400 in columns 122 to 169 and 470 to 518, 2900 between them, and 3200 elsewhere. It measures 1900.8 to 1910.4. The numbers go on from the review above.
+
+### Bugs
+Bugs 3 and 4 seem to follow that ticket's rules, as bug 1 does, so a cure needs the owner to change them.
+
+**3. Something shallow that hides an edge is taken for the edge, and a sofa that doesn't fit passes.**
+- Input: a wall at 3200 and a doorway at 4700 in columns 508 to 624, packed exactly. A radiator at 3060 fills columns 470 to 507. It stands 140 mm out from the wall and ends 53 mm short of the jamb, so it just hides that strip of wall. Measure the opening from (455, 240) to (632, 240). Then judge a thing of 790 by 1900 by 1900 against that width and a height of 2000.
+- Right answer: a range that holds the doorway's 749 mm, and so not "passes". Without the radiator it's 742.4 to 755.2 and "too large", and with the radiator at 3049 it's 742.4 to 998.4. README.md says that a range allows "for edges that are hidden".
+- What it did: 795.2 to 807.7, and **passes**. A radiator that stands out only 40 mm gave a least of 757.5. At the standard tolerance, the leeways covered the error in these doorways.
+- A thing comes out too short, and that shows at the standard tolerance too. Put a box at 2310 in the sofa's columns 500 to 518, and tap (130, 350) and (490, 350). README.md says that there's no most "if something in front may hide an end". It gave 1865.1 to 1874.5 from an exact file, and 1845.5 to 1894.4 from a standard one. With other sides of 700 and 2200, both **pass** an opening of 750 by 1895.
+
+**4. Blanking, or a stretch with no readings, joins a thing to its neighbor, and a sofa that fits is too large.**
+- Input: the sofa, with a cabinet at 2400 in columns 540 to 620, which is 100 mm from its end. A person at 1500 stands in columns 519 to 539. Blank from (519, 0) to (539, 479), and measure the thing from (130, 350) to (505, 350). Judge it, with other sides of 700 and 2200, against an opening of 750 by 2000.
+- Right answer: a range that holds the sofa's length. It's "at least 1900 mm" before blanking, and with no person it's 1900.8 to 1910.4 and passes. README.md says that a range allows for edges that "have no readings", and only that a neighbor that *touches* is counted. Its warning about blanking is only about openings.
+- What it did: 2390.4 to 2400.0 (2366.2 to 2423.9 at the standard tolerance), and **too large**. It's the same with no person and no blanking if those columns have no readings, as when the wall in a narrow gap is in the sensor's shadow.
+
+**5. Minor: an exact fit with room to spare can be "too large".**
+- Input: judge a thing of 510.16 by 1900 by 2500 against an opening of 515.16 by 2000, with 5 to spare. Each range has the same least and most.
+- Right answer: "passes", since 510.16 and 5 are within 515.16. With 510.15 and 515.15 it does pass.
+- What it did: **too large**. It happened in 840 of 7,992 ties in thousandths of a millimeter, most of them chosen to straddle a power of two, and in no tie in tenths.
+
+**6. Minor: a whole length in an exact file can print with a margin.**
+- Input: a wall at 3200, packed exactly. Measure from (250, 240) to (370, 240).
+- Right answer: "768 ± 0 mm", as it prints from (260, 240) to (380, 240). The margin is 0, and the length is just 768.
+- What it did: "768 ± 1 mm". So did 1,263 of 5,839 whole lengths on that wall.
+
+### For the owner to decide
+5. **A round thing measures too small, and passes.** A drum that's 900 across has its center on the axis at 2450, with 4000 behind it. From (235, 240) to (404, 240), it's 854.0 to 863.2 (837.8 to 865.0 at the standard tolerance), and it passes a doorway of 880. Taps 30 pixels in from each side give a most of 787.3. README.md says to tap "one face", but "Limits" doesn't mention curves. Should a surface that bends away past the reach have a most?
+6. **One stray reading ends a thing.** With 2600 at just (507, 350), the sofa from (130, 350) to (505, 350) is 1843.2 to 1852.8 (1824.3 to 1870.1 at the standard tolerance). README.md says that the sensor's error comes on top, but here one pixel costs all the way from the tap to the end.
+
+### What else I tried, and found right
+- 2,500 drawn pictures with odd sizes, holes and depths from 1 to 65,535, at ten tolerances. `pack` gave the same bytes as before the blanking ticket, and files from the first version (96194bd) read the same. Blanking those old files 10,000 times removed just the rectangles.
+- 4,800 blankings of exact files, which each gave the bytes of packing afresh.
+- 7,500 tiles made from one plane, a step or a crease, at the standard tolerance. Each was one square.
+- Rough taps in 24 rooms with no noise, four sizes of picture, and a camera that's tipped and rolled. A standard file's range always held the real size. An exact file's most was under the doorway's real height nearly every time, but by no more than 3.4 mm.
+- Whether the search for a range stops too soon. In rooms from 3.2 to 6.5 m, a copy with 20,000 cuts in place of 256 moved no end by more than 11 mm.
+- 12,000 files with flipped bits and a right checksum, which were measured and blanked if they opened. None crashed or gave a range out of order.
+- Checkerboards, blinds and scattered readings at 1920 by 1080, which packed in under 3 s, and tracks of 65,535 pixels, which took under 5 s.
+- 64 tasks that packed, blanked and measured with one open scan, which gave the same answers as one at a time.
