@@ -1,6 +1,11 @@
-import depthplanes { BadTaps, Damaged, Outside, Range, Scan, Tolerance, Unmeasurable, pack }
+import depthplanes {
+  BadTaps, Damaged, Outside, Picture, Range, Scan, Tolerance, Unmeasurable, Verdict, judge, pack,
+}
 import /src/container { Container }
-import ./rooms { Band, doorway, exact, expect_between, expect_range, standard, surveyor, wall_with }
+import ./rooms {
+  Band, angled_wall_with, doorway, exact, expect_between, expect_range, just, standard, surveyor,
+  wall_with,
+}
 
 fn across(scan: Scan, reach: Int = 150) -> Range {
   scan.measure_opening((240, 240), (400, 240), reach)
@@ -39,6 +44,34 @@ test "an opening with no readings may not be one" {
 
 test "a hidden jamb may be anywhere behind what hides it" {
   expect_range(across(doorway_with([(251, 280, 1500)])), 620.8, 825.6)
+}
+
+fn wardrobe_through(width: Range) -> Verdict {
+  judge([just(790.0), just(1900.0), just(1900.0)], width, just(2000.0))
+}
+
+fn angled_doorway_with(bands: [Band]) -> Picture { angled_wall_with([(275, 357, 9000)] + bands) }
+
+fn across_the_angle(scan: Scan) -> Range { scan.measure_opening((245, 240), (390, 240)) }
+
+test "a doorway is measured in a wall at an angle" {
+  range = across_the_angle(exact(angled_doorway_with([])))
+  expect_range(range, 736.86, 755.09)
+  expect wardrobe_through(range) == :too_large
+}
+
+test "a hidden jamb may be anywhere along a wall at an angle" {
+  picture = angled_doorway_with([(356, 377, 1500)])
+  range = across_the_angle(exact(picture))
+  expect wardrobe_through(range) == :unsure
+  expect_range(range, 715.78, 977.16)
+  expect_between(range, across_the_angle(standard(picture)), 640.0, 1055.0)
+}
+
+test "a jamb that's missing or blanked may be anywhere along a wall at an angle" {
+  expect_range(across_the_angle(exact(angled_doorway_with([(358, 377, 0)]))), 736.84, 977.16)
+  blanked = Scan.open(exact(angled_doorway_with([])).blank((358, 0), (377, 479)))
+  expect_range(across_the_angle(blanked), 736.84, 977.16)
 }
 
 test "a post leaves the wider of its two gaps" {

@@ -14,11 +14,19 @@ pub fn wall_with(bands: [Band]) -> Picture {
   drawn(640, 480, (x, _) => row[x])
 }
 
+// The same, for a wall at 45 degrees.
+pub fn angled_wall_with(bands: [Band]) -> Picture {
+  wall = List.filled_by(640, x => (x, x, (1_600_000.0 / (819.5 - F64(x))).round().to_int_clamped()))
+  wall_with(wall + bands)
+}
+
 pub const doorway: Band = (261, 378, 4700)
 
 pub fn exact(picture: Picture) -> Scan { Scan.open(pack(picture, Tolerance.exact(), surveyor)) }
 
 pub fn standard(picture: Picture) -> Scan { Scan.open(pack(picture, taken_by: surveyor)) }
+
+pub fn just(length: F64) -> Range { Range.new(length, length) }
 
 pub fn most_of(range: Range) -> F64 { range.most else F64.infinity() }
 

@@ -3,7 +3,9 @@ import depthplanes {
 }
 import /src/container { Container }
 import /src/scenes { drawn }
-import ./rooms { Band, exact, expect_between, expect_range, standard, surveyor, wall_with }
+import ./rooms {
+  Band, angled_wall_with, exact, expect_between, expect_range, standard, surveyor, wall_with,
+}
 
 fn sofa_with(bands: [Band]) -> Picture { wall_with([(122, 518, 2400), (170, 469, 2900)] + bands) }
 
@@ -21,6 +23,13 @@ test "a sofa is measured from a tap on each arm, in either order" {
 
 test "missing pixels are passed, and raise the most if they're at the end" {
   expect_range(along(exact(sofa_with([(510, 510, 0), (519, 521, 0)]))), 1900.8, 1924.8)
+}
+
+test "an end with no readings may be anywhere along a thing at an angle" {
+  around: List<Band> = [(0, 271, 9000), (361, 639, 9000)]
+  (whole, holed) = (angled_wall_with(around), angled_wall_with(around + [(346, 360, 0)]))
+  expect_range(exact(holed).measure_thing((280, 240), (340, 240)), 636.09, 809.68)
+  expect_range(exact(whole).measure_thing((280, 240), (340, 240)), 791.7, 809.68)
 }
 
 test "there's no most if a lamp hides the end" {

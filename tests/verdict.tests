@@ -1,11 +1,10 @@
 import depthplanes { NegativeSpare, Range, Verdict, judge }
 import /src/range { measured_range }
+import ./rooms { just }
 
 fn through_the_doorway(sides: [Range; 3], spare: Int = 0) -> Verdict {
   judge(sides, Range.new(748.0, 762.0), Range.new(1966.0, 1979.0), spare)
 }
-
-fn just(length: F64) -> Range { Range.new(length, length) }
 
 test "a sofa passes, is unsure or is too large as more is spared, in any order of its sides" {
   sofa = [Range.new(1900.0, 1911.0), Range.new(880.0, 890.0), Range.new(730.0, 740.0)]
