@@ -74,6 +74,15 @@ test "a jamb that's missing or blanked may be anywhere along a wall at an angle"
   expect_range(across_the_angle(blanked), 736.84, 977.16)
 }
 
+test "a radiator that hides the wall beside a doorway doesn't widen it" {
+  door: Band = (508, 624, 4700)
+  radiator: Band = (470, 507, 3060)
+  expect_range(exact(wall_with([door])).measure_opening((455, 240), (632, 240)), 742.4, 755.2)
+  range = exact(wall_with([door, radiator])).measure_opening((455, 240), (632, 240))
+  expect wardrobe_through(range) == :unsure
+  expect_range(range, 742.4, 807.7)
+}
+
 test "a post leaves the wider of its two gaps" {
   expect_range(across(doorway_with([(300, 303, 3200)])), 473.6, 486.4)
 }

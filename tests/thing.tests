@@ -1,10 +1,10 @@
 import depthplanes {
-  BadTaps, Camera, Damaged, Outside, Picture, Range, Scan, Tolerance, Unmeasurable, pack,
+  BadTaps, Camera, Damaged, Outside, Picture, Range, Scan, Tolerance, Unmeasurable, judge, pack,
 }
 import /src/container { Container }
 import /src/scenes { drawn }
 import ./rooms {
-  Band, angled_wall_with, exact, expect_between, expect_range, standard, surveyor, wall_with,
+  Band, angled_wall_with, exact, expect_between, expect_range, just, standard, surveyor, wall_with,
 }
 
 fn sofa_with(bands: [Band]) -> Picture { wall_with([(122, 518, 2400), (170, 469, 2900)] + bands) }
@@ -30,6 +30,18 @@ test "an end with no readings may be anywhere along a thing at an angle" {
   (whole, holed) = (angled_wall_with(around), angled_wall_with(around + [(346, 360, 0)]))
   expect_range(exact(holed).measure_thing((280, 240), (340, 240)), 636.09, 809.68)
   expect_range(exact(whole).measure_thing((280, 240), (340, 240)), 791.7, 809.68)
+}
+
+test "a box in front of a sofa's end doesn't shorten it" {
+  picture = sofa_with([(500, 518, 2310)])
+  range = exact(picture).measure_thing((130, 350), (490, 350))
+  wider = standard(picture).measure_thing((130, 350), (490, 350))
+  for length in [range, wider] {
+    expect judge([length, just(700.0), just(2200.0)], just(750.0), just(1895.0)) == :unsure
+  }
+
+  expect_range(range, 1865.07, 1910.4)
+  expect_between(range, wider, 1820.0, 1955.0)
 }
 
 test "there's no most if a lamp hides the end" {
