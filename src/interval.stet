@@ -39,6 +39,14 @@ pub fn Interval.times(self, other: Interval) -> Interval {
   @scaled(other.low).hull(@scaled(other.high))
 }
 
+// The divisor has to be positive.
+pub fn Interval.over(self, divisor: Interval) -> Interval {
+  Interval {
+    low: @low / if @low < 0.0 { divisor.low } else { divisor.high },
+    high: @high / if @high < 0.0 { divisor.high } else { divisor.low },
+  }
+}
+
 pub fn Interval.squared(self) -> Interval {
   (a, b) = (@low * @low, @high * @high)
   Interval { low: if @low <= 0.0 <= @high { 0.0 } else { min(a, b) }, high: max(a, b) }

@@ -17,6 +17,10 @@ test "each result is the smallest interval that holds every answer" (
   expect a.plus(b) == around(xs.flat_map(x => ys.map(y => x + y)))
   expect a.minus(b) == around(xs.flat_map(x => ys.map(y => x - y)))
   expect a.times(b) == around(xs.flat_map(x => ys.map(y => x * y)))
+  if b.low > 0.0 {
+    expect a.over(b) == around(xs.flat_map(x => ys.map(y => x / y)))
+  }
+
   expect a.squared() == around(xs.map(x => x * x))
   expect a.negated() == around(xs.map(x => -x))
   expect a.hull(b) == around(xs + ys)

@@ -7,7 +7,7 @@ import ./gaps { Obstacle, are_finite, is_clear, longest_gap }
 import ./interval { Interval }
 import ./range { Range, measured_range }
 import ./search { Taps }
-import ./tape { Line, Sight, Tape, line_through }
+import ./tape { Line, Sight, Tape, is_sane_setback, line_through }
 
 // Whether a range contains the one for these exact readings, which run from one tap to the other.
 pub spec fn is_contained(points: [Point], frame: Frame, reach: Int, range: Range) -> Bool {
@@ -48,15 +48,18 @@ spec fn is_uncovered_onward(gap: Interval, line: Line, points: [Point]) -> Bool 
   every j in 0..points.size, i in 0..j { is_clear_of_pair(gap, line, points, i, j) }
 }
 
-// If `j` is the next pixel after solid reading `i` that isn't in front, the gap isn't between the
-// two marks that they make.
+// If `j` is the next pixel after solid reading `i` that isn't in front, the reading can be carried
+// there, and the gap is on one side of all three marks that they make.
 spec fn is_clear_of_pair(gap: Interval, line: Line, points: [Point], i: Int, j: Int) -> Bool {
   if j >= points.size or not is_waiting(line, points, i, j) or line.is_in_front(points[j]) {
     return true
   }
 
   (own, edge) = (line.own_mark(points[i]), line.mark(points[j].ray, points[i].depth))
-  (gap.high <= own and gap.high <= edge) or (own <= gap.low and edge <= gap.low)
+  carried = line.carried_mark(points[j].ray, points[i])
+  line.is_met_by(points[j].ray)
+    and ((gap.high <= own and gap.high <= edge and gap.high <= carried)
+      or (own <= gap.low and edge <= gap.low and carried <= gap.low))
 }
 
 // Whether reading `i` is solid, and all those after it and before `j` are in front.
@@ -113,7 +116,8 @@ fn longest_uncovered(tape: Tape, spots: [Spot]) -> F64 {
   }
 
   sights = sights_of(tape, spots)
-  (onward, back) = (covers_onward(tape, sights), covers_onward(tape, sights.reversed()))
+  onward = covers_onward(tape, sights) else return 0.0
+  back = covers_onward(tape, sights.reversed()) else return 0.0
   prove if tape.is_sane() and are_sane(spots) { are_finite(onward + back) }
   longest_gap(onward + back, sights[0].mark.high, sights[sights.size - 1].mark.low)
 }
@@ -131,16 +135,21 @@ fn sights_of(tape: Tape, spots: [Spot]) -> List<Sight> {
 }
 
 // Readings that could be solid, with nothing after them so far that's surely solid or behind.
-data Waiting { marks: Interval, depths: Depths }
+data Waiting { marks: Interval, depths: Depths, setbacks: Interval }
 
 // Lists what solid readings could cover, from their own marks to the next pixel that's solid or
 // behind. Where that pixel is in doubt, the readings that are waiting for it share one cover.
-fn covers_onward(tape: Tape, sights: [Sight]) -> List<Obstacle> {
+// Returns none if a reading may have no place to be carried to.
+fn covers_onward(tape: Tape, sights: [Sight]) -> List<Obstacle>? {
   spec is_sane = tape.is_sane() and are_sane_sights(sights)
 
-  claim if is_sane { are_finite(result) }
+  claim if is_sane and result is some(found) { are_finite(found) }
   claim every line: Line, points: List<Point>, gap: Interval {
-    if is_sane and tape.has(line) and allow(sights, line, points) and is_clear(gap, result) {
+    if is_sane
+        and tape.has(line)
+        and allow(sights, line, points)
+        and result is some(found)
+        and is_clear(gap, found) {
       is_uncovered_onward(gap, line, points)
     }
   }
@@ -148,7 +157,10 @@ fn covers_onward(tape: Tape, sights: [Sight]) -> List<Obstacle> {
   var covers = List<Obstacle>(), waiting: Waiting? = none
   for at, sight in sights {
     invariant if is_sane {
-      are_finite(covers) and if waiting is some(earlier) { earlier.marks.is_finite() }
+      are_finite(covers)
+        and if waiting is some(earlier) {
+          earlier.marks.is_finite() and is_sane_setback(earlier.setbacks)
+        }
     }
 
     invariant every line: Line, points: List<Point>, i: Int {
@@ -156,6 +168,7 @@ fn covers_onward(tape: Tape, sights: [Sight]) -> List<Obstacle> {
         waiting is some(earlier)
           and earlier.marks.has(line.own_mark(points[i]))
           and earlier.depths.has(points[i].depth)
+          and earlier.setbacks.has(line.setback(points[i]))
       }
     }
 
@@ -166,7 +179,8 @@ fn covers_onward(tape: Tape, sights: [Sight]) -> List<Obstacle> {
     }
 
     if waiting is some(earlier) and (sight.kinds.solid or sight.kinds.behind) {
-      cover = earlier.marks.hull(tape.mark(sight.spot.ray, earlier.depths))
+      carried = try tape.carried_mark(sight.spot.ray, earlier.setbacks)
+      cover = earlier.marks.hull(tape.mark(sight.spot.ray, earlier.depths)).hull(carried)
       covers.push(Obstacle { begins: cover.low, ends: cover.high })
     }
 
@@ -178,6 +192,11 @@ fn covers_onward(tape: Tape, sights: [Sight]) -> List<Obstacle> {
 }
 
 fn joined(waiting: Waiting?, sight: Sight) -> Waiting {
-  earlier = waiting else return Waiting { marks: sight.mark, depths: sight.spot.depths }
-  Waiting { marks: earlier.marks.hull(sight.mark), depths: earlier.depths.hull(sight.spot.depths) }
+  earlier = waiting
+    else return Waiting { marks: sight.mark, depths: sight.spot.depths, setbacks: sight.setback }
+  Waiting {
+    marks: earlier.marks.hull(sight.mark),
+    depths: earlier.depths.hull(sight.spot.depths),
+    setbacks: earlier.setbacks.hull(sight.setback),
+  }
 }

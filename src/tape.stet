@@ -12,8 +12,14 @@ import ./interval { Interval }
 // Floats may put a reading that's just at the reach this many millimeters further.
 const rounding = 1e-9
 
+// Floats may make a ray that's parallel to the tape seem to close on it, by less than this for each
+// millimeter of depth.
+const slowest_approach = 1e-12
+
 // A unit vector in the frame's plane.
 data Direction { x: Interval, y: Interval }
+
+fn Direction.dot(self, x: F64, y: F64) -> Interval { @x.scaled(x).plus(@y.scaled(y)) }
 
 pub type Tape {
   pub readonly first: Depths,
@@ -66,6 +72,24 @@ pub spec fn Line.is_in_front(self, point: Point) -> Bool {
 spec fn Line.is_nearer(self, point: Point) -> Bool {
   opaque
   @away(point) < 0.0
+}
+
+pub spec fn Line.setback(self, point: Point) -> F64 {
+  opaque
+  max(@away(point), 0.0)
+}
+
+spec fn Line.approach(self, ray: Ray) -> F64 { @cosine * ray.x + -@sine * ray.y }
+
+pub spec fn Line.is_met_by(self, ray: Ray) -> Bool {
+  opaque
+  @approach(ray) > 0.0
+}
+
+pub spec fn Line.carried_mark(self, ray: Ray, point: Point) -> F64 {
+  opaque
+  (F64(@first) * (@stretch * ray.y) + (@sine * ray.x + @cosine * ray.y) * @setback(point))
+    / @approach(ray)
 }
 
 pub spec fn are_apart(first: Point, second: Point, reach: Int) -> Bool {
@@ -167,6 +191,52 @@ fn Tape.measure(self, direction: Direction, ray: Ray, depths: Depths) -> Interva
   between_rays.plus(along_ray)
 }
 
+// Returns how far a reading is beyond the plane that divides the tape's two sides. That's 0 for one
+// on the camera's side.
+pub fn Tape.setback(self, spot: Spot) -> Interval {
+  claim if @is_sane() and is_sane_ray(spot.ray) { is_sane_setback(result) } by {
+    measure_is_sane(self, @away, spot.ray, spot.depths)
+  }
+
+  claim every line: Line, point: Point {
+    if @has(line) and is_sane_ray(spot.ray) and spot.has(point) { result.has(line.setback(point)) }
+  } by {
+    measure_holds(self, line, @away, line.cosine, -line.sine, spot.ray, spot.depths, point.depth)
+  }
+
+  away = @measure(@away, spot.ray, spot.depths)
+  Interval { low: max(away.low, 0.0), high: max(away.high, 0.0) }
+}
+
+pub spec fn is_sane_setback(setback: Interval) -> Bool { setback.is_within(1e22) }
+
+// Carries a reading to another pixel: returns the mark of the point on that pixel's ray that's just
+// `setback` beyond the dividing plane, or none if the ray may never get there.
+pub fn Tape.carried_mark(self, ray: Ray, setback: Interval) -> Interval? {
+  spec is_sane = @is_sane() and is_sane_ray(ray) and is_sane_setback(setback)
+
+  claim if is_sane and result is some(mark) { mark.is_finite() } by {
+    carrying_is_sane(self, ray, setback)
+  }
+
+  claim every line: Line, point: Point {
+    if is_sane and @has(line) and setback.has(line.setback(point)) and result is some(mark) {
+      line.is_met_by(ray) and mark.has(line.carried_mark(ray, point))
+    }
+  } by {
+    carrying_holds(self, line, ray, setback, point)
+  }
+
+  approach = @away.dot(ray.x, ray.y)
+  if approach.low < slowest_approach { return none }
+
+  // Once they're divided, the first is where the ray crosses the tape, by the law of sines. The
+  // second is how much further along the tape it gets while it goes back.
+  to_the_plane = @first.interval().scaled(@stretch * ray.y)
+  beyond_it = @along.dot(ray.x, ray.y).times(setback)
+  to_the_plane.plus(beyond_it).over(approach)
+}
+
 // What a reading could be. With exact depths, just one of these is true.
 pub data Kinds { solid: Bool, in_front: Bool, behind: Bool }
 
@@ -240,12 +310,17 @@ pub fn may_be_apart(first: Spot, second: Spot, reach: Int) -> Bool {
 }
 
 // A reading as one Tape sees it.
-pub data Sight { spot: Spot, kinds: Kinds, mark: Interval }
+pub data Sight { spot: Spot, kinds: Kinds, mark: Interval, setback: Interval }
 
-pub spec fn Sight.is_sane(self) -> Bool { is_sane_ray(@spot.ray) and @mark.is_finite() }
+pub spec fn Sight.is_sane(self) -> Bool {
+  is_sane_ray(@spot.ray) and @mark.is_finite() and is_sane_setback(@setback)
+}
 
 pub spec fn Sight.allows(self, line: Line, point: Point) -> Bool {
-  @spot.has(point) and @kinds.allow(line, point) and @mark.has(line.own_mark(point))
+  @spot.has(point)
+    and @kinds.allow(line, point)
+    and @mark.has(line.own_mark(point))
+    and @setback.has(line.setback(point))
 }
 
 pub fn Tape.sight(self, spot: Spot) -> Sight {
@@ -255,5 +330,5 @@ pub fn Tape.sight(self, spot: Spot) -> Sight {
     if @has(line) and is_sane_ray(spot.ray) and spot.has(point) { result.allows(line, point) }
   }
 
-  Sight { spot, kinds: @kinds(spot), mark: @mark(spot.ray, spot.depths) }
+  Sight { spot, kinds: @kinds(spot), mark: @mark(spot.ray, spot.depths), setback: @setback(spot) }
 }

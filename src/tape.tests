@@ -28,6 +28,25 @@ test "a mark is the nearest place on a slanted tape" {
   expect mark.low == mark.high and (mark.low - expected).abs() <= 1e-9
 }
 
+test "a reading is carried to the dividing plane, or as far beyond it as it was" {
+  // The tape is the one above. The first two readings are on it and in front of it, and the last is
+  // 80 beyond it. They're carried to (800, 0, 1600) and (880, 0, 1760).
+  frame = Frame.new(lens, Track { from: (40, 10), to: (90, 10) })
+  tape = Tape.new(frame, exactly(1000), exactly(1600), 150)
+  (depth, expected) = each((1000, 1000.0), (900, 1000.0), (1100, 1160.0))
+  setback = tape.setback(spot_at(frame, 40, 10, u16(depth)))
+  mark = tape.carried_mark(frame.ray((90, 10)), setback) else panic("the ray gets there")
+  expect mark.low == mark.high and (mark.low - expected).abs() <= 1e-9
+}
+
+test "a reading isn't carried along a ray that's parallel to the tape, or leaves it" {
+  frame = Frame.new(lens, Track { from: (40, 10), to: (50, 10) })
+  tape = Tape.new(frame, exactly(1000), exactly(2000), 150)
+  setback = tape.setback(spot_at(frame, 50, 10, 2000))
+  expect [59, 60, 61].map(x => tape.carried_mark(frame.ray((x, 10)), setback) is none)
+    == [false, true, true]
+}
+
 test "a reading that's just the reach from the tape is solid" {
   frame = Frame.new(lens, Track { from: (3, 10), to: (90, 10) })
   tape = Tape.new(frame, exactly(3200), exactly(3200), 150)

@@ -1,5 +1,6 @@
 import depthplanes {
-  BadTaps, Damaged, Outside, Picture, Range, Scan, Tolerance, Unmeasurable, Verdict, judge, pack,
+  BadTaps, Camera, Damaged, Outside, Picture, Range, Scan, Tolerance, Unmeasurable, Verdict, judge,
+  pack,
 }
 import /src/container { Container }
 import ./rooms {
@@ -81,6 +82,14 @@ test "a radiator that hides the wall beside a doorway doesn't widen it" {
   range = exact(wall_with([door, radiator])).measure_opening((455, 240), (632, 240))
   expect wardrobe_through(range) == :unsure
   expect_range(range, 742.4, 807.7)
+}
+
+// With so wide a lens, (2, 1) looks far to one side of the tape, and away from the dividing plane.
+test "the least is 0 if a reading can't be carried to the next pixel" {
+  camera = Camera { focal_x: 1.0, focal_y: 1.0, center_x: -20.0, center_y: -5.0 }
+  picture = Picture.new(4, 2, [1000, 9000, 0, 0, 0, 0, 1, 3000])
+  scan = Scan.open(pack(picture, Tolerance.exact(), camera))
+  expect "{scan.measure_opening((0, 0), (3, 1), 400)}" == "0 to 50735 mm"
 }
 
 test "a post leaves the wider of its two gaps" {

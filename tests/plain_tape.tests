@@ -76,9 +76,19 @@ fn Tape.is_in_front(self, i: Int) -> Bool {
   not @is_solid(i) and @away(@point(i, i)).dot(@away(Point { x: 0.0, y: 0.0, z: 0.0 })) > 0.0
 }
 
+// The mark of one reading when it's carried to another's pixel, if the line of sight gets there.
+fn Tape.carried(self, reading: Int, to: Int) -> F64? {
+  to_camera = @away(Point { x: 0.0, y: 0.0, z: 0.0 })
+  onward = to_camera / -to_camera.length()
+  goal = max(to_camera.length(), @point(reading, reading).dot(onward))
+  sight = @question.point(@readings[to].pixel, 1)
+  if sight.dot(onward) < 1e-12 { return none }  // Floats may miss that it's just parallel.
+  (sight * (goal / sight.dot(onward)) - @start).dot(@along)
+}
+
 pub fn plain_opening(question: Question, picture: Picture) -> Answer {
   tape = Tape.new(question, picture)
-  var marks = List<(F64, F64)>(), covers = List<(F64, F64)>()
+  var marks = List<(F64, F64)>(), covers = List<(F64, F64)>(), has_least = true
   for i in tape.first..=tape.last {
     if not tape.is_solid(i) { continue }
     own = tape.mark(i, i)
@@ -89,6 +99,11 @@ pub fn plain_opening(question: Question, picture: Picture) -> Answer {
       if not (tape.first <= next <= tape.last) { continue }
       low = min(low, tape.mark(next, i))
       high = max(high, tape.mark(next, i))
+      if tape.carried(i, next) is some(mark) {
+        (low, high) = (min(low, mark), max(high, mark))
+      } else {
+        has_least = false
+      }
     }
 
     marks.push((own, own))
@@ -96,7 +111,10 @@ pub fn plain_opening(question: Question, picture: Picture) -> Answer {
   }
 
   length = tape.mark(tape.last, tape.last)
-  Answer { least: longest_free(covers, length), most: longest_free(marks, length) }
+  Answer {
+    least: if has_least { longest_free(covers, length) } else { 0.0 },
+    most: longest_free(marks, length),
+  }
 }
 
 // A free stretch starts where something ends, and runs until something else begins.

@@ -32,6 +32,14 @@ pub proof fn times_holds(a: Interval, x: F64, b: Interval, y: F64) {
   scaled_holds(b, y, x)
 }
 
+pub proof fn over_holds(a: Interval, x: F64, b: Interval, y: F64) {
+  require a.is_finite(), b.is_finite(), b.low > 0.0, a.has(x), b.has(y)
+  claim a.over(b).has(x / y)
+
+  prove a.over(b).low <= a.low / y <= x / y
+  prove x / y <= a.high / y <= a.over(b).high
+}
+
 pub proof fn square_grows(small: F64, large: F64) {
   require 0.0 <= small <= large or large <= small <= 0.0, large.is_finite()
   claim 0.0 <= small * small <= large * large

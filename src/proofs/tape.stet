@@ -3,7 +3,10 @@
 
 part of tape
 
-spec fn Direction.is_sane(self) -> Bool { @x.is_within(2.0) and @y.is_within(2.0) }
+spec fn Direction.is_sane(self) -> Bool {
+  -2.0 <= @x.low <= @x.high <= 2.0 and -2.0 <= @y.low <= @y.high <= 2.0
+}
+
 spec fn Direction.has(self, x: F64, y: F64) -> Bool { @x.has(x) and @y.has(y) }
 
 proof fn slope_grows(frame: Frame, first: u16, second: u16, new_first: u16, new_second: u16) {
@@ -101,9 +104,6 @@ proof fn new_is_sane(frame: Frame, first: Depths, second: Depths) {
   new_holds(frame, first, first.nearest, second, second.nearest)
 }
 
-// The dot product of a direction and two numbers.
-spec fn Direction.dot(self, x: F64, y: F64) -> Interval { @x.scaled(x).plus(@y.scaled(y)) }
-
 proof fn dot_is_sane(direction: Direction, x: F64, y: F64) {
   require direction.is_sane(), -4e12 <= x <= 4e12, -4e12 <= y <= 4e12
   claim direction.dot(x, y).is_within(1e14)
@@ -190,6 +190,55 @@ proof fn measure_holds(
   interval.times_holds(between_rays, p, first, a)
   interval.times_holds(along_ray, q, beyond, d)
   interval.plus_holds(between_rays.times(first), p * a, along_ray.times(beyond), q * d)
+}
+
+proof fn quotient_is_finite(a: Interval, b: Interval) {
+  require a.is_within(1e38), b.is_within(1e14), slowest_approach <= b.low <= b.high
+  claim a.over(b).is_within(1e51)
+}
+
+proof fn carrying_is_sane(tape: Tape, ray: Ray, setback: Interval) {
+  spec to_the_plane = tape.first.interval().scaled(tape.stretch * ray.y)
+  spec beyond_it = tape.along.dot(ray.x, ray.y).times(setback)
+  spec approach = tape.away.dot(ray.x, ray.y)
+
+  require tape.is_sane(), is_sane_ray(ray), is_sane_setback(setback)
+
+  claim -1e26 <= tape.stretch * ray.y <= 1e26
+  claim to_the_plane.is_within(1e32) and beyond_it.is_within(1e37)
+  claim to_the_plane.plus(beyond_it).is_within(1e38) and approach.is_within(1e14)
+  claim if approach.low >= slowest_approach {
+    to_the_plane.plus(beyond_it).over(approach).is_finite()
+  }
+
+  dot_is_sane(tape.along, ray.x, ray.y)
+  dot_is_sane(tape.away, ray.x, ray.y)
+  dot_holds(tape.away, tape.away.x.low, tape.away.y.low, ray.x, ray.y)
+  scaled_depths_hold(tape.first, tape.first.nearest, tape.stretch * ray.y)
+  if approach.low >= slowest_approach { quotient_is_finite(to_the_plane.plus(beyond_it), approach) }
+}
+
+proof fn carrying_holds(tape: Tape, line: Line, ray: Ray, setback: Interval, point: Point) {
+  spec to_the_plane = tape.first.interval().scaled(tape.stretch * ray.y)
+  spec beyond_it = tape.along.dot(ray.x, ray.y).times(setback)
+  spec approach = tape.away.dot(ray.x, ray.y)
+
+  require tape.has(line), is_sane_ray(ray), is_sane_setback(setback)
+  require setback.has(line.setback(point)), not (approach.low < slowest_approach)
+
+  claim line.is_met_by(ray)
+  claim to_the_plane.plus(beyond_it).over(approach).has(line.carried_mark(ray, point))
+
+  (p, q) = (F64(line.first) * (tape.stretch * ray.y), line.sine * ray.x + line.cosine * ray.y)
+  back = line.setback(point)
+  carrying_is_sane(tape, ray, setback)
+  scaled_depths_hold(tape.first, line.first, tape.stretch * ray.y)
+  dot_is_sane(tape.along, ray.x, ray.y)
+  dot_holds(tape.along, line.sine, line.cosine, ray.x, ray.y)
+  dot_holds(tape.away, line.cosine, -line.sine, ray.x, ray.y)
+  interval.times_holds(tape.along.dot(ray.x, ray.y), q, setback, back)
+  interval.plus_holds(to_the_plane, p, beyond_it, q * back)
+  interval.over_holds(to_the_plane.plus(beyond_it), p + q * back, approach, line.approach(ray))
 }
 
 // Whatever `a` and `b` hold, the sum of their squares is between what their ends give.
