@@ -39,7 +39,7 @@ spec fn is_passed_span(span: Interval, line: Line, first: [Point], second: [Poin
     and (is_passed_mark(span.high, line, first) or is_passed_mark(span.high, line, second))
 }
 
-// The same, but an end may also be a stop's mark.
+// The same, but an end may also be one of a stop's marks.
 spec fn is_marked_span(span: Interval, line: Line, first: [Point], second: [Point]) -> Bool {
   (is_mark(span.low, line, first) or is_mark(span.low, line, second))
     and (is_mark(span.high, line, first) or is_mark(span.high, line, second))
@@ -53,17 +53,24 @@ spec fn is_passed_mark(mark: F64, line: Line, points: [Point]) -> Bool {
 
 spec fn is_mark(mark: F64, line: Line, points: [Point]) -> Bool {
   is_passed_mark(mark, line, points) or any i in 1..points.size {
-    is_stop(line, points, i) and identical(mark, line.mark(points[i].ray, points[i - 1].depth))
+    is_stop(line, points, i) and is_stop_mark(mark, line, points[i - 1], points[i])
   }
 }
 
-// Whether there's a stop, and it can't be hiding the end.
+spec fn is_stop_mark(mark: F64, line: Line, last: Point, stop: Point) -> Bool {
+  identical(mark, line.mark(stop.ray, last.depth))
+    or (not line.is_in_front(stop) and identical(mark, line.carried_mark(stop.ray, last)))
+}
+
+// Whether there's a stop, and the end can't be beyond its marks.
 spec fn shows_its_end(line: Line, points: [Point], reach: Int) -> Bool {
   not is_passed(line, points, points.size - 1) and every i in 1..points.size {
-    if is_stop(line, points, i) {
-      not (line.is_in_front(points[i]) and are_apart(points[i - 1], points[i], reach))
-    }
+    if is_stop(line, points, i) { bounds_the_end(line, points[i - 1], points[i], reach) }
   }
+}
+
+spec fn bounds_the_end(line: Line, last: Point, stop: Point, reach: Int) -> Bool {
+  if line.is_in_front(stop) { not are_apart(last, stop, reach) } else { line.is_met_by(stop.ray) }
 }
 
 // Reading 0 is the tap.
@@ -224,6 +231,10 @@ fn possible_marks(tape: Tape, spots: [Spot], reach: Int) -> Interval? {
 
     if not sight.kinds.is_surely_solid() {
       marks = marks.hull(tape.mark(spots[i].ray, last.depths))
+    }
+
+    if sight.kinds.behind {
+      marks = marks.hull(try tape.carried_mark(spots[i].ray, tape.setback(last)))
     }
 
     if not sight.kinds.solid { return marks }

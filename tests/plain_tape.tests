@@ -152,6 +152,9 @@ pub fn plain_thing(question: Question, picture: Picture) -> Answer {
     stop_marks.push(tape.mark(i, i - step))
     way = tape.point(i, i) - tape.point(i - step, i - step)
     if tape.is_in_front(i) and not tape.is_in_reach(way) { has_most = false }
+    if not tape.is_in_front(i) {
+      stop_marks.push(tape.carried(i - step, i) else panic("the stop is beyond the plane"))
+    }
   }
 
   Answer {

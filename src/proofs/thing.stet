@@ -12,10 +12,12 @@ spec fn go_as_far(line: Line, points: [Point], marks: Interval) -> Bool {
     })
 }
 
-// Whether `marks` has whatever mark reading `i` makes, and that reading doesn't hide the end.
+// Whether `marks` has whatever marks reading `i` makes, and it bounds the end if it's the stop.
 spec fn is_allowed_for(line: Line, points: [Point], i: Int, marks: Interval, reach: Int) -> Bool {
   if is_passed(line, points, i) { return marks.has(line.own_mark(points[i])) }
   if not is_stop(line, points, i) { return true }
-  marks.has(line.mark(points[i].ray, points[i - 1].depth))
-    and not (line.is_in_front(points[i]) and are_apart(points[i - 1], points[i], reach))
+  (last, stop) = (points[i - 1], points[i])
+  marks.has(line.mark(stop.ray, last.depth))
+    and (line.is_in_front(stop) or marks.has(line.carried_mark(stop.ray, last)))
+    and bounds_the_end(line, last, stop, reach)
 }
