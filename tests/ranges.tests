@@ -144,6 +144,14 @@ fn expect_numbers(range: Range) {
   if range.most is some(most) { expect most.is_finite() }
 }
 
+test "a range is in order even if floats can't tell that a tap is on the tape" {
+  camera = Camera { focal_x: 1e-20, focal_y: 500.0, center_x: 500.0, center_y: -1e20 }
+  picture = Picture.new(4, 2, [1, 1, 5, 5, 5, 1, 1, 1])
+  expect_numbers(
+    Scan.open(pack(picture, Tolerance.exact(), camera)).measure_opening((0, 1), (3, 0))
+  )
+}
+
 test "any camera, tolerance and reach give ranges of plain numbers" (
   depths: [u16; 12],
   allowed: Tolerance,
