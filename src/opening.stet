@@ -39,7 +39,7 @@ spec fn is_unmarked(gap: Interval, line: Line, points: [Point]) -> Bool {
 }
 
 spec fn is_uncovered(gap: Interval, line: Line, points: [Point]) -> Bool {
-  is_between_taps(gap, line, points)
+  is_unmarked(gap, line, points)
     and is_uncovered_onward(gap, line, points)
     and is_uncovered_onward(gap, line, points.reversed())
 }
