@@ -31,11 +31,11 @@ spec fn is_between_taps(gap: Interval, line: Line, points: [Point]) -> Bool {
 }
 
 spec fn is_unmarked(gap: Interval, line: Line, points: [Point]) -> Bool {
-  is_between_taps(gap, line, points) and every point in points {
-    if line.is_solid(point) {
-      gap.high <= line.own_mark(point) or line.own_mark(point) <= gap.low
-    }
-  }
+  is_between_taps(gap, line, points) and every point in points { is_clear_of(gap, line, point) }
+}
+
+spec fn is_clear_of(gap: Interval, line: Line, point: Point) -> Bool {
+  not line.is_solid(point) or gap.high <= line.own_mark(point) or line.own_mark(point) <= gap.low
 }
 
 spec fn is_uncovered(gap: Interval, line: Line, points: [Point]) -> Bool {
@@ -151,6 +151,7 @@ fn covers_onward(tape: Tape, sights: [Sight]) -> List<Obstacle>? {
         and result is some(found)
         and is_clear(gap, found) {
       is_uncovered_onward(gap, line, points)
+        and every point in points { is_clear_of(gap, line, point) }
     }
   }
 
@@ -178,6 +179,14 @@ fn covers_onward(tape: Tape, sights: [Sight]) -> List<Obstacle>? {
       }
     }
 
+    invariant every line: Line, points: List<Point>, gap: Interval {
+      if is_sane and tape.has(line) and allow(sights, line, points) and is_clear(gap, covers) {
+        every i in 0..at {
+          is_clear_of(gap, line, points[i]) or is_waiting(line, points, i, at)
+        }
+      }
+    }
+
     if waiting is some(earlier) and (sight.kinds.solid or sight.kinds.behind) {
       carried = try tape.carried_mark(sight.spot.ray, earlier.setbacks)
       cover = earlier.marks.hull(tape.mark(sight.spot.ray, earlier.depths)).hull(carried)
@@ -186,6 +195,11 @@ fn covers_onward(tape: Tape, sights: [Sight]) -> List<Obstacle>? {
 
     if not sight.kinds.in_front { waiting = none }
     if sight.kinds.solid { waiting = joined(waiting, sight) }
+  }
+
+  // Readings with no such pixel after them still cover their own marks.
+  if waiting is some(last) {
+    covers.push(Obstacle { begins: last.marks.low, ends: last.marks.high })
   }
 
   covers
