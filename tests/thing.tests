@@ -44,6 +44,19 @@ test "a box in front of a sofa's end doesn't shorten it" {
   expect_between(range, wider, 1820.0, 1955.0)
 }
 
+test "blanking a person between a sofa and a cabinet doesn't join the two" {
+  picture = sofa_with([(519, 539, 1500), (540, 620, 2400)])
+  range = along(Scan.open(exact(picture).blank((519, 0), (539, 479))))
+  expect judge([range, just(700.0), just(2200.0)], just(750.0), just(2000.0)) == :unsure
+  expect_range(range, 1900.8, 2400.0)
+  expect_between(
+    range,
+    along(Scan.open(standard(picture).blank((519, 0), (539, 479)))),
+    1855.0,
+    2455.0,
+  )
+}
+
 test "there's no most if a lamp hides the end" {
   range = along(exact(sofa_with([(515, 530, 1500)])))
   expect (range.least - 1881.6).abs() <= 0.01 and "{range}" == "at least 1881 mm"
