@@ -121,12 +121,31 @@ test "an opening's range holds its real width" (seed: u32) {
   for scan in plan.scans() { expect_holds(scan.measure_opening(from, to), 2.0 * half) }
 }
 
+// The thing reaches `half` each way along the face.
+fn expect_holds_the_thing(edit rng: random.Rng, plan: Plan, half: F64) {
+  from = plan.tap(-half + any_in(edit rng, 220.0, 350.0)) else return
+  to = plan.tap(half - any_in(edit rng, 220.0, 350.0)) else return
+  for scan in plan.scans() { expect_holds(scan.measure_thing(from, to), 2.0 * half) }
+}
+
 test "a thing's range holds its real length" (seed: u32) {
   var rng = random.new(seed), plan = any_empty_plan(edit rng)
   half = any_in(edit rng, 650.0, 950.0)
   plan.panels += block(-half, half, 0.0, any_in(edit rng, 0.0, 800.0))
   for side in [-1.0, 1.0] { plan.hinder(edit rng, side * half, -side) }
-  from = plan.tap(-half + any_in(edit rng, 220.0, 350.0)) else return
-  to = plan.tap(half - any_in(edit rng, 220.0, 350.0)) else return
-  for scan in plan.scans() { expect_holds(scan.measure_thing(from, to), 2.0 * half) }
+  expect_holds_the_thing(edit rng, plan, half)
+}
+
+test "a thing's range holds its real length, however the gap to its neighbor is hidden" (
+  seed: u32,
+) {
+  var rng = random.new(seed), plan = any_empty_plan(edit rng)
+  (half, gap) = (any_in(edit rng, 650.0, 950.0), any_in(edit rng, 50.0, 300.0))
+  side = if rng.chance(0.5) { -1.0 } else { 1.0 }
+  (end, neighbor) = (side * half, side * (half + gap))
+  plan.panels += [facing(-half, half, 0.0), facing(neighbor, neighbor + side * 400.0, 0.0)]
+  screen = plan.screen(end - side * any_in(edit rng, 0.0, 100.0), neighbor)
+  if rng.chance(0.5) { plan.panels.push(screen) }
+  if rng.chance(0.5) { plan.black.push(screen) }
+  expect_holds_the_thing(edit rng, plan, half)
 }
