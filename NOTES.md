@@ -34,7 +34,7 @@
 - The two sides of a tape are divided by the plane that holds it and faces the camera squarely. That settles which is the camera's side when a pixel's ray passes beside the tape.
 - A point's mark is the nearest point of the tape. To carry a solid reading to another pixel, follow that pixel's line of sight to the dividing plane, or as far beyond it as the reading is, and mark that point.
 - An opening's most is the longest stretch without a solid reading's mark. For its least, each solid reading also marks the next pixel each way that's solid or behind, both at its own depth and by being carried there. It covers the tape between all of its marks, and the least is the longest stretch that's left. It's 0 if a line of sight never gets to the plane.
-- A thing's stop is the first reading outward from a tap that isn't solid. Its most marks the stop's pixel at the last solid reading's depth. If the stop is behind, that reading is also carried there.
+- A thing's stop is the first reading outward from a tap that isn't solid. Its least counts only the solid readings before the stop and before the first missing pixel. Its most counts every one before the stop, and marks the stop's pixel at the last solid reading's depth. If the stop is behind, that reading is also carried there.
 - A reading that's just the reach from the tape is solid, and a stop that's just the reach from the last solid reading hides nothing.
 - A measured range's ends are rounded to the nearest 0.001 mm, so that a gap of just 768 mm isn't printed or judged as a little more or less.
 - An opening reads its track between the taps. A thing reads its track from each tap out to the picture's border, so a broken tile there fails it even if it's beyond the stop.

@@ -218,7 +218,8 @@ pub fn Scan.measure_opening(
 
 // Returns the size of a thing, along the line through two taps that are on one face of it, near its
 // ends. It's followed outward from each tap while its readings are within `reach` millimeters of
-// that line. There's no most if an end is hidden, or beyond the picture.
+// that line. The least goes no further than the first missing pixel, where the thing may have
+// ended. There's no most if an end is hidden, or beyond the picture.
 pub fn Scan.measure_thing(
   self,
   from: (Int, Int),
@@ -310,7 +311,8 @@ spec fn points_of(original: Picture, frame: Frame, pixels: [Pixel]) -> [Point] {
   pixel = pixels.last() else return []
   depth = original.depth_or_zero(pixel.0, pixel.1)
   before = points_of(original, frame, pixels[..pixels.size - 1])
-  if depth == 0 { before } else { before + [Point { ray: frame.ray(pixel), depth }] }
+  if depth == 0 { return before }
+  before + [Point { ray: frame.ray(pixel), depth, is_past_a_hole: before.size < pixels.size - 1 }]
 }
 
 // Checks a call's taps and reach.
@@ -372,7 +374,7 @@ fn Scan.spots(self, frame: Frame, pixels: [Pixel]) -> List<Spot> {
     }
 
     depth = @depth_at(x, y) else continue
-    spots.push(frame.spot(@with_leeway(x, y, depth)))
+    spots.push(Spot { ..frame.spot(@with_leeway(x, y, depth)), is_past_a_hole: spots.size < i })
   }
 
   spots

@@ -20,7 +20,7 @@ pub spec fn is_contained(
   if first.is_empty() or second.is_empty() { return false }
   line = line_through(frame, first[0].depth, second[0].depth, reach)
   is_short_enough = range.starts_by(0.0) or any span: Interval {
-    is_passed_span(span, line, first, second) and range.starts_by(span.length())
+    is_joined_span(span, line, first, second) and range.starts_by(span.length())
   }
 
   is_long_enough = every span: Interval {
@@ -33,16 +33,24 @@ pub spec fn is_contained(
       or (shows_its_end(line, first, reach) and shows_its_end(line, second, reach)))
 }
 
-// Whether each end of a span is the mark of a tap, or of a reading that's passed.
-spec fn is_passed_span(span: Interval, line: Line, first: [Point], second: [Point]) -> Bool {
-  (is_passed_mark(span.low, line, first) or is_passed_mark(span.low, line, second))
-    and (is_passed_mark(span.high, line, first) or is_passed_mark(span.high, line, second))
+// Whether each end of a span is the mark of a tap, or of a reading that's joined to one.
+spec fn is_joined_span(span: Interval, line: Line, first: [Point], second: [Point]) -> Bool {
+  (is_joined_mark(span.low, line, first) or is_joined_mark(span.low, line, second))
+    and (is_joined_mark(span.high, line, first) or is_joined_mark(span.high, line, second))
 }
 
-// The same, but an end may also be one of a stop's marks.
+// The same, but an end may be the mark of any reading that's passed, or one of a stop's.
 spec fn is_marked_span(span: Interval, line: Line, first: [Point], second: [Point]) -> Bool {
   (is_mark(span.low, line, first) or is_mark(span.low, line, second))
     and (is_mark(span.high, line, first) or is_mark(span.high, line, second))
+}
+
+spec fn is_joined_mark(mark: F64, line: Line, points: [Point]) -> Bool {
+  any i in 0..points.size {
+    is_passed(line, points, i)
+      and (i == 0 or not points[i].is_past_a_hole)
+      and identical(mark, line.own_mark(points[i]))
+  }
 }
 
 spec fn is_passed_mark(mark: F64, line: Line, points: [Point]) -> Bool {
@@ -116,7 +124,7 @@ fn sure_length(tape: Tape, first: [Spot], second: [Spot]) -> F64 {
         and tape.first.has(a[0].depth)
         and tape.second.has(b[0].depth)
         and result > 0.0 {
-      any span: Interval { is_passed_span(span, line, a, b) and result <= span.length() }
+      any span: Interval { is_joined_span(span, line, a, b) and result <= span.length() }
     }
   }
 
@@ -187,7 +195,7 @@ fn sure_marks(tape: Tape, tap: Depths, spots: [Spot]) -> Interval {
       }
     }
 
-    if not tape.kinds(spots[i]).is_surely_solid() { break }
+    if spots[i].is_past_a_hole or not tape.kinds(spots[i]).is_surely_solid() { break }
     marks = marks.hull(sure_mark(tape, spots[i]))
   }
 

@@ -133,14 +133,24 @@ fn longest_free(taken: [(F64, F64)], length: F64) -> F64 {
   longest
 }
 
+fn Tape.is_missing_between(self, i: Int, j: Int) -> Bool {
+  (a, b) = (@readings[i].pixel, @readings[j].pixel)
+  max((a.0 - b.0).abs(), (a.1 - b.1).abs()) > (i - j).abs()
+}
+
 pub fn plain_thing(question: Question, picture: Picture) -> Answer {
   tape = Tape.new(question, picture)
-  var marks = List<F64>(), stop_marks = List<F64>(), has_most = true
+  var marks = List<F64>(), doubtful_marks = List<F64>(), has_most = true
   for (tap, step) in [(tape.first, -1), (tape.last, 1)] {
     marks.push(tape.mark(tap, tap))
     var i = tap + step
     while 0 <= i < tape.readings.size and tape.is_solid(i) {
-      marks.push(tape.mark(i, i))
+      if tape.is_missing_between(tap, i) {
+        doubtful_marks.push(tape.mark(i, i))
+      } else {
+        marks.push(tape.mark(i, i))
+      }
+
       i += step
     }
 
@@ -149,17 +159,17 @@ pub fn plain_thing(question: Question, picture: Picture) -> Answer {
       continue
     }
 
-    stop_marks.push(tape.mark(i, i - step))
+    doubtful_marks.push(tape.mark(i, i - step))
     way = tape.point(i, i) - tape.point(i - step, i - step)
     if tape.is_in_front(i) and not tape.is_in_reach(way) { has_most = false }
     if not tape.is_in_front(i) {
-      stop_marks.push(tape.carried(i - step, i) else panic("the stop is beyond the plane"))
+      doubtful_marks.push(tape.carried(i - step, i) else panic("the stop is beyond the plane"))
     }
   }
 
   Answer {
     least: spread(marks),
-    most: if has_most { spread(marks + stop_marks) } else { F64.infinity() },
+    most: if has_most { spread(marks + doubtful_marks) } else { F64.infinity() },
   }
 }
 

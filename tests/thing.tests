@@ -21,8 +21,8 @@ test "a sofa is measured from a tap on each arm, in either order" {
   expect_between(along(scan), along(standard(sofa_with([]))), 1868.0, 1943.0)
 }
 
-test "missing pixels are passed, and raise the most if they're at the end" {
-  expect_range(along(exact(sofa_with([(510, 510, 0), (519, 521, 0)]))), 1900.8, 1924.8)
+test "missing pixels end the least, and raise the most if they're at the end" {
+  expect_range(along(exact(sofa_with([(510, 510, 0), (519, 521, 0)]))), 1857.6, 1924.8)
 }
 
 test "an end with no readings may be anywhere along a thing at an angle" {
