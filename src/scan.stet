@@ -385,6 +385,10 @@ pub fn Scan.outlines(self) -> List<Outline> fails Damaged {
   claim never panics
   claim terminates
 
+  // Whatever the file says, no more squares are held than the limit, even for a moment.
+  claim before add_outline(listed, _) { listed.size < 3_000_000 }
+  claim if succeeds { result.size <= 3_000_000 }
+
   var outlines = List<Outline>()
   for top in 0..@height() by tile_size {
     for left in 0..@width() by tile_size {
@@ -393,13 +397,21 @@ pub fn Scan.outlines(self) -> List<Outline> fails Damaged {
         decreases tile_area - patches.passed()
 
         (x, y) = (left + square.x, top + square.y)
-        outlines.push(Outline { x, y, size: square.size, plane_count: patch.plane_count() })
+        add_outline(edit outlines, Outline {
+          x,
+          y,
+          size: square.size,
+          plane_count: patch.plane_count(),
+        })
       }
     }
   }
 
   outlines
 }
+
+// This is all the memory that `outlines` takes. It has a name so that a claim can limit it.
+fn add_outline(edit outlines: List<Outline>, outline: Outline) { outlines.push(outline) }
 
 // Decodes every pixel. A blank picture takes 2 bytes a pixel here and almost nothing in the file,
 // so one of more than `limit` pixels is refused.
