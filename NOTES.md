@@ -17,6 +17,7 @@
 11. Measuring an opening or a thing reads only tiles that its track crosses, and no file, taps or reach can crash or hang it.
 12. After blanking, no pixel of the rectangle has a reading, and a pixel outside it has one just if it had one before. In rules 5 and 10, a blanked file's original is the picture without the blanked readings.
 13. Blanking reads only tiles that its rectangle touches, and no file or rectangle can crash or hang it.
+14. Listing outlines never holds more squares than its limit, which is 3,000,000 unless the caller gives another.
 
 ## Other rules
 - The caller gives the tolerance as a constant, a linear and a quadratic term. The default is 4, 2 and 2.
@@ -43,6 +44,7 @@
 - A file whose checksum is right but whose tile breaks the format opens, and then fails when that part of the tile is read.
 - Blanking checks its first corner, then its second, and then each tile that it touches. Such a tile is read to its last patch, even if the rectangle covers all of it.
 - `unpack` compares the size with its limit before it reads any tile, so a file that's too large and also breaks the format fails as too large. A negative limit admits no picture.
+- `outlines` reads the tiles in order, and fails for whichever it meets first: a break in the format, or a square that's over its limit. A negative limit admits no file, even one with no squares.
 - A Camera's focal lengths are positive, and all four of its numbers are finite.
 - Files that were packed by the first version have to stay readable.
 - A file records the picture's furthest reading only when its margins need that, which is never with the standard or the exact tolerance. Such a file starts with DPL2, and the first version refuses it. Blanking keeps that number, even if the reading was in the rectangle, since the margins still need it.

@@ -34,6 +34,7 @@ pub type Scan = scan.Scan
 pub type Outline = scan.Outline
 pub type Outside = scan.Outside
 pub type TooLarge = scan.TooLarge
+pub type TooManySquares = scan.TooManySquares
 pub type Unmeasurable = scan.Unmeasurable
 pub type BadTaps = scan.BadTaps
 pub type Damaged = damaged.Damaged

@@ -133,6 +133,41 @@ test "each reading is in just one outline, and each outline has a reading" (
   expect uncovered.all(count => count == 0)
 }
 
+test "a wall's 80 squares are listed with a limit that admits them, and with no lower one" {
+  opened = Scan.open(pack(drawn(640, 480, (_, _) => 2000), Tolerance.exact()))
+  expect opened.outlines().size == 80 and opened.outlines(80) == opened.outlines()
+  for limit in [79, -1] {
+    expect opened.outlines(limit) fails TooManySquares { limit: limit }
+  }
+
+  expect "{TooManySquares { limit: 79 }}"
+    == "the file is over the limit of 79 squares for listing outlines"
+}
+
+test "a picture with no readings lists no squares, unless the limit is negative" {
+  opened = Scan.open(each(blank_file(640, 480), blank_file(0, 0)))
+  expect opened.outlines(0).is_empty()
+  expect opened.outlines(-1) fails TooManySquares { limit: -1 }
+}
+
+test "any file's squares are refused just when they're over the limit" (
+  width: SmallSide,
+  height: SmallSide,
+  seed: u32,
+) {
+  opened = Scan.open(pack(cluttered(width, height, seed)))
+  all = opened.outlines(Int.max_value())
+  expect opened.outlines(all.size) == all
+  expect opened.outlines(all.size - 1) fails TooManySquares { .. }
+}
+
+test "listing outlines stops at a broken tile or at the limit, whichever comes first" {
+  var file = Container.read(pack(drawn(192, 1, (_, _) => 2000)))
+  file.tiles[2] = [0]
+  expect Scan.open(file.write()).outlines(2) fails Damaged.malformed
+  expect Scan.open(file.write()).outlines(1) fails TooManySquares { limit: 1 }
+}
+
 // The file of a picture with no readings, made without the memory for that picture.
 fn blank_file(width: Side, height: Side) -> List<u8> {
   one_tile = Container.read(pack(drawn(1, 1, (_, _) => 0)))

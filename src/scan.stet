@@ -81,6 +81,15 @@ TooLarge is Shown {
   }
 }
 
+// The file has more squares than `outlines` was allowed to list. It may be sound.
+pub data TooManySquares { limit: Int }
+
+TooManySquares is Shown {
+  fn text(self) -> Text {
+    "the file is over the limit of {@limit} squares for listing outlines"
+  }
+}
+
 // A square that has a reading and wasn't split. It may reach past the picture's border.
 pub data Outline { x: Int, y: Int, size: Int, plane_count: Int }
 
@@ -380,15 +389,17 @@ fn Scan.spots(self, frame: Frame, pixels: [Pixel]) -> List<Spot> {
   spots
 }
 
-// Lists the squares that the picture was divided into, tile by tile.
-pub fn Scan.outlines(self) -> List<Outline> fails Damaged {
+// Lists the squares that the picture was divided into, tile by tile. A square takes 32 bytes here
+// and can take under 2 bits in the file, so a file with more than `limit` of them is refused.
+pub fn Scan.outlines(self, limit: Int = 3_000_000) -> List<Outline> fails Damaged | TooManySquares {
   claim never panics
   claim terminates
 
   // Whatever the file says, no more squares are held than the limit, even for a moment.
-  claim before add_outline(listed, _) { listed.size < 3_000_000 }
-  claim if succeeds { result.size <= 3_000_000 }
+  claim before add_outline(listed, _) { listed.size < limit }
+  claim if succeeds { result.size <= limit }
 
+  if limit < 0 { fail TooManySquares { limit } }
   var outlines = List<Outline>()
   for top in 0..@height() by tile_size {
     for left in 0..@width() by tile_size {
@@ -396,13 +407,10 @@ pub fn Scan.outlines(self) -> List<Outline> fails Damaged {
       while patches.next(@ladder, measured) is some((square, patch)) {
         decreases tile_area - patches.passed()
 
+        if outlines.size >= limit { fail TooManySquares { limit } }
         (x, y) = (left + square.x, top + square.y)
-        add_outline(edit outlines, Outline {
-          x,
-          y,
-          size: square.size,
-          plane_count: patch.plane_count(),
-        })
+        outline = Outline { x, y, size: square.size, plane_count: patch.plane_count() }
+        add_outline(edit outlines, outline)
       }
     }
   }

@@ -1,6 +1,6 @@
 // Lists the outlines of a stranger's valid file of 6,400 by 6,400, with a square for each pixel.
 
-import depthplanes { Scan, Tolerance }
+import depthplanes { Scan, Tolerance, TooManySquares }
 import /src/bits { Writer }
 import /src/container { Container, Header, TileBytes }
 import /src/holes
@@ -13,7 +13,11 @@ fn main() {
   header = Header { width: 6400, height: 6400, tolerance: Tolerance.exact(), camera: none }
   scan = Scan.open(Container { header, tiles: List.filled(100 * 100, shattered_tile()) }.write())
   if scan.depth_at(6399, 6399) is none { panic("the last pixel has no reading") }
-  outlines = scan.outlines() catch _ { return }
+  outlines = scan.outlines() catch TooManySquares(refusal) {
+    if refusal.limit != 3_000_000 { panic("{refusal}") }
+    return
+  }
+
   panic("{outlines.size} squares were listed")
 }
 
