@@ -33,6 +33,12 @@ test "the spare counts in the height too" {
   expect through_the_doorway(sides, 20) == :too_large
 }
 
+test "a tie in hundredths passes, and 0.001 mm more doesn't" {
+  sides = [just(510.16), just(510.161), Range.new(510.16, 510.161)]
+  expect sides.map(side => judge([side, just(1900.0), just(2500.0)], just(515.16), just(2000.0), 5))
+    == [:passes, :too_large, :unsure]
+}
+
 test "nothing is too large for an opening with no most" {
   gap = measured_range(500.0, F64.infinity())
   expect judge([just(9000.0), just(9000.0), just(9000.0)], gap, gap) == :unsure
