@@ -77,6 +77,13 @@ fn may_fit(side: Range, spare: Int, gap: Range) -> Bool {
   side.least + F64(spare) <= most
 }
 
+// Lengths under a kilometer that are written to thousandths of a millimeter are compared exactly.
+// The side and the gap are given in those thousandths.
+pub proof fn thousandths_are_exact(side: Int, spare: Int, gap: Int) {
+  require 0 <= side < 1_000_000_000, 0 <= gap < 1_000_000_000, 0 <= spare <= Int.max_value()
+  claim is_within(F64(side) / 1000.0, spare, F64(gap) / 1000.0) == (side + 1000 * spare <= gap)
+}
+
 // Wider ranges can change a verdict only to unsure. If the narrow ones are the true sizes, then
 // nothing is said to pass that would stick, and nothing is refused that would pass.
 pub proof fn widening_only_adds_doubt(
