@@ -40,6 +40,7 @@
 - A measured range's ends are rounded to the nearest 0.001 mm, so that a gap of just 768 mm isn't printed or judged as a little more or less.
 - An opening reads its track between the taps. A thing reads its track from each tap out to the picture's border, so a broken tile there fails it even if it's beyond the stop.
 - If several things are wrong with a call for an opening or a thing, it fails as `measure` would, then for taps on one pixel, and then for the reach.
+- The verdict lets a side be over by a billionth of a millimeter, for the rounding of floats. A length that's finer than thousandths isn't rounded to them.
 - The two sides of a thing may go through an opening either way round. A range with no most never counts toward passing as a side, and never makes a thing too large as a width or a height.
 - A file whose checksum is right but whose tile breaks the format opens, and then fails when that part of the tile is read.
 - Blanking checks its first corner, then its second, and then each tile that it touches. Such a tile is read to its last patch, even if the rectangle covers all of it.

@@ -22,6 +22,9 @@ NegativeSpare is Shown {
   fn text(self) -> Text { "the room to spare can't be negative, and is {@spare} mm" }
 }
 
+// Under a kilometer, floats may put a side that just fits up to this many millimeters over.
+const rounding = 1e-9
+
 // Each is the side that goes across the opening, and the one that stands upright in it.
 const ways_through = [(0, 1), (0, 2), (1, 0), (1, 2), (2, 0), (2, 1)]
 
@@ -54,7 +57,7 @@ pub fn judge(sides: [Range; 3], width: Range, height: Range, spare: Int) -> Verd
 // None stands for a length with no limit.
 spec fn is_within(side: F64?, spare: Int, gap: F64?) -> Bool {
   room = gap else return true
-  side is some(length) and length + F64(spare) <= room
+  side is some(length) and length + F64(spare) <= room + rounding
 }
 
 fn has_a_way(
@@ -69,12 +72,12 @@ fn has_a_way(
 }
 
 fn must_fit(side: Range, spare: Int, gap: Range) -> Bool {
-  side.most is some(most) and most + F64(spare) <= gap.least
+  side.most is some(most) and most + F64(spare) <= gap.least + rounding
 }
 
 fn may_fit(side: Range, spare: Int, gap: Range) -> Bool {
   most = gap.most else return true
-  side.least + F64(spare) <= most
+  side.least + F64(spare) <= most + rounding
 }
 
 // Lengths under a kilometer that are written to thousandths of a millimeter are compared exactly.
@@ -82,6 +85,16 @@ fn may_fit(side: Range, spare: Int, gap: Range) -> Bool {
 pub proof fn thousandths_are_exact(side: Int, spare: Int, gap: Int) {
   require 0 <= side < 1_000_000_000, 0 <= gap < 1_000_000_000, 0 <= spare <= Int.max_value()
   claim is_within(F64(side) / 1000.0, spare, F64(gap) / 1000.0) == (side + 1000 * spare <= gap)
+
+  (length, room) = (F64(side) / 1000.0, F64(gap) / 1000.0)
+  if spare > 2_000_000 {
+    prove 2e6 <= F64(spare) <= 1e19
+    prove length + F64(spare) > 1.5e6 > room + rounding
+  } else if side + 1000 * spare <= gap {
+    prove length + F64(spare) <= room + rounding
+  } else {
+    prove length + F64(spare) > room + rounding
+  }
 }
 
 // Wider ranges can change a verdict only to unsure. If the narrow ones are the true sizes, then

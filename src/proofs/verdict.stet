@@ -20,13 +20,24 @@ proof fn one_side_widens(side: Range, gap: Range, wide_side: Range, wide_gap: Ra
 
   claim only_adds_doubt(side, gap, wide_side, wide_gap, spare)
 
-  room = F64(spare)
-  sum_grows(wide_side.least, side.least, room)
+  ends_stay_in_order(side, wide_side, F64(spare))
+  ends_stay_in_order(gap, wide_gap, rounding)
+}
 
-  // Adding the spare keeps all four ends in order.
-  if side.most is some(most) {
-    sum_grows(side.least, most, room)
-    if wide_side.most is some(wide_most) { sum_grows(most, wide_most, room) }
+// Adding one number to all four ends keeps them in order.
+proof fn ends_stay_in_order(narrow: Range, wide: Range, more: F64) {
+  require wide.contains(narrow), more.is_finite()
+
+  claim wide.least + more <= narrow.least + more
+  claim if narrow.most is some(most) {
+    narrow.least + more <= most + more
+      and if wide.most is some(wide_most) { most + more <= wide_most + more }
+  }
+
+  sum_grows(wide.least, narrow.least, more)
+  if narrow.most is some(most) {
+    sum_grows(narrow.least, most, more)
+    if wide.most is some(wide_most) { sum_grows(most, wide_most, more) }
   }
 }
 
