@@ -25,6 +25,7 @@ fn best_score(scan: Scan, score_of: fn(Picture) -> F64) -> F64 {
       (at, side) = (rng.below(width), 2 * rng.below(2) - 1)
       percent = side * if rng.chance(0.6) { 100 } else { rng.below(100) }
       for x in at..min(at + (1 << rng.below(4)), width) {
+        if stored[x] == 0 { continue }
         moved[x] = u16(stored[x] + percent * scan.tolerance().margin(stored[x]) / 100)
       }
 
@@ -59,6 +60,18 @@ test "a sofa's range is narrow, however it slants" {
   question = Question { camera, from: (11, 0), to: (35, 0), reach: 150 }
   range = scan.measure_thing(question.from, question.to)
   expect_narrow(range, scan, 8.0, picture => plain_thing(question, picture))
+}
+
+test "a range is narrow when readings are carried past missing pixels, on a wall at 45 degrees" {
+  question = Question { camera, from: (6, 0), to: (41, 0), reach: 150 }
+  wall = List.filled_by(width, x => 400_000 / (160 - x))
+  doorway = packed(x => if 32 <= x < 38 { 0 } else if 12 <= x < 32 { 6000 } else { wall[x] })
+  opening = doorway.measure_opening(question.from, question.to)
+  expect_narrow(opening, doorway, 8.0, picture => plain_opening(question, picture))
+
+  sofa = packed(x => if 43 <= x < 47 { 0 } else if 4 <= x < 43 { wall[x] } else { 6000 })
+  thing = sofa.measure_thing(question.from, question.to)
+  expect_narrow(thing, sofa, 8.0, picture => plain_thing(question, picture))
 }
 
 // Here a reading can be in front, and can be over the reach from the last one, but not both at
