@@ -1,7 +1,7 @@
 # Notes
 
 ## Open questions
-1. Should blanking be allowed to cost accuracy, to get a wall back to whole squares? A stored depth may already be at the end of its tolerance, so moving it to a shared plane could break rules 1, 5 and 10. For now the rules win, and blanking moves no depth. So in a file that wasn't packed exactly, a wall goes back to whole squares only where one plane gives just the depths that its pieces had. Elsewhere it keeps its pieces, whose sizes hint at where something stood. Joining them all would need a wider tolerance in the new file.
+1. Should a thing have a most when something comes forward from it in small steps? A stop in front that's within the reach of the last solid reading counts as the end, so that the floor doesn't hide a fridge's foot. But it may be hiding the end. Give a sofa at 2400 in columns 122 to 518 a box at 2310 in columns 500 to 504, and at 2220 in columns 505 to 530. It then measures 1809 to 1815, and is really 1905. For now that stays, and README.md gives it as a limit.
 
 ## Rules that must always hold
 1. Every measured pixel comes back within the tolerance for the distance that was measured, however often the file has been blanked elsewhere.
@@ -15,9 +15,10 @@
 9. No calibration makes `Camera.new` panic.
 10. The range that a file gives an opening or a thing contains the original picture's, so packing can change a verdict only to unsure. An exact file gives just the original's range, and any other is little wider than the leeways force. These hold to 0.01 mm, within 89.9 degrees of the camera's axis.
 11. Measuring an opening or a thing reads only tiles that its track crosses, and no file, taps or reach can crash or hang it.
-12. After blanking, no pixel of the rectangle has a reading, and a pixel outside it has one just if it had one before. In rules 5 and 10, a blanked file's original is the picture without the blanked readings.
+12. After blanking, no pixel of the rectangle has a reading, and a pixel outside it has just the depth that it had, if any. That comes before hiding the traces of what was blanked, which are acceptable. In rules 5 and 10, a blanked file's original is the picture without the blanked readings.
 13. Blanking reads only tiles that its rectangle touches, and no file or rectangle can crash or hang it.
 14. Listing outlines never holds more squares than its limit, which is 3,000,000 unless the caller gives another.
+15. Carrying readings, and ending a thing's least at a missing pixel, only widen the range that an exact file would give without them.
 
 ## Other rules
 - The caller gives the tolerance as a constant, a linear and a quadratic term. The default is 4, 2 and 2.

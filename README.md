@@ -1,7 +1,7 @@
 # depthplanes
 Stores depth pictures as flat patches that are split along straight edges, so that a mover can measure a sofa or a doorway from a tiny file. The demo's noisy 640 by 480 room goes from 614,400 bytes to 4,197.
 
-Each 64 by 64 tile is covered by one sloping plane, or by two with an edge between them. If neither is within the tolerance, it's split in four, and so on. Missing pixels are stored exactly and apart from the planes, so a hole never splits a wall.
+Each 64 by 64 tile is covered by one sloping plane, or by two with an edge between them. If neither is within the tolerance, it's split in four, and so on. Missing pixels are stored exactly and apart from the planes, so a hole seldom splits a wall.
 
 ## Using it
 Add this folder to your project with `stet add DIR movers/depthplanes`.
@@ -32,15 +32,15 @@ fn main() {
 | `scan.measure_thing(from, to, reach)` | Returns a `Range` for something that two rough taps are on, such as a sofa. |
 | `Range.new(least, most)` | Makes a range from two known numbers, or fails with `BadRange` unless they're finite and 0 ≤ least ≤ most. |
 | `judge(sides, width, height, spare)` | Says whether a thing with three sides goes through an opening. A negative spare fails with `NegativeSpare`. |
-| `scan.unpack(limit)` | Returns the whole picture, at 2 bytes a pixel. One of more than `limit` pixels fails with `TooLarge`, which gives the width, the height and the limit. Left out, the limit is 50,000,000, since a blank picture of 8 GB packs to under 2 MB. No other call has a limit. |
+| `scan.unpack(limit)` | Returns the whole picture, at 2 bytes a pixel. One of more than `limit` pixels fails with `TooLarge`, which gives the width, the height and the limit. Left out, the limit is 50,000,000, since a blank picture of 8 GB packs to under 2 MB. |
 | `scan.blank(from, to)` | Returns the bytes of a new file that has no readings in a rectangle (see below). |
-| `scan.outlines()` | Lists the squares, and whether each has one plane or two. |
+| `scan.outlines(limit)` | Lists the squares, and whether each has one plane or two. A file with more than `limit` squares fails with `TooManySquares`, which gives the limit. Left out, it's 3,000,000, which take about 100 MB. |
 
 An end's *leeway* is the most that its stored depth can be off, which is 16 mm at 2 m with the standard tolerance. A length's margin is the most that it changes if each end moves along its own ray by up to its leeway. So a length across the view has a narrow margin, and one in depth or between neighboring pixels has about both leeways.
 
 Picking a pixel that's one off costs 6 mm at 3 m, for each end, with the focal length of 500 above. That's the depth over the focal length, and it isn't in the margin. It's for a surface that faces the camera. One that slants away costs more, and a pixel that misses the object measures to whatever is behind it.
 
-At m meters, a `Tolerance` allows `base + per_meter * m + per_square_meter * m * m` millimeters. The standard one is 4, 2 and 2, which is 8 mm at one meter and 28 mm at three. Set it to at least four times your sensor's standard deviation, or the file fills up with noise. `Tolerance.exact()` loses nothing, and its file can be larger than a very noisy picture.
+At m meters, a `Tolerance` allows `base + per_meter * m + per_square_meter * m * m` millimeters. The standard one is 4, 2 and 2, which is 8 mm at one meter and 28 mm at three. Set it to at least four times your sensor's standard deviation, or the file fills up with noise. `Tolerance.exact()` loses nothing, and its file can be larger than a very noisy picture. One limit of an exact file is that a hole can split a sloping wall, which costs bytes and no accuracy.
 
 If your sensor marks a bad reading as 65,535, change those to 0 first. With a `per_square_meter` of 15 or more, one such reading gives the room's lengths margins of over 100 m.
 
@@ -64,19 +64,23 @@ fn report(scan: Scan) {
 }
 ```
 
-The *tape* is the straight line in the room through what the two taps show. A reading along it is *solid* if it's within the *reach* of the tape, which is 150 mm unless you give another. A `Range` has a `least` and an optional `most`, in millimeters, and prints rounded outward. It allows for packing, for the width of a pixel, and for edges that are hidden or have no readings. The sensor's own error comes on top.
+The *tape* is the straight line in the room through what the two taps show. A reading along it is *solid* if it's within the *reach* of the tape, which is 150 mm unless you give another. A `Range` has a `least` and an optional `most`, in millimeters, and prints rounded outward. It allows for packing, for the width of a pixel, and for edges that are hidden or have no readings, even on a wall that's seen at an angle. The sensor's own error comes on top, and so do the limits below.
 
 **Where to tap.** The taps may be in either order.
 - For an opening, tap the wall or the frame on each side of it, straight across from each other. For a doorway's height, tap the wall above it and the floor at the threshold. The answer is the widest gap between the taps, so a post leaves the wider of its two sides. A closed door that's set back by less than the reach counts as solid.
-- For a thing, tap one face of it near each end, such as the fronts of a sofa's two arms. What's between the taps doesn't count. It's followed outward until a reading isn't solid, so anything that touches it in the same line is counted too. There's no most if it runs out of the picture, or if something in front may hide an end.
+- For a thing, tap one face of it near each end, such as the fronts of a sofa's two arms. What's between the taps doesn't count. It's followed outward until a reading isn't solid, though its least goes no further than the first pixel with no reading. There's no most if it runs out of the picture, or if something in front may hide an end.
 - Keep the taps well apart, since close ones leave the tape's direction in doubt. Keep the reach above twice the leeway, which is 31 mm at 3.2 m with the standard tolerance. Otherwise a flat wall may not count as solid, and the range is wide.
 
 Both calls fail as `measure` does, and with `BadTaps` for two taps on one pixel or a reach under 1. They read only tiles that the line through the taps crosses, so they work on a picture that's too large to unpack.
 
-**The verdict.** A thing *passes* if two of its sides, each at its most plus the spare, are within the least width and height. It's *too large* if no two sides, each at its least plus the spare, are within the most width and height. Otherwise it's *unsure*. The spare is 0 unless you give another.
+**The verdict.** A thing *passes* if two of its sides, each at its most plus the spare, are within the least width and height. It's *too large* if no two sides, each at its least plus the spare, are within the most width and height. Otherwise it's *unsure*. The spare is 0 unless you give another. Lengths under a kilometer that are written to thousandths of a millimeter count as exact, so a tie fits, and 0.001 mm more doesn't.
 
 **Limits.**
-- Face the wall or the thing squarely. Seen at an angle, its real size can be outside the range, above all where an edge is hidden or has no readings. At 45 degrees, a doorway of 750 mm with a person in front of one side measured at least 801 (bug 1 in REVIEWS.md).
+- An obstacle in an opening counts as clear if it's hidden or has no readings, as a black post or one behind a person may.
+- A round thing can measure too small, since its sides curve out of reach. A drum of 900 mm measured about 860.
+- One stray reading beyond a tap can end a thing there.
+- Something solid that fills the gap between two things joins them.
+- A thing ends where the readings come forward from it in steps of less than the reach, as the floor does at its foot. So it can measure too short if a deep box that touches it hides an end.
 - Slanted taps overstate a width, since the length is along the tape. Taps that are 14 degrees off level add 23 mm to a doorway of 755, which could make a sofa seem to pass.
 - Glass isn't seen. A depth sensor looks through it or gets no reading, so a glass door can measure as an opening.
 - Tilting isn't tried. The thing goes straight through with its sides square to the opening, so one that's too large may still go through at an angle.
@@ -124,14 +128,15 @@ The proofs cover every picture, tolerance and file. They don't cover running out
 - A square is split only after the searches for one plane and for two have both found nothing. They try the square's least-squares plane, and then pairs of planes if a quarter of it is flat or blank. They can miss a fit that exists, and how well they choose is only tested.
 - If a file unpacks, even a stranger's, `depth_at` gives the same depth for every pixel. Its answer depends only on the header and that pixel's tile.
 - `unpack` fails with `TooLarge` just when the picture has more pixels than the limit, which is 50,000,000 unless another is given. It never makes room for more depths than that.
+- `outlines` never holds more squares than its limit, even in a call that fails.
 - `open` refuses a file whose signature or checksum is wrong.
 
 **Proved, for measuring.** These compare a file with the picture that was packed, and not with the real room. The rules on margins and ranges are proved for pixels within 89.9 degrees of the camera's axis.
 - If the file has a camera, any two pixels with readings can be measured. The same length in the original picture is within the margin, give or take 0.001 mm.
 - The margin is no wider than the two leeways can make the error, plus 0.01 mm. That the leeways themselves are narrow is only tested. A pixel with a reading is 0 ± 0 mm from itself.
-- The range for an opening or a thing contains the one that the original's depths give by the same formulas, to 0.001 mm. A thing has a most only if the original's has. So packing never narrows a range, but it isn't proved that a range holds the real size, and at an angle it may not (see "Limits").
+- The range for an opening or a thing contains the one that the original's depths give by the same formulas, to 0.001 mm. A thing has a most only if the original's has. So packing never narrows a range, but that a range holds the real size is only tested, and has the exceptions under "Limits".
 - Those two calls fail just when there's no camera, a tap has no reading or is outside the picture, the taps are one pixel, the reach is under 1, or a pixel that they need on the line can't be read.
-- `judge` gives the verdict that's described above, and fails just for a negative spare. Widening the ranges can change a verdict only to unsure.
+- `judge` gives the verdict that's described above, and fails just for a negative spare. It lets a side be a billionth of a millimeter over, which makes it exact for thousandths under a kilometer. Widening the ranges can change a verdict only to unsure.
 - `Camera.new` and `Range.new` accept just the numbers that are described above, and keep them as they are. `Camera.new` names the first wrong one.
 
 **Proved, for blanking.** These are about the depths that the new file gives. It isn't proved that its bytes hide what was blanked, and they can keep traces (see "What's left to see").
@@ -141,21 +146,22 @@ The proofs cover every picture, tolerance and file. They don't cover running out
 
 **Proved not to crash.**
 - No input can make `pack`, `open`, `depth_at`, `measure`, `measure_opening`, `measure_thing`, `unpack`, `outlines` or `blank` panic or run forever. `Camera.new`, `Range.new` and `judge` never panic.
-- Memory and stack are left out. `pack` and `blank` recurse seven calls deep, and that there's room for those is only tested. `outlines` has no limit, and a stranger's file of 8.6 MB made it take 1.3 GB.
+- Memory and stack are left out. `pack` and `blank` recurse seven calls deep, and that there's room for those is only tested.
 
 **Also checked on every call.** `pack` still unpacks its own bytes and compares them with the picture. That's proved never to fail, and is there in case of a fault in the machine.
 
 **Only tested.**
-- The search makes good choices. That covers the least-squares arithmetic, rounding a plane to the format, moving it nearer or further, guessing and refining two planes, seeing which pixels a guess misses, and finding an edge where there is one. A slip there would make files larger, and couldn't make a depth wrong. In an exact file, a hole does sometimes split a sloping wall (bug 2 in REVIEWS.md). The tests have steps at any angle in squares of every size, corners in whole tiles, and the room's two smaller sizes above.
+- The search makes good choices. That covers the least-squares arithmetic, rounding a plane to the format, moving it nearer or further, guessing and refining two planes, seeing which pixels a guess misses, and finding an edge where there is one. A slip there would make files larger, and couldn't make a depth wrong. The tests have steps at any angle in squares of every size, corners in whole tiles, and the room's two smaller sizes above.
 - The format is as it's described, and the first version's files still read the same. The proofs share the arithmetic of planes and edges with the code, so `unpack` is also compared with a slow reader that was written from the format's description, and on a saved file.
 - In a file that this version packed, each end of a length adds to its margin at most twice the tolerance of the furthest reading that it could stand for, along its ray.
 - A file that was packed exactly has margins of just 0.
 - A margin also holds for pixels beyond 89.9 degrees, and when the length is rounded for printing.
-- The formulas for an opening or a thing follow the rules under "Will it pass?". An exact file gives just the original's range, and an opening always has a most. That's compared with a slow version that was written from the rules, which also checks the line's pixels, the marks on the tape and which readings are solid.
+- A range holds the real size of a doorway or a square thing, give or take 2 mm for depths that are whole millimeters. That's on drawn floor plans, seen from up to 60 degrees to either side. Their edges are in sight, behind a person or a shallow box, or without readings, and some things have a neighbor.
+- The formulas for an opening or a thing follow the rules under "Will it pass?" and in NOTES.md. An exact file gives just the original's range, and an opening always has a most. That's compared with a slow version that was written from the rules, which also checks the line's pixels, the marks on the tape and which readings are solid.
 - Any other file's range is little wider than the leeways force. In the tests' doorways and sofas at 3.2 m, each end is within 8 mm of the furthest that a search of possible originals could move it. It can be a leeway or more wider where readings are about a reach from the tape, and there a thing can, rarely, lose a most that every original has.
 - A range prints rounded outward. Its ends are finite and in order with any camera, even beyond 89.9 degrees.
 - Blanking an exact file gives the bytes that packing the picture without those readings would. In any other, no square is split further than it was, a flat wall whose pieces have one depth is joined, and a plane that no reading needs is dropped.
-- `outlines` lists the right squares.
+- `outlines` lists the right squares, and refuses only a file that's over its limit or damaged.
 - The checksum notices a flipped bit or a missing end.
 
 The claims are at the top of each function, and `stet prove --list-claims` lists them. The longer lemmas are in src/proofs/.

@@ -1,5 +1,5 @@
 // Stores exactly which of a tile's pixels have readings. This is kept apart from the planes, so a
-// hole in a wall never causes the wall to be split.
+// wall needn't be split around a hole.
 //
 // Each square, starting with the whole tile, is written as one of these:
 //
