@@ -21,7 +21,7 @@ proof fn one_side_widens(side: Range, gap: Range, wide_side: Range, wide_gap: Ra
   claim only_adds_doubt(side, gap, wide_side, wide_gap, spare)
 
   ends_stay_in_order(side, wide_side, F64(spare))
-  ends_stay_in_order(gap, wide_gap, rounding)
+  ends_stay_in_order(gap, wide_gap, rounding)  // The gap's ends all move too.
 }
 
 // Adding one number to all four ends keeps them in order.
@@ -35,6 +35,8 @@ proof fn ends_stay_in_order(narrow: Range, wide: Range, more: F64) {
   }
 
   sum_grows(wide.least, narrow.least, more)
+
+  // The same holds for each most that there is.
   if narrow.most is some(most) {
     sum_grows(narrow.least, most, more)
     if wide.most is some(wide_most) { sum_grows(most, wide_most, more) }
