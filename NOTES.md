@@ -1,24 +1,17 @@
 # Notes
 
-## Open questions
-1. Should a thing have a most when something comes forward from it in small steps? A stop in front that's within the reach of the last solid reading counts as the end, so that the floor doesn't hide a fridge's foot. But it may be hiding the end. Give a sofa at 2400 in columns 122 to 518 a box at 2310 in columns 500 to 504, and at 2220 in columns 505 to 530. It then measures 1809 to 1815, and is really 1905. For now that stays, and README.md gives it as a limit.
-
 ## Rules that must always hold
 1. Every measured pixel comes back within the tolerance for the distance that was measured, however often the file has been blanked elsewhere.
 2. A pixel with no reading stays missing, and no measured pixel becomes missing unless it's blanked.
 3. A square is split only when none of the plane fits that were tried meets the tolerance. In blanking, a fit meets it only if it gives each reading just the depth that it had.
-4. Asking for one pixel gives the same depth as unpacking the whole picture, and decodes only the tile that holds it.
+4. Asking for one pixel gives the same depth as unpacking the whole picture.
 5. A length measured from the file is within its stated margin of the same length in the original picture. The margin is no wider than the two leeways can make the error, plus 0.01 mm. An end's leeway is the most that its stored depth can be off, which is `Tolerance.margin` for the file. Neither end adds more to the margin than twice the tolerance of the furthest reading that it could stand for, along its own ray.
-6. A damaged file is refused, and no file can crash or hang the program that reads it.
-7. Every picture can be packed, at any tolerance, without a crash. It comes back from `unpack` with any limit that admits it.
-8. Unless the caller raises the limit, no file makes `unpack` build more than 50,000,000 pixels.
-9. No calibration makes `Camera.new` panic.
-10. The range that a file gives an opening or a thing contains the original picture's, so packing can change a verdict only to unsure. An exact file gives just the original's range, and any other is little wider than the leeways force. These hold to 0.01 mm, within 89.9 degrees of the camera's axis.
-11. Measuring an opening or a thing reads only tiles that its track crosses, and no file, taps or reach can crash or hang it.
-12. After blanking, no pixel of the rectangle has a reading, and a pixel outside it has just the depth that it had, if any. That comes before hiding the traces of what was blanked, which are acceptable. In rules 5 and 10, a blanked file's original is the picture without the blanked readings.
-13. Blanking reads only tiles that its rectangle touches, and no file or rectangle can crash or hang it.
-14. Listing outlines never holds more squares than its limit, which is 3,000,000 unless the caller gives another.
-15. Carrying readings, and ending a thing's least at a missing pixel, only widen the range that an exact file would give without them.
+6. The range that a file gives an opening or a thing contains the original picture's, so packing can change a verdict only to unsure. An exact file gives just the original's range, and any other is little wider than the leeways force. These hold to 0.01 mm, within 89.9 degrees of the camera's axis.
+7. After blanking, no pixel of the rectangle has a reading, and a pixel outside it has just the depth that it had, if any. That comes before hiding the traces of what was blanked, which are acceptable. In rules 5 and 6, a blanked file's original is the picture without the blanked readings.
+8. Every picture can be packed, at any tolerance, and comes back from `unpack` with any limit that admits it.
+9. A damaged file is refused. No file, picture, tolerance, calibration, taps, reach or rectangle can crash or hang the call that it's given to.
+10. No file makes `unpack` build more pixels, or `outlines` hold more squares, than its limit. Those are 50,000,000 and 3,000,000 unless the caller gives another.
+11. Asking for one pixel reads only the tile that holds it. Measuring an opening or a thing reads only tiles that its track crosses, and blanking reads only tiles that its rectangle touches.
 
 ## Other rules
 - The caller gives the tolerance as a constant, a linear and a quadratic term. The default is 4, 2 and 2.
