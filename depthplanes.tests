@@ -319,6 +319,13 @@ test "a doorway of 768 mm is known to pass a sofa of 730" {
   expect "{length}" == "768 ± 8 mm"
 }
 
+test "an exact file can print a whole length with a margin of 1 mm, as README.md warns" {
+  opened = wall_at(3200, Tolerance.exact())
+  length = opened.measure((250, 240), (370, 240))
+  expect length.margin == 0.0 and "{length}" == "768 ± 1 mm"
+  expect "{opened.measure((260, 240), (380, 240))}" == "768 ± 0 mm"
+}
+
 test "a pixel is no distance from itself, but its neighbor may be at another depth" {
   opened = wall_at(2000)
   expect "{opened.measure((220, 240), (220, 240))}" == "0 ± 0 mm"

@@ -103,6 +103,17 @@ test "with a tolerance, the bytes don't tell how far away the blanked thing was"
   expect files[0] == files[1]
 }
 
+// The search finds no new plane for the strip that's left, so the earlier one has to be tried.
+test "of a square's two planes, only the one beyond the edge stays if the other side is blanked" {
+  [near, far] = [500, 900].map(depth => {
+    Scan.open(pack(drawn(64, 64, (x, y) => if x < 60 { depth } else { 1900 + x / 2 + y / 3 })))
+  }) else panic("two")
+
+  file = near.blank((0, 0), (59, 63))
+  expect squares_of(near) == [(64, 2)] and squares_of(Scan.open(file)) == [(64, 1)]
+  expect far.blank((0, 0), (59, 63)) == file
+}
+
 test "a file that records its furthest reading keeps its margins" {
   stereo = Tolerance { base: 4, per_meter: 2, per_square_meter: 16 }
   before = Scan.open(pack(drawn(120, 30, (x, _) => 2000 + x), stereo, surveyor))

@@ -117,6 +117,24 @@ test "an opening needs a camera, two pixels with readings and a reach" {
   expect across(scan, 0) fails BadTaps.short_reach(0)
 }
 
+fn measure_from_one_pixel(scan: Scan, is_opening: Bool, x: Int) -> Range {
+  tap = (x, 240)
+  if is_opening { scan.measure_opening(tap, tap, 0) } else { scan.measure_thing(tap, tap, 0) }
+}
+
+test "an opening or a thing fails as a length would, then for one pixel, and then for the reach" {
+  picture = wall_with([(300, 300, 0)])
+  (scan, is_opening) = (exact(picture), each(true, false))
+  expect measure_from_one_pixel(scan, is_opening, 240) fails BadTaps.one_pixel
+  expect measure_from_one_pixel(scan, is_opening, 300) fails Unmeasurable.no_reading(300, 240)
+  expect measure_from_one_pixel(scan, is_opening, 640) fails Outside { x: 640, y: 240 }
+
+  without_camera = Scan.open(pack(picture, Tolerance.exact()))
+  for x in [240, 300, 640] {
+    expect measure_from_one_pixel(without_camera, is_opening, x) fails Unmeasurable.no_camera
+  }
+}
+
 test "bad taps are explained" {
   expect "{BadTaps.one_pixel}" == "the two taps are on one pixel"
   expect "{BadTaps.short_reach(-2)}" == "the reach has to be at least 1 mm, and is -2"

@@ -88,6 +88,37 @@ test "a stop in front hides the end only if it's further than the reach from the
   expect scan.measure_thing((1, 0), (2, 0), 149).most is none
 }
 
+test "a box that comes forward in small steps can hide an end, as README.md warns" {
+  scan = exact(sofa_with([(500, 504, 2310), (505, 530, 2220)]))
+  expect_range(scan.measure_thing((130, 350), (490, 350)), 1809.6, 1814.4)
+}
+
+test "one stray reading can end a thing, as README.md warns" {
+  sofa = sofa_with([])
+  stray = drawn(640, 480, (x, y) => if (x, y) == (507, 350) { 2600 } else { sofa.depths[x] })
+  expect_range(along(exact(stray)), 1843.2, 1852.8)
+}
+
+test "a box that fills the gap joins a sofa to a cabinet, as README.md warns" {
+  cabinet: Band = (540, 620, 2400)
+  expect_range(along(exact(sofa_with([cabinet]))), 1900.8, 1910.4)
+  expect_range(along(exact(sofa_with([cabinet, (519, 539, 2450)]))), 2390.4, 2400.0)
+}
+
+// The drum is 900 across, and its center is on the camera's axis at a depth of 2450.
+fn drum_depth(column: Int) -> Int {
+  angle = (F64(column) - F64(surveyor.center_x)).atan2(F64(surveyor.focal_x))
+  (ahead, aside) = (2450.0 * angle.cos(), 2450.0 * angle.sin())
+  if aside.abs() > 450.0 { return 4000 }
+  distance = ahead - (450.0 * 450.0 - aside * aside).sqrt()
+  (distance * angle.cos()).round().to_int_clamped()
+}
+
+test "a round thing can measure too small, as README.md warns" {
+  scan = exact(drawn(640, 480, (x, _) => drum_depth(x)))
+  expect_range(scan.measure_thing((235, 240), (404, 240)), 853.96, 863.19)
+}
+
 test "a thing needs a camera, two pixels with readings and a reach" {
   picture = sofa_with([(300, 300, 0)])
   scan = exact(picture)
