@@ -1,5 +1,7 @@
 import random
-import ./src/scenes { cluttered, drawn, resealed }
+import ./src/forgeries { forged, with_broken_tiles }
+import ./src/scenes { SmallTerm, any_tolerance, cluttered, drawn, tolerance_of }
+import ./tests/sensors { stereo, surveyor }
 
 // The first two rules, written from the specification with none of the package's code.
 fn expect_kept(original: Picture, stored: Picture, allowed: Tolerance) {
@@ -21,7 +23,6 @@ fn expect_round_trip(original: Picture, allowed: Tolerance) {
 }
 
 type SmallSide = Int where 0 <= it <= 140
-type SmallTerm = u16 where it <= 12
 
 test "a cluttered scene comes back within the tolerance" (
   width: SmallSide,
@@ -29,8 +30,7 @@ test "a cluttered scene comes back within the tolerance" (
   seed: u32,
   terms: [SmallTerm; 3],
 ) {
-  allowed = Tolerance { base: terms[0], per_meter: terms[1], per_square_meter: terms[2] }
-  expect_round_trip(cluttered(width, height, seed), allowed)
+  expect_round_trip(cluttered(width, height, seed), tolerance_of(terms))
 }
 
 test "any depths come back within any tolerance" (depths: [u16; 30], allowed: Tolerance) {
@@ -75,10 +75,8 @@ test "a query outside the picture fails" {
 }
 
 test "a query reads no tile but its own" {
-  var file = Container.read(pack(drawn(192, 64, (_, _) => 1500), Tolerance.exact()))
-  file.tiles[0] = [0]
-  file.tiles[2] = [0]
-  opened = Scan.open(file.write())
+  file = pack(drawn(192, 64, (_, _) => 1500), Tolerance.exact())
+  opened = Scan.open(with_broken_tiles(file, i => i != 1))
   expect opened.depth_at(64, 0) == 1500 and opened.depth_at(127, 63) == 1500
   expect opened.depth_at(63, 0) fails Damaged.malformed
   expect opened.unpack() fails :malformed
@@ -162,10 +160,9 @@ test "any file's squares are refused just when they're over the limit" (
 }
 
 test "listing outlines stops at a broken tile or at the limit, whichever comes first" {
-  var file = Container.read(pack(drawn(192, 1, (_, _) => 2000)))
-  file.tiles[2] = [0]
-  expect Scan.open(file.write()).outlines(2) fails Damaged.malformed
-  expect Scan.open(file.write()).outlines(1) fails TooManySquares { limit: 1 }
+  opened = Scan.open(with_broken_tiles(pack(drawn(192, 1, (_, _) => 2000)), i => i == 2))
+  expect opened.outlines(2) fails Damaged.malformed
+  expect opened.outlines(1) fails TooManySquares { limit: 1 }
 }
 
 // The file of a picture with no readings, made without the memory for that picture.
@@ -206,9 +203,7 @@ test "a forged file is read or refused, and never causes a panic" (seed: u32) {
   var rng = random.new(seed)
   good = pack(cluttered(70, 20, seed))
   for _ in 0..10 {
-    var bytes = copy good
-    for _ in 0..rng.between(1, 3) { bytes[rng.between(4, bytes.size - 1)] = u8(rng.below(256)) }
-    opened = Scan.open(resealed(bytes)) catch _ { continue }
+    opened = Scan.open(forged(edit rng, good, 4, good.size - 1)) catch _ { continue }
     whole = opened.unpack() catch _ { continue }
     if whole.depths.is_empty() { continue }
     i = rng.below(whole.depths.size)
@@ -298,9 +293,6 @@ test "each end brings the leeway for its own depth and its own ray" {
   expect_leeways(opened, opened.measure(from, to), 8.0, 65.0)
 }
 
-// This is README.md's camera.
-const surveyor = Camera { focal_x: 500.0, focal_y: 500.0, center_x: 319.5, center_y: 239.5 }
-
 fn wall_at(depth: Int, allowed: Tolerance = Tolerance.standard()) -> Scan {
   Scan.open(pack(drawn(640, 480, (_, _) => depth), allowed, surveyor))
 }
@@ -347,10 +339,6 @@ test "a length that's mostly in depth keeps most of both leeways" {
   expect (length.millimeters - 5482.93).abs() <= 0.01 and 85.88 <= length.margin <= 86.63
 }
 
-// This is four times the noise of a stereo camera whose deviation is 4 mm at one meter. At 65 m, it
-// allows more than the distance itself.
-const stereo = Tolerance { base: 4, per_meter: 2, per_square_meter: 16 }
-
 test "a stereo camera's tolerance gives a wall a margin of centimeters" {
   // 72 mm are allowed at two meters.
   wall = drawn(120, 30, (_, _) => 2000)
@@ -365,12 +353,6 @@ test "a reading through a window doesn't widen the margins of the room" {
   expect_leeways(opened, opened.measure((40, 10), (115, 10)), 77.0, 77.0)
 }
 
-// Most terms that are drawn from a whole u16 would allow any error at any depth.
-fn any_tolerance(edit rng: random.Rng) -> Tolerance {
-  terms = List.filled_by(3, _ => u16(rng.below(1 << rng.below(13))))
-  Tolerance { base: terms[0], per_meter: terms[1], per_square_meter: terms[2] }
-}
-
 // Returns the tolerance at the furthest depth that a pixel could have been measured at.
 fn worst_error(opened: Scan, x: Int, y: Int, furthest: u16) -> F64 {
   stored = opened.depth_at(x, y) else panic("it has a reading")
@@ -381,7 +363,7 @@ fn worst_error(opened: Scan, x: Int, y: Int, furthest: u16) -> F64 {
 
 test "with any tolerance, a margin is wide enough and in scale with each end" (seed: u32) {
   var rng = random.new(seed)
-  allowed = any_tolerance(edit rng)
+  allowed = any_tolerance(edit rng, most_bits: 12)
   furthest = rng.between(1, min(1 << rng.between(8, 20), 65_535))
   range = rng.between(1, max(furthest >> rng.below(6), 1))
   original = drawn(41, 11, (x, y) => if x + y == 0 { furthest } else { rng.between(1, range) })

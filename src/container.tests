@@ -1,4 +1,4 @@
-import ./scenes { resealed }
+import ./forgeries { resealed }
 
 fn sample() -> Container {
   header = Header { width: 65, height: 2, tolerance: Tolerance.standard(), camera: none }

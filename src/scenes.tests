@@ -1,9 +1,9 @@
-// Pictures and helpers for the other tests.
+// Pictures, squares and tolerances for the other tests.
 
-import crc
 import random
 import ./picture { Picture }
 import ./square { Square }
+import ./tolerance { Tolerance }
 
 pub fn drawn(width: Int, height: Int, depth_at: fn(Int, Int) -> Int) -> Picture {
   depths = List.filled_by(width * height, i => u16(depth_at(i % width, i / width)))
@@ -18,13 +18,6 @@ pub fn square_at(quarters: [Int]) -> Square {
   var square = Square.whole_tile()
   for quarter in quarters { square = square.quarter(quarter) }
   square
-}
-
-// Replaces the last four bytes with the right checksum, as someone who forged a file would.
-pub fn resealed(file: [u8]) -> List<u8> {
-  var bytes = copy file[..file.size - 4]
-  bytes.put_le32(crc.crc32(0, bytes))
-  bytes
 }
 
 // Draws sloping slabs that hide parts of each other, with noise, holes and stray readings.
@@ -47,4 +40,18 @@ pub fn cluttered(width: Int, height: Int, seed: u32) -> Picture {
   }
 
   drawn(width, height, (x, y) => depths[y * width + x].clamp(0, 65_535))
+}
+
+pub type SmallTerm = u16 where it <= 20
+
+pub fn tolerance_of(terms: [u16]) -> Tolerance {
+  require terms.size == 3
+
+  Tolerance { base: terms[0], per_meter: terms[1], per_square_meter: terms[2] }
+}
+
+// Each term has up to `most_bits` bits, and is as likely to have few as many. Most terms that are
+// drawn from a whole u16 would allow any error at any depth.
+pub fn any_tolerance(edit rng: random.Rng, most_bits: Int) -> Tolerance {
+  tolerance_of(List.filled_by(3, _ => u16(rng.below(1 << rng.below(most_bits + 1)))))
 }

@@ -3,6 +3,7 @@
 // blanks a corner in pictures that are over that limit.
 
 import depthplanes { Camera, Picture, Scan, Tolerance, TooLarge }
+import /tests/sensors { surveyor }
 
 fn main() {
   try_size(65_535, 70)
@@ -37,9 +38,8 @@ fn try_the_limit() {
 fn try_a_doorway() {
   depths =
     List.filled_by(10_000 * 5001, i => u16(if 261 <= i % 10_000 <= 378 { 4700 } else { 3200 }))
-  camera = Camera { focal_x: 500.0, focal_y: 500.0, center_x: 319.5, center_y: 239.5 }
   scan =
-    Scan.open(depthplanes.pack(Picture.new(10_000, 5001, depths), Tolerance.standard(), camera))
+    Scan.open(depthplanes.pack(Picture.new(10_000, 5001, depths), Tolerance.standard(), surveyor))
   width = scan.measure_opening((240, 240), (400, 240))
   if not (728.0 <= width.least <= 748.8 and width.most is some(most) and 761.6 <= most <= 782.0) {
     panic("the doorway is {width}")

@@ -1,7 +1,8 @@
 import depthplanes { Damaged, Outside, Picture, Scan, Tolerance, Unmeasurable, pack }
-import /src/container { Container }
+import /src/forgeries { with_broken_tiles }
 import /src/scenes { drawn }
-import ./rooms { doorway, exact, expect_range, standard, surveyor, wall_with }
+import ./rooms { doorway, exact, expect_range, last_tile, standard, wall_with }
+import ./sensors { surveyor }
 
 fn person_at_a_wall() -> Picture {
   drawn(640, 480, (x, y) => if 300 <= x <= 339 and 100 <= y <= 399 { 900 } else { 2000 })
@@ -84,9 +85,8 @@ test "a corner that's outside the picture fails, and the first such is named" {
 }
 
 test "a broken tile is carried over, unless the rectangle touches it" {
-  var file = Container.read(pack(person_at_a_wall(), Tolerance.exact(), surveyor))
-  file.tiles[file.tiles.size - 1] = [0]
-  scan = Scan.open(file.write())
+  file = pack(person_at_a_wall(), Tolerance.exact(), surveyor)
+  scan = Scan.open(with_broken_tiles(file, i => i == last_tile))
   after = Scan.open(without_the_person(scan))
   expect after.depth_at(320, 240) is none
   expect after.depth_at(639, 479) fails Damaged.malformed

@@ -1,10 +1,12 @@
-// Blanks drawn rectangles in drawn scenes, and compares each file with the ticket's words.
+// Blanks drawn rectangles in drawn scenes, and checks that each file loses just the rectangle's
+// readings. The later tests are of what a file with a tolerance still shows.
 
 import depthplanes { Damaged, Picture, Scan, Tolerance, pack }
 import random
 import /src/container { Container }
-import /src/scenes { cluttered, drawn, resealed }
-import ./rooms { surveyor }
+import /src/forgeries { forged }
+import /src/scenes { SmallTerm, cluttered, drawn, tolerance_of }
+import ./sensors { stereo, surveyor }
 
 type Corners = ((Int, Int), (Int, Int))
 
@@ -21,7 +23,6 @@ fn without(picture: Picture, corners: Corners) -> Picture {
 }
 
 type SmallSide = Int where 1 <= it <= 80
-type SmallTerm = u16 where it <= 20
 
 test "blanking again and again moves no depth, so each stays within the tolerance" (
   width: SmallSide,
@@ -29,7 +30,7 @@ test "blanking again and again moves no depth, so each stays within the toleranc
   seed: u32,
   terms: [SmallTerm; 3],
 ) {
-  allowed = Tolerance { base: terms[0], per_meter: terms[1], per_square_meter: terms[2] }
+  allowed = tolerance_of(terms)
   var rng = random.new(seed), original = cluttered(width, height, seed)
   var scan = Scan.open(pack(original, allowed))
   for _ in 0..2 {
@@ -57,9 +58,7 @@ test "a forged file is blanked or refused, and never causes a panic" (seed: u32)
   var rng = random.new(seed)
   good = pack(cluttered(70, 12, seed))
   for _ in 0..5 {
-    var bytes = copy good
-    for _ in 0..rng.between(1, 3) { bytes[rng.between(8, bytes.size - 1)] = u8(rng.below(256)) }
-    scan = Scan.open(resealed(bytes)) catch _ { continue }
+    scan = Scan.open(forged(edit rng, good, 8, good.size - 1)) catch _ { continue }
     corners = any_corners(70, 12, edit rng)
     whole = scan.unpack() catch _ {
       expect scan.blank((0, 0), (69, 11)) fails Damaged.malformed
@@ -115,7 +114,6 @@ test "of a square's two planes, only the one beyond the edge stays if the other 
 }
 
 test "a file that records its furthest reading keeps its margins" {
-  stereo = Tolerance { base: 4, per_meter: 2, per_square_meter: 16 }
   before = Scan.open(pack(drawn(120, 30, (x, _) => 2000 + x), stereo, surveyor))
   file = before.blank((50, 0), (119, 29))
   expect Container.read(file).header.furthest == 2119

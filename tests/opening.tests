@@ -2,11 +2,12 @@ import depthplanes {
   BadTaps, Camera, Damaged, Outside, Picture, Range, Scan, Tolerance, Unmeasurable, Verdict, judge,
   pack,
 }
-import /src/container { Container }
+import /src/forgeries { with_broken_tiles }
 import ./rooms {
-  Band, angled_wall_with, doorway, exact, expect_between, expect_range, just, standard, surveyor,
+  Band, angled_wall_with, doorway, exact, expect_between, expect_range, just, last_tile, standard,
   wall_with,
 }
+import ./sensors { surveyor }
 
 fn across(scan: Scan, reach: Int = 150) -> Range {
   scan.measure_opening((240, 240), (400, 240), reach)
@@ -141,9 +142,8 @@ test "bad taps are explained" {
 }
 
 test "an opening reads only the tiles that its track crosses" {
-  var file = Container.read(pack(wall_with([doorway]), Tolerance.exact(), surveyor))
-  file.tiles[file.tiles.size - 1] = [0]
-  scan = Scan.open(file.write())
+  file = pack(wall_with([doorway]), Tolerance.exact(), surveyor)
+  scan = Scan.open(with_broken_tiles(file, i => i == last_tile))
   expect_range(across(scan), 748.8, 761.6)
   expect scan.measure_opening((240, 470), (630, 470)) fails Damaged.malformed
 }

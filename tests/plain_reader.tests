@@ -3,7 +3,7 @@
 
 import depthplanes { Scan, Tolerance }
 import /demo/room { Sensor }
-import /src/scenes { cluttered }
+import /src/scenes { SmallTerm, cluttered, tolerance_of }
 
 type Input { bytes: List<u8>, at: Int }
 
@@ -154,7 +154,6 @@ fn read_plainly(file: [u8]) -> List<u16> {
 }
 
 type SmallSide = Int where 0 <= it <= 100
-type SmallTerm = u16 where it <= 20
 
 test "the plain reader agrees on every pixel" (
   width: SmallSide,
@@ -162,8 +161,7 @@ test "the plain reader agrees on every pixel" (
   seed: u32,
   terms: [SmallTerm; 3],
 ) {
-  tolerance = Tolerance { base: terms[0], per_meter: terms[1], per_square_meter: terms[2] }
-  file = depthplanes.pack(cluttered(width, height, seed), tolerance)
+  file = depthplanes.pack(cluttered(width, height, seed), tolerance_of(terms))
   expect read_plainly(file) == Scan.open(file).unpack().depths
 }
 

@@ -1,4 +1,5 @@
-// Openings and things, worked out slowly from the ticket's words with none of the package's code.
+// Openings and things, worked out slowly from the rules in README.md and NOTES.md, with none of the
+// package's code.
 
 import depthplanes { Camera, Picture }
 

@@ -2,7 +2,8 @@
 
 import depthplanes { Camera, Picture, Range, Scan, Tolerance, pack }
 import random
-import /src/scenes { cluttered, drawn, resealed }
+import /src/forgeries { forged }
+import /src/scenes { any_tolerance, cluttered, drawn }
 import ./plain_tape { Answer, Pixel, Question, plain_opening, plain_thing }
 import ./rooms { expect_contains, most_of }
 
@@ -88,12 +89,6 @@ test "an exact file gives just the ranges of the original, with the taps in eith
   }
 }
 
-fn any_tolerance(edit rng: random.Rng) -> Tolerance {
-  if rng.chance(0.5) { return Tolerance.standard() }
-  terms = List.filled_by(3, _ => u16(rng.below(1 << rng.below(9))))
-  Tolerance { base: terms[0], per_meter: terms[1], per_square_meter: terms[2] }
-}
-
 // Returns a picture that the file could have been packed from. Packing seldom moves a depth as far
 // as it may, and most of these are moved that far.
 fn any_original(edit rng: random.Rng, scan: Scan, furthest: u16) -> Picture {
@@ -125,7 +120,13 @@ test "a file's ranges contain those of any picture that it could have been packe
   var rng = random.new(seed)
   room = any_room(edit rng)
   camera = any_camera(edit rng)
-  scan = Scan.open(pack(room, any_tolerance(edit rng), camera))
+  allowed = if rng.chance(0.5) {
+    Tolerance.standard()
+  } else {
+    any_tolerance(edit rng, most_bits: 8)
+  }
+
+  scan = Scan.open(pack(room, allowed, camera))
   furthest = room.depths.max() else panic("it has pixels")
   originals = [room, any_original(edit rng, scan, furthest), any_original(edit rng, scan, furthest)]
   exact_scans = originals.map(original => Scan.open(pack(original, Tolerance.exact(), camera)))
@@ -178,12 +179,8 @@ test "a forged file is measured or refused, whatever the taps and the reach" (
 ) {
   var rng = random.new(seed)
   room = any_room(edit rng)
-  var bytes = pack(room, taken_by: any_camera(edit rng))
-  for _ in 0..rng.between(1, 3) {
-    bytes[rng.between(8, min(bytes.size - 1, 60))] = u8(rng.below(256))
-  }
-
-  scan = Scan.open(resealed(bytes)) catch _ { return }
+  good = pack(room, taken_by: any_camera(edit rng))
+  scan = Scan.open(forged(edit rng, good, 8, min(good.size - 1, 60))) catch _ { return }
   from = (rng.below(width), rng.below(height))
   for to in [wild, (rng.below(width), rng.below(height))] {
     if scan.measure_opening(from, to, reach) returns range { expect_numbers(range) }

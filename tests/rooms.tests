@@ -2,8 +2,7 @@
 
 import depthplanes { Camera, Picture, Range, Scan, Tolerance, pack }
 import /src/scenes { drawn }
-
-pub const surveyor = Camera { focal_x: 500.0, focal_y: 500.0, center_x: 319.5, center_y: 239.5 }
+import ./sensors { surveyor }
 
 // The first column, the last column and their depth.
 pub type Band = (Int, Int, Int)
@@ -19,6 +18,9 @@ pub fn angled_wall_with(bands: [Band]) -> Picture {
   wall = List.filled_by(640, x => (x, x, (1_600_000.0 / (819.5 - F64(x))).round().to_int_clamped()))
   wall_with(wall + bands)
 }
+
+// The last of the 80 tiles in a picture of 640 by 480.
+pub const last_tile = 79
 
 pub const doorway: Band = (261, 378, 4700)
 

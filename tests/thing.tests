@@ -1,11 +1,12 @@
 import depthplanes {
   BadTaps, Camera, Damaged, Outside, Picture, Range, Scan, Tolerance, Unmeasurable, judge, pack,
 }
-import /src/container { Container }
+import /src/forgeries { with_broken_tiles }
 import /src/scenes { drawn }
 import ./rooms {
-  Band, angled_wall_with, exact, expect_between, expect_range, just, standard, surveyor, wall_with,
+  Band, angled_wall_with, exact, expect_between, expect_range, just, standard, wall_with,
 }
+import ./sensors { surveyor }
 
 fn sofa_with(bands: [Band]) -> Picture { wall_with([(122, 518, 2400), (170, 469, 2900)] + bands) }
 
@@ -130,12 +131,8 @@ test "a thing needs a camera, two pixels with readings and a reach" {
 }
 
 test "a thing reads only the tiles that its track crosses outside the taps" {
-  var file = Container.read(pack(sofa_with([]), Tolerance.exact(), surveyor))
-  for i, edit tile in file.tiles {
-    if i is not (50 | 51 | 52 | 57 | 58 | 59) { tile = [0] }
-  }
-
-  expect_range(along(Scan.open(file.write())), 1900.8, 1910.4)
-  file.tiles[58] = [0]
-  expect along(Scan.open(file.write())) fails Damaged.malformed
+  good = pack(sofa_with([]), Tolerance.exact(), surveyor)
+  file = with_broken_tiles(good, i => i is not (50 | 51 | 52 | 57 | 58 | 59))
+  expect_range(along(Scan.open(file)), 1900.8, 1910.4)
+  expect along(Scan.open(with_broken_tiles(file, i => i == 58))) fails Damaged.malformed
 }
