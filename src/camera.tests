@@ -23,6 +23,15 @@ fn worst_error(camera: Camera, from: Reading, to: Reading) -> F64 {
   worst
 }
 
+test "making a camera from a bad calibration fails, and names the first wrong number" {
+  (nan, infinity) = (F32.from_bits(0x7fc0_0000), F32.infinity())
+  expect Camera.new(0.0, 500.0, 319.5, 239.5) fails BadCalibration.focal_x
+  expect Camera.new(500.0, -1.0, nan, 239.5) fails BadCalibration.focal_y
+  expect Camera.new(500.0, 500.0, 319.5, infinity) fails BadCalibration.center_y
+  expect Camera.new(500.0, 500.0, -3.0, 0.0)
+    == Camera { focal_x: 500.0, focal_y: 500.0, center_x: -3.0, center_y: 0.0 }
+}
+
 test "a bad calibration's message names the number, and says what it has to be" {
   expect "{BadCalibration.focal_y}" == "the camera's focal_y has to be positive and finite"
   expect "{BadCalibration.center_x}" == "the camera's center_x has to be finite"

@@ -1,8 +1,11 @@
 // Files that a stranger might send, for the other tests. Each has the right checksum.
 
 import crc
+import depthplanes { pack }
 import random
-import ./container { Container }
+import ./container { Container, Header, tiles_along }
+import ./picture { Side }
+import ./scenes { drawn }
 
 // Replaces the last four bytes with the right checksum, as someone who forged a file would.
 pub fn resealed(file: [u8]) -> List<u8> {
@@ -29,4 +32,11 @@ pub fn with_broken_tiles(file: [u8], is_broken: fn(Int) -> Bool) -> List<u8> {
   }
 
   contents.write()
+}
+
+// The file of a picture with no readings, made without the memory for that picture.
+pub fn empty_file(width: Side, height: Side) -> List<u8> {
+  one_tile = Container.read(pack(drawn(1, 1, (_, _) => 0)))
+  tiles = List.filled(tiles_along(width) * tiles_along(height), one_tile.tiles[0])
+  Container { header: Header { ..one_tile.header, width, height }, tiles }.write()
 }

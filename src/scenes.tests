@@ -10,6 +10,9 @@ pub fn drawn(width: Int, height: Int, depth_at: fn(Int, Int) -> Int) -> Picture 
   Picture.new(width, height, depths) catch _ { panic("there's a depth for each pixel") }
 }
 
+// This reaches into a third tile.
+pub type SmallSide = Int where 0 <= it <= 140
+
 pub type Quarter = Int where 0 <= it < 4
 pub type Quarters = List<Quarter> where it.size <= 6
 
