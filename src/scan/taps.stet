@@ -1,0 +1,139 @@
+// Measures an opening or a thing from two rough taps. The terms that the claims use are in
+// tap_specs.stet.
+
+part of scan
+
+// Why two taps that have readings still can't be measured from.
+pub type BadTaps = one_pixel | short_reach(Int)
+
+BadTaps is Shown {
+  fn text(self) -> Text {
+    match self {
+      :one_pixel => "the two taps are on one pixel"
+      :short_reach(reach) => "the reach has to be at least 1 mm, and is {reach}"
+    }
+  }
+}
+
+const default_reach = 150
+
+// Returns the size of the gap between two taps, which are on either side of it. A reading is part
+// of an edge if it's within `reach` millimeters of the line through what the taps show.
+pub fn Scan.measure_opening(
+  self,
+  from: (Int, Int),
+  to: (Int, Int),
+  reach: Int = default_reach,
+) -> Range fails Damaged | Outside | Unmeasurable | BadTaps {
+  claim never panics
+  claim terminates
+
+  // No pixel off the track can make it fail.
+  claim succeeds == (@accepts(from, to, reach) and @can_read(Track.through(from, to).between()))
+  claim every original: Picture {
+    if succeeds and @could_be_of(original) {
+      @camera() is some(lens)
+        and contains_opening(result, original, lens, Track.through(from, to), reach)
+    }
+  }
+
+  (track, frame) = @survey(from, to, reach)
+  opening.measure(frame, @spots(frame, track.between()), reach)
+}
+
+// Returns the size of a thing, along the line through two taps that are on one face of it, near its
+// ends. It's followed outward from each tap while its readings are within `reach` millimeters of
+// that line. The least goes no further than the first missing pixel, where the thing may have
+// ended. There's no most if an end is hidden, or beyond the picture.
+pub fn Scan.measure_thing(
+  self,
+  from: (Int, Int),
+  to: (Int, Int),
+  reach: Int = default_reach,
+) -> Range fails Damaged | Outside | Unmeasurable | BadTaps {
+  claim never panics
+  claim terminates
+
+  // No pixel off the track can make it fail, and nor can one between the taps.
+  claim succeeds
+    == (@accepts(from, to, reach)
+      and @can_read(Track.through(from, to).reversed().onward(@width(), @height()))
+      and @can_read(Track.through(from, to).onward(@width(), @height())))
+
+  claim every original: Picture {
+    if succeeds and @could_be_of(original) {
+      @camera() is some(lens)
+        and contains_thing(result, original, lens, Track.through(from, to), reach)
+    }
+  }
+
+  (track, frame) = @survey(from, to, reach)
+  first = @spots(frame, track.reversed().onward(@width(), @height()))
+  second = @spots(frame, track.onward(@width(), @height()))
+  thing.measure(frame, first, second, reach)
+}
+
+// Checks a call's taps and reach.
+fn Scan.survey(self, from: Pixel, to: Pixel, reach: Int) -> (Track, Frame) {
+  claim succeeds == @accepts(from, to, reach)
+  claim if succeeds { result.0 == Track.through(from, to) }
+  claim if succeeds {
+    @camera() is some(lens) and identical(result.1, Frame.new(lens, result.0))
+  }
+
+  claim every pixel: Pixel {
+    if succeeds
+        and @camera() is some(lens)
+        and lens.sees(from)
+        and lens.sees(to)
+        and lens.sees(pixel) {
+      result.1.is_sane() and is_sane_ray(result.1.ray(pixel))
+    }
+  } by {
+    if @camera() is some(lens) { frames_are_sane(lens, result.0, pixel) }
+  }
+
+  camera = @camera() else fail Unmeasurable.no_camera
+  _ = @reading(from.0, from.1)
+  _ = @reading(to.0, to.1)
+  if from == to { fail BadTaps.one_pixel }
+  if reach < 1 { fail BadTaps.short_reach(reach) }
+  track = Track.through(from, to)
+  (track, Frame.new(camera, track))
+}
+
+// Returns a spot for each of these pixels that has a reading.
+fn Scan.spots(self, frame: Frame, pixels: [Pixel]) -> List<Spot> {
+  claim succeeds == @can_read(pixels)
+  claim if succeeds and pixels.size >= 1 and @has_reading(pixels[0]) { result.size >= 1 }
+  claim if succeeds
+      and pixels.size >= 2
+      and @has_reading(pixels[0])
+      and @has_reading(pixels[pixels.size - 1]) {
+    result.size >= 2
+  }
+
+  claim if succeeds and every pixel in pixels { is_sane_ray(frame.ray(pixel)) } { are_sane(result) }
+  claim every original: Picture {
+    if succeeds and @could_be_of(original) { could_be(result, points_of(original, frame, pixels)) }
+  }
+
+  var spots = List<Spot>()
+  for i, (x, y) in pixels {
+    invariant @can_read(pixels[..i])
+    invariant if i >= 1 and @has_reading(pixels[0]) { spots.size >= 1 }
+    invariant if i >= 2 and @has_reading(pixels[0]) and @has_reading(pixels[i - 1]) {
+      spots.size >= 2
+    }
+
+    invariant if every pixel in pixels { is_sane_ray(frame.ray(pixel)) } { are_sane(spots) }
+    invariant every original: Picture {
+      if @could_be_of(original) { could_be(spots, points_of(original, frame, pixels[..i])) }
+    }
+
+    depth = @depth_at(x, y) else continue
+    spots.push(Spot { ..frame.spot(@with_leeway(x, y, depth)), is_past_a_hole: spots.size < i })
+  }
+
+  spots
+}
