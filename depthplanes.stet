@@ -52,7 +52,7 @@ pub fn pack(
 ) -> List<u8> {
   claim original.is_kept_by(Scan.open(result).unpack(original.depths.size), allowed)
   claim Scan.open(result).tolerance() == allowed and identical(Scan.open(result).camera(), taken_by)
-  claim is_within_limit(original, scan.contents_of(Scan.open(result)).header.furthest)
+  claim has_none_beyond(original, scan.contents_of(Scan.open(result)).header.furthest)
 
   // The only recursion is `divide`, which is at most seven calls deep.
   claim never panics except ["deep recursion"]
@@ -181,7 +181,7 @@ fn pack_unchecked(original: Picture, allowed: Tolerance, taken_by: Camera?) -> L
   // The file opens, unpacks and keeps the promise, so the check in `pack` never fails.
   claim original.is_kept_by(Scan.open(result).unpack(original.depths.size), allowed)
   claim Scan.open(result).tolerance() == allowed and identical(Scan.open(result).camera(), taken_by)
-  claim is_within_limit(original, scan.contents_of(Scan.open(result)).header.furthest)
+  claim has_none_beyond(original, scan.contents_of(Scan.open(result)).header.furthest)
 
   var tile = Tile.new(allowed), tiles = List<TileBytes>()
   spec across = tiles_along(original.width)
@@ -213,11 +213,11 @@ fn pack_unchecked(original: Picture, allowed: Tolerance, taken_by: Camera?) -> L
   file
 }
 
-// A margin has to allow for any reading that a stored depth could stand for, and under a steep
+// A leeway has to allow for any reading that a stored depth could stand for, and under a steep
 // tolerance that includes one at 65 m. Recording the furthest reading rules those out. The first
-// version can't read such a file, so it's left out unless that could more than double a margin.
+// version can't read such a file, so it's left out unless that could more than double a leeway.
 fn furthest_to_record(original: Picture, allowed: Tolerance) -> u16? {
-  claim is_within_limit(original, result)
+  claim has_none_beyond(original, result)
 
   furthest = try original.depths.max()
   if allowed.needs_limit(furthest) { furthest } else { none }

@@ -6,7 +6,7 @@ import ./frame { Depths, Frame, Point, Spot, are_sane, could_be }
 import ./gaps { Obstacle, are_finite, is_clear, longest_gap }
 import ./interval { Interval }
 import ./range { Range, measured_range }
-import ./search { Taps }
+import ./bounds { Taps }
 import ./tape { Line, Sight, Tape, is_sane_setback, line_through }
 
 // Whether a range contains the one for these exact readings, which run from one tap to the other.

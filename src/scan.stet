@@ -70,7 +70,7 @@ pub fn Scan.tolerance(self) -> Tolerance { @file.header.tolerance }
 pub fn Scan.camera(self) -> Camera? { @file.header.camera }
 
 // No reading of the picture that was packed was further than this.
-fn Scan.limit(self) -> u16 { @file.header.furthest else 65_535 }
+fn Scan.furthest_reading(self) -> u16 { @file.header.furthest else 65_535 }
 
 // Returns a pixel's depth in millimeters, or none if it has no reading. It reads one tile, as far
 // as the pixel's patch, and works out no other pixel.

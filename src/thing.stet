@@ -5,7 +5,7 @@ part proofs/thing
 import ./frame { Depths, Frame, Point, Spot, are_sane, could_be }
 import ./interval { Interval }
 import ./range { Range, measured_range }
-import ./search { Taps }
+import ./bounds { Taps }
 import ./tape { Line, Tape, are_apart, line_through, may_be_apart }
 
 // Whether a range contains the one for these exact readings, which run outward from each tap.

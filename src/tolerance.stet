@@ -26,9 +26,10 @@ pub fn Tolerance.accepts(self, measured: u16, stored: u16) -> Bool {
   (measured == 0) == (stored == 0) and (Int(stored) - measured).abs() <= @at(measured)
 }
 
-// Returns how far the measured depth can be from a stored one, if no reading was beyond `limit`.
-// That can be more than the tolerance at the stored depth, since the measured one may have been
-// further away.
+// Returns a stored depth's leeway, which is how far from it the measured depth can be, if no
+// reading was beyond `limit`. That can be more than the tolerance at the stored depth, since the
+// measured one may have been further away. Despite the name, this isn't a Length's margin, which
+// comes from the leeways of its two ends.
 pub fn Tolerance.margin(self, stored: u16, limit: u16 = 65_535) -> u16 {
   claim every measured: u16 {
     if measured <= limit and @accepts(measured, stored) { (Int(stored) - measured).abs() <= result }
@@ -36,18 +37,18 @@ pub fn Tolerance.margin(self, stored: u16, limit: u16 = 65_535) -> u16 {
 
   claim result <= @at(limit)
 
-  // Each margin limits how far away the measured depth was, which may give a smaller margin.
-  var margin = u16(65_535)
+  // Each leeway limits how far away the measured depth was, which may give a smaller leeway.
+  var leeway = u16(65_535)
   loop {
-    decreases margin
+    decreases leeway
 
-    furthest = u16(min(Int(stored) + margin, Int(limit)))
-    if @at(furthest) >= margin { return margin }
-    margin = @at(furthest)
+    furthest = u16(min(Int(stored) + leeway, Int(limit)))
+    if @at(furthest) >= leeway { return leeway }
+    leeway = @at(furthest)
   }
 }
 
-// Whether a margin could be more than twice as wide without knowing that this is the furthest
+// Whether a leeway could be more than twice as wide without knowing that `limit` is the furthest
 // reading.
 pub fn Tolerance.needs_limit(self, limit: u16) -> Bool {
   // The limit matters most at the furthest depth that can be stored, and at the nearest one that

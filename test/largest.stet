@@ -14,15 +14,15 @@ fn main() {
   try_blanking()
 }
 
-fn blank(width: Int, height: Int) -> Scan {
+fn empty_scan(width: Int, height: Int) -> Scan {
   Scan.open(depthplanes.pack(Picture.new(width, height, List.filled(width * height, u16(0)))))
 }
 
 fn try_the_limit() {
-  if blank(10_000, 5000).unpack().depths.size != 50_000_000 { panic("pixels were lost") }
+  if empty_scan(10_000, 5000).unpack().depths.size != 50_000_000 { panic("pixels were lost") }
 
-  over = blank(10_000, 5001)
-  if over.depth_at(9999, 5000) is not none { panic("a blank picture has a reading") }
+  over = empty_scan(10_000, 5001)
+  if over.depth_at(9999, 5000) is not none { panic("an empty picture has a reading") }
   if over.unpack(50_010_000).depths.size != 50_010_000 { panic("pixels were lost") }
   _ = over.unpack() catch TooLarge(refusal) {
     if refusal != (TooLarge { width: 10_000, height: 5001, limit: 50_000_000 }) {

@@ -83,7 +83,7 @@ proof fn higher_limit_gives_the_same(opened: Scan, lower: Int, higher: Int) {
   }
 }
 
-spec fn is_within_limit(original: Picture, furthest: u16?) -> Bool {
+spec fn has_none_beyond(original: Picture, furthest: u16?) -> Bool {
   every depth in original.depths { depth <= (furthest else 65_535) }
 }
 
@@ -92,7 +92,7 @@ proof fn one_pixel_is_kept(original: Picture, opened: Scan, pixel: (Int, Int)) {
 
   require opened.unpack(original.depths.size) returns whole
     and original.is_kept_by(whole, opened.tolerance())
-  require is_within_limit(original, scan.contents_of(opened).header.furthest)
+  require has_none_beyond(original, scan.contents_of(opened).header.furthest)
   require original.depth_or_zero(x, y) != 0
 
   claim opened.has_reading(pixel) and opened.could_have_been(pixel, original.depth_or_zero(x, y))

@@ -49,13 +49,13 @@ pub spec fn Scan.has_reading(self, pixel: (Int, Int)) -> Bool {
 pub spec fn Scan.could_have_been(self, pixel: (Int, Int), measured: u16) -> Bool {
   @stored(pixel.0, pixel.1) is some(depth)
     and is_kept(measured, depth, @tolerance())
-    and measured <= @limit()
+    and measured <= @furthest_reading()
 }
 
 // A pixel's stored depth, with the leeway that the file's tolerance gives it.
 spec fn Scan.reading_at(self, pixel: (Int, Int)) -> Reading {
   depth = @stored(pixel.0, pixel.1) else 0
-  Reading { x: pixel.0, y: pixel.1, depth, leeway: @tolerance().margin(depth, @limit()) }
+  Reading { x: pixel.0, y: pixel.1, depth, leeway: @tolerance().margin(depth, @furthest_reading()) }
 }
 
 fn Scan.reading(self, x: Int, y: Int) -> Reading {
@@ -70,5 +70,5 @@ fn Scan.reading(self, x: Int, y: Int) -> Reading {
 }
 
 fn Scan.with_leeway(self, x: Int, y: Int, depth: u16) -> Reading {
-  Reading { x, y, depth, leeway: @tolerance().margin(depth, @limit()) }
+  Reading { x, y, depth, leeway: @tolerance().margin(depth, @furthest_reading()) }
 }

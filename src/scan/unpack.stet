@@ -11,14 +11,14 @@ TooLarge is Shown {
   }
 }
 
-// Decodes every pixel. A blank picture takes 2 bytes a pixel here and almost nothing in the file,
-// so one of more than `limit` pixels is refused.
+// Decodes every pixel. A picture with no readings takes 2 bytes a pixel here and almost nothing in
+// the file, so one of more than `limit` pixels is refused.
 pub fn Scan.unpack(self, limit: Int = 50_000_000) -> Picture fails Damaged | TooLarge {
   claim never panics
   claim terminates
 
   // Whatever the file says, no room is made for more pixels than the limit, even for a moment.
-  claim before blank_depths(count) { count <= limit }
+  claim before allocate_depths(count) { count <= limit }
   claim (fails TooLarge) == (@width() * @height() > limit)
 
   claim if succeeds { result.width == @width() and result.height == @height() }
@@ -32,7 +32,7 @@ pub fn Scan.unpack(self, limit: Int = 50_000_000) -> Picture fails Damaged | Too
 
   (width, height) = (@width(), @height())
   if width * height > limit { fail TooLarge { width, height, limit } }
-  var depths = blank_depths(width * height), canvas = Canvas.new()
+  var depths = allocate_depths(width * height), canvas = Canvas.new()
   for top in 0..height by tile_size {
     invariant depths.size == width * height and @is_unpacked(depths, 0, top, 0)
 
@@ -51,7 +51,7 @@ pub fn Scan.unpack(self, limit: Int = 50_000_000) -> Picture fails Damaged | Too
 }
 
 // This is all the memory that `unpack` takes. It has a name so that a claim can limit it.
-fn blank_depths(count: Size) -> List<u16> { List.filled(count, u16(0)) }
+fn allocate_depths(count: Size) -> List<u16> { List.filled(count, u16(0)) }
 
 // Unless the caller raises the limit, no file unpacks to more than 50,000,000 pixels.
 pub proof fn unpack_is_limited(scan: Scan) {

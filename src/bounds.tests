@@ -31,7 +31,7 @@ test "the bounds on a mark hold for every two depths of the taps, and are close"
   expect 0.0 <= taps.upper_bound(tape => tape.mark(ray, at).high) - marks[marks.size - 1] <= 5.0
 }
 
-test "the search ends when every depth is possible, and no answer is worse than another" {
+test "the cutting ends when every depth is possible, and no answer is worse than another" {
   any_depth = Depths { nearest: 1, furthest: 65_535 }
   expect taps_with(any_depth, any_depth).upper_bound(_ => 7.0) == 7.0
 }
