@@ -14,13 +14,14 @@ import ./src/divide
 import ./src/ladder { Ladder }
 import ./src/patches { tile_depth }
 import ./src/picture
+import ./src/pixel { Pixel, is_inside }
 import ./src/range
 import ./src/rectangle { is_between }
 import ./src/scan
 import ./src/square { Place, tile_size, top_left }
 import ./src/tile { Tile }
 import ./src/tolerance
-import ./src/track { Track, is_inside }
+import ./src/track { Track }
 import ./src/verdict
 
 pub type Picture = picture.Picture
@@ -99,8 +100,8 @@ pub proof fn lengths_survive_packing(
   original: Picture,
   allowed: Tolerance,
   lens: Camera,
-  from: (Int, Int),
-  to: (Int, Int),
+  from: Pixel,
+  to: Pixel,
 ) {
   spec opened = Scan.open(pack(original, allowed, lens))
   spec (first, second) =
@@ -121,8 +122,8 @@ pub proof fn ranges_survive_packing(
   original: Picture,
   allowed: Tolerance,
   lens: Camera,
-  from: (Int, Int),
-  to: (Int, Int),
+  from: Pixel,
+  to: Pixel,
   reach: Int,
 ) {
   spec opened = Scan.open(pack(original, allowed, lens))
@@ -161,8 +162,8 @@ pub proof fn packing_is_faithful(original: Picture, allowed: Tolerance, taken_by
 pub proof fn blanking_is_faithful(
   opened: Scan,
   original: Picture,
-  from: (Int, Int),
-  to: (Int, Int),
+  from: Pixel,
+  to: Pixel,
   rest: Picture,
 ) {
   spec (width, height) = (original.width, original.height)

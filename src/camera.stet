@@ -2,6 +2,8 @@
 
 part proofs/camera
 
+import ./pixel { Pixel }
+
 // A pinhole camera, as its calibration gives it. All four are in pixels.
 pub data Camera { focal_x: F32, focal_y: F32, center_x: F32, center_y: F32 }
   where is_possible(focal_x, center_x) and is_possible(focal_y, center_y)
@@ -57,17 +59,17 @@ Length is Shown {
 }
 
 // A pixel, its depth along the camera's axis, and how far off that depth may be.
-pub data Reading { x: Int, y: Int, depth: u16, leeway: u16 }
+pub data Reading { pixel: Pixel, depth: u16, leeway: u16 }
 
 pub fn length_between(camera: Camera, from: Reading, to: Reading) -> Length {
   // Whatever depths the two leeways allow, the length between them is within the result's margin.
   // If both ends are the same reading, they had the same depth.
   claim every first: u16, second: u16 {
     if from.could_be(first) and to.could_be(second) and (from != to or first == second) {
-      result.covers(camera, (from.x, from.y), first, (to.x, to.y), second)
+      result.covers(camera, from.pixel, first, to.pixel, second)
     }
   } by {
-    (start, end) = (ray_through(camera, (from.x, from.y)), ray_through(camera, (to.x, to.y)))
+    (start, end) = (ray_through(camera, from.pixel), ray_through(camera, to.pixel))
     if start.is_sane() and end.is_sane() {
       if from == to {
         no_distance(start, first)
@@ -79,14 +81,14 @@ pub fn length_between(camera: Camera, from: Reading, to: Reading) -> Length {
 
   // The margin is no wider than what some move within the two leeways does to the length.
   claim is_narrow(result, camera, from, to) by {
-    (start, end) = (ray_through(camera, (from.x, from.y)), ray_through(camera, (to.x, to.y)))
+    (start, end) = (ray_through(camera, from.pixel), ray_through(camera, to.pixel))
     if start.is_sane() and end.is_sane() { reaches_a_limit(result, camera, from, to) }
   }
 
   claim if from == to { result.millimeters == 0.0 and result.margin == 0.0 }
 
   if from == to { return Length { millimeters: 0.0, margin: 0.0 } }
-  (start, end) = (camera.ray(from), camera.ray(to))
+  (start, end) = (camera.ray(from.pixel), camera.ray(to.pixel))
   millimeters = span(start, from.depth, end, to.depth)
 
   // A length is a convex function of its two depths. So it grows most with each end at one limit of
@@ -118,9 +120,9 @@ pub spec fn Reading.could_be(self, depth: Int) -> Bool { (Int(@depth) - depth).a
 pub spec fn Length.covers(
   self,
   camera: Camera,
-  from: (Int, Int),
+  from: Pixel,
   first: u16,
-  to: (Int, Int),
+  to: Pixel,
   second: u16,
 ) -> Bool {
   opaque
@@ -133,7 +135,7 @@ pub spec fn Length.covers(
 // whole margin, give or take a hundredth of a millimeter. It says nothing if either ray isn't sane.
 pub spec fn is_narrow(length: Length, camera: Camera, from: Reading, to: Reading) -> Bool {
   opaque
-  (start, end) = (ray_through(camera, (from.x, from.y)), ray_through(camera, (to.x, to.y)))
+  (start, end) = (ray_through(camera, from.pixel), ray_through(camera, to.pixel))
   if not (start.is_sane() and end.is_sane()) { return true }
   any first: Int, second: Int {
     from.could_be(first)
@@ -147,7 +149,7 @@ spec fn change(start: Ray, end: Ray, from: Reading, to: Reading, first: Int, sec
   (distance(start, first, end, second) - distance(start, from.depth, end, to.depth)).abs()
 }
 
-spec fn ray_through(camera: Camera, pixel: (Int, Int)) -> Ray {
+spec fn ray_through(camera: Camera, pixel: Pixel) -> Ray {
   Ray {
     x: (F64(pixel.0) - F64(camera.center_x)) / F64(camera.focal_x),
     y: (F64(pixel.1) - F64(camera.center_y)) / F64(camera.focal_y),
@@ -157,7 +159,7 @@ spec fn ray_through(camera: Camera, pixel: (Int, Int)) -> Ray {
 // That includes every ray within 89.9 degrees of the camera's axis.
 spec fn Ray.is_sane(self) -> Bool { @x.abs() <= 1000.0 and @y.abs() <= 1000.0 }
 
-pub spec fn Camera.sees(self, pixel: (Int, Int)) -> Bool { ray_through(self, pixel).is_sane() }
+pub spec fn Camera.sees(self, pixel: Pixel) -> Bool { ray_through(self, pixel).is_sane() }
 
 spec fn distance(start: Ray, first: Int, end: Ray, second: Int) -> F64 {
   between(start, first, end, second).length()
@@ -166,10 +168,10 @@ spec fn distance(start: Ray, first: Int, end: Ray, second: Int) -> F64 {
 // How far a pixel's ray goes right and down for each millimeter of depth.
 data Ray { x: F64, y: F64 }
 
-fn Camera.ray(self, pixel: Reading) -> Ray {
+fn Camera.ray(self, pixel: Pixel) -> Ray {
   Ray {
-    x: (F64(pixel.x) - F64(@center_x)) / F64(@focal_x),
-    y: (F64(pixel.y) - F64(@center_y)) / F64(@focal_y),
+    x: (F64(pixel.0) - F64(@center_x)) / F64(@focal_x),
+    y: (F64(pixel.1) - F64(@center_y)) / F64(@focal_y),
   }
 }
 

@@ -4,8 +4,8 @@ import random
 // the package's code.
 fn plain_point(camera: Camera, end: Reading, share: F64) -> [F64; 3] {
   z = F64(end.depth) + share * F64(end.leeway)
-  x = (F64(end.x) - F64(camera.center_x)) * z / F64(camera.focal_x)
-  [x, (F64(end.y) - F64(camera.center_y)) * z / F64(camera.focal_y), z]
+  x = (F64(end.pixel.0) - F64(camera.center_x)) * z / F64(camera.focal_x)
+  [x, (F64(end.pixel.1) - F64(camera.center_y)) * z / F64(camera.focal_y), z]
 }
 
 // Returns the most that the length changes when each end moves by all, half or none of its leeway.
@@ -40,8 +40,8 @@ test "a bad calibration's message names the number, and says what it has to be" 
 test "a margin, worked by hand" {
   // The rays are (2, 2, 1) and (4, -8, 1). The ends are furthest apart at depths of 1007 and 3020.
   camera = Camera { focal_x: 10.0, focal_y: 5.0, center_x: 30.0, center_y: 50.0 }
-  near = Reading { x: 50, y: 60, depth: 1000, leeway: 7 }
-  far = Reading { x: 70, y: 10, depth: 3000, leeway: 20 }
+  near = Reading { pixel: (50, 60), depth: 1000, leeway: 7 }
+  far = Reading { pixel: (70, 10), depth: 3000, leeway: 20 }
   stated = F64(10_000).hypot(26_000.0).hypot(2000.0)
   longest = F64(10_066).hypot(26_174.0).hypot(2013.0)
   expect (length_between(camera, near, far).margin - (longest - stated)).abs() <= 1e-9
@@ -52,8 +52,8 @@ test "the margin is just enough when one end moves straight away from the other"
   // Both pixels are on one ray, which is 9 times as long as its depth.
   camera = Camera { focal_x: 10.0, focal_y: 5.0, center_x: 30.0, center_y: 50.0 }
   (first, second) = each((u16(7), u16(0)), (0, 20), (7, 20))
-  from = Reading { x: 70, y: 10, depth: 1000, leeway: first }
-  to = Reading { x: 70, y: 10, depth: 3000, leeway: second }
+  from = Reading { pixel: (70, 10), depth: 1000, leeway: first }
+  to = Reading { pixel: (70, 10), depth: 3000, leeway: second }
   expect length_between(camera, from, to).margin.is_near(worst_error(camera, from, to), 1e-9)
 }
 
@@ -67,7 +67,7 @@ fn any_reading(edit rng: random.Rng) -> Reading {
     rng.below(if rng.chance(0.8) { depth } else { 65_536 })
   }
 
-  Reading { x: rng.below(640), y: rng.below(480), depth: u16(depth), leeway: u16(leeway) }
+  Reading { pixel: (rng.below(640), rng.below(480)), depth: u16(depth), leeway: u16(leeway) }
 }
 
 test "the margin is the worst that both ends can do, with any lens" (seed: u32) {
@@ -92,8 +92,8 @@ test "the margin also covers rays that are almost at right angles to the axis" {
   focal = each(F32(0.001), 1e-20, F32.from_bits(1))
   center = each(F32(320), -F32.max_value())
   camera = Camera { focal_x: focal, focal_y: focal, center_x: center, center_y: 240.0 }
-  from = Reading { x: 0, y: 0, depth: 60_000, leeway: 5000 }
-  to = Reading { x: 640, y: 480, depth: 1000, leeway: 8 }
+  from = Reading { pixel: (0, 0), depth: 60_000, leeway: 5000 }
+  to = Reading { pixel: (640, 480), depth: 1000, leeway: 8 }
   margin = length_between(camera, from, to).margin
   expect margin.is_finite() and worst_error(camera, from, to) <= margin * (1.0 + 1e-12)
 }

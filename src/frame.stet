@@ -8,7 +8,8 @@ part proofs/frame
 import vectors { Vec3 }
 import ./camera { Camera, Reading }
 import ./interval { Interval }
-import ./track { Pixel, Track }
+import ./pixel { Pixel }
+import ./track { Track }
 
 // How far a pixel's ray goes along each axis for each millimeter of depth.
 pub type Ray = Vec3<F64>
@@ -122,12 +123,12 @@ pub spec fn are_sane(spots: [Spot]) -> Bool {
 
 pub fn Frame.spot(self, reading: Reading) -> Spot {
   require reading.depth != 0
-  claim identical(result.ray, @ray((reading.x, reading.y)))
+  claim identical(result.ray, @ray(reading.pixel))
   claim every depth: u16 {
     result.depths.has(depth) == (depth != 0 and reading.could_be(depth))
   }
 
   nearest = u16(max(reading.nearest(), 1))
   furthest = u16(min(reading.furthest(), 65_535))
-  Spot { ray: @ray((reading.x, reading.y)), depths: Depths { nearest, furthest } }
+  Spot { ray: @ray(reading.pixel), depths: Depths { nearest, furthest } }
 }

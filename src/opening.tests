@@ -8,7 +8,7 @@ fn most_with_post_at(post: u16) -> F64 {
   frame = Frame.new(camera, track)
   spots = track.between().map(((x, y)) => {
     depth: u16 = if 22 <= x < 26 { post } else if 8 <= x < 40 { 4700 } else { 3200 }
-    frame.spot(Reading { x, y, depth, leeway: 31 })
+    frame.spot(Reading { pixel: (x, y), depth, leeway: 31 })
   })
 
   measure(frame, spots, 150).most else panic("an opening has a most")

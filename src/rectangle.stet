@@ -1,8 +1,8 @@
 // The pixels that are to be blanked.
 
 import ./picture { Side }
+import ./pixel { Pixel, is_in_largest_picture }
 import ./square { Mask, Place, is_in, tile_size }
-import ./track { Pixel, is_possible }
 
 // It includes its last column and its last row.
 pub type Rectangle { left: Side, top: Side, right: Side, bottom: Side }
@@ -19,7 +19,7 @@ pub spec fn is_between(a: Pixel, b: Pixel, x: Int, y: Int) -> Bool {
 
 // The two pixels are opposite corners, in either order.
 pub fn Rectangle.between(a: Pixel, b: Pixel) -> Rectangle {
-  require is_possible(a), is_possible(b)
+  require is_in_largest_picture(a), is_in_largest_picture(b)
   claim every x: Int, y: Int { result.has(x, y) == is_between(a, b, x, y) }
 
   Rectangle { left: min(a.0, b.0), top: min(a.1, b.1), right: max(a.0, b.0), bottom: max(a.1, b.1) }

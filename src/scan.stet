@@ -16,13 +16,14 @@ import ./ladder { Ladder }
 import ./opening
 import ./patches { Patch, PatchReader, tile_depth }
 import ./picture { Picture, Side, is_kept }
+import ./pixel { Pixel, is_inside }
 import ./range { Range }
 import ./rectangle { Rectangle, is_between }
 import ./square { Mask, Place, Square, has_its_turns, is_in, tile_area, tile_size, top_left, turn }
 import ./thing
 import ./tile { Tile }
 import ./tolerance { Tolerance }
-import ./track { Pixel, Track, is_inside }
+import ./track { Track }
 
 pub type Scan { file: Container, ladder: Ladder }
   claim @ladder == Ladder.new(@file.header.tolerance)

@@ -6,7 +6,7 @@ const lens = Camera { focal_x: 100.0, focal_y: 50.0, center_x: 40.0, center_y: 1
 fn exactly(depth: u16) -> Depths { Depths { nearest: depth, furthest: depth } }
 
 fn spot_at(frame: Frame, x: Int, y: Int, depth: u16, leeway: u16 = 0) -> Spot {
-  frame.spot(Reading { x, y, depth, leeway })
+  frame.spot(Reading { pixel: (x, y), depth, leeway })
 }
 
 const solid = Kinds { solid: true, in_front: false, behind: false }

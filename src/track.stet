@@ -1,21 +1,14 @@
 // The line through two taps in the picture, as pixels.
 
 import ./picture { Side }
+import ./pixel { Pixel, is_in_largest_picture, is_inside }
 
-pub type Pixel = (Int, Int)
-
-pub data Track { from: Pixel, to: Pixel } where is_possible(from) and is_possible(to) and from != to
-
-// Whether the largest picture has this pixel.
-pub fn is_possible(pixel: Pixel) -> Bool { is_inside(pixel, 65_535, 65_535) }
-
-pub fn is_inside(pixel: Pixel, width: Side, height: Side) -> Bool {
-  0 <= pixel.0 < width and 0 <= pixel.1 < height
-}
+pub data Track { from: Pixel, to: Pixel }
+  where is_in_largest_picture(from) and is_in_largest_picture(to) and from != to
 
 // Puts two taps in one order, so that floats round the same way for both.
 pub fn Track.through(a: Pixel, b: Pixel) -> Track {
-  require is_possible(a), is_possible(b), a != b
+  require is_in_largest_picture(a), is_in_largest_picture(b), a != b
 
   if a < b { Track { from: a, to: b } } else { Track { from: b, to: a } }
 }

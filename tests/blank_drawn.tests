@@ -5,10 +5,11 @@ import depthplanes { Damaged, Picture, Scan, Tolerance, pack }
 import random
 import /src/container { Container }
 import /src/forgeries { forged }
+import /src/pixel { Pixel }
 import /src/scenes { SmallTerm, cluttered, drawn, tolerance_of }
 import ./sensors { stereo, surveyor }
 
-type Corners = ((Int, Int), (Int, Int))
+type Corners = (Pixel, Pixel)
 
 fn any_corners(width: Int, height: Int, edit rng: random.Rng) -> Corners {
   ((rng.below(width), rng.below(height)), (rng.below(width), rng.below(height)))

@@ -4,6 +4,7 @@
 
 import depthplanes { Camera, Range, Scan, Tolerance, pack }
 import random
+import /src/pixel { Pixel }
 import /src/scenes { drawn }
 import ./rooms { most_of }
 
@@ -69,7 +70,7 @@ fn Plan.reading(self, column: Int) -> Int {
 }
 
 // The pixel that's nearest to a place on the face, if it shows the face.
-fn Plan.tap(self, along: F64) -> (Int, Int)? {
+fn Plan.tap(self, along: F64) -> Pixel? {
   angle = (along - @eye.along).atan2(-@eye.back) - @turn
   column = (center + focal * angle.tan()).round().to_int_clamped()
   depth = try @depth_of(facing(-9000.0, 9000.0, 0.0), column)

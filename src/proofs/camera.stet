@@ -156,7 +156,7 @@ proof fn no_limit_is_worse(
 }
 
 proof fn reaches_a_limit(length: Length, camera: Camera, from: Reading, to: Reading) {
-  spec (start, end) = (ray_through(camera, (from.x, from.y)), ray_through(camera, (to.x, to.y)))
+  spec (start, end) = (ray_through(camera, from.pixel), ray_through(camera, to.pixel))
 
   require start.is_sane(), end.is_sane()
   require length.margin == 0.0 or identical(length.margin, worst_change(start, end, from, to))

@@ -87,7 +87,7 @@ spec fn has_none_beyond(original: Picture, furthest: u16?) -> Bool {
   every depth in original.depths { depth <= (furthest else 65_535) }
 }
 
-proof fn one_pixel_is_kept(original: Picture, opened: Scan, pixel: (Int, Int)) {
+proof fn one_pixel_is_kept(original: Picture, opened: Scan, pixel: Pixel) {
   spec (x, y) = (pixel.0, pixel.1)
 
   require opened.unpack(original.depths.size) returns whole

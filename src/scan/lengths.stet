@@ -39,36 +39,37 @@ pub fn Scan.measure(self, from: (Int, Int), to: (Int, Int)) -> Length
   claim if succeeds and from == to { result.millimeters == 0.0 and result.margin == 0.0 }
 
   camera = @camera() else fail Unmeasurable.no_camera
-  length_between(camera, @reading(from.0, from.1), @reading(to.0, to.1))
+  length_between(camera, @reading(from), @reading(to))
 }
 
-pub spec fn Scan.has_reading(self, pixel: (Int, Int)) -> Bool {
+pub spec fn Scan.has_reading(self, pixel: Pixel) -> Bool {
   @stored(pixel.0, pixel.1) is some(depth) and depth != 0
 }
 
-pub spec fn Scan.could_have_been(self, pixel: (Int, Int), measured: u16) -> Bool {
+pub spec fn Scan.could_have_been(self, pixel: Pixel, measured: u16) -> Bool {
   @stored(pixel.0, pixel.1) is some(depth)
     and is_kept(measured, depth, @tolerance())
     and measured <= @furthest_reading()
 }
 
 // A pixel's stored depth, with the leeway that the file's tolerance gives it.
-spec fn Scan.reading_at(self, pixel: (Int, Int)) -> Reading {
+spec fn Scan.reading_at(self, pixel: Pixel) -> Reading {
   depth = @stored(pixel.0, pixel.1) else 0
-  Reading { x: pixel.0, y: pixel.1, depth, leeway: @tolerance().margin(depth, @furthest_reading()) }
+  Reading { pixel, depth, leeway: @tolerance().margin(depth, @furthest_reading()) }
 }
 
-fn Scan.reading(self, x: Int, y: Int) -> Reading {
-  claim succeeds == @has_reading((x, y))
-  claim if succeeds { result == @reading_at((x, y)) }
+fn Scan.reading(self, pixel: Pixel) -> Reading {
+  claim succeeds == @has_reading(pixel)
+  claim if succeeds { result == @reading_at(pixel) }
   claim every measured: u16 {
-    if succeeds and @could_have_been((x, y), measured) { result.could_be(measured) }
+    if succeeds and @could_have_been(pixel, measured) { result.could_be(measured) }
   }
 
+  (x, y) = pixel
   depth = @depth_at(x, y) else fail Unmeasurable.no_reading(x, y)
-  @with_leeway(x, y, depth)
+  @with_leeway(pixel, depth)
 }
 
-fn Scan.with_leeway(self, x: Int, y: Int, depth: u16) -> Reading {
-  Reading { x, y, depth, leeway: @tolerance().margin(depth, @furthest_reading()) }
+fn Scan.with_leeway(self, pixel: Pixel, depth: u16) -> Reading {
+  Reading { pixel, depth, leeway: @tolerance().margin(depth, @furthest_reading()) }
 }

@@ -94,8 +94,8 @@ fn Scan.survey(self, from: Pixel, to: Pixel, reach: Int) -> (Track, Frame) {
   }
 
   camera = @camera() else fail Unmeasurable.no_camera
-  _ = @reading(from.0, from.1)
-  _ = @reading(to.0, to.1)
+  _ = @reading(from)
+  _ = @reading(to)
   if from == to { fail BadTaps.one_pixel }
   if reach < 1 { fail BadTaps.short_reach(reach) }
   track = Track.through(from, to)
@@ -132,7 +132,7 @@ fn Scan.spots(self, frame: Frame, pixels: [Pixel]) -> List<Spot> {
     }
 
     depth = @depth_at(x, y) else continue
-    spots.push(Spot { ..frame.spot(@with_leeway(x, y, depth)), is_past_a_hole: spots.size < i })
+    spots.push(Spot { ..frame.spot(@with_leeway((x, y), depth)), is_past_a_hole: spots.size < i })
   }
 
   spots
