@@ -6,7 +6,7 @@ import ./pixel { Pixel }
 
 // A pinhole camera, as its calibration gives it. All four are in pixels.
 pub data Camera { focal_x: F32, focal_y: F32, center_x: F32, center_y: F32 }
-  where is_possible(focal_x, center_x) and is_possible(focal_y, center_y)
+  where is_calibration(focal_x, focal_y, center_x, center_y)
 
 // Names a number that no camera could have.
 pub type BadCalibration = focal_x | focal_y | center_x | center_y
@@ -23,18 +23,18 @@ BadCalibration is Shown {
 // Fails where building the record would panic, and names the first wrong number.
 pub fn Camera.new(focal_x: F32, focal_y: F32, center_x: F32, center_y: F32) -> Camera
     fails BadCalibration {
-  spec are_focals_right = is_possible(focal_x, 0.0) and is_possible(focal_y, 0.0)
+  spec are_focals_right = is_focal_length(focal_x) and is_focal_length(focal_y)
 
   claim never panics
-  claim succeeds == (is_possible(focal_x, center_x) and is_possible(focal_y, center_y))
+  claim succeeds == is_calibration(focal_x, focal_y, center_x, center_y)
   claim if succeeds {
     identical(result, Camera { focal_x, focal_y, center_x, center_y })
   }
 
-  // A failure names the first number that would be wrong in a camera that's otherwise right.
-  claim (fails :focal_x) == not is_possible(focal_x, 0.0)
-  claim (fails :focal_y) == (is_possible(focal_x, 0.0) and not is_possible(focal_y, 0.0))
-  claim (fails :center_x) == (are_focals_right and not is_possible(1.0, center_x))
+  // A failure names the first wrong number.
+  claim (fails :focal_x) == not is_focal_length(focal_x)
+  claim (fails :focal_y) == (is_focal_length(focal_x) and not is_focal_length(focal_y))
+  claim (fails :center_x) == (are_focals_right and not center_x.is_finite())
 
   if not (focal_x > 0.0 and focal_x.is_finite()) { fail :focal_x }
   if not (focal_y > 0.0 and focal_y.is_finite()) { fail :focal_y }
@@ -43,9 +43,15 @@ pub fn Camera.new(focal_x: F32, focal_y: F32, center_x: F32, center_y: F32) -> C
   Camera { focal_x, focal_y, center_x, center_y }
 }
 
-pub fn is_possible(focal: F32, center: F32) -> Bool {
-  focal > 0.0 and focal.is_finite() and center.is_finite()
+// Whether a camera could have these numbers.
+pub fn is_calibration(focal_x: F32, focal_y: F32, center_x: F32, center_y: F32) -> Bool {
+  is_focal_length(focal_x)
+    and is_focal_length(focal_y)
+    and center_x.is_finite()
+    and center_y.is_finite()
 }
+
+fn is_focal_length(focal: F32) -> Bool { focal > 0.0 and focal.is_finite() }
 
 // Both are in millimeters. The same length in the picture that was packed is within the margin.
 pub data Length { millimeters: F64, margin: F64 }

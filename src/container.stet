@@ -14,7 +14,7 @@ must not panic
 
 import crc
 import ./bits { Natural, Reader, Writer, field_at, flag_at, natural_at }
-import ./camera { Camera, is_possible }
+import ./camera { Camera, is_calibration }
 import ./damaged { Damaged }
 import ./picture { Side }
 import ./square { tile_size }
@@ -224,6 +224,6 @@ fn read_camera(edit input: Reader) -> Camera? fails Damaged {
   focal_y = F32.from_bits(input.field(32))
   center_x = F32.from_bits(input.field(32))
   center_y = F32.from_bits(input.field(32))
-  if not (is_possible(focal_x, center_x) and is_possible(focal_y, center_y)) { fail :malformed }
+  if not is_calibration(focal_x, focal_y, center_x, center_y) { fail :malformed }
   Camera { focal_x, focal_y, center_x, center_y }
 }

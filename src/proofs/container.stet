@@ -43,7 +43,7 @@ spec fn camera_at(body: [u8], at: Int) -> (Camera?, Int)? {
   if not has_camera { return (none, start) }
   (focal_x, focal_y) = (try float_at(body, start), try float_at(body, start + 32))
   (center_x, center_y) = (try float_at(body, start + 64), try float_at(body, start + 96))
-  if not (is_possible(focal_x, center_x) and is_possible(focal_y, center_y)) { return none }
+  if not is_calibration(focal_x, focal_y, center_x, center_y) { return none }
   (Camera { focal_x, focal_y, center_x, center_y }, start + 128)
 }
 
