@@ -2,6 +2,7 @@
 
 part proofs/camera
 
+import vectors { Vec3 }
 import ./pixel { Pixel }
 
 // A pinhole camera, as its calibration gives it. All four are in pixels.
@@ -76,7 +77,7 @@ pub fn length_between(camera: Camera, from: Reading, to: Reading) -> Length {
     }
   } by {
     (start, end) = (ray_through(camera, from.pixel), ray_through(camera, to.pixel))
-    if start.is_sane() and end.is_sane() {
+    if is_in_view(start) and is_in_view(end) {
       if from == to {
         no_distance(start, first)
       } else {
@@ -88,13 +89,13 @@ pub fn length_between(camera: Camera, from: Reading, to: Reading) -> Length {
   // The margin is no wider than what some move within the two leeways does to the length.
   claim is_narrow(result, camera, from, to) by {
     (start, end) = (ray_through(camera, from.pixel), ray_through(camera, to.pixel))
-    if start.is_sane() and end.is_sane() { reaches_a_limit(result, camera, from, to) }
+    if is_in_view(start) and is_in_view(end) { reaches_a_limit(result, camera, from, to) }
   }
 
   claim if from == to { result.millimeters == 0.0 and result.margin == 0.0 }
 
   if from == to { return Length { millimeters: 0.0, margin: 0.0 } }
-  (start, end) = (camera.ray(from.pixel), camera.ray(to.pixel))
+  (start, end) = (ray_of(camera, from.pixel), ray_of(camera, to.pixel))
   millimeters = span(start, from.depth, end, to.depth)
 
   // A length is a convex function of its two depths. So it grows most with each end at one limit of
@@ -122,7 +123,7 @@ pub fn Reading.furthest(self) -> Int { Int(@depth) + @leeway }
 pub spec fn Reading.could_be(self, depth: Int) -> Bool { (Int(@depth) - depth).abs() <= @leeway }
 
 // Whether the distance between two pixels at these depths is within the margin, plus a thousandth
-// of a millimeter for the rounding of floats. It says nothing if either ray isn't sane.
+// of a millimeter for the rounding of floats. It says nothing if a ray is out of view.
 pub spec fn Length.covers(
   self,
   camera: Camera,
@@ -133,16 +134,16 @@ pub spec fn Length.covers(
 ) -> Bool {
   opaque
   (start, end) = (ray_through(camera, from), ray_through(camera, to))
-  if not (start.is_sane() and end.is_sane()) { return true }
+  if not (is_in_view(start) and is_in_view(end)) { return true }
   (@millimeters - distance(start, first, end, second)).abs() <= @margin + 0.001
 }
 
 // Whether moving each end along its ray, by no more than its leeway, can change the length by the
-// whole margin, give or take a hundredth of a millimeter. It says nothing if either ray isn't sane.
+// whole margin, give or take a hundredth of a millimeter. It says nothing if a ray is out of view.
 pub spec fn is_narrow(length: Length, camera: Camera, from: Reading, to: Reading) -> Bool {
   opaque
   (start, end) = (ray_through(camera, from.pixel), ray_through(camera, to.pixel))
-  if not (start.is_sane() and end.is_sane()) { return true }
+  if not (is_in_view(start) and is_in_view(end)) { return true }
   any first: Int, second: Int {
     from.could_be(first)
       and to.could_be(second)
@@ -155,33 +156,38 @@ spec fn change(start: Ray, end: Ray, from: Reading, to: Reading, first: Int, sec
   (distance(start, first, end, second) - distance(start, from.depth, end, to.depth)).abs()
 }
 
+// This is kept apart from `ray_of`, so that a slip there can't change the claims too.
 spec fn ray_through(camera: Camera, pixel: Pixel) -> Ray {
-  Ray {
+  Vec3 {
     x: (F64(pixel.0) - F64(camera.center_x)) / F64(camera.focal_x),
     y: (F64(pixel.1) - F64(camera.center_y)) / F64(camera.focal_y),
+    z: 1.0,
   }
 }
 
 // That includes every ray within 89.9 degrees of the camera's axis.
-spec fn Ray.is_sane(self) -> Bool { @x.abs() <= 1000.0 and @y.abs() <= 1000.0 }
+spec fn is_in_view(ray: Ray) -> Bool { ray.x.abs() <= 1000.0 and ray.y.abs() <= 1000.0 }
 
-pub spec fn Camera.sees(self, pixel: Pixel) -> Bool { ray_through(self, pixel).is_sane() }
+pub spec fn Camera.sees(self, pixel: Pixel) -> Bool { is_in_view(ray_through(self, pixel)) }
 
 spec fn distance(start: Ray, first: Int, end: Ray, second: Int) -> F64 {
   between(start, first, end, second).length()
 }
 
-// How far a pixel's ray goes right and down for each millimeter of depth.
-data Ray { x: F64, y: F64 }
+// How far a pixel's ray goes along each of three axes for each millimeter of depth.
+pub type Ray = Vec3<F64>
 
-fn Camera.ray(self, pixel: Pixel) -> Ray {
-  Ray {
-    x: (F64(pixel.0) - F64(@center_x)) / F64(@focal_x),
-    y: (F64(pixel.1) - F64(@center_y)) / F64(@focal_y),
+// Returns a pixel's ray along the camera's own axes, which go right, down and forward. This isn't a
+// method, which would make it part of the package's interface.
+pub fn ray_of(camera: Camera, pixel: Pixel) -> Ray {
+  Vec3 {
+    x: (F64(pixel.0) - F64(camera.center_x)) / F64(camera.focal_x),
+    y: (F64(pixel.1) - F64(camera.center_y)) / F64(camera.focal_y),
+    z: 1.0,
   }
 }
 
-// Returns the length between the points at these depths on two rays.
+// Returns the length between the points at these depths on two rays from `ray_of`.
 fn span(start: Ray, first: Int, end: Ray, second: Int) -> F64 {
   claim identical(result, distance(start, first, end, second))
 

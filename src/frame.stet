@@ -6,13 +6,10 @@
 part proofs/frame
 
 import vectors { Vec3 }
-import ./camera { Camera, Reading }
+import ./camera { Camera, Ray, Reading, ray_of }
 import ./interval { Interval }
 import ./pixel { Pixel }
 import ./track { Track }
-
-// How far a pixel's ray goes along each axis for each millimeter of depth.
-pub type Ray = Vec3<F64>
 
 pub type Frame {
   camera: Camera,
@@ -53,14 +50,6 @@ pub fn Frame.new(camera: Camera, track: Track) -> Frame {
   }
 }
 
-fn ray_of(camera: Camera, pixel: Pixel) -> Vec3<F64> {
-  Vec3 {
-    x: (F64(pixel.0) - F64(camera.center_x)) / F64(camera.focal_x),
-    y: (F64(pixel.1) - F64(camera.center_y)) / F64(camera.focal_y),
-    z: 1.0,
-  }
-}
-
 // The second tap's ray less the first's. Subtracting the two could give 0, with a long enough lens.
 fn step_of(camera: Camera, track: Track) -> Vec3<F64> {
   Vec3 {
@@ -70,6 +59,7 @@ fn step_of(camera: Camera, track: Track) -> Vec3<F64> {
   }
 }
 
+// Returns a pixel's ray along this frame's axes.
 pub fn Frame.ray(self, pixel: Pixel) -> Ray {
   ray = ray_of(@camera, pixel)
   Vec3 { x: ray.dot(@axes[0]), y: ray.dot(@axes[1]), z: ray.dot(@axes[2]) }

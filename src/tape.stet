@@ -6,7 +6,8 @@
 
 part proofs/tape
 
-import ./frame { Depths, Frame, Point, Ray, Spot, is_sane_ray }
+import ./camera { Ray }
+import ./frame { Depths, Frame, Point, Spot, is_sane_ray }
 import ./interval { Interval }
 
 // Floats may put a reading that's just at the reach this many millimeters further.

@@ -16,7 +16,7 @@ spec fn Vector.is_within(self, limit: F64) -> Bool {
 
 spec fn Vector.is_unit(self) -> Bool { @is_within(1.001) and (@dot(self) - 1.0).abs() <= 1e-14 }
 
-spec fn Ray.vector(self) -> Vector { Vector { x: @x, y: @y, z: 1.0 } }
+spec fn Vector.of(ray: Ray) -> Vector { Vector { x: ray.x, y: ray.y, z: 1.0 } }
 
 spec fn between(start: Ray, first: Int, end: Ray, second: Int) -> Vector {
   (a, b) = (F64(first), F64(second))
@@ -53,7 +53,7 @@ proof fn shadow(unit: Vector, v: Vector) {
 spec fn is_in_reach(depth: Int) -> Bool { -65_535 <= depth <= 131_070 }
 
 proof fn stays_in_range(start: Ray, first: Int, end: Ray, second: Int) {
-  require start.is_sane(), end.is_sane(), is_in_reach(first), is_in_reach(second)
+  require is_in_view(start), is_in_view(end), is_in_reach(first), is_in_reach(second)
   claim between(start, first, end, second).is_within(3e8)
   claim 0.0 <= distance(start, first, end, second) <= 6e8
 }
@@ -64,9 +64,9 @@ spec fn shadow_at(along_start: F64, first: Int, along_end: F64, second: Int) -> 
 }
 
 proof fn shadow_is_linear(unit: Vector, start: Ray, first: Int, end: Ray, second: Int) {
-  spec (along_start, along_end) = (unit.dot(start.vector()), unit.dot(end.vector()))
+  spec (along_start, along_end) = (unit.dot(Vector.of(start)), unit.dot(Vector.of(end)))
 
-  require unit.is_within(1.001), start.is_sane(), end.is_sane()
+  require unit.is_within(1.001), is_in_view(start), is_in_view(end)
   require is_in_reach(first), is_in_reach(second)
 
   claim along_start.abs() <= 3000.0 and along_end.abs() <= 3000.0
@@ -129,7 +129,7 @@ proof fn change_in_range(
   first: Int,
   second: Int,
 ) {
-  require start.is_sane(), end.is_sane(), is_in_reach(first), is_in_reach(second)
+  require is_in_view(start), is_in_view(end), is_in_reach(first), is_in_reach(second)
   claim 0.0 <= change(start, end, from, to, first, second) <= 1e9
 }
 
@@ -141,7 +141,7 @@ proof fn no_limit_is_worse(
   first: Int,
   second: Int,
 ) {
-  require start.is_sane(), end.is_sane(), from.is_limit(first), to.is_limit(second)
+  require is_in_view(start), is_in_view(end), from.is_limit(first), to.is_limit(second)
 
   claim 0.0
     <= change(start, end, from, to, first, second)
@@ -158,7 +158,7 @@ proof fn no_limit_is_worse(
 proof fn reaches_a_limit(length: Length, camera: Camera, from: Reading, to: Reading) {
   spec (start, end) = (ray_through(camera, from.pixel), ray_through(camera, to.pixel))
 
-  require start.is_sane(), end.is_sane()
+  require is_in_view(start), is_in_view(end)
   require length.margin == 0.0 or identical(length.margin, worst_change(start, end, from, to))
 
   claim is_narrow(length, camera, from, to)
@@ -170,7 +170,7 @@ proof fn reaches_a_limit(length: Length, camera: Camera, from: Reading, to: Read
 }
 
 proof fn no_distance(ray: Ray, depth: u16) {
-  require ray.is_sane()
+  require is_in_view(ray)
   claim 0.0 <= distance(ray, depth, ray, depth) <= 1e-6
 }
 
@@ -237,12 +237,16 @@ proof fn no_shadow_is_longer(
   first: Int,
   second: Int,
 ) {
-  spec (along_start, along_end) = (unit.dot(start.vector()), unit.dot(end.vector()))
+  spec (along_start, along_end) = (unit.dot(Vector.of(start)), unit.dot(Vector.of(end)))
   spec (stated, margin) =
     (distance(start, from.depth, end, to.depth), worst_change(start, end, from, to))
   spec cast = shadow_at(along_start, first, along_end, second)
 
-  require unit.is_unit(), start.is_sane(), end.is_sane(), from.could_be(first), to.could_be(second)
+  require unit.is_unit(),
+    is_in_view(start),
+    is_in_view(end),
+    from.could_be(first),
+    to.could_be(second)
 
   claim cast.abs() <= 1e9 and cast <= stated + margin + 0.0002
 
@@ -277,7 +281,7 @@ proof fn grows_within_margin(
   spec (stated, margin) =
     (distance(start, from.depth, end, to.depth), worst_change(start, end, from, to))
 
-  require start.is_sane(), end.is_sane(), from.could_be(first), to.could_be(second)
+  require is_in_view(start), is_in_view(end), from.could_be(first), to.could_be(second)
 
   claim distance(start, first, end, second) - stated <= margin + 0.0005
 
@@ -287,7 +291,7 @@ proof fn grows_within_margin(
   no_limit_is_worse(start, end, from, to, from.nearest(), to.nearest())
   if moved.length() >= 1e-6 {
     unit = moved.over(moved.length())
-    cast = shadow_at(unit.dot(start.vector()), first, unit.dot(end.vector()), second)
+    cast = shadow_at(unit.dot(Vector.of(start)), first, unit.dot(Vector.of(end)), second)
     has_a_direction(moved)
     shadow_is_linear(unit, start, first, end, second)
     no_shadow_is_longer(unit, start, end, from, to, first, second)
@@ -306,7 +310,7 @@ proof fn shrinks_within_margin(
   spec (stated, margin) =
     (between(start, from.depth, end, to.depth), worst_change(start, end, from, to))
 
-  require start.is_sane(), end.is_sane(), from.could_be(first), to.could_be(second)
+  require is_in_view(start), is_in_view(end), from.could_be(first), to.could_be(second)
 
   claim stated.length() - distance(start, first, end, second) <= margin + 0.0005
 
@@ -316,7 +320,7 @@ proof fn shrinks_within_margin(
   no_limit_is_worse(start, end, from, to, from.nearest(), to.nearest())
   if stated.length() >= 1e-6 {
     unit = stated.over(stated.length())
-    (along_start, along_end) = (unit.dot(start.vector()), unit.dot(end.vector()))
+    (along_start, along_end) = (unit.dot(Vector.of(start)), unit.dot(Vector.of(end)))
     (a, b) = (2 * from.depth - first, 2 * to.depth - second)
     has_a_direction(stated)
     shadow_is_linear(unit, start, from.depth, end, to.depth)
@@ -338,7 +342,7 @@ proof fn shrinks_within_margin(
 }
 
 proof fn within_margin(start: Ray, end: Ray, from: Reading, to: Reading, first: u16, second: u16) {
-  require start.is_sane(), end.is_sane(), from.could_be(first), to.could_be(second)
+  require is_in_view(start), is_in_view(end), from.could_be(first), to.could_be(second)
 
   claim (distance(start, from.depth, end, to.depth) - distance(start, first, end, second)).abs()
     <= worst_change(start, end, from, to) + 0.001
