@@ -87,19 +87,13 @@ pub fn Depths.far_half(self) -> Depths {
 }
 
 // The part of a ray where a reading could have been.
-pub data Spot {
-  ray: Ray,
-  depths: Depths,
-  is_past_a_hole: Bool = false,  // Whether a pixel on the way from the tap has no reading.
-}
+pub data Spot { ray: Ray, depths: Depths }
 
 // A reading as it was in the original picture.
-pub spec data Point { ray: Ray, depth: u16, is_past_a_hole: Bool }
+pub spec data Point { ray: Ray, depth: u16 }
 
 pub spec fn Spot.has(self, point: Point) -> Bool {
-  identical(@ray, point.ray)
-    and @depths.has(point.depth)
-    and @is_past_a_hole == point.is_past_a_hole
+  identical(@ray, point.ray) and @depths.has(point.depth)
 }
 
 // Whether the points could be the originals of the spots, one for one.

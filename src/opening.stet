@@ -194,7 +194,7 @@ fn covers_onward(tape: Tape, sights: [Sight]) -> List<Obstacle>? {
     }
 
     if not sight.kinds.in_front { waiting = none }
-    if sight.kinds.solid { waiting = joined(waiting, sight) }
+    if sight.kinds.solid { waiting = waiting_with(waiting, sight) }
   }
 
   // Readings with no such pixel after them still cover their own marks.
@@ -205,7 +205,8 @@ fn covers_onward(tape: Tape, sights: [Sight]) -> List<Obstacle>? {
   covers
 }
 
-fn joined(waiting: Waiting?, sight: Sight) -> Waiting {
+// Adds a reading to those that are waiting, if any are.
+fn waiting_with(waiting: Waiting?, sight: Sight) -> Waiting {
   earlier = waiting
     else return Waiting { marks: sight.mark, depths: sight.spot.depths, setbacks: sight.setback }
   Waiting {

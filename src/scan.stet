@@ -20,7 +20,7 @@ import ./pixel { Pixel, is_inside }
 import ./range { Range }
 import ./rectangle { Rectangle, is_between }
 import ./square { Mask, Place, Square, has_its_turns, is_in, tile_area, tile_size, top_left, turn }
-import ./thing
+import ./thing { OriginalRun, Run }
 import ./tile { Tile }
 import ./tolerance { Tolerance }
 import ./track { Track }

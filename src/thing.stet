@@ -1,4 +1,9 @@
 // Measures something that two taps are on, such as a sofa.
+//
+// It's followed outward from each tap. The *stop* is the first reading on the way that isn't solid,
+// and the tap and the readings before the stop are *passed*. The most spans all of their marks,
+// and the stop's. The least spans only the marks of those that are passed before the first missing
+// pixel, since the thing may have ended there, and what's solid beyond it may be a neighbor.
 
 part proofs/thing
 
@@ -8,63 +13,76 @@ import ./range { Range, measured_range }
 import ./bounds { Taps }
 import ./tape { Line, Tape, are_apart, line_through, may_be_apart }
 
-// Whether a range contains the one for these exact readings, which run outward from each tap.
+// A tap, and then the track's readings outward from it to the picture's border. A missing pixel has
+// no spot, so `unbroken_count` says how many come before the first one.
+pub data Run { spots: List<Spot>, unbroken_count: Int } where 1 <= unbroken_count <= spots.size
+
+fn Run.unbroken(self) -> [Spot] { @spots[..@unbroken_count] }
+
+// A Run as it was in the original picture.
+pub spec data OriginalRun { points: List<Point>, unbroken_count: Int }
+
+pub spec fn Run.has(self, original: OriginalRun) -> Bool {
+  could_be(@spots, original.points) and @unbroken_count == original.unbroken_count
+}
+
+// Whether a range contains the one for these exact readings.
 pub spec fn is_contained(
-  first: [Point],
-  second: [Point],
+  first: OriginalRun,
+  second: OriginalRun,
   frame: Frame,
   reach: Int,
   range: Range,
 ) -> Bool {
   opaque
-  if first.is_empty() or second.is_empty() { return false }
-  line = line_through(frame, first[0].depth, second[0].depth, reach)
+  (a, b) = (first.points, second.points)
+  if not (1 <= first.unbroken_count <= a.size and 1 <= second.unbroken_count <= b.size) {
+    return false
+  }
+
+  line = line_through(frame, a[0].depth, b[0].depth, reach)
   is_short_enough = range.starts_by(0.0) or any span: Interval {
-    is_joined_span(span, line, first, second) and range.starts_by(span.length())
+    is_passed_span(span, line, a[..first.unbroken_count], b[..second.unbroken_count])
+      and range.starts_by(span.length())
   }
 
   is_long_enough = every span: Interval {
-    if is_marked_span(span, line, first, second) { range.reaches(span.length()) }
+    if is_marked_span(span, line, a, b) { range.reaches(span.length()) }
   }
 
   is_short_enough
     and is_long_enough
-    and (range.most is none
-      or (shows_its_end(line, first, reach) and shows_its_end(line, second, reach)))
+    and (range.most is none or (shows_its_end(line, a, reach) and shows_its_end(line, b, reach)))
 }
 
-// Whether each end of a span is the mark of a tap, or of a reading that's joined to one.
-spec fn is_joined_span(span: Interval, line: Line, first: [Point], second: [Point]) -> Bool {
-  (is_joined_mark(span.low, line, first) or is_joined_mark(span.low, line, second))
-    and (is_joined_mark(span.high, line, first) or is_joined_mark(span.high, line, second))
+// Whether each end of a span is the mark of a reading that's passed.
+spec fn is_passed_span(span: Interval, line: Line, first: [Point], second: [Point]) -> Bool {
+  (is_passed_mark(span.low, line, first) or is_passed_mark(span.low, line, second))
+    and (is_passed_mark(span.high, line, first) or is_passed_mark(span.high, line, second))
 }
 
-// The same, but an end may be the mark of any reading that's passed, or one of a stop's.
+// The same, but an end may also be one of a stop's marks.
 spec fn is_marked_span(span: Interval, line: Line, first: [Point], second: [Point]) -> Bool {
   (is_mark(span.low, line, first) or is_mark(span.low, line, second))
     and (is_mark(span.high, line, first) or is_mark(span.high, line, second))
 }
 
-spec fn is_joined_mark(mark: F64, line: Line, points: [Point]) -> Bool {
-  any i in 0..points.size {
-    is_passed(line, points, i)
-      and (i == 0 or not points[i].is_past_a_hole)
-      and identical(mark, line.own_mark(points[i]))
-  }
-}
-
+// Whether this is the mark of the tap, or of a solid reading before the stop.
 spec fn is_passed_mark(mark: F64, line: Line, points: [Point]) -> Bool {
   any i in 0..points.size {
     is_passed(line, points, i) and identical(mark, line.own_mark(points[i]))
   }
 }
 
+// Whether this is any of the marks that the most has to span on one side.
 spec fn is_mark(mark: F64, line: Line, points: [Point]) -> Bool {
   is_passed_mark(mark, line, points) or any i in 1..points.size {
     is_stop(line, points, i) and is_stop_mark(mark, line, points[i - 1], points[i])
   }
 }
 
+// The thing may go on as far as the stop's pixel. So that pixel is marked at the last solid
+// reading's depth, and if the stop is behind, that reading is also carried there.
 spec fn is_stop_mark(mark: F64, line: Line, last: Point, stop: Point) -> Bool {
   identical(mark, line.mark(stop.ray, last.depth))
     or (not line.is_in_front(stop) and identical(mark, line.carried_mark(stop.ray, last)))
@@ -81,7 +99,7 @@ spec fn bounds_the_end(line: Line, last: Point, stop: Point, reach: Int) -> Bool
   if line.is_in_front(stop) { not are_apart(last, stop, reach) } else { line.is_met_by(stop.ray) }
 }
 
-// Reading 0 is the tap.
+// Whether reading `i` comes before the stop, if there is one. Reading 0 is the tap.
 spec fn is_passed(line: Line, points: [Point], i: Int) -> Bool {
   0 <= i < points.size and every k in 1..i + 1 { line.is_solid(points[k]) }
 }
@@ -90,22 +108,24 @@ spec fn is_stop(line: Line, points: [Point], i: Int) -> Bool {
   1 <= i < points.size and is_passed(line, points, i - 1) and not line.is_solid(points[i])
 }
 
-// Each list is a tap, and then the track's readings outward from it to the picture's border.
-pub fn measure(frame: Frame, first: [Spot], second: [Spot], reach: Int) -> Range {
-  require not first.is_empty(), not second.is_empty()
-  claim every a: List<Point>, b: List<Point> {
+pub fn measure(frame: Frame, first: Run, second: Run, reach: Int) -> Range {
+  claim every a: OriginalRun, b: OriginalRun {
     if frame.is_sane()
-        and are_sane(first)
-        and are_sane(second)
-        and could_be(first, a)
-        and could_be(second, b) {
+        and are_sane(first.spots)
+        and are_sane(second.spots)
+        and first.has(a)
+        and second.has(b) {
       is_contained(a, b, frame, reach, result)
     }
+  } by {
+    // The readings before the first missing pixel stand for the original's too.
+    prove could_be(first.unbroken(), a.points[..a.unbroken_count])
+    prove could_be(second.unbroken(), b.points[..b.unbroken_count])
   }
 
-  taps = Taps { frame, first: first[0].depths, second: second[0].depths, reach }
-  least = taps.lower_bound(tape => sure_length(tape, first, second))
-  most = taps.upper_bound(tape => possible_length(tape, first, second, reach))
+  taps = Taps { frame, first: first.spots[0].depths, second: second.spots[0].depths, reach }
+  least = taps.lower_bound(tape => sure_length(tape, first.unbroken(), second.unbroken()))
+  most = taps.upper_bound(tape => possible_length(tape, first.spots, second.spots, reach))
   measured_range(least, most)
 }
 
@@ -124,7 +144,7 @@ fn sure_length(tape: Tape, first: [Spot], second: [Spot]) -> F64 {
         and tape.first.has(a[0].depth)
         and tape.second.has(b[0].depth)
         and result > 0.0 {
-      any span: Interval { is_joined_span(span, line, a, b) and result <= span.length() }
+      any span: Interval { is_passed_span(span, line, a, b) and result <= span.length() }
     }
   }
 
@@ -195,7 +215,7 @@ fn sure_marks(tape: Tape, tap: Depths, spots: [Spot]) -> Interval {
       }
     }
 
-    if spots[i].is_past_a_hole or not tape.kinds(spots[i]).is_surely_solid() { break }
+    if not tape.kinds(spots[i]).is_surely_solid() { break }
     marks = marks.hull(sure_mark(tape, spots[i]))
   }
 

@@ -2,13 +2,13 @@
 
 part of thing
 
-// Whether some joined mark is at `marks.low` or before, and some at `marks.high` or after.
+// Whether some passed mark is at `marks.low` or before, and some at `marks.high` or after.
 spec fn go_as_far(line: Line, points: [Point], marks: Interval) -> Bool {
   (any low: F64 {
-    is_joined_mark(low, line, points) and low.is_finite() and low <= marks.low
+    is_passed_mark(low, line, points) and low.is_finite() and low <= marks.low
   })
     and (any high: F64 {
-      is_joined_mark(high, line, points) and high.is_finite() and high >= marks.high
+      is_passed_mark(high, line, points) and high.is_finite() and high >= marks.high
     })
 }
 

@@ -11,6 +11,10 @@ pub spec fn Scan.can_read(self, pixels: [Pixel]) -> Bool {
   every pixel in pixels { @stored(pixel.0, pixel.1) is not none }
 }
 
+spec fn Scan.stores(self, depths: [u16], pixels: [Pixel]) -> Bool {
+  depths.size == pixels.size and every i, pixel in pixels { @stored(pixel.0, pixel.1) == depths[i] }
+}
+
 // Whether the file could have been packed from this picture.
 pub spec fn Scan.could_be_of(self, original: Picture) -> Bool {
   original.width == @width() and original.height == @height() and every pixel: Pixel {
@@ -49,8 +53,8 @@ pub spec fn contains_thing(
   (first, second) = (track.reversed().onward(width, height), track.onward(width, height))
   not (sees_all(lens, first) and sees_all(lens, second))
     or thing.is_contained(
-      points_of(original, frame, first),
-      points_of(original, frame, second),
+      run_of(original, frame, first),
+      run_of(original, frame, second),
       frame,
       reach,
       range,
@@ -67,5 +71,14 @@ spec fn points_of(original: Picture, frame: Frame, pixels: [Pixel]) -> [Point] {
   depth = original.depth_or_zero(pixel.0, pixel.1)
   before = points_of(original, frame, pixels[..pixels.size - 1])
   if depth == 0 { return before }
-  before + [Point { ray: frame.ray(pixel), depth, is_past_a_hole: before.size < pixels.size - 1 }]
+  before + [Point { ray: frame.ray(pixel), depth }]
+}
+
+// The same, with how many of them come before the first missing pixel.
+spec fn run_of(original: Picture, frame: Frame, pixels: [Pixel]) -> OriginalRun {
+  first_missing = pixels.find_where(((x, y)) => original.depth_or_zero(x, y) == 0)
+  OriginalRun {
+    points: points_of(original, frame, pixels),
+    unbroken_count: first_missing else pixels.size,
+  }
 }

@@ -38,7 +38,8 @@ pub fn Scan.measure_opening(
   }
 
   (track, frame) = @survey(from, to, reach)
-  opening.measure(frame, @spots(frame, track.between()), reach)
+  pixels = track.between()
+  opening.measure(frame, @spots(frame, pixels, @depths_at(pixels)), reach)
 }
 
 // Returns the size of a thing, along the line through two taps that are on one face of it, near its
@@ -68,8 +69,8 @@ pub fn Scan.measure_thing(
   }
 
   (track, frame) = @survey(from, to, reach)
-  first = @spots(frame, track.reversed().onward(@width(), @height()))
-  second = @spots(frame, track.onward(@width(), @height()))
+  first = @run(frame, track.reversed().onward(@width(), @height()))
+  second = @run(frame, track.onward(@width(), @height()))
   thing.measure(frame, first, second, reach)
 }
 
@@ -102,37 +103,50 @@ fn Scan.survey(self, from: Pixel, to: Pixel, reach: Int) -> (Track, Frame) {
   (track, Frame.new(camera, track))
 }
 
-// Returns a spot for each of these pixels that has a reading.
-fn Scan.spots(self, frame: Frame, pixels: [Pixel]) -> List<Spot> {
+// The pixels go outward from a tap.
+fn Scan.run(self, frame: Frame, pixels: [Pixel]) -> Run {
+  proved require pixels.size >= 1, @has_reading(pixels[0])
   claim succeeds == @can_read(pixels)
-  claim if succeeds and pixels.size >= 1 and @has_reading(pixels[0]) { result.size >= 1 }
-  claim if succeeds
-      and pixels.size >= 2
-      and @has_reading(pixels[0])
-      and @has_reading(pixels[pixels.size - 1]) {
-    result.size >= 2
+  claim if succeeds and every pixel in pixels { is_sane_ray(frame.ray(pixel)) } {
+    are_sane(result.spots)
   }
 
-  claim if succeeds and every pixel in pixels { is_sane_ray(frame.ray(pixel)) } { are_sane(result) }
   claim every original: Picture {
-    if succeeds and @could_be_of(original) { could_be(result, points_of(original, frame, pixels)) }
+    if succeeds and @could_be_of(original) { result.has(run_of(original, frame, pixels)) }
+  }
+
+  depths = @depths_at(pixels)
+  Run { spots: @spots(frame, pixels, depths), unbroken_count: depths.find(0) else depths.size }
+}
+
+// Returns each pixel's depth, which is 0 if it has no reading.
+fn Scan.depths_at(self, pixels: [Pixel]) -> List<u16> {
+  claim succeeds == @can_read(pixels)
+  claim if succeeds { @stores(result, pixels) }
+
+  pixels.map(((x, y)) => @depth_at(x, y) else 0)
+}
+
+// Returns a spot for each of these pixels that has a reading.
+fn Scan.spots(self, frame: Frame, pixels: [Pixel], depths: [u16]) -> List<Spot> {
+  proved require @stores(depths, pixels)
+  claim result.size >= (depths.find(0) else depths.size)
+  claim if depths.size >= 2 and depths[0] != 0 and depths[depths.size - 1] != 0 { result.size >= 2 }
+  claim if every pixel in pixels { is_sane_ray(frame.ray(pixel)) } { are_sane(result) }
+  claim every original: Picture {
+    if @could_be_of(original) { could_be(result, points_of(original, frame, pixels)) }
   }
 
   var spots = List<Spot>()
-  for i, (x, y) in pixels {
-    invariant @can_read(pixels[..i])
-    invariant if i >= 1 and @has_reading(pixels[0]) { spots.size >= 1 }
-    invariant if i >= 2 and @has_reading(pixels[0]) and @has_reading(pixels[i - 1]) {
-      spots.size >= 2
-    }
-
+  for i, depth in depths {
+    invariant spots.size >= min(i, depths.find(0) else depths.size)
+    invariant if i >= 2 and depths[0] != 0 and depths[i - 1] != 0 { spots.size >= 2 }
     invariant if every pixel in pixels { is_sane_ray(frame.ray(pixel)) } { are_sane(spots) }
     invariant every original: Picture {
       if @could_be_of(original) { could_be(spots, points_of(original, frame, pixels[..i])) }
     }
 
-    depth = @depth_at(x, y) else continue
-    spots.push(Spot { ..frame.spot(@with_leeway((x, y), depth)), is_past_a_hole: spots.size < i })
+    if depth != 0 { spots.push(frame.spot(@with_leeway(pixels[i], depth))) }
   }
 
   spots
