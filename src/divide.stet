@@ -1,6 +1,14 @@
-// Decides how a tile is divided into patches.
+// Decides how a tile is divided into patches. A square gets one plane if that fits, or else two, or
+// else it's split in four.
+//
+// Blanking divides a tile again, from its decoded depths and with no tolerance. A new fit often
+// can't give just those depths, so a square's `earlier` patch backs up each search: one of its
+// planes is tried if no new plane fits, and the whole patch if no new pair does. A new fit comes
+// first, since it depends only on the readings that are left. One plane comes before any two, since
+// a plane that's no longer needed shows what was blanked. Packing has no earlier patches.
 
 import ./bits { Writer }
+import ./division { Division, can_cover, can_cover_quarters, earlier_plane, is_kept_by_all }
 import ./holes
 import ./patches { Patch, PatchWriter, Walk, longest_patch, tile_depth }
 import ./picture { is_kept }
@@ -8,9 +16,6 @@ import ./plane { Plane }
 import ./square { Place, Square, has_its_turns, is_in, passed, quarters_are_in_order, turn }
 import ./tile { Tile }
 import ./two_planes
-
-// What covers each of a tile's squares that isn't split.
-pub type Division = Map<Square, Patch>
 
 // Returns a tile's holes and then its patches, padded to a whole byte. If the tile's depths were
 // decoded from `earlier`, its patches are tried as well, so that none of its squares is split.
@@ -75,20 +80,13 @@ fn divide(
 
   proof has_its_turns(square)
   if not square.meets(tile.measured) { return }
-  if one_plane is some(plane) { return output.cover(square, :one(plane)) }
-
-  // A plane that's no longer needed has to go, since it shows what was blanked.
-  kept = earlier.get(square)
-  if kept is some(patch) and tile.one_plane_of(patch, square) is some(plane) {
-    prove every x: Place, y: Place {
-      if square.has(x, y) { tile.allows(x, y, plane.depth_at(x, y)) }
-    }
-
-    return output.cover(square, :one(plane))
+  if one_plane is some(plane) { return cover(tile, square, :one(plane), edit output) }
+  if earlier_plane(tile, earlier, square) is some(plane) {
+    return cover(tile, square, :one(plane), edit output)
   }
 
   // A single pixel always fits one plane, new or earlier, so this square has quarters.
-  proof if kept is none { can_cover_quarters(tile, earlier, square) }
+  proof if not earlier.has(square) { can_cover_quarters(tile, earlier, square) }
   quarters = [
     tile.fit_plane(square.quarter(0), tile.inside),
     tile.fit_plane(square.quarter(1), tile.inside),
@@ -96,8 +94,12 @@ fn divide(
     tile.fit_plane(square.quarter(3), tile.inside),
   ]
 
-  if two_planes.fit(tile, square, quarters) is some(patch) { return output.cover(square, patch) }
-  if kept is some(patch) { return output.cover(square, patch) }
+  if two_planes.fit(tile, square, quarters) is some(patch) {
+    return cover(tile, square, patch, edit output)
+  }
+
+  // An earlier pair is sure to fit, where the square's quarters might have no planes that do.
+  if earlier.get(square) is some(patch) { return cover(tile, square, patch, edit output) }
 
   output.split(square)
   for index in 0..4 {
@@ -118,37 +120,20 @@ fn divide(
   }
 }
 
-pub spec fn is_kept_by_all(tile: Tile, earlier: Division) -> Bool {
-  opaque
-  every square, patch in earlier { tile.is_kept_by(patch, square) }
-}
-
-// Whether splitting the square has to end, because any single pixel fits a plane, or else because
-// each reading comes to an earlier square.
-pub spec fn can_cover(tile: Tile, earlier: Division, square: Square) -> Bool {
-  opaque
-  tile.ladder.is_for(tile.tolerance) or every x: Place, y: Place {
-    if square.has(x, y) and is_in(tile.measured, x, y) { is_covered(earlier, x, y, square.size) }
-  }
-}
-
-// Whether the pixel is in an earlier square that's no larger than this.
-pub spec fn is_covered(earlier: Division, x: Place, y: Place, size: Int) -> Bool {
-  any part: Square { earlier.has(part) and part.has(x, y) and part.size <= size }
-}
-
-proof fn can_cover_quarters(tile: Tile, earlier: Division, square: Square) {
-  require can_cover(tile, earlier, square), square.meets(tile.measured), not earlier.has(square)
-  claim square.size > 1 or tile.ladder.is_for(tile.tolerance)
-  claim if square.size > 1 {
-    every index in 0..4 { can_cover(tile, earlier, square.quarter(index)) }
-  }
-
-  prove every x: Place, y: Place, part: Square {
-    if square.has(x, y) and part.has(x, y) and part.size <= square.size {
-      part == square or 2 * part.size <= square.size
+// Writes a square's patch. It's a function so that this is proved once, whichever patch is chosen.
+inline fn cover(tile: Tile, square: Square, patch: Patch, edit output: PatchWriter) {
+  proved require square.meets(tile.measured), tile.is_kept_by(patch, square)
+  claim every file: List<u8> {
+    if output.output.starts(file) {
+      (old output).output.starts(file)
+        and keeps_between(tile, file, (old output).walk(square), output.walk(square.next()))
     }
   }
+
+  claim output.output.position() <= (old output).output.position() + longest_patch
+
+  proof has_its_turns(square)
+  output.cover(square, patch)
 }
 
 // Whether a reader gets from one point of its walk to another, and each measured pixel on the way

@@ -9,7 +9,8 @@ import ./camera { Camera, Length, Reading, is_narrow, length_between }
 import ./canvas { Canvas }
 import ./container { Container, Header, TileBytes, is_sealed, tiles_along }
 import ./damaged { Damaged }
-import ./divide { Division, can_cover, is_covered, is_kept_by_all }
+import ./divide
+import ./division { Division, can_cover, is_covered, is_kept_by_all }
 import ./frame { Frame, Point, Spot, are_sane, could_be, frames_are_sane, is_sane_ray }
 import ./holes
 import ./ladder { Ladder }

@@ -65,8 +65,10 @@ fn Scan.blank_tile(
   tile.load_decoded(canvas, rest, @inside(left, top))
 
   // An exact file can hold any depth, so it needs nothing that was fitted to what's now gone.
-  earlier = if @tolerance() == Tolerance.exact() { Division() } else { @division(left, top) }
-  proof if @tolerance() != Tolerance.exact() { division_fits(self, earlier, tile, left, top) }
+  if @tolerance() == Tolerance.exact() { return divide.pack_tile(tile) }
+
+  earlier = @division(left, top)
+  proof division_fits(self, earlier, tile, left, top)
   divide.pack_tile(tile, earlier)
 }
 
