@@ -104,7 +104,7 @@ test "a blanked post is no longer seen, so its opening measures wider, as README
   expect_range(blanked.measure_opening((240, 240), (400, 240)), 748.8, 761.6)
 }
 
-test "with the standard tolerance, the wall keeps a few pieces, as README.md says" {
+test "with the standard tolerance, the wall keeps a few pieces, as README.md warns" {
   scan = standard(person_at_a_wall())
   expect scan.outlines().size == 116 and Scan.open(without_the_person(scan)).outlines().size == 86
 }
