@@ -12,18 +12,15 @@
 9. A damaged file is refused. No file, picture, tolerance, calibration, taps, reach or rectangle can crash or hang the call that it's given to.
 10. No file makes `unpack` build more pixels, or `outlines` hold more squares, than its limit. Those are 50,000,000 and 3,000,000 unless the caller gives another.
 11. Asking for one pixel reads only the tile that holds it. Measuring an opening or a thing reads only tiles that its track crosses, and blanking reads only tiles that its rectangle touches.
+12. Files that were packed by the first version stay readable.
 
 ## Other rules
-- The caller gives the tolerance as a constant, a linear and a quadratic term. The default is 4, 2 and 2.
 - A depth is taken along the camera's axis, and not along the pixel's own ray. Only measuring depends on that.
-- Only 0 means no reading. 65,535 is a reading like any other, and README.md warns of sensors that use it as a mark.
 - A plane is linear in a pixel's column and row. Perspective bends a real floor slightly in those terms, so one that's seen at a low angle takes more squares.
-- A picture's width and height are each from 0 to 65,535, because the file has 16 bits for each.
+- A picture's width or height may be 0.
 - The tolerance is that of the depth that was measured, rounded down to a whole millimeter.
 - The fits that are tried are the least-squares plane, that plane moved nearer or further, and then a few pairs of planes. Pairs are tried only if a quarter of the square is flat or blank. The planes that a pair starts from count as tried too, alone or together. It isn't a search of every possible plane.
-- A surface steeper than 2,048 mm for each pixel isn't stored as one plane. A flat surface that fills only part of a square may not be either, mostly when its plane leaves the range of depths before the square's center. That's acceptable, and so is an exact file that's larger than its picture.
-- A query for a pixel outside the picture fails, and so does measuring to a pixel with no reading. No neighbor is used in its place.
-- A pixel measured to itself gives 0 ± 0 mm, if it has a reading. A file that was packed exactly has margins of 0.
+- A surface steeper than 2,048 mm for each pixel isn't stored as one plane. A flat surface that fills only part of a square may not be either, mostly when its plane leaves the range of depths before the square's center. That's acceptable.
 - A margin lets each end move by its whole leeway both ways, even where that's past the camera or beyond 65,535 mm.
 - A track has the nearest pixel in each column, or in each row if it's steeper than 45 degrees. Ties go to the lower number.
 - The two sides of a tape are divided by the plane that holds it and faces the camera squarely. That settles which is the camera's side when a pixel's ray passes beside the tape.
@@ -36,10 +33,8 @@
 - If several things are wrong with a call for an opening or a thing, it fails as `measure` would, then for taps on one pixel, and then for the reach.
 - The verdict lets a side be over by a billionth of a millimeter, for the rounding of floats. A length that's finer than thousandths isn't rounded to them.
 - The two sides of a thing may go through an opening either way round. A range with no most never counts toward passing as a side, and never makes a thing too large as a width or a height.
-- A file whose checksum is right but whose tile breaks the format opens, and then fails when that part of the tile is read.
-- Blanking checks its first corner, then its second, and then each tile that it touches. Such a tile is read to its last patch, even if the rectangle covers all of it.
+- Opening a file decodes no tile. So one whose checksum is right but whose tile breaks the format opens, and then fails when that part of the tile is read.
+- Blanking checks its first corner, then its second, and then each tile that it touches. Such a tile is read to its last patch, even if the rectangle covers all of it, and is divided afresh. The others are copied as they are.
 - `unpack` compares the size with its limit before it reads any tile, so a file that's too large and also breaks the format fails as too large. A negative limit admits no picture.
 - `outlines` reads the tiles in order, and fails for whichever it meets first: a break in the format, or a square that's over its limit. A negative limit admits no file, even one with no squares.
-- A Camera's focal lengths are positive, and all four of its numbers are finite.
-- Files that were packed by the first version have to stay readable.
 - A file records the picture's furthest reading only when its margins need that, which is never with the standard or the exact tolerance. Such a file starts with DPL2, and the first version refuses it. Blanking keeps that number, even if the reading was in the rectangle, since the margins still need it.
