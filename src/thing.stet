@@ -17,13 +17,30 @@ import ./tape { Line, Tape, are_apart, line_through, may_be_apart }
 // no spot, so `unbroken_count` says how many come before the first one.
 pub data Run { spots: List<Spot>, unbroken_count: Int } where 1 <= unbroken_count <= spots.size
 
-fn Run.unbroken(self) -> [Spot] { @spots[..@unbroken_count] }
-
 // A Run as it was in the original picture.
 pub spec data OriginalRun { points: List<Point>, unbroken_count: Int }
 
 pub spec fn Run.has(self, original: OriginalRun) -> Bool {
   could_be(@spots, original.points) and @unbroken_count == original.unbroken_count
+}
+
+// Returns the readings before the first missing pixel.
+fn Run.unbroken(self) -> [Spot] {
+  claim if are_sane(@spots) { are_sane(result) }
+  claim every original: OriginalRun {
+    if @has(original) { could_be(result, original.unbroken()) }
+  }
+
+  @spots[..@unbroken_count]
+}
+
+spec fn OriginalRun.unbroken(self) -> List<Point> {
+  opaque
+
+  require 1 <= @unbroken_count <= @points.size
+  claim result.size >= 1 and result[0].depth == @points[0].depth
+
+  @points[..@unbroken_count]
 }
 
 // Whether a range contains the one for these exact readings.
@@ -42,7 +59,7 @@ pub spec fn is_contained(
 
   line = line_through(frame, a[0].depth, b[0].depth, reach)
   is_short_enough = range.starts_by(0.0) or any span: Interval {
-    is_passed_span(span, line, a[..first.unbroken_count], b[..second.unbroken_count])
+    is_passed_span(span, line, first.unbroken(), second.unbroken())
       and range.starts_by(span.length())
   }
 
@@ -117,14 +134,11 @@ pub fn measure(frame: Frame, first: Run, second: Run, reach: Int) -> Range {
         and second.has(b) {
       is_contained(a, b, frame, reach, result)
     }
-  } by {
-    // The readings before the first missing pixel stand for the original's too.
-    prove could_be(first.unbroken(), a.points[..a.unbroken_count])
-    prove could_be(second.unbroken(), b.points[..b.unbroken_count])
   }
 
   taps = Taps { frame, first: first.spots[0].depths, second: second.spots[0].depths, reach }
-  least = taps.lower_bound(tape => sure_length(tape, first.unbroken(), second.unbroken()))
+  (first_unbroken, second_unbroken) = (first.unbroken(), second.unbroken())
+  least = taps.lower_bound(tape => sure_length(tape, first_unbroken, second_unbroken))
   most = taps.upper_bound(tape => possible_length(tape, first.spots, second.spots, reach))
   measured_range(least, most)
 }
